@@ -1,0 +1,86 @@
+// The hours of the week when a shop is open, or quiet, on the shop's own clock.
+import time
+import zone { Zone }
+
+const minutes_per_day = 24 * 60
+const day_names: List<Text> = ["mon", "tue", "wed", "thu", "fri", "sat", "sun"]
+
+type Weekday = Int where 0 <= it < 7  // Monday is 0.
+type MinuteOfDay = Int where 0 <= it <= minutes_per_day
+
+// Hours that repeat every week, such as "mon-fri 08:00-18:00", or "22:00-06:00" for every day.
+// Hours that run past midnight belong to the day on which they start.
+pub type Hours { first_day: Weekday, last_day: Weekday, from: MinuteOfDay, to: MinuteOfDay }
+
+pub Hours is Shown {
+  fn text(self) -> Text {
+    "{day_names[@first_day]}-{day_names[@last_day]} {clock_text(@from)}-{clock_text(@to)}"
+  }
+}
+
+pub Hours is FromText {
+  misfit = "must be hours such as 22:00-06:00 or mon-fri 08:00-18:00"
+
+  fn read(text: Str) -> Hours? {
+    (first_word, second_word) = text.cut(' ')
+    (days, times) = if second_word is some(rest) { (first_word, rest) } else { ("mon-sun", text) }
+    (first_day, last_day) = days.cut('-')
+    (start, some(end)) = times.cut('-') else return none
+    from = try parse_minute(start)
+    to = try parse_minute(end)
+
+    // Equal times could mean all day or never. All day is written 00:00-24:00.
+    if from == to or from == minutes_per_day { return none }
+    Hours {
+      first_day: try parse_day(first_day),
+      last_day: try parse_day(last_day else days),
+      from,
+      to,
+    }
+  }
+}
+
+fn clock_text(minute: MinuteOfDay) -> Text {
+  "{(minute / 60).zero_pad(2)}:{(minute % 60).zero_pad(2)}"
+}
+
+fn parse_day(name: Str) -> Weekday? { Weekday.of(try day_names.find_where(day => day == name)) }
+
+fn parse_minute(text: Str) -> MinuteOfDay? {
+  (hour_digits, some(minute_digits)) = text.cut(':') else return none
+  if hour_digits.size != 2 or minute_digits.size != 2 { return none }
+  hour = try hour_digits.parse_digits(10)
+  minute = try minute_digits.parse_digits(10)
+  if hour > 24 or minute > 59 { return none }
+  MinuteOfDay.of(hour * 60 + minute)
+}
+
+fn Hours.starts_on(self, day: Int) -> Bool {
+  (day - @first_day).floor_mod(7) <= (@last_day - @first_day).floor_mod(7)
+}
+
+fn Hours.includes(self, day: Weekday, minute: Int) -> Bool {
+  if @from < @to { return @starts_on(day) and @from <= minute < @to }
+  (@starts_on(day) and minute >= @from) or (@starts_on(day - 1) and minute < @to)
+}
+
+// Whether any of these hours includes the moment.
+pub fn include(hours: [Hours], local_zone: Zone, moment: Moment) -> Bool {
+  local = local_zone.to_local(moment)
+  minute = local.time.hour * 60 + local.time.minute
+  hours.any(part => part.includes(local.date.weekday() - 1, minute))
+}
+
+// Whether the test holds from `start` to `start + length`. Hours and clocks only change on a whole
+// minute, so it's enough to try one moment in each.
+pub fn holds_throughout(start: Moment, length: Duration, holds: fn(Moment) -> Bool) -> Bool {
+  if not holds(start) { return false }
+
+  var elapsed = 1m
+  while elapsed < length {
+    if not holds(start + elapsed) { return false }
+    elapsed += 1m
+  }
+
+  holds(start + length)
+}

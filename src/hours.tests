@@ -1,0 +1,66 @@
+import tzdata
+
+fn at(text: Str) -> Moment { time.parse(text) else panic("a bad time in a test") }
+fn parsed(text: Str) -> Hours { Hours.read(text) else panic("bad hours in a test") }
+
+// 4 January 2027 is a Monday.
+fn has(text: Str, day_and_time: Str) -> Bool {
+  include([parsed(text)], Zone.new_utc(), at("2027-01-{day_and_time}Z"))
+}
+
+test "hours include their start, and not their end" {
+  expect not has("08:00-18:00", "04T07:59:59") and has("08:00-18:00", "04T08:00:00")
+  expect has("08:00-18:00", "10T17:59:59") and not has("08:00-18:00", "10T18:00:00")
+  expect has("00:00-24:00", "04T00:00:00") and has("00:00-24:00", "10T23:59:59")
+}
+
+test "hours that run past midnight belong to the day on which they start" {
+  expect has("sun 22:00-02:00", "10T23:00:00") and has("sun 22:00-02:00", "11T01:59:00")
+  expect not has("sun 22:00-02:00", "10T01:00:00") and not has("sun 22:00-02:00", "11T23:00:00")
+  expect has("sun 22:00-00:00", "10T23:59:00") and not has("sun 22:00-00:00", "11T00:00:00")
+}
+
+test "a range of days may run over the weekend" {
+  days = ["04", "05", "06", "07", "08", "09", "10"]
+  expect days.filter(day => has("sat-tue 09:00-10:00", "{day}T09:30:00"))
+    == ["04", "05", "09", "10"]
+}
+
+test "what isn't hours is refused" {
+  text = each(
+    "",
+    "8:00-18:00",
+    "08:00",
+    "08:00-08:00",
+    "24:00-02:00",
+    "08:60-10:00",
+    "08:00-24:01",
+    "monday 08:00-18:00",
+    "mon- 08:00-18:00",
+    "mon  08:00-18:00",
+    "+8:00-18:00",
+  )
+  expect Hours.read(text) is none
+}
+
+test "hours read back from their text" (hours: Hours) {
+  if hours.from != hours.to and hours.from < minutes_per_day {
+    expect Hours.read("{hours}") == hours
+  }
+}
+
+test "a stretch of time notices a minute in its middle, or at its very end" {
+  open = [parsed("08:00-08:01")]
+  start = at("2027-01-04T07:50:30Z")
+  (length, is_closed) = each((9m + 29s, true), (9m + 30s, false), (30m, false))
+  expect holds_throughout(start, length, moment => not include(open, Zone.new_utc(), moment))
+    == is_closed
+}
+
+test "a shop opens sooner on the night that the clocks go forward" {
+  london = tzdata.load("Europe/London") else panic("no zone")
+  open = [parsed("02:00-10:00")]
+  (day, is_closed) = each(("27", true), ("28", false))
+  start = at("2027-03-{day}T00:50:00Z")
+  expect holds_throughout(start, 15m, moment => not include(open, london, moment)) == is_closed
+}
