@@ -1,0 +1,52 @@
+const example: [u8] = embed "../example/plan.json"
+
+fn problem(part: Str, replacement: Str) -> Text {
+  _ = parse(example.replace(part, replacement)) catch e { return e.message }
+  "accepted"
+}
+
+test "the example plan is read" {
+  plan = parse(example)
+  expect plan.download_slots == 2 and plan.min_battery == 40
+  expect plan.timing == Timing {
+    download_time: 30m,
+    install_time: 15m,
+    offline_after: 5m,
+    silence_limit: 30m,
+    observation: 2h,
+  }
+
+  expect plan.updates["P400"].waves[1] == Wave { after_passed: 2, size: 50, max_failures: 3 }
+}
+
+test "a shop's hours follow its own zone, in summer too" {
+  bakery = copy parse(example).shops["bakery"]
+  expect not bakery.is_open_at(time.parse("2027-01-07T06:30:00Z") else panic("a time"))
+  expect bakery.is_open_at(time.parse("2027-07-07T06:30:00Z") else panic("a time"))
+}
+
+test "waves that couldn't work are refused" {
+  (part, replacement, message) = each(
+    (`"size": 3, `, "", "wave 2: the wave before it needs a size"),
+    (`"size": 50`, `"size": 3`, "wave 2: size has to be more"),
+    (`"after_passed": 2, `, "", "wave 2: after_passed has to be more"),
+    (`"max_failures": 20`, `"max_failures": 2`, "wave 3: max_failures can't be less"),
+    (`"after_passed": 2,`, `"after_passed": 3,`, "wave 2: after_passed can't be more"),
+    (`"size": 3,`, `"after_passed": 1, "size": 3,`, "needs a first wave"),
+  )
+  expect problem(part, replacement).contains(message)
+}
+
+test "other mistakes are named" {
+  (part, replacement, message) = each(
+    ("Europe/London", "Europe/Lundon", "shop bakery: there's no time zone named Europe/Lundon"),
+    ("22:00-05:00", "10pm-5am", "must be hours such as"),
+    (`["mon-sat 07:00-18:00"]`, "[]", "can't be empty"),
+    (`"2h"`, `"0s"`, "must be at least 1ms"),
+    (`"15m"`, `"31m"`, "silence_limit can't be less"),
+    (`"5m"`, `"31m"`, "silence_limit can't be less"),
+    (`"min_battery": 40`, `"min_battery": 101`, "min_battery"),
+    (`"size": 50`, `"sise": 50`, "sise"),
+  )
+  expect problem(part, replacement).contains(message)
+}
