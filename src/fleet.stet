@@ -1,0 +1,118 @@
+// What's known about each terminal, and which of them can sell right now.
+//
+// Here and in the other rules, a time is a Duration since the worker started, so that setting the
+// machine's clock can't cut a wait short.
+import json { Json }
+import ./plan { Name, Percent, Plan }
+
+pub data CheckIn is Json {
+  terminal: Name,
+  model: Name,
+  shop: Name,
+  version: Name,
+  battery: Percent,
+  unsent_sales: Size,
+  healthy: Bool,      // whether it could take a payment
+  downloaded: Text?,  // the version that it has downloaded, and could install
+}
+
+// The part of a check-in that goes out of date.
+pub data Reading {
+  at: Duration,
+  battery: Percent,
+  unsent_sales: Size,
+  is_healthy: Bool,
+  downloaded: Text?,
+}
+
+pub data Terminal {
+  model: Text,
+  shop: Text,
+  version: Text,
+  reading: Reading? = none,            // none until it checks in with this run of the worker
+  given_version: Text? = none,         // the last version that it was told to install
+  installing_since: Duration? = none,  // set from then until it's back
+}
+
+// Its latest reading, unless that's too old to rely on.
+pub fn Terminal.fresh_reading(self, plan: Plan, now: Duration) -> read Reading? {
+  if @reading is some(reading) and now - reading.at <= plan.timing.offline_after {
+    reading
+  } else {
+    none
+  }
+}
+
+// Whether its shop can count on it while another terminal installs.
+pub fn Terminal.is_working(self, plan: Plan, now: Duration) -> Bool {
+  reading = @fresh_reading(plan, now) else return false
+  @installing_since is none and reading.is_healthy and reading.battery >= plan.min_battery
+}
+
+// Whether it may still act on a permission to install.
+pub fn Terminal.is_installing(self, plan: Plan, now: Duration) -> Bool {
+  @installing_since is some(since) and now - since < plan.timing.install_time
+}
+
+fn Terminal.hear(edit self, check_in: CheckIn, plan: Plan, now: Duration) {
+  // A check-in on the old version may have crossed the permission on its way, so it doesn't show
+  // that the terminal is back.
+  is_back = check_in.healthy and @given_version == check_in.version
+  if is_back or not @is_installing(plan, now) { @installing_since = none }
+
+  @model = check_in.model
+  @shop = check_in.shop
+  @version = check_in.version
+  @reading = Reading {
+    at: now,
+    battery: check_in.battery,
+    unsent_sales: check_in.unsent_sales,
+    is_healthy: check_in.healthy,
+    downloaded: check_in.downloaded,
+  }
+}
+
+pub type Fleet {
+  pub readonly terminals: Map<Text, Terminal> = Map(),
+  ids_by_shop: Map<Text, Set<Text>> = Map(),
+}
+
+pub fn Fleet.new() -> Fleet { Fleet {} }
+
+// Adds a terminal, or replaces what was known about it.
+pub fn Fleet.put(edit self, id: Str, take terminal: Terminal) {
+  if @terminals.get(id) is some(known) and known.shop != terminal.shop {
+    if edit @ids_by_shop.get(known.shop) is some(ids) { ids.swap_remove(id) }
+  }
+
+  @ids_by_shop.get_or_insert(terminal.shop, Set()).add(id)
+  @terminals[id] = terminal
+}
+
+pub fn Fleet.hear(edit self, check_in: CheckIn, plan: Plan, now: Duration) {
+  var terminal = copy @terminals.get(check_in.terminal)
+    else Terminal { model: check_in.model, shop: check_in.shop, version: check_in.version }
+  terminal.hear(check_in, plan, now)
+  @put(check_in.terminal, terminal)
+}
+
+pub fn Fleet.start_install(edit self, id: Str, version: Str, now: Duration) {
+  require @terminals.has(id)
+
+  edit terminal = @terminals[id]
+  terminal.given_version = version
+  terminal.installing_since = now
+}
+
+// Whether the test holds for any other terminal in this one's shop.
+pub fn Fleet.has_neighbor(self, id: Str, test: fn(Str, Terminal) -> Bool) -> Bool {
+  require @terminals.has(id)
+
+  @ids_by_shop[@terminals[id].shop].any(other => other != id and test(other, @terminals[other]))
+}
+
+pub fn Fleet.has_working_neighbor(self, id: Str, plan: Plan, now: Duration) -> Bool {
+  require @terminals.has(id)
+
+  @has_neighbor(id, (_, neighbor) => neighbor.is_working(plan, now))
+}
