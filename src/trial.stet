@@ -1,0 +1,60 @@
+// One terminal's trial of an update, from being told to install it until it has passed or failed.
+import ./plan { Timing }
+
+// A terminal that comes back on its old version is told once more, since the first answer may never
+// have reached it.
+const max_tries = 2
+
+pub type Failure = silent | unhealthy | not_installed | reverted
+pub type Stage = installing | observing | passed | failed(Failure)
+
+// What a check-in shows about the update.
+pub type Sighting =
+  | still_installing  // It isn't back yet, and still has time.
+  | healthy           // It's healthy on the new version.
+  | unhealthy
+  | old_version  // It's healthy on some other version.
+
+pub type Trial {
+  pub readonly stage: Stage,
+  pub readonly tries: Size,
+  pub readonly heard: Duration,
+  // the start of its unbroken run of healthy check-ins
+  pub readonly healthy_since: Duration? = none,
+}
+
+pub fn Trial.new(now: Duration) -> Trial { Trial { stage: :installing, tries: 1, heard: now } }
+
+pub fn Trial.has_passed(self) -> Bool { @stage is :passed }
+pub fn Trial.has_failed(self) -> Bool { @stage is :failed(_) }
+pub fn Trial.is_open(self) -> Bool { @stage is :installing | :observing }
+
+pub fn Trial.try_again(edit self) { @tries += 1 }
+
+pub fn Trial.is_overdue(self, timing: Timing, now: Duration) -> Bool {
+  @is_open() and now - @heard > timing.silence_limit
+}
+
+pub fn Trial.fail_for_silence(edit self) { @stage = :failed(:silent) }
+
+pub fn Trial.observe(edit self, sighting: Sighting, timing: Timing, now: Duration) {
+  if @has_failed() { return }
+
+  // Nobody knows how it was doing while it was offline, so that time doesn't count.
+  if now - @heard > timing.offline_after { @healthy_since = none }
+  @heard = now
+
+  match sighting {
+    :healthy => if not @has_passed() {
+      since = @healthy_since else now
+      @healthy_since = since
+      @stage = if now - since >= timing.observation { :passed } else { :observing }
+    }
+    :unhealthy => @stage = :failed(:unhealthy)
+    :still_installing | :old_version => if @stage is not :installing {
+      @stage = :failed(:reverted)
+    } else if sighting is :old_version and @tries >= max_tries {
+      @stage = :failed(:not_installed)
+    }
+  }
+}
