@@ -1,0 +1,77 @@
+// One model's rollout, which grows a wave at a time, and halts if too many terminals fail.
+import ./plan { Timing, Update, Wave }
+import ./trial { Sighting, Trial }
+
+pub type Rollout {
+  pub readonly update: Update,
+  pub readonly timing: Timing,
+  pub readonly trials: Map<Text, Trial> = Map(),  // one for each terminal that was told to install
+  pub readonly passed: Size = 0,
+  pub readonly failed: Size = 0,
+
+  // The most terminals that have stood as passed at once, while the rollout wasn't halted. This
+  // chooses the wave, so a plan whose waves were edited still only gets what has been earned.
+  pub readonly credit: Size = 0,
+
+  // No open trial was last heard from before this, so there's seldom a need to search them.
+  oldest_heard: Duration = 0s,
+}
+
+pub fn Rollout.new(update: Update, timing: Timing) -> Rollout { Rollout { update, timing } }
+
+pub fn Rollout.wave_index(self) -> Size {
+  @update.waves.find_last_where(wave => wave.after_passed <= @credit)
+    else panic("the first wave needs no passes")
+}
+
+pub fn Rollout.wave(self) -> Wave { @update.waves[@wave_index()] }
+
+pub fn Rollout.is_halted(self) -> Bool { @failed > @wave().max_failures }
+
+// A terminal keeps its place in the wave, even if it fails.
+pub fn Rollout.has_room_for(self, id: Str) -> Bool {
+  size = @wave().size else return true
+  @trials.has(id) or @trials.size < size
+}
+
+pub fn Rollout.start_trial(edit self, id: Str, now: Duration) {
+  require not @is_halted() and @has_room_for(id)
+
+  if edit @trials.get(id) is some(trial) {
+    trial.try_again()
+  } else {
+    @trials[id] = Trial.new(now)
+    @oldest_heard = min(@oldest_heard, now)
+  }
+}
+
+pub fn Rollout.observe(edit self, id: Str, sighting: Sighting, now: Duration) {
+  edit trial = @trials.get(id) else return
+  (had_passed, had_failed) = (trial.has_passed(), trial.has_failed())
+  trial.observe(sighting, @timing, now)
+  @oldest_heard = min(@oldest_heard, now)
+
+  if trial.has_passed() and not had_passed { @passed += 1 }
+  if had_passed and not trial.has_passed() { @passed -= 1 }
+  if trial.has_failed() and not had_failed { @failed += 1 }
+  if not @is_halted() { @credit = max(@credit, @passed) }
+}
+
+// Fails the terminals that have been silent for too long, and returns them.
+pub fn Rollout.expire(edit self, now: Duration) -> List<Text> {
+  if now - @oldest_heard <= @timing.silence_limit { return [] }
+
+  var silent = List<Text>(), oldest_heard = now
+  for id, edit trial in @trials {
+    if trial.is_overdue(@timing, now) {
+      trial.fail_for_silence()
+      @failed += 1
+      silent.push(id)
+    } else if trial.is_open() {
+      oldest_heard = min(oldest_heard, trial.heard)
+    }
+  }
+
+  @oldest_heard = oldest_heard
+  silent
+}
