@@ -1,5 +1,7 @@
 // The plan and the check-ins that the tests start from.
+import time
 import ./fleet { CheckIn }
+import ./gate { Now }
 import ./plan { Plan }
 
 pub const example_json: [u8] = embed "../example/plan.json"
@@ -28,4 +30,14 @@ pub fn ready(terminal: Str, shop: Str = "airport") -> CheckIn {
 
 pub fn updated(terminal: Str, shop: Str = "airport") -> CheckIn {
   CheckIn { ..idle(terminal, shop), version: "2.0" }
+}
+
+// It's midnight in London, so the bakery is closed and quiet. The airport is always open and quiet.
+pub fn midnight() -> Moment { time.parse("2027-01-07T00:00:00Z") else panic("a bad time") }
+
+pub fn after(uptime: Duration) -> Now { Now { uptime, wall: midnight() + uptime } }
+
+// The example plan, with one part of its text replaced.
+pub fn plan_with(part: Str, replacement: Str) -> Plan {
+  plan.parse(example_json.replace(part, replacement)) catch e { panic("{e.message}") }
 }

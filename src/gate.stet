@@ -1,0 +1,159 @@
+// Decides what each terminal may do. It uses no ports, and is told the time.
+import ./fleet { CheckIn, Fleet, Terminal }
+import ./plan { Plan, Shop }
+import ./reason { Reason }
+import ./rollout { Rollout }
+import ./slots { Slots }
+import ./trial { Sighting }
+
+// Waits are measured by `uptime`. Only shops' hours and the answers use `wall`.
+pub data Now { uptime: Duration, wall: Moment }
+
+pub type Decision = download | install | wait(Reason)
+
+// The terminal has to be done by `until`, or else not start.
+pub data Permission { version: Text, until: Moment }
+pub type Answer = download(Permission) | install(Permission) | wait(Reason)
+
+pub type Gate {
+  pub readonly plan: Plan,
+  pub readonly now: Now,
+  pub readonly fleet: Fleet,
+  pub readonly slots: Slots,
+  pub readonly rollouts: Map<Text, Rollout>,  // by model
+}
+
+pub fn Gate.new(plan: Plan, wall: Moment) -> Gate {
+  var rollouts = Map<Text, Rollout>()
+  for model, update in plan.updates { rollouts[model] = Rollout.new(update, plan.timing) }
+
+  Gate {
+    plan,
+    now: Now { uptime: 0s, wall },
+    fleet: Fleet.new(),
+    slots: Slots.new(plan.download_slots, plan.timing.download_time),
+    rollouts,
+  }
+}
+
+// Moves to a later time, and returns the terminals that have lost a slot or failed by then.
+pub fn Gate.advance(edit self, now: Now) -> List<Text> {
+  @now = now
+  var changed = @slots.expire(now.uptime)
+  for _, edit rollout in @rollouts { changed.append(rollout.expire(now.uptime)) }
+  changed
+}
+
+pub fn Gate.answer(edit self, check_in: CheckIn) -> Answer {
+  @hear(check_in)
+  match @decide(check_in.terminal) {
+    :download => :download(@allow_download(check_in.terminal, check_in.model))
+    :install => :install(@allow_install(check_in.terminal, check_in.model))
+    :wait(reason) => :wait(reason)
+  }
+}
+
+fn Gate.hear(edit self, check_in: CheckIn) {
+  id = check_in.terminal
+  @fleet.hear(check_in, @plan, @now.uptime)
+
+  edit rollout = @rollouts.get(check_in.model) else return
+  version = rollout.update.version
+  if check_in.downloaded == version or check_in.version == version { @slots.release(id) }
+
+  sighting: Sighting = if @fleet.terminals[id].installing_since is not none {
+    :still_installing
+  } else if not check_in.healthy {
+    :unhealthy
+  } else if check_in.version == version {
+    :healthy
+  } else {
+    :old_version
+  }
+
+  rollout.observe(id, sighting, @now.uptime)
+}
+
+fn Gate.allow_download(edit self, id: Str, model: Str) -> Permission {
+  time_left = @slots.hold(id, @now.uptime) - @now.uptime
+  Permission { version: @rollouts[model].update.version, until: @now.wall + time_left }
+}
+
+fn Gate.allow_install(edit self, id: Str, model: Str) -> Permission {
+  edit rollout = @rollouts[model]
+  rollout.start_trial(id, @now.uptime)
+  @fleet.start_install(id, rollout.update.version, @now.uptime)
+  Permission { version: rollout.update.version, until: @now.wall + @plan.timing.install_time }
+}
+
+// What a known terminal may do now, going by its latest check-in. Reports ask this too.
+pub fn Gate.decide(self, id: Str) -> Decision {
+  terminal = @fleet.terminals[id]
+  rollout = @rollouts.get(terminal.model) else return :wait(:no_update)
+  if progress(id, terminal, rollout) is some(reason) { return :wait(reason) }
+  if rollout.is_halted() { return :wait(:halted) }
+
+  shop = @plan.shops.get(terminal.shop) else return :wait(:unknown_shop)
+  reading = terminal.fresh_reading(@plan, @now.uptime) else return :wait(:offline)
+
+  // A terminal that an earlier update broke still needs to get the fix.
+  if not reading.is_healthy and terminal.given_version != terminal.version {
+    return :wait(:unhealthy)
+  }
+
+  // A place in the wave is only taken at the install. If a download took it, terminals that can
+  // never install could fill the wave.
+  if not rollout.has_room_for(id) { return :wait(:wave_full) }
+  if reading.battery < @plan.min_battery { return :wait(:low_battery) }
+  if reading.downloaded != rollout.update.version { return @decide_download(id) }
+
+  if reading.unsent_sales > 0 { return :wait(:unsent_sales) }
+  if not shop.stays_quiet(@now.wall, @plan.timing.install_time) {
+    return :wait(:outside_quiet_hours)
+  }
+
+  if reading.is_healthy and @why_shop_needs(id, shop) is some(reason) { return :wait(reason) }
+
+  :install
+}
+
+// How far the terminal has got, or none if it still needs the update.
+fn progress(id: Str, terminal: Terminal, rollout: Rollout) -> Reason? {
+  stage = rollout.trials.get(id)?.stage
+  if stage is some(:failed(_)) {
+    :failed
+  } else if terminal.installing_since is not none {
+    :installing
+  } else if stage is some(:observing) {
+    :observing
+  } else if terminal.version == rollout.update.version {
+    :up_to_date
+  } else {
+    none
+  }
+}
+
+fn Gate.decide_download(self, id: Str) -> Decision {
+  if @slots.is_resting(id) { return :wait(:download_timed_out) }
+  if @slots.has_room_for(id) { :download } else { :wait(:no_download_slot) }
+}
+
+// Why the shop can't spare this terminal, or none if it can.
+fn Gate.why_shop_needs(self, id: Str, shop: Shop) -> Reason? {
+  if @fleet.has_working_neighbor(id, @plan, @now.uptime) { return none }
+  if not shop.stays_closed(@now.wall, @plan.timing.install_time) { return :last_working_terminal }
+
+  // Otherwise a bad update could take all of a closed shop's terminals in one night.
+  if @fleet.has_neighbor(id, (other, neighbor) => @is_unproven(other, neighbor)) {
+    return :neighbor_not_back
+  }
+
+  none
+}
+
+// Whether the terminal is installing, or was given this update and hasn't passed.
+fn Gate.is_unproven(self, id: Str, terminal: Terminal) -> Bool {
+  if terminal.is_installing(@plan, @now.uptime) { return true }
+  rollout = @rollouts.get(terminal.model) else return false
+  rollout.trials.get(id) is some(trial) and not trial.has_passed()
+}

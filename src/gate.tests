@@ -1,0 +1,113 @@
+import ./samples { after, example_plan, idle, midnight, plan_with, ready, updated }
+
+fn new_gate() -> Gate { Gate.new(example_plan(), midnight()) }
+
+// Sends the check-ins at this time, and returns each answer's action or its reason to wait.
+fn Gate.ask(edit self, uptime: Duration, check_ins: [CheckIn]) -> Text {
+  _ = @advance(after(uptime))
+  var words = List<Text>()
+  for check_in in check_ins {
+    words.push(match @answer(check_in) {
+      :download(_) => "download"
+      :install(_) => "install"
+      :wait(reason) => reason.name
+    })
+  }
+
+  words.join(" ")
+}
+
+test "a terminal downloads, installs, is observed and is done" {
+  var gate = new_gate()
+  expect gate.answer(idle("a", "bakery"))
+    == :download(Permission { version: "2.0", until: midnight() + 30m })
+  _ = gate.advance(after(10m))
+  expect gate.answer(idle("a", "bakery"))
+    == :download(Permission { version: "2.0", until: midnight() + 30m })
+  expect gate.answer(ready("a", "bakery"))
+    == :install(Permission { version: "2.0", until: midnight() + 25m })
+  expect gate.ask(11m, [ready("a", "bakery")]) == "installing"
+  for step in 0..24 {
+    expect gate.ask(20m + 5m * step, [updated("a", "bakery")]) == "observing"
+  }
+
+  expect gate.ask(140m, [updated("a", "bakery")]) == "up_to_date"
+}
+
+test "each thing that's wrong with a terminal holds it back" {
+  fine = ready("a", "bakery")
+  (check_in, expected) = each(
+    (CheckIn { ..fine, unsent_sales: 1 }, "unsent_sales"),
+    (CheckIn { ..fine, battery: 39 }, "low_battery"),
+    (CheckIn { ..fine, battery: 40 }, "install"),
+    (CheckIn { ..fine, healthy: false }, "unhealthy"),
+    (CheckIn { ..fine, downloaded: "1.9" }, "download"),
+    (CheckIn { ..fine, shop: "moon" }, "unknown_shop"),
+    (CheckIn { ..fine, model: "V200" }, "no_update"),
+  )
+  var gate = new_gate()
+  expect gate.ask(0s, [check_in]) == expected
+}
+
+test "downloads wait for a slot" {
+  var gate = new_gate()
+  expect gate.ask(0s, [idle("a"), idle("b"), idle("c")]) == "download download no_download_slot"
+  expect gate.ask(1m, [ready("a"), idle("c")]) == "install download"
+  expect gate.ask(30m, [idle("b"), idle("d")]) == "download_timed_out download"
+}
+
+test "the whole install has to fit in the quiet hours" {
+  (uptime, expected) = each(
+    (4h + 44m, "install"),
+    (4h + 46m, "outside_quiet_hours"),
+    (22h - 1s, "outside_quiet_hours"),
+    (22h, "install"),
+  )
+  var gate = new_gate()
+  expect gate.ask(uptime, [ready("a", "bakery")]) == expected
+}
+
+test "an open shop's terminals take turns" {
+  var gate = new_gate()
+  expect gate.ask(0s, [ready("a"), ready("b"), ready("a")])
+    == "last_working_terminal install last_working_terminal"
+  expect gate.ask(1m, [ready("b"), ready("a")]) == "installing last_working_terminal"
+  expect gate.ask(9m, [updated("b"), ready("a")]) == "observing install"
+}
+
+test "a shop that's about to open keeps its only terminal" {
+  (uptime, expected) = each((6h + 44m, "install"), (6h + 46m, "last_working_terminal"))
+  var gate = Gate.new(plan_with("22:00-05:00", "22:00-09:00"), midnight())
+  expect gate.ask(uptime, [ready("a", "bakery")]) == expected
+}
+
+test "a bad update can't take both of a closed shop's terminals" {
+  var gate = new_gate()
+  expect gate.ask(0s, [ready("a", "bakery"), ready("b", "bakery")]) == "install neighbor_not_back"
+  expect gate.ask(2h, [ready("b", "bakery")]) == "neighbor_not_back"
+}
+
+test "a terminal has until its permission ends to come back healthy" {
+  var gate = new_gate()
+  broken = CheckIn { ..updated("a", "bakery"), healthy: false }
+  expect gate.ask(0s, [ready("a", "bakery")]) == "install"
+  expect gate.ask(14m, [broken]) == "installing"
+  expect gate.ask(15m, [broken]) == "failed"
+}
+
+test "a terminal that didn't install is told once more, if it has no unsent sales by then" {
+  var gate = new_gate()
+  again = ready("a", "bakery")
+  expect gate.ask(0s, [again]) == "install"
+  expect gate.ask(15m, [CheckIn { ..again, unsent_sales: 2 }, again]) == "unsent_sales install"
+  expect gate.ask(30m, [again]) == "failed"
+}
+
+test "silence halts one model, and leaves the other alone" {
+  second_model = `"models": { "V200": { "version": "2.0", "waves": [{ "max_failures": 0 }] },`
+  var gate = Gate.new(plan_with(`"models": {`, second_model), midnight())
+  expect gate.ask(0s, [idle("spare"), ready("a"), ready("b"), ready("c"), ready("d"), idle("e")])
+    == "download install install install wave_full wave_full"
+  expect gate.ask(31m, [ready("d"), idle("e"), CheckIn { ..ready("v"), model: "V200" }])
+    == "halted halted install"
+}
