@@ -1,0 +1,59 @@
+// The lines that the worker reads and writes. Each line of input gets one line of output.
+import json { Json }
+import streams
+import ./fleet { CheckIn }
+import ./gate { Answer }
+
+// A check-in is some 150 bytes. This only stops a stream with no line ends from using up memory.
+const max_line_bytes = 64 * 1024
+
+pub type Request = check_in(CheckIn) | invalid(Text)
+
+// Turns input into requests, however it's cut into chunks.
+pub type Parser { lines: streams.LineReader }
+
+pub fn Parser.new() -> Parser { Parser { lines: streams.LineReader.new(max_line_bytes) } }
+
+// Returns the requests that this chunk completes. A chunk of none is the end of the input.
+pub fn Parser.parse(edit self, take chunk: List<u8>?) -> List<Request> {
+  has_ended = chunk is none
+  var bytes: List<u8> = chunk else []
+  var requests = List<Request>()
+  loop {
+    has_line = @lines.next_from_buffer(edit bytes, has_ended) catch streams.LineTooLong(_) {
+      requests.push(:invalid("the line is longer than {max_line_bytes} bytes"))
+      continue
+    }
+
+    if not has_line { return requests }
+    requests.push(parse_line(@lines.line()))
+  }
+}
+
+fn parse_line(line: [u8]) -> Request {
+  :check_in(json.decode<CheckIn>(line) catch e { return :invalid("{e}") })
+}
+
+data PermitLine is Json { terminal: Text, action: Text, version: Text, until: Moment }
+data WaitLine is Json { terminal: Text, action: Text, reason: Text }
+data RejectionLine is Json { action: Text, error: Text }
+
+pub fn answer_line(terminal: Str, answer: Answer) -> Text {
+  match answer {
+    :download(permission) => json.encode(PermitLine {
+      terminal,
+      action: "download",
+      version: permission.version,
+      until: permission.until,
+    })
+    :install(permission) => json.encode(PermitLine {
+      terminal,
+      action: "install",
+      version: permission.version,
+      until: permission.until,
+    })
+    :wait(reason) => json.encode(WaitLine { terminal, action: "wait", reason: reason.name })
+  }
+}
+
+pub fn rejection_line(error: Str) -> Text { json.encode(RejectionLine { action: "reject", error }) }

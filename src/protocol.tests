@@ -1,0 +1,44 @@
+import ./samples { idle }
+
+const good = `{"terminal":"a","model":"P400","shop":"airport","version":"1.0","battery":90,"unsent_sales":0,"healthy":true}`
+
+test "the chunks that input comes in make no difference" {
+  input = "{good}\r\n\n{good}"
+  cut = each(0..=input.size)
+  var parser = Parser.new()
+  requests = parser.parse(copy input.bytes[..cut])
+    + parser.parse(copy input.bytes[cut..])
+    + parser.parse(none)
+  expect requests is [:check_in(first), :invalid(_), :check_in(last)]
+    and first == idle("a")
+    and last == first
+}
+
+test "a line that's too long is one invalid request" {
+  var parser = Parser.new(), requests = List<Request>()
+  for _ in 0..5 { requests.append(parser.parse(List.filled(50_000, u8('x')))) }
+  requests.append(parser.parse(concat(["\n{good}\n"])))
+  expect requests == [:invalid("the line is longer than 65536 bytes"), :check_in(idle("a"))]
+}
+
+test "a check-in that leaves any doubt is invalid" {
+  (part, replacement) = each(
+    (`"unsent_sales":0,`, ""),
+    (`"unsent_sales":0`, `"unsent_sales":-1`),
+    (`"unsent_sales":0`, `"unsent_sales":null`),
+    (`"unsent_sales":0`, `"unsent_sales":3,"unsent_sales":0`),
+    (`,"healthy":true`, ""),
+    ("90", "101"),
+    (`"a"`, `""`),
+  )
+  expect parse_line(good.replace(part, replacement)) is :invalid(_)
+}
+
+test "newer terminals may send fields that the worker doesn't know" {
+  expect parse_line(good.replace(`"model"`, `"signal":4,"model"`)) == :check_in(idle("a"))
+}
+
+test "any bytes get one request for each line" (bytes: List<u8>) {
+  var parser = Parser.new()
+  expect parser.parse(concat([bytes, "\n"])).size == bytes.count(byte => byte == '\n') + 1
+}

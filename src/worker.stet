@@ -1,0 +1,86 @@
+// Runs the gate as two tasks. The relay reads check-ins and writes answers, and the keeper owns the
+// gate. So silence is still noticed while the input is idle, or while nobody reads the output.
+import io
+import queue
+import tasks
+import ./gate { Gate, Now }
+import ./protocol { Request }
+
+// The longest that the keeper goes without looking at the clock.
+const tick = 1s
+
+// The relay sends one batch, and waits for its answers before it sends the next.
+shared port Batches = queue.Queue<List<Request>> { handle }
+shared port Replies = queue.Queue<Text> { handle }
+
+fn batches(take request: queue.Request<List<Request>>) -> queue.Response<List<Request>> {
+  Batches.handle(request)
+}
+
+fn replies(take request: queue.Request<Text>) -> queue.Response<Text> { Replies.handle(request) }
+
+// Runs until the input ends or the task is canceled. A batch that has been read is still answered.
+pub fn run(take gate: Gate) {
+  var keeper = Keeper { gate, started: Clock.monotonic() }
+  with Batches = queue.Queue<List<Request>>.new(1), Replies = queue.Queue<Text>.new(1) {
+    _ = tasks.all(
+      () => tasks.uncanceled(forever, () => keeper.run()),
+      () => {
+        relay() catch e {
+          queue.close(batches)
+          fail e
+        }
+
+        queue.close(batches)
+      },
+    )
+  }
+}
+
+fn relay() {
+  var parser = protocol.Parser.new()
+  while not tasks.is_canceled() {
+    chunk = io.read_stdin_chunk() catch io.Error { reason: :canceled, .. } { return }
+    has_ended = chunk is none
+    batch = parser.parse(chunk)
+    if not batch.is_empty() { tasks.uncanceled(forever, () => exchange(batch)) }
+    if has_ended { return }
+  }
+}
+
+fn exchange(batch: List<Request>) {
+  if not queue.put(batches, batch) { panic("only the relay closes this queue") }
+
+  if queue.pop(replies) is :ok(lines) { io.write_stdout(lines) }
+}
+
+type Keeper { gate: Gate, started: MonotonicTime }
+
+fn Keeper.run(edit self) {
+  loop {
+    match tasks.limit_waits(tick, () => queue.pop(batches)) {
+      :ok(batch) => if not queue.put(replies, @handle(batch)) {
+        panic("only the keeper closes this queue")
+      }
+      :not_yet => _ = @handle([])
+      :done => return
+    }
+  }
+}
+
+// Catches up with the clock, and returns a line for each request.
+fn Keeper.handle(edit self, batch: [Request]) -> Text {
+  _ = @gate.advance(Now { uptime: Clock.monotonic() - @started, wall: Clock.now() })
+
+  var lines = ""
+  for request in batch {
+    lines.add(match request {
+      :check_in(check_in) => protocol.answer_line(check_in.terminal, @gate.answer(check_in))
+      :invalid(error) => protocol.rejection_line(error)
+    })
+
+    lines.push('\n')
+  }
+
+  lines
+}
