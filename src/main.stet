@@ -1,6 +1,7 @@
-// update-gate PLAN
+// update-gate PLAN [--report-every DURATION]
 //
-// Reads terminals' check-ins from standard input, and answers each on standard output.
+// Reads terminals' check-ins from standard input, and answers each on standard output. Progress
+// reports go to standard error.
 import cli
 import io
 import sockets
@@ -11,10 +12,13 @@ import ./worker
 
 // Answers payment terminals' check-ins with permission to update, or a reason to wait.
 data Options {
-  plan: cli.File,  // the limits, the shops and each model's waves, as JSON
+  plan: cli.File,               // the limits, the shops and each model's waves, as JSON
+  report_every: Interval = 1m,  // how often to report progress
 }
 
-Options is cli.Cli { plan as "PLAN" }
+Options is cli.Cli { plan as "PLAN", report_every as "--report-every DURATION" }
+
+type Interval = Duration where it >= 1s, "must be at least 1s"
 
 // How long a signal waits for the last answers to be read.
 const grace = 10s
@@ -29,7 +33,11 @@ fn main() -> u8 {
   rules = plan.parse(plan_json) catch e { return report_error(2, "invalid plan: {e.message}") }
   gate = Gate.new(rules, Clock.now())
 
-  _ = sockets.until_signal([:term, :int], grace, () => worker.run(gate)) catch e {
+  _ = sockets.until_signal(
+    [:term, :int],
+    grace,
+    () => worker.run(gate, options.report_every),
+  ) catch e {
     return report_error(1, "{e}")
   }
 

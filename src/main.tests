@@ -87,3 +87,19 @@ test "it doesn't start without a good plan" with scenarios {
     expect result.exit_code == 2 and result.stderr.starts_with("update-gate: invalid plan: ")
   })
 }
+
+test "progress is reported at each interval, at a halt and at the end, with no input"
+    with scenarios {
+  with_tool(() => {
+    process = start_command("{command} --report-every 12m")
+    expect ask(process, [idle("spare"), ready("a"), ready("b")]) == "download install install"
+    for _ in 0..29 { wait(1m) }
+    expect process.stderr().count("Progress at") == 2 and not process.stderr().contains("HALTED")
+
+    wait(2m)
+    expect process.stderr().count("Progress at") == 3 and process.stderr().contains("HALTED")
+
+    process.close_input()
+    expect process.wait_for_exit(1s) == 0 and process.stderr().count("Progress at") == 4
+  })
+}

@@ -5,7 +5,13 @@ import ./plan { Timing }
 // have reached it.
 const max_tries = 2
 
-pub type Failure = silent | unhealthy | not_installed | reverted
+pub table Failure | explanation: Str {
+  silent          | "it went silent after it was told to install"
+  unhealthy       | "it was unhealthy after it was told to install"
+  not_installed   | "it stayed on its old version through both tries"
+  reverted        | "it left the new version"
+}
+
 pub type Stage = installing | observing | passed | failed(Failure)
 
 // What a check-in shows about the update.

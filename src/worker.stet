@@ -1,10 +1,12 @@
 // Runs the gate as two tasks. The relay reads check-ins and writes answers, and the keeper owns the
-// gate. So silence is still noticed while the input is idle, or while nobody reads the output.
+// gate. So silence is still noticed, and progress still reported, while the input is idle or nobody
+// reads the answers.
 import io
 import queue
 import tasks
 import ./gate { Gate, Now }
 import ./protocol { Request }
+import ./report
 
 // The longest that the keeper goes without looking at the clock.
 const tick = 1s
@@ -20,8 +22,8 @@ fn batches(take request: queue.Request<List<Request>>) -> queue.Response<List<Re
 fn replies(take request: queue.Request<Text>) -> queue.Response<Text> { Replies.handle(request) }
 
 // Runs until the input ends or the task is canceled. A batch that has been read is still answered.
-pub fn run(take gate: Gate) {
-  var keeper = Keeper { gate, started: Clock.monotonic() }
+pub fn run(take gate: Gate, report_every: Duration) {
+  var keeper = Keeper { gate, started: Clock.monotonic(), report_every }
   with Batches = queue.Queue<List<Request>>.new(1), Replies = queue.Queue<Text>.new(1) {
     _ = tasks.all(
       () => tasks.uncanceled(forever, () => keeper.run()),
@@ -54,18 +56,27 @@ fn exchange(batch: List<Request>) {
   if queue.pop(replies) is :ok(lines) { io.write_stdout(lines) }
 }
 
-type Keeper { gate: Gate, started: MonotonicTime }
+type Keeper { gate: Gate, started: MonotonicTime, report_every: Duration }
 
 fn Keeper.run(edit self) {
+  var next_report = @report_every, reported = report.milestones(@gate)
   loop {
     match tasks.limit_waits(tick, () => queue.pop(batches)) {
       :ok(batch) => if not queue.put(replies, @handle(batch)) {
         panic("only the keeper closes this queue")
       }
       :not_yet => _ = @handle([])
-      :done => return
+      :done => break
+    }
+
+    milestones = report.milestones(@gate)
+    if @gate.now.uptime >= next_report or milestones != reported {
+      io.print_error(report.progress(@gate))
+      (next_report, reported) = (@gate.now.uptime + @report_every, milestones)
     }
   }
+
+  io.print_error(report.progress(@gate))
 }
 
 // Catches up with the clock, and returns a line for each request.
