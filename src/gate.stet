@@ -1,10 +1,11 @@
 // Decides what each terminal may do. It uses no ports, and is told the time.
 import ./fleet { CheckIn, Fleet, Terminal }
-import ./plan { Plan, Shop }
+import ./plan { Plan, Shop, Timing, Update }
 import ./reason { Reason }
+import ./records { Records, RolloutRecord, TerminalRecord, TrialRecord }
 import ./rollout { Rollout }
 import ./slots { Slots }
-import ./trial { Sighting }
+import ./trial { Sighting, Trial }
 
 // Waits are measured by `uptime`. Only shops' hours and the answers use `wall`.
 pub data Now { uptime: Duration, wall: Moment }
@@ -23,16 +24,82 @@ pub type Gate {
   pub readonly rollouts: Map<Text, Rollout>,  // by model
 }
 
-pub fn Gate.new(plan: Plan, wall: Moment) -> Gate {
+pub fn Gate.new(plan: Plan, wall: Moment, saved: Records = Records {}) -> Gate {
+  var fleet = Fleet.new(), slot_holders = List<Text>()
+  for id, record in saved.terminals {
+    fleet.put(id, Terminal {
+      model: record.model,
+      shop: record.shop,
+      version: record.version,
+      given_version: record.given_version,
+      installing_since: if record.is_installing { 0s } else { none },
+    })
+
+    if record.has_slot { slot_holders.push(id) }
+  }
+
   var rollouts = Map<Text, Rollout>()
-  for model, update in plan.updates { rollouts[model] = Rollout.new(update, plan.timing) }
+  for model, update in plan.updates {
+    rollouts[model] = resume_rollout(model, update, plan.timing, saved)
+  }
 
   Gate {
     plan,
     now: Now { uptime: 0s, wall },
-    fleet: Fleet.new(),
-    slots: Slots.new(plan.download_slots, plan.timing.download_time),
+    fleet,
+    slots: Slots.new(plan.download_slots, plan.timing.download_time, slot_holders),
     rollouts,
+  }
+}
+
+// What was learned about one version says nothing of another, so that starts from the first wave.
+fn resume_rollout(model: Str, update: Update, timing: Timing, saved: Records) -> Rollout {
+  earlier = saved.rollouts.get(model) else return Rollout.new(update, timing)
+  if earlier.version != update.version { return Rollout.new(update, timing) }
+
+  var trials = Map<Text, Trial>()
+  for id, terminal in saved.terminals {
+    if terminal.trials.get(model) is some(record) {
+      trials[id] = Trial.restore(record.stage, record.tries)
+    }
+  }
+
+  Rollout.restore(update, timing, earlier.credit, trials)
+}
+
+// The records of these terminals, and of every rollout.
+pub fn Gate.records_of(self, ids: [Text]) -> Records {
+  var records = Records {}
+  for model, rollout in @rollouts {
+    records.rollouts[model] = RolloutRecord {
+      version: rollout.update.version,
+      credit: rollout.credit,
+    }
+  }
+
+  for id in ids { records.terminals[id] = @terminal_record(id) }
+  records
+}
+
+pub fn Gate.all_records(self) -> Records { @records_of(@fleet.terminals.keys()) }
+
+fn Gate.terminal_record(self, id: Str) -> TerminalRecord {
+  var trials = Map<Text, TrialRecord>()
+  for model, rollout in @rollouts {
+    if rollout.trials.get(id) is some(trial) {
+      trials[model] = TrialRecord { stage: trial.stage, tries: trial.tries }
+    }
+  }
+
+  terminal = @fleet.terminals[id]
+  TerminalRecord {
+    model: terminal.model,
+    shop: terminal.shop,
+    version: terminal.version,
+    given_version: terminal.given_version,
+    is_installing: terminal.installing_since is not none,
+    has_slot: @slots.holders.has(id),
+    trials,
   }
 }
 

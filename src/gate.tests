@@ -111,3 +111,65 @@ test "silence halts one model, and leaves the other alone" {
   expect gate.ask(31m, [ready("d"), idle("e"), CheckIn { ..ready("v"), model: "V200" }])
     == "halted halted install"
 }
+
+fn Gate.restarted(self, plan: Plan = example_plan()) -> Gate {
+  Gate.new(plan, midnight(), @all_records())
+}
+
+test "after a restart, slots are still held and an installing terminal is still out" {
+  var gate = new_gate()
+  expect gate.ask(0s, [idle("x", "bakery"), idle("y", "bakery"), ready("a"), ready("b")])
+    == "download download last_working_terminal install"
+
+  gate = gate.restarted()
+  expect gate.ask(0s, [idle("z", "bakery"), ready("b"), ready("a")])
+    == "no_download_slot installing last_working_terminal"
+}
+
+test "after a restart, a neighbor only counts once it has checked in again" {
+  var gate = new_gate()
+  expect gate.ask(0s, [idle("spare")]) == "download"
+
+  gate = gate.restarted()
+  expect gate.ask(0s, [ready("a"), idle("spare"), ready("a")])
+    == "last_working_terminal download install"
+}
+
+test "a restart begins an observation again" {
+  var gate = new_gate()
+  expect gate.ask(0s, [ready("a", "bakery")]) == "install"
+  for step in 0..24 {
+    expect gate.ask(5m * step, [updated("a", "bakery")]) == "observing"
+  }
+
+  gate = gate.restarted()
+  for step in 1..25 {
+    expect gate.ask(5m * step, [updated("a", "bakery")]) == "observing"
+  }
+
+  expect gate.ask(125m, [updated("a", "bakery")]) == "up_to_date"
+}
+
+fn halted_gate() -> Gate {
+  var gate = new_gate()
+  expect gate.ask(0s, [idle("spare"), ready("a"), ready("b")]) == "download install install"
+  expect gate.ask(31m, [ready("c")]) == "halted"
+  gate
+}
+
+test "a halt outlasts a restart, unless the plan allows more failures" {
+  var gate = halted_gate().restarted()
+  expect gate.ask(0s, [idle("c"), updated("a")]) == "halted failed"
+
+  gate = gate.restarted(plan_with(`"size": 3, "max_failures": 1`, `"size": 4, "max_failures": 2`))
+  expect gate.ask(0s, [idle("c"), updated("a")]) == "download failed"
+}
+
+test "a new version starts afresh, and reaches a terminal that the last one broke" {
+  var gate = halted_gate()
+  broken = CheckIn { ..updated("a"), healthy: false, downloaded: "2.1" }
+  expect gate.ask(32m, [broken]) == "failed"
+
+  gate = gate.restarted(plan_with(`"2.0"`, `"2.1"`))
+  expect gate.ask(0s, [broken]) == "install"
+}

@@ -19,6 +19,17 @@ pub type Rollout {
 
 pub fn Rollout.new(update: Update, timing: Timing) -> Rollout { Rollout { update, timing } }
 
+pub fn Rollout.restore(
+  update: Update,
+  timing: Timing,
+  credit: Size,
+  take trials: Map<Text, Trial>,
+) -> Rollout {
+  passed = trials.count((_, trial) => trial.has_passed())
+  failed = trials.count((_, trial) => trial.has_failed())
+  Rollout { update, timing, trials, passed, failed, credit }
+}
+
 pub fn Rollout.wave_index(self) -> Size {
   @update.waves.find_last_where(wave => wave.after_passed <= @credit)
     else panic("the first wave needs no passes")

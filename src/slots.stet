@@ -11,7 +11,11 @@ pub type Slots {
   resting: Map<Text, Duration> = Map(),
 }
 
-pub fn Slots.new(limit: Size, download_time: Duration) -> Slots { Slots { limit, download_time } }
+// `holders` are downloading from before a restart. They keep their slots, even if there are now
+// fewer to give.
+pub fn Slots.new(limit: Size, download_time: Duration, holders: [Text] = []) -> Slots {
+  Slots { limit, download_time, holders: Map.of(holders, id => (id, download_time)) }
+}
 
 pub fn Slots.is_resting(self, id: Str) -> Bool { @resting.has(id) }
 

@@ -31,6 +31,8 @@ pub type Trial {
 
 pub fn Trial.new(now: Duration) -> Trial { Trial { stage: :installing, tries: 1, heard: now } }
 
+pub fn Trial.restore(stage: Stage, tries: Size) -> Trial { Trial { stage, tries, heard: 0s } }
+
 pub fn Trial.has_passed(self) -> Bool { @stage is :passed }
 pub fn Trial.has_failed(self) -> Bool { @stage is :failed(_) }
 pub fn Trial.is_open(self) -> Bool { @stage is :installing | :observing }

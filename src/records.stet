@@ -1,0 +1,26 @@
+// What has to outlast a restart. It has no times in it. Nobody watches the terminals while the
+// worker is down, so that time counts neither as healthy nor as silent, and every wait starts
+// again.
+import json { Json }
+import ./trial { Stage }
+
+pub data TrialRecord { stage: Stage, tries: Size }
+
+pub data TerminalRecord {
+  model: Text,
+  shop: Text,
+  version: Text,
+  given_version: Text?,
+  is_installing: Bool,
+  has_slot: Bool,
+  trials: Map<Text, TrialRecord>,  // by model, since an id may be reused for other hardware
+}
+
+pub data RolloutRecord { version: Text, credit: Size }
+
+pub data Records {
+  rollouts: Map<Text, RolloutRecord> = Map(),
+  terminals: Map<Text, TerminalRecord> = Map(),
+}
+
+pub Records is Json { is_saved = true }
