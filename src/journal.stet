@@ -1,0 +1,95 @@
+// Keeps the records on disk, in the file `journal` in the state folder.
+//
+// Each line is a checksum, a space and some Records as JSON. The first line has all of them, and is
+// only ever saved whole. Each later one has those that a batch changed. Their checksums start from
+// the first line's, so that what's left on the disk of an older journal can't pass for one.
+import crc
+import io
+import json
+import ./records { Records }
+
+// The journal is rewritten once its changes outgrow both this and its first line.
+const min_rewrite_bytes = 4096
+
+pub data Damaged { line_number: Int }
+
+Damaged is Shown {
+  fn text(self) -> LogLine { "the journal is damaged at line {@line_number}" }
+}
+
+pub type Journal { path: Path, file: io.File, records: Records, seed: u32, room_left: Int }
+
+// Returns no records if there's no journal yet.
+pub fn load(folder: Path) -> Records {
+  parse(io.read("{folder}/journal") catch io.Error { reason: :missing, .. } { return Records {} })
+}
+
+// Replaces the journal with one that has just these records.
+pub fn Journal.create(folder: Path, take records: Records) -> Journal {
+  write_whole("{folder}/journal", records)
+}
+
+fn write_whole(path: Path, take records: Records) -> Journal {
+  body = json.encode(records)
+  io.save(path, line_for(body, 0))
+  Journal {
+    path,
+    file: io.open_to_write(path),
+    records,
+    seed: crc.crc32(0, body),
+    room_left: max(body.size, min_rewrite_bytes),
+  }
+}
+
+// Saves those of the records that have changed, and returns once they'd survive a power cut. Most
+// check-ins change nothing, and cost no write. After a failure, the Journal mustn't be used again.
+pub fn Journal.save(edit self, take latest: Records) {
+  latest.rollouts.retain((model, record) => @records.rollouts.get(model) != record)
+  latest.terminals.retain((id, record) => @records.terminals.get(id) != record)
+  if latest.rollouts.is_empty() and latest.terminals.is_empty() { return }
+
+  line = line_for(json.encode(latest), @seed)
+  merge(edit @records, latest)
+  if line.size > @room_left {
+    self = write_whole(@path, replace(edit @records, Records {}))
+    return
+  }
+
+  @file.add(line)
+  @file.sync()
+  @room_left -= line.size
+}
+
+fn merge(edit records: Records, changes: Records) {
+  for model, record in changes.rollouts { records.rollouts[model] = record }
+  for id, record in changes.terminals { records.terminals[id] = record }
+}
+
+fn checksum(body: [u8], seed: u32) -> Text { Int(crc.crc32(seed, body)).hex(8) }
+
+fn line_for(body: Str, seed: u32) -> Text { "{checksum(body, seed)} {body}\n" }
+
+fn checked_body(line: [u8], seed: u32) -> [u8]? {
+  (stated, some(body)) = line.cut(' ') else return none
+  if stated == checksum(body, seed).bytes { body } else { none }
+}
+
+// Bad lines at the end are a write that a crash cut short, whose answers were never sent. A bad
+// line anywhere else is damage, and carrying on could forget a permission or a failure.
+fn parse(contents: [u8]) -> Records {
+  var records = Records {}, seed = u32(0), first_bad_line: Int? = none
+  for index, line in contents.split('\n').list() {
+    line_number = index + 1
+    body = checked_body(line, seed) else {
+      if index == 0 { fail Damaged { line_number } }
+      first_bad_line = first_bad_line else line_number
+      continue
+    }
+
+    if first_bad_line is some(bad) { fail Damaged { line_number: bad } }
+    if index == 0 { seed = crc.crc32(0, body) }
+    merge(edit records, json.decode<Records>(body) catch _ { fail Damaged { line_number } })
+  }
+
+  records
+}

@@ -1,0 +1,62 @@
+import system { FakeDisk }
+import ./records { RolloutRecord }
+
+with Fs, Disk, FileInfo, FileControl = FakeDisk.new()
+
+fn credit(count: Size, model: Str = "P400") -> Records {
+  var records = Records {}
+  records.rollouts[model] = RolloutRecord { version: "2.0", credit: count }
+  records
+}
+
+fn journal_of_three_lines() -> List<u8> {
+  var journal = Journal.create(".", credit(1))
+  journal.save(credit(2))
+  journal.save(credit(3))
+  io.read("journal")
+}
+
+test "a missing journal has no records, but an empty one is damaged" {
+  expect load(".") == Records {}
+  io.save("journal", "")
+  expect load(".") fails Damaged { line_number: 1 }
+}
+
+test "records that haven't changed aren't written" {
+  var journal = Journal.create(".", credit(1))
+  before = io.read("journal")
+  journal.save(credit(1))
+  expect io.read("journal") == before
+}
+
+test "the journal stays small, and loses nothing when it's rewritten" {
+  var journal = Journal.create(".", credit(7, "V200"))
+  for count in 0..200 {
+    journal.save(credit(count))
+    loaded = load(".")
+    expect loaded.rollouts["P400"].credit == count and loaded.rollouts["V200"].credit == 7
+    expect io.read("journal").size < 4400
+  }
+}
+
+test "a last line that was cut short is dropped" {
+  contents = journal_of_three_lines()
+  expect parse(contents) == credit(3)
+  for lost in 2..70 {
+    expect parse(contents[..contents.size - lost]) == credit(2)
+    expect parse(concat([contents[..contents.size - lost], "\0\0\n\0"])) == credit(2)
+  }
+}
+
+test "a line from an older journal is ignored" {
+  older = journal_of_three_lines()
+  _ = Journal.create(".", credit(9))
+  expect parse(concat([io.read("journal"), older.split('\n').get(1) else panic("a line"), "\n"]))
+    == credit(9)
+}
+
+test "damage before the last line is refused" {
+  contents = journal_of_three_lines()
+  expect parse(contents.replace(`"credit":1`, `"credit":5`)) fails Damaged { line_number: 1 }
+  expect parse(contents.replace(`"credit":2`, `"credit":5`)) fails Damaged { line_number: 2 }
+}
