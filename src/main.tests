@@ -6,7 +6,7 @@ import server/scenarios {
 import ./fleet { CheckIn }
 import ./samples { example_json, idle, ready, updated }
 
-const command = "plan.json"
+const command = "plan.json state"
 
 fn with_tool(scene: fn()) {
   scenarios.run(main, autostart: false, files: [("plan.json", example_json)], scene)
@@ -101,5 +101,61 @@ test "progress is reported at each interval, at a halt and at the end, with no i
 
     process.close_input()
     expect process.wait_for_exit(1s) == 0 and process.stderr().count("Progress at") == 4
+  })
+}
+
+test "a second worker on the same folder is refused" with scenarios {
+  with_tool(() => {
+    process = start_command(command)
+    expect ask(process, [idle("a")]) == "download"
+    expect run_command(command, input: input_for([idle("b")])) == CommandResult {
+      exit_code: 2,
+      stderr: "update-gate: another worker is using that folder\n",
+    }
+  })
+}
+
+test "it doesn't start on a damaged journal" with scenarios {
+  with_tool(() => {
+    expect run_command(command).exit_code == 0
+    write_file("state/journal", "rubbish\n")
+    expect run_command(command)
+      == CommandResult { exit_code: 2, stderr: "update-gate: the journal is damaged at line 1\n" }
+  })
+}
+
+test "a halt that came with no check-in survives a power cut" with scenarios {
+  with_tool(() => {
+    process = start_command(command)
+    expect ask(process, [idle("spare"), ready("a"), ready("b")]) == "download install install"
+    wait(31m)
+    scenarios.power_loss()
+    expect ask(start_command(command), [ready("c")]) == "halted"
+  })
+}
+
+test "a permission that can't be saved isn't given" with scenarios {
+  with_tool(() => {
+    process = start_command(command)
+    expect ask(process, [ready("a")]) == "last_working_terminal"
+    scenarios.set_disk_fault(:error)
+    process.type_text(input_for([ready("b")]))
+    expect process.wait_for_exit(1m) == 1 and process.stdout().lines().size == 1
+    scenarios.set_disk_fault(:ok)
+  })
+}
+
+test "whatever fails, a permission that was given is remembered" with scenarios {
+  with_tool(() => {
+    first = input_for([idle("x", "bakery"), idle("y", "bakery"), ready("a"), ready("b")])
+    output = simulate(() => run_command(command, input: first).stdout)
+    scenarios.power_loss()
+
+    // "b" checks in as if it had never heard, and mustn't be taken for a working terminal.
+    second = run_command(command, input: input_for([idle("z", "bakery"), ready("b"), ready("a")]))
+    expect second.exit_code == 0
+    if output.contains(`"install"`) {
+      expect words(second.stdout.lines()) == "no_download_slot installing last_working_terminal"
+    }
   })
 }

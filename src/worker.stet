@@ -5,6 +5,8 @@ import io
 import queue
 import tasks
 import ./gate { Gate, Now }
+import ./journal { Journal }
+import ./plan { Plan }
 import ./protocol { Request }
 import ./report
 
@@ -21,12 +23,24 @@ fn batches(take request: queue.Request<List<Request>>) -> queue.Response<List<Re
 
 fn replies(take request: queue.Request<Text>) -> queue.Response<Text> { Replies.handle(request) }
 
+pub type Keeper { gate: Gate, journal: Journal, started: MonotonicTime, report_every: Duration }
+
+// Writing the journal afresh drops any line that a crash cut short, and any rollout that has left
+// the plan.
+pub fn Keeper.resume(plan: Plan, folder: Path, report_every: Duration) -> Keeper {
+  gate = Gate.new(plan, Clock.now(), journal.load(folder))
+  opened = Journal.create(folder, gate.all_records())
+  Keeper { gate, journal: opened, started: Clock.monotonic(), report_every }
+}
+
 // Runs until the input ends or the task is canceled. A batch that has been read is still answered.
-pub fn run(take gate: Gate, report_every: Duration) {
-  var keeper = Keeper { gate, started: Clock.monotonic(), report_every }
+pub fn run(edit keeper: Keeper) {
   with Batches = queue.Queue<List<Request>>.new(1), Replies = queue.Queue<Text>.new(1) {
     _ = tasks.all(
-      () => tasks.uncanceled(forever, () => keeper.run()),
+      () => tasks.uncanceled(forever, () => keeper.run()) catch e {
+        queue.close(replies)
+        fail e
+      },
       () => {
         relay() catch e {
           queue.close(batches)
@@ -53,10 +67,9 @@ fn relay() {
 fn exchange(batch: List<Request>) {
   if not queue.put(batches, batch) { panic("only the relay closes this queue") }
 
+  // There's no reply only if the keeper has failed, and then its failure ends the run.
   if queue.pop(replies) is :ok(lines) { io.write_stdout(lines) }
 }
-
-type Keeper { gate: Gate, started: MonotonicTime, report_every: Duration }
 
 fn Keeper.run(edit self) {
   var next_report = @report_every, reported = report.milestones(@gate)
@@ -79,19 +92,23 @@ fn Keeper.run(edit self) {
   io.print_error(report.progress(@gate))
 }
 
-// Catches up with the clock, and returns a line for each request.
+// Catches up with the clock, and returns a line for each request. They're only returned once what
+// they allow has been saved, so that no restart can forget a permission that a terminal holds.
 fn Keeper.handle(edit self, batch: [Request]) -> Text {
-  _ = @gate.advance(Now { uptime: Clock.monotonic() - @started, wall: Clock.now() })
-
+  var touched = @gate.advance(Now { uptime: Clock.monotonic() - @started, wall: Clock.now() })
   var lines = ""
   for request in batch {
-    lines.add(match request {
-      :check_in(check_in) => protocol.answer_line(check_in.terminal, @gate.answer(check_in))
-      :invalid(error) => protocol.rejection_line(error)
-    })
+    match request {
+      :check_in(check_in) => {
+        lines.add(protocol.answer_line(check_in.terminal, @gate.answer(check_in)))
+        touched.push(check_in.terminal)
+      }
+      :invalid(error) => lines.add(protocol.rejection_line(error))
+    }
 
     lines.push('\n')
   }
 
+  @journal.save(@gate.records_of(touched))
   lines
 }

@@ -3,6 +3,6 @@
 set -eu
 example=$(dirname "$0")/../example
 
-"$PROGRAM" "$example/plan.json" < "$example/check-ins.jsonl" > answers
+"$PROGRAM" "$example/plan.json" state < "$example/check-ins.jsonl" > answers
 
 sed 's/"until":"[^"]*"/"until":"…"/' answers | diff - "$example/answers.jsonl"
