@@ -76,6 +76,11 @@ pub type Fleet {
   pub readonly terminals: Map<Text, Terminal> = Map(),
   ids_by_shop: Map<Text, Set<Text>> = Map(),
 }
+  claim every shop, ids in @ids_by_shop {
+    every id in ids {
+      @terminals.get(id) is some(terminal) and terminal.shop == shop
+    }
+  }
 
 pub fn Fleet.new() -> Fleet { Fleet {} }
 
@@ -113,6 +118,11 @@ pub fn Fleet.has_neighbor(self, id: Str, test: fn(Str, Terminal) -> Bool) -> Boo
 
 pub fn Fleet.has_working_neighbor(self, id: Str, plan: Plan, now: Duration) -> Bool {
   require @terminals.has(id)
+  claim if result {
+    any other, neighbor in @terminals {
+      other != id and neighbor.shop == @terminals[id].shop and neighbor.is_working(plan, now)
+    }
+  }
 
   @has_neighbor(id, (_, neighbor) => neighbor.is_working(plan, now))
 }

@@ -111,7 +111,46 @@ pub fn Gate.advance(edit self, now: Now) -> List<Text> {
   changed
 }
 
+spec fn can_sell(terminal: Terminal, plan: Plan, now: Now) -> Bool {
+  terminal.installing_since is none
+    and terminal.reading is some(reading)
+    and reading.is_healthy
+    and now.uptime - reading.at <= plan.timing.offline_after
+}
+
+spec fn Gate.has_cover(self, id: Str, shop: Str) -> Bool {
+  any other, terminal in @fleet.terminals {
+    other != id and terminal.shop == shop and can_sell(terminal, @plan, @now)
+  }
+}
+
 pub fn Gate.answer(edit self, check_in: CheckIn) -> Answer {
+  claim if result is :install(_) { check_in.unsent_sales == 0 }
+
+  // An open shop is left with another terminal that can sell.
+  claim if result is :install(_)
+      and check_in.healthy
+      and @plan.shops.get(check_in.shop) is some(shop) {
+    if shop.is_open_at(@now.wall) { @has_cover(check_in.terminal, check_in.shop) }
+  }
+
+  // A terminal that's told to install is no longer counted on, and has a place in its wave.
+  claim if result is :install(_) {
+    @fleet.terminals.get(check_in.terminal) is some(terminal)
+      and not can_sell(terminal, @plan, @now)
+      and @rollouts.get(check_in.model) is some(rollout)
+      and rollout.trials.has(check_in.terminal)
+  }
+
+  claim if result is :install(_) {
+    @plan.shops.get(check_in.shop) is some(shop) and shop.is_quiet_at(@now.wall)
+  }
+
+  claim if result is :download(_) { @slots.holders.has(check_in.terminal) }
+  claim if result is not :wait(_) {
+    @rollouts.get(check_in.model) is some(rollout) and not rollout.is_halted()
+  }
+
   @hear(check_in)
   match @decide(check_in.terminal) {
     :download => :download(@allow_download(check_in.terminal, check_in.model))
@@ -121,6 +160,13 @@ pub fn Gate.answer(edit self, check_in: CheckIn) -> Answer {
 }
 
 fn Gate.hear(edit self, check_in: CheckIn) {
+  // A terminal only counts as healthy by its own word, on the version that's being rolled out.
+  claim before Rollout.observe(observed, terminal, seen, _) {
+    terminal == check_in.terminal
+      and (seen is not :healthy
+        or (check_in.healthy and check_in.version == observed.update.version))
+  }
+
   id = check_in.terminal
   @fleet.hear(check_in, @plan, @now.uptime)
 
@@ -155,6 +201,17 @@ fn Gate.allow_install(edit self, id: Str, model: Str) -> Permission {
 
 // What a known terminal may do now, going by its latest check-in. Reports ask this too.
 pub fn Gate.decide(self, id: Str) -> Decision {
+  claim if result is :install {
+    @fleet.terminals.get(id) is some(terminal)
+      and terminal.reading is some(reading)
+      and @plan.shops.get(terminal.shop) is some(shop)
+      and reading.unsent_sales == 0
+      and shop.is_quiet_at(@now.wall)
+      and (not reading.is_healthy
+        or not shop.is_open_at(@now.wall)
+        or @has_cover(id, terminal.shop))
+  }
+
   terminal = @fleet.terminals[id]
   rollout = @rollouts.get(terminal.model) else return :wait(:no_update)
   if progress(id, terminal, rollout) is some(reason) { return :wait(reason) }

@@ -16,6 +16,32 @@ pub type Rollout {
   // No open trial was last heard from before this, so there's seldom a need to search them.
   oldest_heard: Duration = 0s,
 }
+  // No terminal is counted twice, and no failure is missed.
+  claim @passed == @trials.count((_, trial) => trial.has_passed())
+  claim @failed == @trials.count((_, trial) => trial.has_failed())
+  claim every _, trial in @trials {
+    if trial.is_open() { @oldest_heard <= trial.heard }
+  }
+
+  // A terminal keeps its place, so the size of `trials` is all that were ever told to install.
+  claim every method {
+    every id, _ in old @trials { @trials.has(id) }
+  }
+
+  // It only earns credit for terminals that have passed.
+  claim every method {
+    @credit == old @credit or (old @credit < @credit and @credit == @passed)
+  }
+
+  // A halt is final, and nobody is admitted after it, or beyond the wave's size.
+  claim every method {
+    if (old self).is_halted() {
+      @is_halted() and @credit == old @credit and @trials.size == old @trials.size
+    }
+  }
+  claim every method {
+    if @trials.size > old @trials.size and @wave().size is some(size) { @trials.size <= size }
+  }
 
 pub fn Rollout.new(update: Update, timing: Timing) -> Rollout { Rollout { update, timing } }
 
@@ -27,10 +53,16 @@ pub fn Rollout.restore(
 ) -> Rollout {
   passed = trials.count((_, trial) => trial.has_passed())
   failed = trials.count((_, trial) => trial.has_failed())
-  Rollout { update, timing, trials, passed, failed, credit }
+  oldest_heard = trials.map((_, trial) => trial.heard).min() else 0s
+  Rollout { update, timing, trials, passed, failed, credit, oldest_heard }
 }
 
 pub fn Rollout.wave_index(self) -> Size {
+  claim result < @update.waves.size and @update.waves[result].after_passed <= @credit
+  claim every later in result + 1..@update.waves.size {
+    @update.waves[later].after_passed > @credit
+  }
+
   @update.waves.find_last_where(wave => wave.after_passed <= @credit)
     else panic("the first wave needs no passes")
 }
@@ -70,6 +102,8 @@ pub fn Rollout.observe(edit self, id: Str, sighting: Sighting, now: Duration) {
 
 // Fails the terminals that have been silent for too long, and returns them.
 pub fn Rollout.expire(edit self, now: Duration) -> List<Text> {
+  claim every _, trial in @trials { not trial.is_overdue(@timing, now) }
+
   if now - @oldest_heard <= @timing.silence_limit { return [] }
 
   var silent = List<Text>(), oldest_heard = now

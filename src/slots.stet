@@ -10,6 +10,7 @@ pub type Slots {
   // forever. This says when it may ask again.
   resting: Map<Text, Duration> = Map(),
 }
+  claim every method { @holders.size <= max(@limit, old @holders.size) }
 
 // `holders` are downloading from before a restart. They keep their slots, even if there are now
 // fewer to give.

@@ -28,6 +28,12 @@ pub type Trial {
   // the start of its unbroken run of healthy check-ins
   pub readonly healthy_since: Duration? = none,
 }
+  claim if @stage is :installing { @healthy_since is none }
+
+  // A failure is final.
+  claim every method {
+    if (old self).has_failed() { @has_failed() }
+  }
 
 pub fn Trial.new(now: Duration) -> Trial { Trial { stage: :installing, tries: 1, heard: now } }
 
@@ -46,6 +52,27 @@ pub fn Trial.is_overdue(self, timing: Timing, now: Duration) -> Bool {
 pub fn Trial.fail_for_silence(edit self) { @stage = :failed(:silent) }
 
 pub fn Trial.observe(edit self, sighting: Sighting, timing: Timing, now: Duration) {
+  // It passes at a healthy check-in that ends a run as long as the observation period, and no
+  // sooner.
+  claim if not (old self).has_passed() {
+    @has_passed()
+      == (not (old self).has_failed()
+        and sighting is :healthy
+        and @healthy_since is some(since)
+        and now - since >= timing.observation)
+  }
+
+  // A run either starts now, or goes on from the last check-in. It has only healthy check-ins, and
+  // no spell offline.
+  claim if not @has_failed() and @healthy_since is some(since) {
+    sighting is :healthy
+      and (since == now
+        or (old @healthy_since == since and now - old @heard <= timing.offline_after))
+  }
+
+  claim @has_failed() or @heard == now
+  claim if sighting is :unhealthy { @has_failed() }
+
   if @has_failed() { return }
 
   // Nobody knows how it was doing while it was offline, so that time doesn't count.

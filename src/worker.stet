@@ -95,6 +95,8 @@ fn Keeper.run(edit self) {
 // Catches up with the clock, and returns a line for each request. They're only returned once what
 // they allow has been saved, so that no restart can forget a permission that a terminal holds.
 fn Keeper.handle(edit self, batch: [Request]) -> Text {
+  claim if succeeds { Journal.save returned _ }
+
   var touched = @gate.advance(Now { uptime: Clock.monotonic() - @started, wall: Clock.now() })
   var lines = ""
   for request in batch {
