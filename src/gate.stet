@@ -128,9 +128,7 @@ pub fn Gate.answer(edit self, check_in: CheckIn) -> Answer {
   claim if result is :install(_) { check_in.unsent_sales == 0 }
 
   // An open shop is left with another terminal that can sell.
-  claim if result is :install(_)
-      and check_in.healthy
-      and @plan.shops.get(check_in.shop) is some(shop) {
+  claim if result is :install(_) and @plan.shops.get(check_in.shop) is some(shop) {
     if shop.is_open_at(@now.wall) { @has_cover(check_in.terminal, check_in.shop) }
   }
 
@@ -207,9 +205,7 @@ pub fn Gate.decide(self, id: Str) -> Decision {
       and @plan.shops.get(terminal.shop) is some(shop)
       and reading.unsent_sales == 0
       and shop.is_quiet_at(@now.wall)
-      and (not reading.is_healthy
-        or not shop.is_open_at(@now.wall)
-        or @has_cover(id, terminal.shop))
+      and (not shop.is_open_at(@now.wall) or @has_cover(id, terminal.shop))
   }
 
   terminal = @fleet.terminals[id]
@@ -236,7 +232,7 @@ pub fn Gate.decide(self, id: Str) -> Decision {
     return :wait(:outside_quiet_hours)
   }
 
-  if reading.is_healthy and @why_shop_needs(id, shop) is some(reason) { return :wait(reason) }
+  if @why_shop_needs(id, shop) is some(reason) { return :wait(reason) }
 
   :install
 }

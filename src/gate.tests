@@ -171,5 +171,12 @@ test "a new version starts afresh, and reaches a terminal that the last one brok
   expect gate.ask(32m, [broken]) == "failed"
 
   gate = gate.restarted(plan_with(`"2.0"`, `"2.1"`))
-  expect gate.ask(0s, [broken]) == "install"
+  expect gate.ask(0s, [idle("spare"), broken]) == "download install"
+}
+
+test "one bad check-in doesn't cost an open shop its last terminal" {
+  var gate = halted_gate().restarted(plan_with(`"2.0"`, `"2.1"`))
+  _ = gate.ask(20m, [updated("a")])
+  expect gate.ask(21m, [CheckIn { ..updated("a"), healthy: false, downloaded: "2.1" }])
+    == "last_working_terminal"
 }
