@@ -192,6 +192,8 @@ fn Gate.allow_download(edit self, id: Str, model: Str) -> Permission {
 
 fn Gate.allow_install(edit self, id: Str, model: Str) -> Permission {
   edit rollout = @rollouts[model]
+
+  // allow(slow-guard): it only loops over the plan's few waves.
   rollout.start_trial(id, @now.uptime)
   @fleet.start_install(id, rollout.update.version, @now.uptime)
   Permission { version: rollout.update.version, until: @now.wall + @plan.timing.install_time }
