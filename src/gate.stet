@@ -165,6 +165,9 @@ fn Gate.hear(edit self, check_in: CheckIn) {
         or (check_in.healthy and check_in.version == observed.update.version))
   }
 
+  // No check-in goes unseen, so a bad one always breaks a run of healthy ones.
+  claim if old @rollouts.has(check_in.model) { Rollout.observe called }
+
   id = check_in.terminal
   @fleet.hear(check_in, @plan, @now.uptime)
 
