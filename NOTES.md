@@ -16,3 +16,21 @@ SPEC.md is a short brief. These are the readings that the program takes, for the
 5. No more terminals download at once than there are slots.
 6. Nothing is installed outside the shop's quiet hours.
 7. A restart forgets no permission that was given, and no failure.
+
+## Other rules
+- An install has to fit wholly in the quiet hours.
+- A closed shop's last working terminal also waits while another there is installing, or is out of action after being given this update and not passing.
+- A terminal that's healthy on the new version can cover for another, even while it's being observed.
+- A terminal takes its place in a wave when it's told to install, and keeps it even if it fails. Downloads are allowed while the wave has room.
+- A terminal that doesn't finish its download in time loses its slot, and can't have another for as long again.
+- A terminal has until its permission ends to come back healthy. If it's then unhealthy, it has failed. If it's on its old version, it's told once more, and fails if that doesn't work either.
+- A terminal that has passed still fails if it's later unhealthy or leaves the new version, but not if it goes silent. A failure is final for that version, and a wave that has begun isn't taken back.
+- A terminal that was already on the new version counts neither as passed nor as failed.
+- An unhealthy terminal isn't updated, unless it runs a version that the worker gave it, since it may need the fix. Even then, an open shop has to have another that works.
+- Terminals are known from their check-ins, and are never forgotten. One that has been retired shows as offline.
+- A rejected line counts as no check-in. A line over 64 KiB is rejected, and fields that aren't known are ignored.
+- An outage of the gateway looks like silence, and can halt a rollout. Time when the worker itself is down doesn't count.
+- After a restart, each observation and time limit starts again, and no terminal counts as working until it checks in.
+- Naming another version for a model, or leaving the model out of the plan, ends its rollout and discards its results.
+- A plan is refused if a full wave could end with too few passes to grow and too few failures to halt.
+- One worker at a time may use a state folder. It won't start if the journal there is damaged, apart from a bad last line, which it takes for a write that a crash cut short.
