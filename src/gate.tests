@@ -180,3 +180,43 @@ test "one bad check-in doesn't cost an open shop its last terminal" {
   expect gate.ask(21m, [CheckIn { ..updated("a"), healthy: false, downloaded: "2.1" }])
     == "last_working_terminal"
 }
+
+test "a terminal that holds an older download keeps its slot while it fetches the new one" {
+  var gate = new_gate()
+  stale = CheckIn { ..idle("a"), downloaded: "1.9" }
+  expect gate.ask(0s, [stale, idle("b")]) == "download download"
+
+  // It's told to wait, so that it can't just be given a slot again.
+  expect gate.ask(1m, [CheckIn { ..stale, battery: 39 }, idle("c")])
+    == "low_battery no_download_slot"
+
+  // Nor does checking in buy it more time.
+  _ = gate.advance(after(10m))
+  expect gate.answer(stale) == :download(Permission { version: "2.0", until: midnight() + 30m })
+}
+
+test "a closed shop's last terminal waits for a neighbor that's installing an earlier version" {
+  var gate = new_gate()
+  expect gate.ask(0s, [ready("a", "bakery")]) == "install"
+
+  // Either way, the neighbor no longer has a trial.
+  (part, replacement, last) = each(
+    (`"2.0"`, `"2.1"`, CheckIn { ..idle("b", "bakery"), downloaded: "2.1" }),
+    (`"P400"`, `"V200"`, CheckIn { ..ready("b", "bakery"), model: "V200" }),
+  )
+  gate = gate.restarted(plan_with(part, replacement))
+  expect gate.ask(15m - 1ms, [last]) == "neighbor_not_back"
+  expect gate.ask(15m, [last]) == "install"
+}
+
+test "a restart neither adds to a terminal's two tries nor uses one up" {
+  var gate = new_gate()
+  again = ready("a", "bakery")
+  expect gate.ask(0s, [again]) == "install"
+
+  gate = gate.restarted()
+  expect gate.ask(15m, [again]) == "install"
+
+  gate = gate.restarted()
+  expect gate.ask(15m, [again]) == "failed"
+}
