@@ -25,13 +25,16 @@ pub data Reading {
   downloaded: Text?,
 }
 
+// A permission to install. It keeps its length, even if a restart brings a plan with another.
+pub data Install { since: Duration, length: Duration }
+
 pub data Terminal {
   model: Text,
   shop: Text,
   version: Text,
-  reading: Reading? = none,            // none until it checks in with this run of the worker
-  given_version: Text? = none,         // the last version that it was told to install
-  installing_since: Duration? = none,  // set from then until it's back
+  reading: Reading? = none,     // none until it checks in with this run of the worker
+  given_version: Text? = none,  // the last version that it was told to install
+  install: Install? = none,     // set from then until it's back
 }
 
 // Its latest reading, unless that's too old to rely on.
@@ -46,19 +49,19 @@ pub fn Terminal.fresh_reading(self, plan: Plan, now: Duration) -> read Reading? 
 // Whether its shop can count on it while another terminal installs.
 pub fn Terminal.is_working(self, plan: Plan, now: Duration) -> Bool {
   reading = @fresh_reading(plan, now) else return false
-  @installing_since is none and reading.is_healthy and reading.battery >= plan.min_battery
+  @install is none and reading.is_healthy and reading.battery >= plan.min_battery
 }
 
 // Whether it may still act on a permission to install.
-pub fn Terminal.is_installing(self, plan: Plan, now: Duration) -> Bool {
-  @installing_since is some(since) and now - since < plan.timing.install_time
+pub fn Terminal.is_installing(self, now: Duration) -> Bool {
+  @install is some(install) and now - install.since < install.length
 }
 
-fn Terminal.hear(edit self, check_in: CheckIn, plan: Plan, now: Duration) {
+fn Terminal.hear(edit self, check_in: CheckIn, now: Duration) {
   // A check-in on the old version may have crossed the permission on its way, so it doesn't show
   // that the terminal is back.
   is_back = check_in.healthy and @given_version == check_in.version
-  if is_back or not @is_installing(plan, now) { @installing_since = none }
+  if is_back or not @is_installing(now) { @install = none }
 
   @model = check_in.model
   @shop = check_in.shop
@@ -94,19 +97,19 @@ pub fn Fleet.put(edit self, id: Str, take terminal: Terminal) {
   @terminals[id] = terminal
 }
 
-pub fn Fleet.hear(edit self, check_in: CheckIn, plan: Plan, now: Duration) {
+pub fn Fleet.hear(edit self, check_in: CheckIn, now: Duration) {
   var terminal = copy @terminals.get(check_in.terminal)
     else Terminal { model: check_in.model, shop: check_in.shop, version: check_in.version }
-  terminal.hear(check_in, plan, now)
+  terminal.hear(check_in, now)
   @put(check_in.terminal, terminal)
 }
 
-pub fn Fleet.start_install(edit self, id: Str, version: Str, now: Duration) {
+pub fn Fleet.start_install(edit self, id: Str, version: Str, install: Install) {
   require @terminals.has(id)
 
   edit terminal = @terminals[id]
   terminal.given_version = version
-  terminal.installing_since = now
+  terminal.install = install
 }
 
 // Whether the test holds for any other terminal in this one's shop.

@@ -1,5 +1,5 @@
 // Decides what each terminal may do. It uses no ports, and is told the time.
-import ./fleet { CheckIn, Fleet, Terminal }
+import ./fleet { CheckIn, Fleet, Install, Terminal }
 import ./plan { Plan, Shop, Timing, Update }
 import ./reason { Reason }
 import ./records { Records, RolloutRecord, TerminalRecord, TrialRecord }
@@ -27,12 +27,13 @@ pub type Gate {
 pub fn Gate.new(plan: Plan, wall: Moment, saved: Records = Records {}) -> Gate {
   var fleet = Fleet.new(), slot_holders = List<Text>()
   for id, record in saved.terminals {
+    length = record.install_time else plan.timing.install_time
     fleet.put(id, Terminal {
       model: record.model,
       shop: record.shop,
       version: record.version,
       given_version: record.given_version,
-      installing_since: if record.is_installing { 0s } else { none },
+      install: if record.is_installing { Install { since: 0s, length } } else { none },
     })
 
     if record.has_slot { slot_holders.push(id) }
@@ -97,7 +98,8 @@ fn Gate.terminal_record(self, id: Str) -> TerminalRecord {
     shop: terminal.shop,
     version: terminal.version,
     given_version: terminal.given_version,
-    is_installing: terminal.installing_since is not none,
+    is_installing: terminal.install is not none,
+    install_time: terminal.install?.length,
     has_slot: @slots.holders.has(id),
     trials,
   }
@@ -112,7 +114,7 @@ pub fn Gate.advance(edit self, now: Now) -> List<Text> {
 }
 
 spec fn can_sell(terminal: Terminal, plan: Plan, now: Now) -> Bool {
-  terminal.installing_since is none
+  terminal.install is none
     and terminal.reading is some(reading)
     and reading.is_healthy
     and now.uptime - reading.at <= plan.timing.offline_after
@@ -169,13 +171,13 @@ fn Gate.hear(edit self, check_in: CheckIn) {
   claim if old @rollouts.has(check_in.model) { Rollout.observe called }
 
   id = check_in.terminal
-  @fleet.hear(check_in, @plan, @now.uptime)
+  @fleet.hear(check_in, @now.uptime)
 
   edit rollout = @rollouts.get(check_in.model) else return
   version = rollout.update.version
   if check_in.downloaded == version or check_in.version == version { @slots.release(id) }
 
-  sighting: Sighting = if @fleet.terminals[id].installing_since is not none {
+  sighting: Sighting = if @fleet.terminals[id].install is not none {
     :still_installing
   } else if not check_in.healthy {
     :unhealthy
@@ -198,8 +200,9 @@ fn Gate.allow_install(edit self, id: Str, model: Str) -> Permission {
 
   // allow(slow-guard): it only loops over the plan's few waves.
   rollout.start_trial(id, @now.uptime)
-  @fleet.start_install(id, rollout.update.version, @now.uptime)
-  Permission { version: rollout.update.version, until: @now.wall + @plan.timing.install_time }
+  length = @plan.timing.install_time
+  @fleet.start_install(id, rollout.update.version, Install { since: @now.uptime, length })
+  Permission { version: rollout.update.version, until: @now.wall + length }
 }
 
 // What a known terminal may do now, going by its latest check-in. Reports ask this too.
@@ -247,7 +250,7 @@ fn progress(id: Str, terminal: Terminal, rollout: Rollout) -> Reason? {
   stage = rollout.trials.get(id)?.stage
   if stage is some(:failed(_)) {
     :failed
-  } else if terminal.installing_since is not none {
+  } else if terminal.install is not none {
     :installing
   } else if stage is some(:observing) {
     :observing
@@ -278,7 +281,7 @@ fn Gate.why_shop_needs(self, id: Str, shop: Shop) -> Reason? {
 
 // Whether the terminal is installing, or was given this update and hasn't passed.
 fn Gate.is_unproven(self, id: Str, terminal: Terminal) -> Bool {
-  if terminal.is_installing(@plan, @now.uptime) { return true }
+  if terminal.is_installing(@now.uptime) { return true }
   rollout = @rollouts.get(terminal.model) else return false
   rollout.trials.get(id) is some(trial) and not trial.has_passed()
 }

@@ -1,3 +1,4 @@
+import json
 import ./samples { after, example_plan, idle, midnight, plan_with, ready, updated }
 
 fn new_gate() -> Gate { Gate.new(example_plan(), midnight()) }
@@ -219,4 +220,31 @@ test "a restart neither adds to a terminal's two tries nor uses one up" {
 
   gate = gate.restarted()
   expect gate.ask(15m, [again]) == "failed"
+}
+
+test "a restart that shortens install_time doesn't cut short a permission that was given" {
+  var gate = new_gate()
+  expect gate.ask(0s, [ready("a"), ready("b")]) == "last_working_terminal install"
+
+  // The second restart only has what the first one kept.
+  shorter = plan_with(`"install_time": "15m"`, `"install_time": "1m"`)
+  gate = gate.restarted(shorter).restarted(shorter)
+  busy = CheckIn { ..ready("b"), unsent_sales: 1 }
+  expect gate.ask(15m - 1ms, [busy, ready("a")]) == "installing last_working_terminal"
+  expect gate.ask(15m, [busy, ready("a")]) == "unsent_sales install"
+}
+
+test "permissions in the first release's records are kept, with the plan's lengths" {
+  known = `"model":"P400","shop":"airport","version":"1.0"`
+  saved = json.decode_saved<Records>("""
+    \{"rollouts": \{"P400": \{"version": "2.0", "credit": 0}}, "terminals": \{
+      "a": \{{known}, "given_version": "2.0", "is_installing": true, "has_slot": false,
+        "trials": \{"P400": \{"stage": "installing", "tries": 1}}},
+      "x": \{{known}, "given_version": null, "is_installing": false, "has_slot": true, "trials": \{}}}}
+    """)
+  var gate = Gate.new(example_plan(), midnight(), saved)
+  expect gate.ask(15m - 1ms, [ready("a")]) == "installing"
+  expect gate.ask(15m, [ready("a")]) == "last_working_terminal"
+  expect gate.ask(30m - 1ms, [idle("y"), idle("z")]) == "download no_download_slot"
+  expect gate.ask(30m, [idle("z")]) == "download"
 }

@@ -1,7 +1,8 @@
-// What has to outlast a restart. It has no times in it. Nobody watches the terminals while the
-// worker is down, so that time counts neither as healthy nor as silent, and every wait starts
-// again.
+// What has to outlast a restart. It says how long a permission lasts, but never when anything
+// happened. Nobody watches the terminals while the worker is down, so that time counts neither as
+// healthy nor as silent, and every wait starts again.
 import json { Json }
+import time
 import ./trial { Stage }
 
 pub data TrialRecord { stage: Stage, tries: Size }
@@ -12,6 +13,7 @@ pub data TerminalRecord {
   version: Text,
   given_version: Text?,
   is_installing: Bool,
+  install_time: time.Milliseconds? = none,  // the permission's length, which older journals lack
   has_slot: Bool,
   trials: Map<Text, TrialRecord>,  // by model, since an id may be reused for other hardware
 }
