@@ -4,7 +4,7 @@ import ./plan { Plan, Shop, Timing, Update }
 import ./reason { Reason }
 import ./records { Records, RolloutRecord, TerminalRecord, TrialRecord }
 import ./rollout { Rollout }
-import ./slots { Slots }
+import ./slots { Slot, Slots }
 import ./trial { Sighting, Trial }
 
 // Waits are measured by `uptime`. Only shops' hours and the answers use `wall`.
@@ -25,18 +25,10 @@ pub type Gate {
 }
 
 pub fn Gate.new(plan: Plan, wall: Moment, saved: Records = Records {}) -> Gate {
-  var fleet = Fleet.new(), slot_holders = List<Text>()
+  var fleet = Fleet.new(), slot_holders = Map<Text, Slot>()
   for id, record in saved.terminals {
-    length = record.install_time else plan.timing.install_time
-    fleet.put(id, Terminal {
-      model: record.model,
-      shop: record.shop,
-      version: record.version,
-      given_version: record.given_version,
-      install: if record.is_installing { Install { since: 0s, length } } else { none },
-    })
-
-    if record.has_slot { slot_holders.push(id) }
+    fleet.put(id, resume_terminal(record, plan.timing))
+    if record.has_slot { slot_holders[id] = resume_slot(record, plan.timing) }
   }
 
   var rollouts = Map<Text, Rollout>()
@@ -51,6 +43,22 @@ pub fn Gate.new(plan: Plan, wall: Moment, saved: Records = Records {}) -> Gate {
     slots: Slots.new(plan.download_slots, plan.timing.download_time, slot_holders),
     rollouts,
   }
+}
+
+fn resume_terminal(record: TerminalRecord, timing: Timing) -> Terminal {
+  length = record.install_time else timing.install_time
+  Terminal {
+    model: record.model,
+    shop: record.shop,
+    version: record.version,
+    given_version: record.given_version,
+    install: if record.is_installing { Install { since: 0s, length } } else { none },
+  }
+}
+
+fn resume_slot(record: TerminalRecord, timing: Timing) -> Slot {
+  length = record.download_time else timing.download_time
+  Slot { version: record.download_version, length, deadline: length }
 }
 
 // What was learned about one version says nothing of another, so that starts from the first wave.
@@ -93,6 +101,7 @@ fn Gate.terminal_record(self, id: Str) -> TerminalRecord {
   }
 
   terminal = @fleet.terminals[id]
+  slot = @slots.holders.get(id)
   TerminalRecord {
     model: terminal.model,
     shop: terminal.shop,
@@ -100,7 +109,9 @@ fn Gate.terminal_record(self, id: Str) -> TerminalRecord {
     given_version: terminal.given_version,
     is_installing: terminal.install is not none,
     install_time: terminal.install?.length,
-    has_slot: @slots.holders.has(id),
+    has_slot: slot is not none,
+    download_version: slot?.version,
+    download_time: slot?.length,
     trials,
   }
 }
@@ -172,16 +183,14 @@ fn Gate.hear(edit self, check_in: CheckIn) {
 
   id = check_in.terminal
   @fleet.hear(check_in, @now.uptime)
+  @slots.release_if_done(check_in)
 
   edit rollout = @rollouts.get(check_in.model) else return
-  version = rollout.update.version
-  if check_in.downloaded == version or check_in.version == version { @slots.release(id) }
-
   sighting: Sighting = if @fleet.terminals[id].install is not none {
     :still_installing
   } else if not check_in.healthy {
     :unhealthy
-  } else if check_in.version == version {
+  } else if check_in.version == rollout.update.version {
     :healthy
   } else {
     :old_version
@@ -191,8 +200,9 @@ fn Gate.hear(edit self, check_in: CheckIn) {
 }
 
 fn Gate.allow_download(edit self, id: Str, model: Str) -> Permission {
-  time_left = @slots.hold(id, @now.uptime) - @now.uptime
-  Permission { version: @rollouts[model].update.version, until: @now.wall + time_left }
+  version = @rollouts[model].update.version
+  time_left = @slots.hold(id, version, @now.uptime) - @now.uptime
+  Permission { version, until: @now.wall + time_left }
 }
 
 fn Gate.allow_install(edit self, id: Str, model: Str) -> Permission {

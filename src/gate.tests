@@ -248,3 +248,33 @@ test "permissions in the first release's records are kept, with the plan's lengt
   expect gate.ask(30m - 1ms, [idle("y"), idle("z")]) == "download no_download_slot"
   expect gate.ask(30m, [idle("z")]) == "download"
 }
+
+test "a restart that shortens download_time doesn't free a slot early" {
+  var gate = new_gate()
+  expect gate.ask(0s, [idle("a"), idle("b")]) == "download download"
+
+  shorter = plan_with(`"download_time": "30m"`, `"download_time": "1m"`)
+  gate = gate.restarted(shorter).restarted(shorter)
+  expect gate.ask(30m - 1ms, [idle("c")]) == "no_download_slot"
+  expect gate.ask(30m, [idle("c")]) == "download"
+}
+
+test "a rollback doesn't free the slots of terminals that are still downloading" {
+  var gate = new_gate()
+  expect gate.ask(0s, [idle("a"), idle("b")]) == "download download"
+
+  gate = gate.restarted(plan_with(`"2.0"`, `"1.0"`))
+  expect gate.ask(0s, [idle("a"), idle("b"), updated("c")])
+    == "up_to_date up_to_date no_download_slot"
+  expect gate.ask(1m, [ready("a"), updated("c")]) == "up_to_date download"
+}
+
+test "a slot goes on to a new version, and is then held until that's downloaded" {
+  var gate = new_gate()
+  expect gate.ask(0s, [idle("a"), idle("b")]) == "download download"
+
+  gate = gate.restarted(plan_with(`"2.0"`, `"2.1"`))
+  expect gate.ask(0s, [idle("a"), CheckIn { ..ready("a"), battery: 39 }, idle("c")])
+    == "download low_battery no_download_slot"
+  expect gate.ask(1m, [CheckIn { ..idle("a"), downloaded: "2.1" }, idle("c")]) == "install download"
+}

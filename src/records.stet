@@ -13,9 +13,13 @@ pub data TerminalRecord {
   version: Text,
   given_version: Text?,
   is_installing: Bool,
-  install_time: time.Milliseconds? = none,  // the permission's length, which older journals lack
   has_slot: Bool,
   trials: Map<Text, TrialRecord>,  // by model, since an id may be reused for other hardware
+
+  // The terms of the permissions that it holds. The first release didn't save these.
+  install_time: time.Milliseconds? = none,
+  download_time: time.Milliseconds? = none,
+  download_version: Text? = none,
 }
 
 pub data RolloutRecord { version: Text, credit: Size }
