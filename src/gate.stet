@@ -23,6 +23,19 @@ pub type Gate {
   pub readonly slots: Slots,
   pub readonly rollouts: Map<Text, Rollout>,  // by model
 }
+  // The slots and the rollouts go by the plan's own numbers.
+  claim @slots.limit == @plan.download_slots
+  claim every model, rollout in @rollouts {
+    rollout.timing == @plan.timing and @plan.updates.get(model) == rollout.update
+  }
+  claim every method { identical(@plan, old @plan) }
+
+  // No slot is given beyond the limit, though more may be held from before a restart.
+  claim every method {
+    every id, _ in @slots.holders {
+      (old @slots).holders.has(id) or @slots.holders.size <= @plan.download_slots
+    }
+  }
 
 pub fn Gate.new(plan: Plan, wall: Moment, saved: Records = Records {}) -> Gate {
   var fleet = Fleet.new(), slot_holders = Map<Text, Slot>()
@@ -118,6 +131,17 @@ fn Gate.terminal_record(self, id: Str) -> TerminalRecord {
 
 // Moves to a later time, and returns the terminals that have lost a slot or failed by then.
 pub fn Gate.advance(edit self, now: Now) -> List<Text> {
+  claim @now == now
+
+  // A slot is held until its time is up, and no longer.
+  claim every id, slot in (old @slots).holders {
+    if now.uptime < slot.deadline {
+      @slots.holders.get(id) == slot
+    } else {
+      not @slots.holders.has(id)
+    }
+  }
+
   @now = now
   var changed = @slots.expire(now.uptime)
   for _, edit rollout in @rollouts { changed.append(rollout.expire(now.uptime)) }
@@ -137,7 +161,14 @@ spec fn Gate.has_cover(self, id: Str, shop: Str) -> Bool {
   }
 }
 
+spec fn ends_download(check_in: CheckIn, id: Str, slot: Slot) -> Bool {
+  check_in.terminal == id
+    and slot.version is some(version)
+    and (check_in.downloaded == version or check_in.version == version)
+}
+
 pub fn Gate.answer(edit self, check_in: CheckIn) -> Answer {
+  claim @now == old @now
   claim if result is :install(_) { check_in.unsent_sales == 0 }
 
   // An open shop is left with another terminal that can sell.
@@ -157,7 +188,30 @@ pub fn Gate.answer(edit self, check_in: CheckIn) -> Answer {
     @plan.shops.get(check_in.shop) is some(shop) and shop.is_quiet_at(@now.wall)
   }
 
-  claim if result is :download(_) { @slots.holders.has(check_in.terminal) }
+  // A terminal that's told to download holds a slot for that version, until its permission ends.
+  claim if result is :download(permission) {
+    @slots.holders.get(check_in.terminal) is some(slot)
+      and slot.version == permission.version
+      and permission.until == @now.wall + (slot.deadline - @now.uptime)
+  }
+
+  // A check-in frees a slot if it shows that the download is done, and only then. The terminal may
+  // take another at once.
+  claim every id, slot in (old @slots).holders {
+    if ends_download(check_in, id, slot) {
+      result is :download(_) or not @slots.holders.has(id)
+    } else {
+      @slots.holders.get(id) is some(kept)
+        and kept.deadline == slot.deadline
+        and (kept == slot or (id == check_in.terminal and result is :download(_)))
+    }
+  }
+
+  // A permission is for the version that the plan names.
+  claim if result is :download(permission) | :install(permission) {
+    @plan.updates.get(check_in.model) is some(update) and update.version == permission.version
+  }
+
   claim if result is not :wait(_) {
     @rollouts.get(check_in.model) is some(rollout) and not rollout.is_halted()
   }
@@ -200,6 +254,8 @@ fn Gate.hear(edit self, check_in: CheckIn) {
 }
 
 fn Gate.allow_download(edit self, id: Str, model: Str) -> Permission {
+  proved require @slots.has_room_for(id)
+
   version = @rollouts[model].update.version
   time_left = @slots.hold(id, version, @now.uptime) - @now.uptime
   Permission { version, until: @now.wall + time_left }

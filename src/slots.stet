@@ -10,7 +10,7 @@ pub data Slot {
 }
 
 pub type Slots {
-  limit: Size,
+  pub readonly limit: Size,
   download_time: Duration,
   pub readonly holders: Map<Text, Slot>,
 
@@ -36,6 +36,7 @@ pub fn Slots.has_room_for(self, id: Str) -> Bool { @holders.has(id) or @holders.
 
 // Returns when the terminal's time is up. Asking again doesn't extend it.
 pub fn Slots.hold(edit self, id: Str, version: Str, now: Duration) -> Duration {
+  proved require @has_room_for(id)
   require @has_room_for(id)
 
   fresh = Slot { version: none, length: @download_time, deadline: now + @download_time }
