@@ -30,6 +30,9 @@ pub type Gate {
   }
   claim every method { identical(@plan, old @plan) }
 
+  // Only a check-in changes what's known of a terminal. Time alone doesn't bring one back.
+  claim every method except [answer, hear, allow_install] { identical(@fleet, old @fleet) }
+
   // No slot is given beyond the limit, though more may be held from before a restart.
   claim every method {
     every id, _ in @slots.holders {
@@ -161,6 +164,12 @@ spec fn Gate.has_cover(self, id: Str, shop: Str) -> Bool {
   }
 }
 
+// It has come back healthy on the version that it was given, or its permission has ended.
+spec fn ends_install(check_in: CheckIn, terminal: Terminal, install: Install, now: Now) -> Bool {
+  (check_in.healthy and terminal.given_version == check_in.version)
+    or now.uptime - install.since >= install.length
+}
+
 spec fn ends_download(check_in: CheckIn, id: Str, slot: Slot) -> Bool {
   check_in.terminal == id
     and slot.version is some(version)
@@ -176,12 +185,41 @@ pub fn Gate.answer(edit self, check_in: CheckIn) -> Answer {
     if shop.is_open_at(@now.wall) { @has_cover(check_in.terminal, check_in.shop) }
   }
 
+  // All that's known of a terminal comes from its own latest check-in.
+  claim @fleet.terminals.get(check_in.terminal) is some(terminal)
+    and terminal.shop == check_in.shop
+    and terminal.reading is some(reading)
+    and reading.at == @now.uptime
+    and reading.is_healthy == check_in.healthy
+  claim every id: Text {
+    id == check_in.terminal or @fleet.terminals.get(id) == (old @fleet).terminals.get(id)
+  }
+
   // A terminal that's told to install is no longer counted on, and has a place in its wave.
   claim if result is :install(_) {
     @fleet.terminals.get(check_in.terminal) is some(terminal)
       and not can_sell(terminal, @plan, @now)
       and @rollouts.get(check_in.model) is some(rollout)
       and rollout.trials.has(check_in.terminal)
+  }
+
+  // What's remembered is the permission that it was given.
+  claim if result is :install(permission) {
+    @fleet.terminals.get(check_in.terminal) is some(terminal)
+      and terminal.given_version == permission.version
+      and terminal.install == Install { since: @now.uptime, length: @plan.timing.install_time }
+      and permission.until == @now.wall + @plan.timing.install_time
+  }
+
+  // It then stays out, and is told to wait, until a check-in of its own ends the install.
+  claim if (old @fleet).terminals.get(check_in.terminal) is some(was)
+      and was.install is some(install) {
+    if not ends_install(check_in, was, install, @now) {
+      result is :wait(_)
+        and @fleet.terminals.get(check_in.terminal) is some(terminal)
+        and terminal.install == install
+        and terminal.given_version == was.given_version
+    }
   }
 
   claim if result is :install(_) {
