@@ -84,6 +84,9 @@ pub type Fleet {
       @terminals.get(id) is some(terminal) and terminal.shop == shop
     }
   }
+  claim every id, terminal in @terminals {
+    @ids_by_shop.get(terminal.shop) is some(ids) and ids.has(id)
+  }
 
 pub fn Fleet.new() -> Fleet { Fleet {} }
 

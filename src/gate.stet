@@ -160,8 +160,27 @@ spec fn can_sell(terminal: Terminal, plan: Plan, now: Now) -> Bool {
 
 spec fn Gate.has_cover(self, id: Str, shop: Str) -> Bool {
   any other, terminal in @fleet.terminals {
-    other != id and terminal.shop == shop and can_sell(terminal, @plan, @now)
+    other != id
+      and terminal.shop == shop
+      and can_sell(terminal, @plan, @now)
+      and terminal.reading is some(reading)
+      and reading.battery >= @plan.min_battery
   }
+}
+
+// Whether another terminal in the shop holds a permission to install, or was given this update and
+// hasn't passed.
+spec fn Gate.has_neighbor_at_risk(self, id: Str, shop: Str) -> Bool {
+  any other, terminal in @fleet.terminals {
+    other != id and terminal.shop == shop and @is_at_risk(other, terminal)
+  }
+}
+
+spec fn Gate.is_at_risk(self, id: Str, terminal: Terminal) -> Bool {
+  (terminal.install is some(install) and @now.uptime - install.since < install.length)
+    or (@rollouts.get(terminal.model) is some(rollout)
+      and rollout.trials.get(id) is some(trial)
+      and trial.stage is not :passed)
 }
 
 // It has come back healthy on the version that it was given, or its permission has ended.
@@ -180,9 +199,17 @@ pub fn Gate.answer(edit self, check_in: CheckIn) -> Answer {
   claim @now == old @now
   claim if result is :install(_) { check_in.unsent_sales == 0 }
 
-  // An open shop is left with another terminal that can sell.
+  // A shop that's open, or opens during the install, is left with another terminal that can sell.
   claim if result is :install(_) and @plan.shops.get(check_in.shop) is some(shop) {
-    if shop.is_open_at(@now.wall) { @has_cover(check_in.terminal, check_in.shop) }
+    if shop.is_open_at(@now.wall) or shop.opens_during(@now.wall, @plan.timing.install_time) {
+      @has_cover(check_in.terminal, check_in.shop)
+    }
+  }
+
+  // Open or closed, a shop keeps its last terminal while another is away. So it's never left
+  // without one by a later answer either.
+  claim if result is :install(_) and @has_neighbor_at_risk(check_in.terminal, check_in.shop) {
+    @has_cover(check_in.terminal, check_in.shop)
   }
 
   // All that's known of a terminal comes from its own latest check-in.
@@ -191,6 +218,7 @@ pub fn Gate.answer(edit self, check_in: CheckIn) -> Answer {
     and terminal.reading is some(reading)
     and reading.at == @now.uptime
     and reading.is_healthy == check_in.healthy
+    and reading.battery == check_in.battery
   claim every id: Text {
     id == check_in.terminal or @fleet.terminals.get(id) == (old @fleet).terminals.get(id)
   }
@@ -223,7 +251,9 @@ pub fn Gate.answer(edit self, check_in: CheckIn) -> Answer {
   }
 
   claim if result is :install(_) {
-    @plan.shops.get(check_in.shop) is some(shop) and shop.is_quiet_at(@now.wall)
+    @plan.shops.get(check_in.shop) is some(shop)
+      and shop.is_quiet_at(@now.wall)
+      and not shop.leaves_quiet_hours_during(@now.wall, @plan.timing.install_time)
   }
 
   // A terminal that's told to download holds a slot for that version, until its permission ends.
@@ -317,7 +347,11 @@ pub fn Gate.decide(self, id: Str) -> Decision {
       and @plan.shops.get(terminal.shop) is some(shop)
       and reading.unsent_sales == 0
       and shop.is_quiet_at(@now.wall)
-      and (not shop.is_open_at(@now.wall) or @has_cover(id, terminal.shop))
+      and not shop.leaves_quiet_hours_during(@now.wall, @plan.timing.install_time)
+      and (@has_cover(id, terminal.shop)
+        or not (shop.is_open_at(@now.wall)
+          or shop.opens_during(@now.wall, @plan.timing.install_time)
+          or @has_neighbor_at_risk(id, terminal.shop)))
   }
 
   terminal = @fleet.terminals[id]

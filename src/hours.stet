@@ -71,13 +71,37 @@ pub fn include(hours: [Hours], local_zone: Zone, moment: Moment) -> Bool {
   hours.any(part => part.includes(local.date.weekday() - 1, minute))
 }
 
+// Whether the minute that begins at `from` overlaps the time from `start` to `start + length`.
+pub spec fn overlaps(from: Moment, start: Moment, length: Duration) -> Bool {
+  start.micros() - from.micros() < (1m).micros() and from <= start + length
+}
+
+pub spec fn is_in_minute(moment: Moment, from: Moment) -> Bool {
+  0 <= moment.micros() - from.micros() < (1m).micros()
+}
+
 // Whether the test holds from `start` to `start + length`. Hours and clocks only change on a whole
 // minute, so it's enough to try one moment in each.
 pub fn holds_throughout(start: Moment, length: Duration, holds: fn(Moment) -> Bool) -> Bool {
+  // It can't miss a spell that lasts a minute.
+  claim if result {
+    every from: Moment {
+      if overlaps(from, start, length) {
+        any moment: Moment { is_in_minute(moment, from) and holds(moment) }
+      }
+    }
+  }
+
   if not holds(start) { return false }
 
   var elapsed = 1m
   while elapsed < length {
+    invariant every from: Moment {
+      if overlaps(from, start, elapsed - 1m) {
+        any moment: Moment { is_in_minute(moment, from) and holds(moment) }
+      }
+    }
+
     if not holds(start + elapsed) { return false }
     elapsed += 1m
   }

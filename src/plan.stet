@@ -41,11 +41,34 @@ pub data InvalidPlan { message: Text }
 pub fn Shop.is_open_at(self, moment: Moment) -> Bool { hours.include(@open, @zone, moment) }
 pub fn Shop.is_quiet_at(self, moment: Moment) -> Bool { hours.include(@quiet, @zone, moment) }
 
+// Hours only change on a whole minute, so a shop that opens at all is open for a minute.
+pub spec fn Shop.opens_during(self, start: Moment, length: Duration) -> Bool {
+  any from: Moment {
+    hours.overlaps(from, start, length) and every moment: Moment {
+      if hours.is_in_minute(moment, from) { @is_open_at(moment) }
+    }
+  }
+}
+
+pub spec fn Shop.leaves_quiet_hours_during(self, start: Moment, length: Duration) -> Bool {
+  any from: Moment {
+    hours.overlaps(from, start, length) and every moment: Moment {
+      if hours.is_in_minute(moment, from) { not @is_quiet_at(moment) }
+    }
+  }
+}
+
 pub fn Shop.stays_closed(self, start: Moment, length: Duration) -> Bool {
+  claim if result { not @is_open_at(start) and not @opens_during(start, length) }
+
   hours.holds_throughout(start, length, moment => not @is_open_at(moment))
 }
 
 pub fn Shop.stays_quiet(self, start: Moment, length: Duration) -> Bool {
+  claim if result {
+    @is_quiet_at(start) and not @leaves_quiet_hours_during(start, length)
+  }
+
   hours.holds_throughout(start, length, moment => @is_quiet_at(moment))
 }
 
