@@ -33,6 +33,15 @@ pub type Gate {
   // Only a check-in changes what's known of a terminal. Time alone doesn't bring one back.
   claim every method except [answer, hear, allow_install] { identical(@fleet, old @fleet) }
 
+  // A rollout is never dropped, and its credit only rises, to the number that stand as passed.
+  claim every method {
+    every model, was in old @rollouts {
+      @rollouts.get(model) is some(rollout)
+        and (rollout.credit == was.credit
+          or (was.credit < rollout.credit and rollout.credit == rollout.passed))
+    }
+  }
+
   // No slot is given beyond the limit, though more may be held from before a restart.
   claim every method {
     every id, _ in @slots.holders {
@@ -145,6 +154,11 @@ pub fn Gate.advance(edit self, now: Now) -> List<Text> {
     }
   }
 
+  // Time alone only changes a trial by failing it, once its terminal has been silent for too long.
+  claim every model, rollout in @rollouts {
+    (old @rollouts).get(model) is some(was) and rollout.is_expired_from(was, now.uptime)
+  }
+
   @now = now
   var changed = @slots.expire(now.uptime)
   for _, edit rollout in @rollouts { changed.append(rollout.expire(now.uptime)) }
@@ -193,6 +207,18 @@ spec fn ends_download(check_in: CheckIn, id: Str, slot: Slot) -> Bool {
   check_in.terminal == id
     and slot.version is some(version)
     and (check_in.downloaded == version or check_in.version == version)
+}
+
+spec fn Gate.trial_of(self, model: Str, id: Str) -> Trial? {
+  rollout = @rollouts.get(model) else return none
+  rollout.trials.get(id)
+}
+
+// Whether it's healthy on the version that the plan names.
+spec fn is_good(check_in: CheckIn, plan: Plan) -> Bool {
+  check_in.healthy
+    and plan.updates.get(check_in.model) is some(update)
+    and check_in.version == update.version
 }
 
 pub fn Gate.answer(edit self, check_in: CheckIn) -> Answer {
@@ -282,6 +308,41 @@ pub fn Gate.answer(edit self, check_in: CheckIn) -> Answer {
 
   claim if result is not :wait(_) {
     @rollouts.get(check_in.model) is some(rollout) and not rollout.is_halted()
+  }
+
+  // A check-in changes no trial but its own terminal's, which starts from nothing at an install.
+  claim every model: Text {
+    every id: Text {
+      (model == check_in.model and id == check_in.terminal)
+        or @trial_of(model, id) == (old self).trial_of(model, id)
+    }
+  }
+
+  claim if (old self).trial_of(check_in.model, check_in.terminal) is none
+      and @trial_of(check_in.model, check_in.terminal) is some(trial) {
+    result is :install(_)
+      and trial.stage is :installing
+      and trial.tries == 1
+      and trial.heard == @now.uptime
+  }
+
+  // By the gate's own time, a run of good check-ins either starts now or goes on with no spell
+  // offline. The terminal passes once that has lasted the plan's observation period, and no sooner.
+  claim if (old self).trial_of(check_in.model, check_in.terminal) is some(was) {
+    @trial_of(check_in.model, check_in.terminal) is some(trial)
+      and (trial.stage is :failed(_)
+        or (was.stage is not :failed(_)
+          and trial.heard == @now.uptime
+          and (if trial.healthy_since is some(since) {
+            is_good(check_in, @plan)
+              and (since == @now.uptime
+                or (was.healthy_since == since
+                  and @now.uptime - was.heard <= @plan.timing.offline_after))
+          })
+          and (was.stage is :passed
+            or (trial.stage is :passed)
+              == (trial.healthy_since is some(since)
+                and @now.uptime - since >= @plan.timing.observation))))
   }
 
   @hear(check_in)

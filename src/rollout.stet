@@ -17,8 +17,8 @@ pub type Rollout {
   oldest_heard: Duration = 0s,
 }
   // No terminal is counted twice, and no failure is missed.
-  claim @passed == @trials.count((_, trial) => trial.has_passed())
-  claim @failed == @trials.count((_, trial) => trial.has_failed())
+  claim @passed == @trials.count((_, trial) => trial.stage is :passed)
+  claim @failed == @trials.count((_, trial) => trial.stage is :failed(_))
   claim every _, trial in @trials {
     if trial.is_open() { @oldest_heard <= trial.heard }
   }
@@ -100,9 +100,25 @@ pub fn Rollout.observe(edit self, id: Str, sighting: Sighting, now: Duration) {
   if not @is_halted() { @credit = max(@credit, @passed) }
 }
 
+// Whether the only change is that the open trials which had been silent for too long have failed.
+pub spec fn Rollout.is_expired_from(self, earlier: Rollout, now: Duration) -> Bool {
+  @credit == earlier.credit
+    and (every id, _ in @trials { earlier.trials.has(id) })
+    and every id, was in earlier.trials {
+      @trials.get(id) is some(trial)
+        and if was.stage is :installing | :observing
+            and now - was.heard > earlier.timing.silence_limit {
+              trial.stage == :failed(:silent)
+            } else {
+              trial == was
+            }
+    }
+}
+
 // Fails the terminals that have been silent for too long, and returns them.
 pub fn Rollout.expire(edit self, now: Duration) -> List<Text> {
   claim every _, trial in @trials { not trial.is_overdue(@timing, now) }
+  claim @is_expired_from(old self, now)
 
   if now - @oldest_heard <= @timing.silence_limit { return [] }
 

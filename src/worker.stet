@@ -97,6 +97,14 @@ fn Keeper.run(edit self) {
 fn Keeper.handle(edit self, batch: [Request]) -> Text {
   claim if succeeds { Journal.save returned _ }
 
+  // The gate's time is the clock's, read afresh for each batch.
+  claim before Gate.answer(_, _) { Gate.advance returned _ }
+  claim before Gate.advance(_, now) {
+    last Clock.monotonic returned reading and now.uptime == reading - old @started
+  }
+
+  claim before Gate.advance(_, now) { last Clock.now returned wall and now.wall == wall }
+
   var touched = @gate.advance(Now { uptime: Clock.monotonic() - @started, wall: Clock.now() })
   var lines = ""
   for request in batch {
