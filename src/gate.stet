@@ -214,6 +214,12 @@ spec fn Gate.trial_of(self, model: Str, id: Str) -> Trial? {
   rollout.trials.get(id)
 }
 
+spec fn Gate.holds_permission(self, id: Str) -> Bool {
+  @fleet.terminals.get(id) is some(terminal)
+    and terminal.install is some(install)
+    and @now.uptime - install.since < install.length
+}
+
 // Whether it's healthy on the version that the plan names.
 spec fn is_good(check_in: CheckIn, plan: Plan) -> Bool {
   check_in.healthy
@@ -310,6 +316,42 @@ pub fn Gate.answer(edit self, check_in: CheckIn) -> Answer {
     @rollouts.get(check_in.model) is some(rollout) and not rollout.is_halted()
   }
 
+  // In the plan's own terms, some wave that has been earned allows the failures so far, and has a
+  // place for a terminal that's told to install for the first time.
+  claim if result is not :wait(_) {
+    @plan.updates.get(check_in.model) is some(update)
+      and @rollouts.get(check_in.model) is some(rollout)
+      and any wave in update.waves {
+        wave.after_passed <= rollout.credit
+          and rollout.failed <= wave.max_failures
+          and (if (old self).trial_of(check_in.model, check_in.terminal) is none
+              and wave.size is some(size) {
+                rollout.trials.size <= size
+              })
+      }
+  }
+
+  // Each permission to install uses up one of two tries, and nothing else does.
+  claim if (old self).trial_of(check_in.model, check_in.terminal) is some(was) {
+    @trial_of(check_in.model, check_in.terminal) is some(trial)
+      and if result is :install(_) {
+        trial.tries == was.tries + 1 and trial.tries <= 2 and trial.stage is :installing
+      } else {
+        trial.tries == was.tries
+      }
+  }
+
+  // Any other check-in than a good one fails a terminal that has come back. One that hasn't fails
+  // if its permission has ended, and it's unhealthy or has had both tries.
+  claim if (old self).trial_of(check_in.model, check_in.terminal) is some(was)
+      and not is_good(check_in, @plan) {
+    if was.stage is not :installing
+        or (not (old self).holds_permission(check_in.terminal)
+          and (not check_in.healthy or was.tries >= 2)) {
+      @trial_of(check_in.model, check_in.terminal) is some(trial) and trial.stage is :failed(_)
+    }
+  }
+
   // A check-in changes no trial but its own terminal's, which starts from nothing at an install.
   claim every model: Text {
     every id: Text {
@@ -391,6 +433,10 @@ fn Gate.allow_download(edit self, id: Str, model: Str) -> Permission {
 }
 
 fn Gate.allow_install(edit self, id: Str, model: Str) -> Permission {
+  proved require @rollouts.get(model) is some(open)
+    and not open.is_halted()
+    and open.has_room_for(id)
+
   edit rollout = @rollouts[model]
 
   // allow(slow-guard): it only loops over the plan's few waves.

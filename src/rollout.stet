@@ -78,6 +78,7 @@ pub fn Rollout.has_room_for(self, id: Str) -> Bool {
 }
 
 pub fn Rollout.start_trial(edit self, id: Str, now: Duration) {
+  proved require not @is_halted() and @has_room_for(id)
   require not @is_halted() and @has_room_for(id)
 
   if edit @trials.get(id) is some(trial) {
