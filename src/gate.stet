@@ -1,4 +1,6 @@
 // Decides what each terminal may do. It uses no ports, and is told the time.
+part restart
+
 import ./fleet { CheckIn, Fleet, Install, Terminal }
 import ./plan { Plan, Shop, Timing, Update }
 import ./reason { Reason }
@@ -30,6 +32,12 @@ pub type Gate {
   }
   claim every method { identical(@plan, old @plan) }
 
+  // Saving every terminal saves every slot and every trial.
+  claim every id, _ in @slots.holders { @fleet.terminals.has(id) }
+  claim every _, rollout in @rollouts {
+    every id, _ in rollout.trials { @fleet.terminals.has(id) }
+  }
+
   // Only a check-in changes what's known of a terminal. Time alone doesn't bring one back.
   claim every method except [answer, hear, allow_install] { identical(@fleet, old @fleet) }
 
@@ -50,6 +58,23 @@ pub type Gate {
   }
 
 pub fn Gate.new(plan: Plan, wall: Moment, saved: Records = Records {}) -> Gate {
+  claim identical(result.plan, plan) and result.now == Now { uptime: 0s, wall }
+  claim every id: Text {
+    result.fleet.terminals.get(id)
+      == saved.terminals.get(id).map(record => resume_terminal(record, plan.timing))
+  }
+
+  claim every id: Text {
+    if saved.terminals.get(id) is some(record) and record.has_slot {
+      result.slots.holders.get(id) == resume_slot(record, plan.timing)
+    } else {
+      not result.slots.holders.has(id)
+    }
+  }
+
+  claim every model, _ in plan.updates { result.rollouts.has(model) }
+  claim every model, rollout in result.rollouts { is_resumed_from(rollout, model, saved) }
+
   var fleet = Fleet.new(), slot_holders = Map<Text, Slot>()
   for id, record in saved.terminals {
     fleet.put(id, resume_terminal(record, plan.timing))
@@ -88,6 +113,9 @@ fn resume_slot(record: TerminalRecord, timing: Timing) -> Slot {
 
 // What was learned about one version says nothing of another, so that starts from the first wave.
 fn resume_rollout(model: Str, update: Update, timing: Timing, saved: Records) -> Rollout {
+  claim result.update == update and result.timing == timing
+  claim is_resumed_from(result, model, saved)
+
   earlier = saved.rollouts.get(model) else return Rollout.new(update, timing)
   if earlier.version != update.version { return Rollout.new(update, timing) }
 
@@ -103,6 +131,14 @@ fn resume_rollout(model: Str, update: Update, timing: Timing, saved: Records) ->
 
 // The records of these terminals, and of every rollout.
 pub fn Gate.records_of(self, ids: [Text]) -> Records {
+  claim every model: Text {
+    result.rollouts.get(model)?.version == @rollouts.get(model)?.update.version
+      and result.rollouts.get(model)?.credit == @rollouts.get(model)?.credit
+  }
+
+  claim every id in ids { result.terminals.has(id) }
+  claim every id, record in result.terminals { @is_recorded_as(id, record) }
+
   var records = Records {}
   for model, rollout in @rollouts {
     records.rollouts[model] = RolloutRecord {
@@ -118,8 +154,18 @@ pub fn Gate.records_of(self, ids: [Text]) -> Records {
 pub fn Gate.all_records(self) -> Records { @records_of(@fleet.terminals.keys()) }
 
 fn Gate.terminal_record(self, id: Str) -> TerminalRecord {
+  claim @is_recorded_as(id, result)
+
   var trials = Map<Text, TrialRecord>()
   for model, rollout in @rollouts {
+    invariant every other: Text {
+      if not _rest.has(other) and @trial_of(other, id) is some(trial) {
+        trials.get(other) == TrialRecord { stage: trial.stage, tries: trial.tries }
+      } else {
+        not trials.has(other)
+      }
+    }
+
     if rollout.trials.get(id) is some(trial) {
       trials[model] = TrialRecord { stage: trial.stage, tries: trial.tries }
     }
@@ -425,7 +471,7 @@ fn Gate.hear(edit self, check_in: CheckIn) {
 }
 
 fn Gate.allow_download(edit self, id: Str, model: Str) -> Permission {
-  proved require @slots.has_room_for(id)
+  proved require @fleet.terminals.has(id) and @slots.has_room_for(id)
 
   version = @rollouts[model].update.version
   time_left = @slots.hold(id, version, @now.uptime) - @now.uptime

@@ -1,0 +1,96 @@
+// What a restart keeps, from the gate that's saved to the one that resumes under any plan. The
+// journal that carries the records between them is only tested.
+part of gate
+
+pub proof fn restart_keeps_its_promises(gate: Gate, plan: Plan, wall: Moment) {
+  // A permission to install is still held, for its whole length again.
+  claim if Gate.new(plan, wall, gate.all_records()) returns resumed {
+    every id, was in gate.fleet.terminals {
+      resumed.fleet.terminals.get(id) is some(terminal)
+        and terminal.shop == was.shop
+        and terminal.given_version == was.given_version
+        and if was.install is some(install) {
+          terminal.install == Install { since: resumed.now.uptime, length: install.length }
+        }
+    }
+  }
+
+  // So is a slot.
+  claim if Gate.new(plan, wall, gate.all_records()) returns resumed {
+    every id, was in gate.slots.holders {
+      resumed.slots.holders.get(id) is some(slot)
+        and slot.version == was.version
+        and slot.length == was.length
+        and slot.deadline == resumed.now.uptime + was.length
+    }
+  }
+
+  // No terminal counts as working until it checks in.
+  claim if Gate.new(plan, wall, gate.all_records()) returns resumed {
+    every _, terminal in resumed.fleet.terminals { terminal.reading is none }
+  }
+
+  // A rollout of the same version neither gains nor loses a pass, a failure, a try or any credit.
+  // Any other starts from nothing.
+  claim if Gate.new(plan, wall, gate.all_records()) returns resumed {
+    every model, update in plan.updates {
+      resumed.rollouts.get(model) is some(rollout)
+        and if gate.rollouts.get(model) is some(was) and was.update.version == update.version {
+          rollout.credit == was.credit and every id: Text {
+            rollout.trials.get(id)?.stage == was.trials.get(id)?.stage
+              and rollout.trials.get(id)?.tries == was.trials.get(id)?.tries
+          }
+        } else {
+          rollout.credit == 0 and rollout.trials.is_empty()
+        }
+    }
+  }
+
+  // Every observation starts again.
+  claim if Gate.new(plan, wall, gate.all_records()) returns resumed {
+    every _, rollout in resumed.rollouts {
+      every _, trial in rollout.trials { trial.healthy_since is none }
+    }
+  }
+}
+
+// Whether the records say just what the gate knows of this terminal.
+spec fn Gate.is_recorded_as(self, id: Str, record: TerminalRecord) -> Bool {
+  @fleet.terminals.get(id) is some(terminal)
+    and record.model == terminal.model
+    and record.shop == terminal.shop
+    and record.version == terminal.version
+    and record.given_version == terminal.given_version
+    and record.is_installing == (terminal.install is not none)
+    and record.install_time == terminal.install?.length
+    and record.has_slot == @slots.holders.has(id)
+    and record.download_version == @slots.holders.get(id)?.version
+    and record.download_time == @slots.holders.get(id)?.length
+    and every model: Text {
+      record.trials.get(model)?.stage == @trial_of(model, id)?.stage
+        and record.trials.get(model)?.tries == @trial_of(model, id)?.tries
+    }
+}
+
+spec fn saved_trial(saved: Records, model: Str, id: Str) -> TrialRecord? {
+  record = saved.terminals.get(id) else return none
+  record.trials.get(model)
+}
+
+spec fn is_resumed_from(rollout: Rollout, model: Str, saved: Records) -> Bool {
+  if saved.rollouts.get(model) is some(earlier) and earlier.version == rollout.update.version {
+    rollout.credit == earlier.credit and every id: Text {
+      if saved_trial(saved, model, id) is some(record) {
+        rollout.trials.get(id) is some(trial)
+          and trial.stage == record.stage
+          and trial.tries == record.tries
+          and trial.healthy_since is none
+          and trial.heard == 0s
+      } else {
+        not rollout.trials.has(id)
+      }
+    }
+  } else {
+    rollout.credit == 0 and rollout.trials.is_empty()
+  }
+}
