@@ -1,5 +1,5 @@
 // Decides what each terminal may do. It uses no ports, and is told the time.
-part restart
+part promises, restart
 
 import ./fleet { CheckIn, Fleet, Install, Terminal }
 import ./plan { Plan, Shop, Timing, Update }
@@ -211,73 +211,19 @@ pub fn Gate.advance(edit self, now: Now) -> List<Text> {
   changed
 }
 
-spec fn can_sell(terminal: Terminal, plan: Plan, now: Now) -> Bool {
-  terminal.install is none
-    and terminal.reading is some(reading)
-    and reading.is_healthy
-    and now.uptime - reading.at <= plan.timing.offline_after
-}
-
-spec fn Gate.has_cover(self, id: Str, shop: Str) -> Bool {
-  any other, terminal in @fleet.terminals {
-    other != id
-      and terminal.shop == shop
-      and can_sell(terminal, @plan, @now)
-      and terminal.reading is some(reading)
-      and reading.battery >= @plan.min_battery
-  }
-}
-
-// Whether another terminal in the shop holds a permission to install, or was given this update and
-// hasn't passed.
-spec fn Gate.has_neighbor_at_risk(self, id: Str, shop: Str) -> Bool {
-  any other, terminal in @fleet.terminals {
-    other != id and terminal.shop == shop and @is_at_risk(other, terminal)
-  }
-}
-
-spec fn Gate.is_at_risk(self, id: Str, terminal: Terminal) -> Bool {
-  (terminal.install is some(install) and @now.uptime - install.since < install.length)
-    or (@rollouts.get(terminal.model) is some(rollout)
-      and rollout.trials.get(id) is some(trial)
-      and trial.stage is not :passed)
-}
-
-// It has come back healthy on the version that it was given, or its permission has ended.
-spec fn ends_install(check_in: CheckIn, terminal: Terminal, install: Install, now: Now) -> Bool {
-  (check_in.healthy and terminal.given_version == check_in.version)
-    or now.uptime - install.since >= install.length
-}
-
-spec fn ends_download(check_in: CheckIn, id: Str, slot: Slot) -> Bool {
-  check_in.terminal == id
-    and slot.version is some(version)
-    and (check_in.downloaded == version or check_in.version == version)
-}
-
-spec fn Gate.trial_of(self, model: Str, id: Str) -> Trial? {
-  rollout = @rollouts.get(model) else return none
-  rollout.trials.get(id)
-}
-
-spec fn Gate.holds_permission(self, id: Str) -> Bool {
-  @fleet.terminals.get(id) is some(terminal)
-    and terminal.install is some(install)
-    and @now.uptime - install.since < install.length
-}
-
-// Whether it's healthy on the version that the plan names.
-spec fn is_good(check_in: CheckIn, plan: Plan) -> Bool {
-  check_in.healthy
-    and plan.updates.get(check_in.model) is some(update)
-    and check_in.version == update.version
-}
-
+// promises.stet has the terms that these claims use.
 pub fn Gate.answer(edit self, check_in: CheckIn) -> Answer {
   claim @now == old @now
+
+  // A permission is for the version that the plan names.
+  claim if result is :download(permission) | :install(permission) {
+    @plan.updates.get(check_in.model) is some(update) and update.version == permission.version
+  }
+
+  // Rule 1
   claim if result is :install(_) { check_in.unsent_sales == 0 }
 
-  // A shop that's open, or opens during the install, is left with another terminal that can sell.
+  // Rule 2. A shop that's open, or opens during the install, is left with another terminal.
   claim if result is :install(_) and @plan.shops.get(check_in.shop) is some(shop) {
     if shop.is_open_at(@now.wall) or shop.opens_during(@now.wall, @plan.timing.install_time) {
       @has_cover(check_in.terminal, check_in.shop)
@@ -290,150 +236,42 @@ pub fn Gate.answer(edit self, check_in: CheckIn) -> Answer {
     @has_cover(check_in.terminal, check_in.shop)
   }
 
-  // All that's known of a terminal comes from its own latest check-in.
-  claim @fleet.terminals.get(check_in.terminal) is some(terminal)
-    and terminal.shop == check_in.shop
-    and terminal.reading is some(reading)
-    and reading.at == @now.uptime
-    and reading.is_healthy == check_in.healthy
-    and reading.battery == check_in.battery
-  claim every id: Text {
-    id == check_in.terminal or @fleet.terminals.get(id) == (old @fleet).terminals.get(id)
+  claim @has_heard(old self, check_in)
+  claim if result is :install(permission) { @has_sent_away(check_in.terminal, permission) }
+  claim @keeps_away(old self, check_in, result)
+
+  // Rule 3
+  claim @leaves_other_trials(old self, check_in)
+  claim @begins_trial_afresh(old self, check_in, result)
+  claim @observes_in_full(old self, check_in)
+
+  // Rule 4
+  claim if result is not :wait(_) {
+    @rollouts.get(check_in.model) is some(rollout) and not rollout.is_halted()
   }
 
-  // A terminal that's told to install is no longer counted on, and has a place in its wave.
-  claim if result is :install(_) {
-    @fleet.terminals.get(check_in.terminal) is some(terminal)
-      and not can_sell(terminal, @plan, @now)
-      and @rollouts.get(check_in.model) is some(rollout)
-      and rollout.trials.has(check_in.terminal)
-  }
+  claim if result is not :wait(_) { @is_within_a_wave(old self, check_in) }
+  claim @counts_tries(old self, check_in, result)
+  claim @counts_failure(old self, check_in)
 
-  // What's remembered is the permission that it was given.
-  claim if result is :install(permission) {
-    @fleet.terminals.get(check_in.terminal) is some(terminal)
-      and terminal.given_version == permission.version
-      and terminal.install == Install { since: @now.uptime, length: @plan.timing.install_time }
-      and permission.until == @now.wall + @plan.timing.install_time
-  }
+  // Rule 5
+  claim if result is :download(permission) { @has_slot_for(check_in.terminal, permission) }
+  claim @frees_only_finished(old self, check_in, result)
 
-  // It then stays out, and is told to wait, until a check-in of its own ends the install.
-  claim if (old @fleet).terminals.get(check_in.terminal) is some(was)
-      and was.install is some(install) {
-    if not ends_install(check_in, was, install, @now) {
-      result is :wait(_)
-        and @fleet.terminals.get(check_in.terminal) is some(terminal)
-        and terminal.install == install
-        and terminal.given_version == was.given_version
-    }
-  }
-
+  // Rule 6
   claim if result is :install(_) {
     @plan.shops.get(check_in.shop) is some(shop)
       and shop.is_quiet_at(@now.wall)
       and not shop.leaves_quiet_hours_during(@now.wall, @plan.timing.install_time)
   }
 
-  // A terminal that's told to download holds a slot for that version, until its permission ends.
-  claim if result is :download(permission) {
-    @slots.holders.get(check_in.terminal) is some(slot)
-      and slot.version == permission.version
-      and permission.until == @now.wall + (slot.deadline - @now.uptime)
-  }
-
-  // A check-in frees a slot if it shows that the download is done, and only then. The terminal may
-  // take another at once.
-  claim every id, slot in (old @slots).holders {
-    if ends_download(check_in, id, slot) {
-      result is :download(_) or not @slots.holders.has(id)
-    } else {
-      @slots.holders.get(id) is some(kept)
-        and kept.deadline == slot.deadline
-        and (kept == slot or (id == check_in.terminal and result is :download(_)))
-    }
-  }
-
-  // A permission is for the version that the plan names.
-  claim if result is :download(permission) | :install(permission) {
-    @plan.updates.get(check_in.model) is some(update) and update.version == permission.version
-  }
-
-  claim if result is not :wait(_) {
-    @rollouts.get(check_in.model) is some(rollout) and not rollout.is_halted()
-  }
-
-  // In the plan's own terms, some wave that has been earned allows the failures so far, and has a
-  // place for a terminal that's told to install for the first time.
-  claim if result is not :wait(_) {
-    @plan.updates.get(check_in.model) is some(update)
-      and @rollouts.get(check_in.model) is some(rollout)
-      and any wave in update.waves {
-        wave.after_passed <= rollout.credit
-          and rollout.failed <= wave.max_failures
-          and (if (old self).trial_of(check_in.model, check_in.terminal) is none
-              and wave.size is some(size) {
-                rollout.trials.size <= size
-              })
-      }
-  }
-
-  // Each permission to install uses up one of two tries, and nothing else does.
-  claim if (old self).trial_of(check_in.model, check_in.terminal) is some(was) {
-    @trial_of(check_in.model, check_in.terminal) is some(trial)
-      and if result is :install(_) {
-        trial.tries == was.tries + 1 and trial.tries <= 2 and trial.stage is :installing
-      } else {
-        trial.tries == was.tries
-      }
-  }
-
-  // Any other check-in than a good one fails a terminal that has come back. One that hasn't fails
-  // if its permission has ended, and it's unhealthy or has had both tries.
-  claim if (old self).trial_of(check_in.model, check_in.terminal) is some(was)
-      and not is_good(check_in, @plan) {
-    if was.stage is not :installing
-        or (not (old self).holds_permission(check_in.terminal)
-          and (not check_in.healthy or was.tries >= 2)) {
-      @trial_of(check_in.model, check_in.terminal) is some(trial) and trial.stage is :failed(_)
-    }
-  }
-
-  // A check-in changes no trial but its own terminal's, which starts from nothing at an install.
-  claim every model: Text {
-    every id: Text {
-      (model == check_in.model and id == check_in.terminal)
-        or @trial_of(model, id) == (old self).trial_of(model, id)
-    }
-  }
-
-  claim if (old self).trial_of(check_in.model, check_in.terminal) is none
-      and @trial_of(check_in.model, check_in.terminal) is some(trial) {
-    result is :install(_)
-      and trial.stage is :installing
-      and trial.tries == 1
-      and trial.heard == @now.uptime
-  }
-
-  // By the gate's own time, a run of good check-ins either starts now or goes on with no spell
-  // offline. The terminal passes once that has lasted the plan's observation period, and no sooner.
-  claim if (old self).trial_of(check_in.model, check_in.terminal) is some(was) {
-    @trial_of(check_in.model, check_in.terminal) is some(trial)
-      and (trial.stage is :failed(_)
-        or (was.stage is not :failed(_)
-          and trial.heard == @now.uptime
-          and (if trial.healthy_since is some(since) {
-            is_good(check_in, @plan)
-              and (since == @now.uptime
-                or (was.healthy_since == since
-                  and @now.uptime - was.heard <= @plan.timing.offline_after))
-          })
-          and (was.stage is :passed
-            or (trial.stage is :passed)
-              == (trial.healthy_since is some(since)
-                and @now.uptime - since >= @plan.timing.observation))))
-  }
-
   @hear(check_in)
+
+  // Hearing it settles the trial. These steps make the search much shorter.
+  prove @counts_failure(old self, check_in)
+  prove @observes_in_full(old self, check_in)
+  prove @has_heard(old self, check_in)
+
   match @decide(check_in.terminal) {
     :download => :download(@allow_download(check_in.terminal, check_in.model))
     :install => :install(@allow_install(check_in.terminal, check_in.model))
@@ -482,6 +320,7 @@ fn Gate.allow_install(edit self, id: Str, model: Str) -> Permission {
   proved require @rollouts.get(model) is some(open)
     and not open.is_halted()
     and open.has_room_for(id)
+  claim @rollouts.get(model) is some(rollout) and not rollout.is_halted()
 
   edit rollout = @rollouts[model]
 
@@ -494,6 +333,13 @@ fn Gate.allow_install(edit self, id: Str, model: Str) -> Permission {
 
 // What a known terminal may do now, going by its latest check-in. Reports ask this too.
 pub fn Gate.decide(self, id: Str) -> Decision {
+  claim if result is not :wait(_) {
+    @fleet.terminals.get(id) is some(terminal)
+      and @rollouts.get(terminal.model) is some(rollout)
+      and not rollout.is_halted()
+      and rollout.has_room_for(id)
+  }
+
   claim if result is :install {
     @fleet.terminals.get(id) is some(terminal)
       and terminal.reading is some(reading)

@@ -1,0 +1,188 @@
+// The terms in which the gate's claims state the rules in NOTES.md. They're written apart from the
+// code that they judge, and mustn't be merged with it.
+//
+// Where there are two gates, `earlier` is the one before a check-in, and `self` the one after it.
+part of gate
+
+// Rule 2: a shop keeps a terminal to sell with.
+
+spec fn can_sell(terminal: Terminal, plan: Plan, now: Now) -> Bool {
+  terminal.install is none
+    and terminal.reading is some(reading)
+    and reading.is_healthy
+    and now.uptime - reading.at <= plan.timing.offline_after
+}
+
+spec fn Gate.has_cover(self, id: Str, shop: Str) -> Bool {
+  any other, terminal in @fleet.terminals {
+    other != id
+      and terminal.shop == shop
+      and can_sell(terminal, @plan, @now)
+      and terminal.reading is some(reading)
+      and reading.battery >= @plan.min_battery
+  }
+}
+
+spec fn may_be_installing(terminal: Terminal, now: Now) -> Bool {
+  terminal.install is some(install) and now.uptime - install.since < install.length
+}
+
+// Whether another terminal in the shop holds a permission to install, or was given this update and
+// hasn't passed.
+spec fn Gate.has_neighbor_at_risk(self, id: Str, shop: Str) -> Bool {
+  any other, terminal in @fleet.terminals {
+    other != id
+      and terminal.shop == shop
+      and (may_be_installing(terminal, @now)
+        or (@trial_of(terminal.model, other) is some(trial) and trial.stage is not :passed))
+  }
+}
+
+// What's known of the terminal is what it has just said, and no other terminal has changed.
+spec fn Gate.has_heard(self, earlier: Gate, check_in: CheckIn) -> Bool {
+  @fleet.terminals.get(check_in.terminal) is some(terminal)
+    and terminal.model == check_in.model
+    and terminal.shop == check_in.shop
+    and terminal.reading is some(reading)
+    and reading.at == @now.uptime
+    and reading.is_healthy == check_in.healthy
+    and reading.battery == check_in.battery
+    and every id: Text {
+      id == check_in.terminal or @fleet.terminals.get(id) == earlier.fleet.terminals.get(id)
+    }
+}
+
+// The terminal is no longer counted on, and what's remembered is the permission that it was given.
+spec fn Gate.has_sent_away(self, id: Str, permission: Permission) -> Bool {
+  @fleet.terminals.get(id) is some(terminal)
+    and not can_sell(terminal, @plan, @now)
+    and terminal.given_version == permission.version
+    and terminal.install == Install { since: @now.uptime, length: @plan.timing.install_time }
+    and permission.until == @now.wall + @plan.timing.install_time
+}
+
+// It stays out, and is told to wait, until it checks in healthy on the version that it was given,
+// or checks in after its permission has ended.
+spec fn Gate.keeps_away(self, earlier: Gate, check_in: CheckIn, answer: Answer) -> Bool {
+  was = earlier.fleet.terminals.get(check_in.terminal) else return true
+  is_back = check_in.healthy and was.given_version == check_in.version
+  if is_back or not may_be_installing(was, @now) { return true }
+
+  answer is :wait(_)
+    and @fleet.terminals.get(check_in.terminal) is some(terminal)
+    and terminal.install == was.install
+    and terminal.given_version == was.given_version
+}
+
+// Rule 3: a terminal passes only after the whole observation period.
+
+spec fn Gate.trial_of(self, model: Str, id: Str) -> Trial? {
+  rollout = @rollouts.get(model) else return none
+  rollout.trials.get(id)
+}
+
+// Whether it's healthy on the version that the plan names.
+spec fn is_good(check_in: CheckIn, plan: Plan) -> Bool {
+  check_in.healthy
+    and plan.updates.get(check_in.model) is some(update)
+    and check_in.version == update.version
+}
+
+spec fn Gate.leaves_other_trials(self, earlier: Gate, check_in: CheckIn) -> Bool {
+  every model: Text {
+    every id: Text {
+      (model == check_in.model and id == check_in.terminal)
+        or @trial_of(model, id) == earlier.trial_of(model, id)
+    }
+  }
+}
+
+// A trial begins from nothing, and only when the terminal is told to install.
+spec fn Gate.begins_trial_afresh(self, earlier: Gate, check_in: CheckIn, answer: Answer) -> Bool {
+  if earlier.trial_of(check_in.model, check_in.terminal) is not none { return true }
+  trial = @trial_of(check_in.model, check_in.terminal) else return answer is not :install(_)
+  answer is :install(_)
+    and trial.stage is :installing
+    and trial.tries == 1
+    and trial.heard == @now.uptime
+}
+
+// By the gate's own time, a run of good check-ins either starts now or goes on with no spell
+// offline. The terminal passes once that has lasted the plan's observation period, and no sooner.
+spec fn Gate.observes_in_full(self, earlier: Gate, check_in: CheckIn) -> Bool {
+  was = earlier.trial_of(check_in.model, check_in.terminal) else return true
+  trial = @trial_of(check_in.model, check_in.terminal) else return false
+  if trial.stage is :failed(_) { return true }
+  if was.stage is :failed(_) or trial.heard != @now.uptime { return false }
+
+  since = trial.healthy_since else return was.stage is :passed or trial.stage is not :passed
+  goes_on = was.healthy_since == since and @now.uptime - was.heard <= @plan.timing.offline_after
+  is_long_enough = @now.uptime - since >= @plan.timing.observation
+  is_good(check_in, @plan)
+    and (since == @now.uptime or goes_on)
+    and (was.stage is :passed or (trial.stage is :passed) == is_long_enough)
+}
+
+// Rule 4: waves and halts.
+
+// Some wave of the plan that has been earned allows the failures so far, and has a place for a
+// terminal that didn't have one.
+spec fn Gate.is_within_a_wave(self, earlier: Gate, check_in: CheckIn) -> Bool {
+  update = @plan.updates.get(check_in.model) else return false
+  rollout = @rollouts.get(check_in.model) else return false
+  had_place = earlier.trial_of(check_in.model, check_in.terminal) is not none
+  any wave in update.waves {
+    wave.after_passed <= rollout.credit
+      and rollout.failed <= wave.max_failures
+      and (if not had_place and wave.size is some(size) { rollout.trials.size <= size })
+  }
+}
+
+// Each permission to install uses up one of two tries, and nothing else does.
+spec fn Gate.counts_tries(self, earlier: Gate, check_in: CheckIn, answer: Answer) -> Bool {
+  was = earlier.trial_of(check_in.model, check_in.terminal) else return true
+  trial = @trial_of(check_in.model, check_in.terminal) else return false
+  if answer is not :install(_) { return trial.tries == was.tries }
+  trial.tries == was.tries + 1 and trial.tries <= 2 and trial.stage is :installing
+}
+
+// Any check-in but a good one fails a terminal that has come back. One that hasn't fails if its
+// permission has ended, and it's unhealthy or has had both tries.
+spec fn Gate.counts_failure(self, earlier: Gate, check_in: CheckIn) -> Bool {
+  was = earlier.trial_of(check_in.model, check_in.terminal) else return true
+  has_time = earlier.fleet.terminals.get(check_in.terminal) is some(terminal)
+    and may_be_installing(terminal, @now)
+  may_try_again = check_in.healthy and was.tries < 2
+  is_good(check_in, @plan)
+    or (was.stage is :installing and (has_time or may_try_again))
+    or (@trial_of(check_in.model, check_in.terminal) is some(trial) and trial.stage is :failed(_))
+}
+
+// Rule 5: download slots.
+
+// The terminal holds a slot for that version, until its permission ends.
+spec fn Gate.has_slot_for(self, id: Str, permission: Permission) -> Bool {
+  @slots.holders.get(id) is some(slot)
+    and slot.version == permission.version
+    and permission.until == @now.wall + (slot.deadline - @now.uptime)
+}
+
+spec fn ends_download(check_in: CheckIn, id: Str, slot: Slot) -> Bool {
+  check_in.terminal == id
+    and slot.version is some(version)
+    and (check_in.downloaded == version or check_in.version == version)
+}
+
+// A check-in frees a slot if it shows that the download is done, and only then. The terminal may
+// take another at once.
+spec fn Gate.frees_only_finished(self, earlier: Gate, check_in: CheckIn, answer: Answer) -> Bool {
+  every id, slot in earlier.slots.holders {
+    if ends_download(check_in, id, slot) {
+      answer is :download(_) or not @slots.holders.has(id)
+    } else {
+      @slots.holders.get(id) is some(kept)
+        and kept.deadline == slot.deadline
+        and (kept == slot or (id == check_in.terminal and answer is :download(_)))
+    }
+  }
+}
