@@ -60,3 +60,9 @@ test "damage before the last line is refused" {
   expect parse(contents.replace(`"credit":1`, `"credit":5`)) fails Damaged { line_number: 1 }
   expect parse(contents.replace(`"credit":2`, `"credit":5`)) fails Damaged { line_number: 2 }
 }
+
+test "a last line that's whole but can't be read is damage, and not a torn write" {
+  first = json.encode(credit(1))
+  contents = line_for(first, 0) + line_for(`{"rollouts":7}`, crc.crc32(0, first))
+  expect parse(contents) fails Damaged { line_number: 2 }
+}

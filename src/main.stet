@@ -6,8 +6,12 @@ import cli
 import io
 import sockets
 import system
+import ./gate { Gate }
 import ./plan
 import ./worker
+
+// Every answer comes from the one function that saves it before returning it.
+claim never uses Gate.answer except [worker.Keeper.handle]
 
 // Answers payment terminals' check-ins with permission to update, or a reason to wait.
 data Options {

@@ -159,3 +159,24 @@ test "whatever fails, a permission that was given is remembered" with scenarios 
     }
   })
 }
+
+test "a permission outlasts a power cut and a plan with shorter limits" with scenarios {
+  with_tool(() => {
+    expect ask(start_command(command), [
+      idle("x", "bakery"),
+      idle("y", "bakery"),
+      ready("a"),
+      ready("b"),
+    ]) == "download download last_working_terminal install"
+    scenarios.power_loss()
+
+    shorter = example_json
+      .replace(`"download_time": "30m"`, `"download_time": "1m"`)
+      .replace(`"install_time": "15m"`, `"install_time": "1m"`)
+    write_file("plan.json", shorter)
+    process = start_command(command)
+    wait(14m)
+    expect ask(process, [idle("z", "bakery"), ready("b"), ready("a")])
+      == "no_download_slot installing last_working_terminal"
+  })
+}

@@ -1,4 +1,5 @@
-import ./samples { idle }
+import ./gate { Permission }
+import ./samples { idle, midnight }
 
 const good = `{"terminal":"a","model":"P400","shop":"airport","version":"1.0","battery":90,"unsent_sales":0,"healthy":true}`
 
@@ -41,4 +42,16 @@ test "newer terminals may send fields that the worker doesn't know" {
 test "any bytes get one request for each line" (bytes: List<u8>) {
   var parser = Parser.new()
   expect parser.parse(concat([bytes, "\n"])).size == bytes.count(byte => byte == '\n') + 1
+}
+
+test "an answer's line has its own action, version and end" {
+  permission = Permission { version: "2.0", until: midnight() }
+  expect answer_line("a", :download(permission))
+    == `{"terminal":"a","action":"download","version":"2.0","until":"2027-01-07T00:00:00.000Z"}`
+  expect answer_line("a", :install(permission))
+    == `{"terminal":"a","action":"install","version":"2.0","until":"2027-01-07T00:00:00.000Z"}`
+
+  // A terminal's name can't add a field or a line.
+  expect answer_line("\",\"action\":\"install\"\n", :wait(:unsent_sales))
+    == `{"terminal":"\",\"action\":\"install\"\n","action":"wait","reason":"unsent_sales"}`
 }

@@ -1,0 +1,42 @@
+import random
+import system { FakeDisk }
+import ./fleet { CheckIn }
+import ./samples { idle, plan_with, ready, updated }
+
+with Fs, Disk, FileInfo, FileControl = FakeDisk.new()
+
+// Terminals are mostly heard from on the new version once they've been given it, so that some pass.
+fn random_request(gate: Gate, edit rng: random.Rng) -> Request {
+  id = "{rng.below(5)}"
+  was_told = gate.rollouts["P400"].trials.has(id)
+  match rng.below(12) {
+    0 => :invalid("rubbish")
+    1 => :check_in(CheckIn { ..idle(id, "bakery"), healthy: false })
+    2..=8 => :check_in(if was_told { updated(id) } else { idle(id) })
+    else => :check_in(if was_told { updated(id) } else { ready(id) })
+  }
+}
+
+// The proof about restarts begins from all of the gate's records, but a batch only saves some.
+test "after every batch, the journal has all that the gate knows" {
+  rules = plan_with(`"observation": "2h"`, `"observation": "1m"`)
+  var seen = Set<Text>()
+  for seed in 0..20 {
+    io.remove("journal")
+    var rng = random.new(u64(seed)), keeper = Keeper.resume(rules, ".", 1m)
+    for _ in 0..40 {
+      _ = tasks.sleep(if rng.below(15) == 0 { 31m } else { 1m })
+      batch = List.filled_by(rng.below(4), _ => random_request(keeper.gate, edit rng))
+      before = journal.load(".")
+      expect keeper.handle(batch).lines().size == batch.size
+
+      after = journal.load(".")
+      expect after == keeper.gate.all_records()
+      if after.rollouts != before.rollouts { seen.add("credit") }
+      if batch.is_empty() and after != before { seen.add("a change by time alone") }
+      if rng.below(20) == 0 { keeper = Keeper.resume(rules, ".", 1m) }
+    }
+  }
+
+  expect seen == Set.of(["credit", "a change by time alone"])
+}
