@@ -278,3 +278,28 @@ test "a slot goes on to a new version, and is then held until that's downloaded"
     == "download low_battery no_download_slot"
   expect gate.ask(1m, [CheckIn { ..idle("a"), downloaded: "2.1" }, idle("c")]) == "install download"
 }
+
+test "after a restart with fewer slots, none is given until enough are free" {
+  var gate = new_gate()
+  expect gate.ask(0s, [idle("a"), idle("b")]) == "download download"
+
+  gate = gate.restarted(plan_with(`"download_slots": 2`, `"download_slots": 1`))
+  expect gate.ask(0s, [idle("a"), updated("b"), idle("c")])
+    == "download up_to_date no_download_slot"
+  expect gate.ask(1m, [updated("a"), idle("c")]) == "up_to_date download"
+}
+
+test "an id that's reused for another model gets none of the old model's update" {
+  var gate = new_gate()
+  expect gate.ask(0s, [idle("a", "bakery"), CheckIn { ..ready("a", "bakery"), model: "V200" }])
+    == "download no_update"
+}
+
+test "a restart gives a silent terminal its whole time again, and no more" {
+  var gate = new_gate()
+  expect gate.ask(0s, [ready("a", "bakery")]) == "install"
+  _ = gate.advance(after(29m))
+
+  gate = gate.restarted()
+  expect gate.advance(after(30m)) == [] and gate.advance(after(30m + 1ms)) == ["a"]
+}

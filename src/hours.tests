@@ -64,3 +64,37 @@ test "a shop opens sooner on the night that the clocks go forward" {
   start = at("2027-03-{day}T00:50:00Z")
   expect holds_throughout(start, 15m, moment => not include(open, london, moment)) == is_closed
 }
+
+// The gate's proofs take it on trust that this is right, and only changes on a whole minute.
+test "hours agree with a timetable of the week's minutes" (hours: Hours) {
+  minutes_per_week = 7 * minutes_per_day
+  var timetable = List.filled(minutes_per_week, false), day = Int(hours.first_day)
+  loop {
+    end = if hours.to > hours.from { hours.to } else { hours.to + minutes_per_day }
+    for minute in hours.from..end {
+      timetable[(day * minutes_per_day + minute) % minutes_per_week] = true
+    }
+
+    if day == hours.last_day { break }
+    day = (day + 1) % 7
+  }
+
+  monday = at("2027-01-04T00:00:00Z")
+  for weekday in 0..7 {
+    for edge in [0, hours.from - 1, hours.from, hours.to - 1, hours.to, minutes_per_day - 1] {
+      minute = (weekday * minutes_per_day + edge).floor_mod(minutes_per_week)
+      for into_minute in [0s, 1m - 1us] {
+        expect include([hours], Zone.new_utc(), monday + 1m * minute + into_minute)
+          == timetable[minute]
+      }
+    }
+  }
+}
+
+test "a shop is open twice in the hour that repeats when the clocks go back" {
+  london = tzdata.load("Europe/London") else panic("no zone")
+  open = [parsed("01:00-01:30")]
+  times = ["00:00", "00:29", "00:30", "00:59", "01:00", "01:29", "01:30"]
+  expect times.filter(utc => include(open, london, at("2027-10-31T{utc}:00Z")))
+    == ["00:00", "00:29", "01:00", "01:29"]
+}

@@ -50,3 +50,12 @@ test "other mistakes are named" {
   )
   expect problem(part, replacement).contains(message)
 }
+
+test "silence_limit may be just as long as the other limits" {
+  expect problem(each(`"15m"`, `"5m"`), `"30m"`) == "accepted"
+}
+
+test "a model with no waves is refused" {
+  expect problem(`"models": {`, `"models": { "V200": { "version": "2.0", "waves": [] },`)
+    .contains("needs a first wave")
+}
