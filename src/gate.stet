@@ -41,6 +41,15 @@ pub type Gate {
   // Only a check-in changes what's known of a terminal. Time alone doesn't bring one back.
   claim every method except [answer, hear, allow_install] { identical(@fleet, old @fleet) }
 
+  // The rules are claimed of `answer` and `advance`, so nothing else may change what they're about.
+  claim every method except [advance] { @now == old @now }
+  claim every method except [answer, advance, hear, allow_download] {
+    identical(@slots, old @slots)
+  }
+  claim every method except [answer, advance, hear, allow_install] {
+    identical(@rollouts, old @rollouts)
+  }
+
   // A rollout is never dropped, and its credit only rises, to the number that stand as passed.
   claim every method {
     every model, was in old @rollouts {
@@ -190,6 +199,7 @@ fn Gate.terminal_record(self, id: Str) -> TerminalRecord {
 // Moves to a later time, and returns the terminals that have lost a slot or failed by then.
 pub fn Gate.advance(edit self, now: Now) -> List<Text> {
   claim @now == now
+  claim every id, _ in @slots.holders { (old @slots).holders.has(id) }
 
   // A slot is held until its time is up, and no longer.
   claim every id, slot in (old @slots).holders {
@@ -213,8 +223,6 @@ pub fn Gate.advance(edit self, now: Now) -> List<Text> {
 
 // promises.stet has the terms that these claims use.
 pub fn Gate.answer(edit self, check_in: CheckIn) -> Answer {
-  claim @now == old @now
-
   // A permission is for the version that the plan names.
   claim if result is :download(permission) | :install(permission) {
     @plan.updates.get(check_in.model) is some(update) and update.version == permission.version
