@@ -101,6 +101,12 @@ pub fn Fleet.put(edit self, id: Str, take terminal: Terminal) {
 }
 
 pub fn Fleet.hear(edit self, check_in: CheckIn, now: Duration) {
+  // Nearly every check-in leaves the index of shops as it is.
+  if edit @terminals.get(check_in.terminal) is some(known) and known.shop == check_in.shop {
+    known.hear(check_in, now)
+    return
+  }
+
   var terminal = copy @terminals.get(check_in.terminal)
     else Terminal { model: check_in.model, shop: check_in.shop, version: check_in.version }
   terminal.hear(check_in, now)

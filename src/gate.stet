@@ -249,7 +249,7 @@ pub fn Gate.answer(edit self, check_in: CheckIn) -> Answer {
   claim @keeps_away(old self, check_in, result)
 
   // Rule 3
-  claim @leaves_other_trials(old self, check_in)
+  claim @leaves_other_trials(old self, check_in.model, check_in.terminal)
   claim @begins_trial_afresh(old self, check_in, result)
   claim @observes_in_full(old self, check_in)
 
@@ -258,7 +258,10 @@ pub fn Gate.answer(edit self, check_in: CheckIn) -> Answer {
     @rollouts.get(check_in.model) is some(rollout) and not rollout.is_halted()
   }
 
-  claim if result is not :wait(_) { @is_within_a_wave(old self, check_in) }
+  claim if result is not :wait(_) {
+    @is_within_a_wave(old self, check_in.model, check_in.terminal)
+  }
+
   claim @counts_tries(old self, check_in, result)
   claim @counts_failure(old self, check_in)
 
@@ -274,12 +277,6 @@ pub fn Gate.answer(edit self, check_in: CheckIn) -> Answer {
   }
 
   @hear(check_in)
-
-  // Hearing it settles the trial. These steps make the search much shorter.
-  prove @counts_failure(old self, check_in)
-  prove @observes_in_full(old self, check_in)
-  prove @has_heard(old self, check_in)
-
   match @decide(check_in.terminal) {
     :download => :download(@allow_download(check_in.terminal, check_in.model))
     :install => :install(@allow_install(check_in.terminal, check_in.model))
@@ -297,6 +294,31 @@ fn Gate.hear(edit self, check_in: CheckIn) {
 
   // No check-in goes unseen, so a bad one always breaks a run of healthy ones.
   claim if old @rollouts.has(check_in.model) { Rollout.observe called }
+
+  // Hearing a check-in settles the terminal's trial, whatever the answer will be.
+  claim @has_heard(old self, check_in)
+  claim @keeps_away(old self, check_in, :wait(:installing))
+  claim @leaves_other_trials(old self, check_in.model, check_in.terminal)
+  claim @observes_in_full(old self, check_in)
+  claim @counts_failure(old self, check_in)
+  claim @trial_of(check_in.model, check_in.terminal)?.tries
+    == (old self).trial_of(check_in.model, check_in.terminal)?.tries
+
+  // One that's back without the update has either failed, or has a try left.
+  claim if @trial_of(check_in.model, check_in.terminal) is some(trial)
+      and @fleet.terminals.get(check_in.terminal) is some(terminal)
+      and terminal.install is none
+      and @rollouts.get(check_in.model)?.update.version != terminal.version {
+    trial.stage is :failed(_) or (trial.stage is :installing and trial.tries < 2)
+  }
+
+  claim every id, slot in (old @slots).holders {
+    if ends_download(check_in, id, slot) {
+      not @slots.holders.has(id)
+    } else {
+      @slots.holders.get(id) == slot
+    }
+  }
 
   id = check_in.terminal
   @fleet.hear(check_in, @now.uptime)
@@ -318,6 +340,12 @@ fn Gate.hear(edit self, check_in: CheckIn) {
 
 fn Gate.allow_download(edit self, id: Str, model: Str) -> Permission {
   proved require @fleet.terminals.has(id) and @slots.has_room_for(id)
+  claim @has_slot_for(id, result)
+  claim every holder, slot in (old @slots).holders {
+    @slots.holders.get(holder) is some(kept)
+      and kept.deadline == slot.deadline
+      and (kept == slot or holder == id)
+  }
 
   version = @rollouts[model].update.version
   time_left = @slots.hold(id, version, @now.uptime) - @now.uptime
@@ -329,6 +357,29 @@ fn Gate.allow_install(edit self, id: Str, model: Str) -> Permission {
     and not open.is_halted()
     and open.has_room_for(id)
   claim @rollouts.get(model) is some(rollout) and not rollout.is_halted()
+  claim @is_within_a_wave(old self, model, id)
+
+  // It sends this terminal away, and leaves its neighbors as they were.
+  claim @has_sent_away(id, result)
+  claim every shop: Text {
+    if (old self).has_cover(id, shop) { @has_cover(id, shop) }
+  }
+
+  claim every shop: Text {
+    if @has_neighbor_at_risk(id, shop) { (old self).has_neighbor_at_risk(id, shop) }
+  }
+
+  // It begins this terminal's trial, or else uses up a try.
+  claim @leaves_other_trials(old self, model, id)
+  claim @trial_of(model, id) is some(trial)
+    and if (old self).trial_of(model, id) is some(was) {
+      trial.tries == was.tries + 1
+        and trial.stage == was.stage
+        and trial.heard == was.heard
+        and trial.healthy_since == was.healthy_since
+    } else {
+      trial.tries == 1 and trial.stage is :installing and trial.heard == @now.uptime
+    }
 
   edit rollout = @rollouts[model]
 
@@ -346,6 +397,10 @@ pub fn Gate.decide(self, id: Str) -> Decision {
       and @rollouts.get(terminal.model) is some(rollout)
       and not rollout.is_halted()
       and rollout.has_room_for(id)
+      and terminal.install is none
+      and terminal.version != rollout.update.version
+      and rollout.trials.get(id)?.stage is not some(:observing | :failed(_))
+      and @is_within_a_wave(self, terminal.model, id)
   }
 
   claim if result is :install {

@@ -43,10 +43,13 @@ spec fn Gate.has_heard(self, earlier: Gate, check_in: CheckIn) -> Bool {
   @fleet.terminals.get(check_in.terminal) is some(terminal)
     and terminal.model == check_in.model
     and terminal.shop == check_in.shop
+    and terminal.version == check_in.version
     and terminal.reading is some(reading)
     and reading.at == @now.uptime
     and reading.is_healthy == check_in.healthy
     and reading.battery == check_in.battery
+    and reading.unsent_sales == check_in.unsent_sales
+    and reading.downloaded == check_in.downloaded
     and every id: Text {
       id == check_in.terminal or @fleet.terminals.get(id) == earlier.fleet.terminals.get(id)
     }
@@ -88,11 +91,10 @@ spec fn is_good(check_in: CheckIn, plan: Plan) -> Bool {
     and check_in.version == update.version
 }
 
-spec fn Gate.leaves_other_trials(self, earlier: Gate, check_in: CheckIn) -> Bool {
+spec fn Gate.leaves_other_trials(self, earlier: Gate, own_model: Str, own_id: Str) -> Bool {
   every model: Text {
     every id: Text {
-      (model == check_in.model and id == check_in.terminal)
-        or @trial_of(model, id) == earlier.trial_of(model, id)
+      (model == own_model and id == own_id) or @trial_of(model, id) == earlier.trial_of(model, id)
     }
   }
 }
@@ -127,10 +129,10 @@ spec fn Gate.observes_in_full(self, earlier: Gate, check_in: CheckIn) -> Bool {
 
 // Some wave of the plan that has been earned allows the failures so far, and has a place for a
 // terminal that didn't have one.
-spec fn Gate.is_within_a_wave(self, earlier: Gate, check_in: CheckIn) -> Bool {
-  update = @plan.updates.get(check_in.model) else return false
-  rollout = @rollouts.get(check_in.model) else return false
-  had_place = earlier.trial_of(check_in.model, check_in.terminal) is not none
+spec fn Gate.is_within_a_wave(self, earlier: Gate, model: Str, id: Str) -> Bool {
+  update = @plan.updates.get(model) else return false
+  rollout = @rollouts.get(model) else return false
+  had_place = earlier.trial_of(model, id) is not none
   any wave in update.waves {
     wave.after_passed <= rollout.credit
       and rollout.failed <= wave.max_failures

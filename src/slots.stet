@@ -41,14 +41,15 @@ pub fn Slots.hold(edit self, id: Str, version: Str, now: Duration) -> Duration {
 
   fresh = Slot { version: none, length: @download_time, deadline: now + @download_time }
   edit slot = @holders.get_or_insert(id, fresh)
-  slot.version = version
+  if slot.version != version { slot.version = version }
   slot.deadline
 }
 
 // Frees the terminal's slot, if it now runs or has downloaded the version that the slot is for.
 pub fn Slots.release_if_done(edit self, check_in: CheckIn) {
-  some(version) = @holders.get(check_in.terminal)?.version else return
-  if check_in.downloaded == version or check_in.version == version {
+  slot = @holders.get(check_in.terminal) else return
+  if slot.version is some(version)
+      and (check_in.downloaded == version or check_in.version == version) {
     @holders.swap_remove(check_in.terminal)
   }
 }
