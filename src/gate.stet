@@ -26,7 +26,7 @@ pub type Gate {
   pub readonly rollouts: Map<Text, Rollout>,  // by model
 }
   // The slots and the rollouts go by the plan's own numbers.
-  claim @slots.limit == @plan.download_slots
+  claim @slots.limit == @plan.download_slots and @slots.download_time == @plan.timing.download_time
   claim every model, rollout in @rollouts {
     rollout.timing == @plan.timing and @plan.updates.get(model) == rollout.update
   }
@@ -267,6 +267,10 @@ pub fn Gate.answer(edit self, check_in: CheckIn) -> Answer {
 
   // Rule 5
   claim if result is :download(permission) { @has_slot_for(check_in.terminal, permission) }
+  claim if result is :download(_) and not (old self).goes_on_downloading(check_in) {
+    @has_new_slot(check_in.terminal)
+  }
+
   claim @frees_only_finished(old self, check_in, result)
 
   // Rule 6
@@ -341,9 +345,11 @@ fn Gate.hear(edit self, check_in: CheckIn) {
 fn Gate.allow_download(edit self, id: Str, model: Str) -> Permission {
   proved require @fleet.terminals.has(id) and @slots.has_room_for(id)
   claim @has_slot_for(id, result)
+  claim (old @slots).holders.has(id) or @has_new_slot(id)
   claim every holder, slot in (old @slots).holders {
     @slots.holders.get(holder) is some(kept)
       and kept.deadline == slot.deadline
+      and kept.length == slot.length
       and (kept == slot or holder == id)
   }
 

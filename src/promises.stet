@@ -169,10 +169,22 @@ spec fn Gate.has_slot_for(self, id: Str, permission: Permission) -> Bool {
     and permission.until == @now.wall + (slot.deadline - @now.uptime)
 }
 
+// The slot lasts the plan's download time from now, which is also the length that a restart keeps.
+spec fn Gate.has_new_slot(self, id: Str) -> Bool {
+  @slots.holders.get(id) is some(slot)
+    and slot.length == @plan.timing.download_time
+    and slot.deadline == @now.uptime + slot.length
+}
+
 spec fn ends_download(check_in: CheckIn, id: Str, slot: Slot) -> Bool {
   check_in.terminal == id
     and slot.version is some(version)
     and (check_in.downloaded == version or check_in.version == version)
+}
+
+spec fn Gate.goes_on_downloading(self, check_in: CheckIn) -> Bool {
+  @slots.holders.get(check_in.terminal) is some(slot)
+    and not ends_download(check_in, check_in.terminal, slot)
 }
 
 // A check-in frees a slot if it shows that the download is done, and only then. The terminal may
@@ -184,6 +196,7 @@ spec fn Gate.frees_only_finished(self, earlier: Gate, check_in: CheckIn, answer:
     } else {
       @slots.holders.get(id) is some(kept)
         and kept.deadline == slot.deadline
+        and kept.length == slot.length
         and (kept == slot or (id == check_in.terminal and answer is :download(_)))
     }
   }

@@ -11,7 +11,7 @@ pub data Slot {
 
 pub type Slots {
   pub readonly limit: Size,
-  download_time: Duration,
+  pub readonly download_time: Duration,
   pub readonly holders: Map<Text, Slot>,
 
   // A terminal that ran out of time sits out a turn, or one with a bad line could keep a slot
