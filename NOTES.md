@@ -15,13 +15,14 @@ SPEC.md is a short brief. These are the readings that the program takes, for the
 4. No more terminals get an update than its wave allows, and once too many have failed, no more of that model do.
 5. No more terminals download at once than there are slots.
 6. Nothing is installed outside the shop's quiet hours.
-7. A restart forgets no permission that was given, and no failure.
+7. A restart forgets no permission that was given, and no failure. Nor does it give a terminal more than its two tries, or a rollout a pass that it hasn't earned.
 
 ## Other rules
 - An install has to fit wholly in the quiet hours.
 - A closed shop's last working terminal also waits while another there is installing, or is out of action after being given this update and not passing.
 - A terminal that's healthy on the new version can cover for another, even while it's being observed.
 - A terminal takes its place in a wave when it's told to install, and keeps it even if it fails. Downloads are allowed while the wave has room.
+- A slot is for one version, and is freed once its terminal has downloaded or runs that version. If the terminal is told to download another meanwhile, the slot goes on to that one, and ends when it would have.
 - A terminal that doesn't finish its download in time loses its slot, and can't have another for as long again.
 - A terminal has until its permission ends to come back healthy. If it's then unhealthy, it has failed. If it's on its old version, it's told once more, and fails if that doesn't work either.
 - A terminal that has passed still fails if it's later unhealthy or leaves the new version, but not if it goes silent. A failure is final for that version, and a wave that has begun isn't taken back.
@@ -31,6 +32,8 @@ SPEC.md is a short brief. These are the readings that the program takes, for the
 - A rejected line counts as no check-in. A line over 64 KiB is rejected, and fields that aren't known are ignored.
 - An outage of the gateway looks like silence, and can halt a rollout. Time when the worker itself is down doesn't count.
 - After a restart, each observation and time limit starts again, and no terminal counts as working until it checks in.
+- A permission keeps the length that it was given with, even if a restart brings a plan with another. If that plan has fewer slots, those in use are kept, and none is given until enough are free.
+- A journal from the first release doesn't have its permissions' terms. They get the plan's lengths, and a slot is held until its time is up, unless its terminal is told to download again and finishes.
 - Naming another version for a model, or leaving the model out of the plan, ends its rollout and discards its results.
 - A plan is refused if a full wave could end with too few passes to grow and too few failures to halt.
 - One worker at a time may use a state folder. It won't start if the journal there is damaged, apart from a bad last line, which it takes for a write that a crash cut short.

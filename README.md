@@ -50,16 +50,27 @@ A report goes to standard error every minute, when a rollout grows or halts, and
       1 low_battery: its battery is too low (counter)
 
 ## What's proved
-These hold for every check-in, within one run of the worker:
-- A check-in with unsent sales is never answered with `install`.
-- A terminal in a shop that's open is only told to install if another there has lately checked in healthy, and isn't away installing. Nothing is told to install outside its shop's quiet hours. Working out from the plan whether a shop is open or quiet is only tested, and so is looking ahead to the end of the install.
-- A terminal passes only at the end of an unbroken run of healthy check-ins on the new version, as long as the observation period. A wave begins only once the required number of distinct terminals have passed.
-- A wave never admits more terminals than its size. A halted rollout stays halted, doesn't grow, and gives no permissions.
-- Each terminal that's told to download holds a slot, and no slot is given beyond the limit. Freeing them at the right time is only tested.
+The numbers are those of the rules in NOTES.md. The first six hold for every plan and every check-in within one run of the worker, and the seventh says what carries over to the next. Most of the claims are on `Gate.answer` and `Gate.advance`, in terms that src/promises.stet defines, and in src/restart.stet.
 
-## What's only tested
-- That rollouts do go ahead and finish, that silence and other faults are counted as failures, and the rules for closed shops and batteries.
-- That a restart forgets no permission or failure, under simulated kills, power cuts and disk faults.
-- Reading the plan and the check-ins, and the text of answers and reports.
+1. **Sales.** A check-in with unsent sales is never answered with `install`.
+2. **Shops.** If a shop is open, or opens during the install, a terminal there is only told to install while another can cover for it. That one has lately checked in healthy and charged, and isn't away installing. A closed shop needs the same cover while another of its terminals is installing, or was given this update and hasn't passed. A terminal that's told to install is away until it checks in healthy on the version that it was given, or checks in after its permission has ended.
+3. **Growth.** A terminal passes only at the end of an unbroken run of healthy check-ins on the new version, which has lasted the plan's observation period by the worker's own clock. Time alone passes nobody. A wave begins only once the required number of distinct terminals have passed.
+4. **Waves and halts.** A wave never admits more terminals than its size. A halted rollout stays halted, doesn't grow, and gives no permissions. No terminal is told to install more than twice in a rollout. Each of these fails a terminal that was told to install, for good:
+   - It's silent for too long before it has passed.
+   - It's unhealthy or on another version, once its observation has begun.
+   - It checks in after its permission has ended, and is unhealthy, or is still without the update after both tries.
+5. **Slots.** A terminal that's told to download holds a slot, and no slot is given beyond the plan's limit. It's freed when the permission ends, or when the terminal says that it has downloaded or runs that very version, and at no other time. Asking again doesn't extend it.
+6. **Quiet hours.** An install is only allowed if all of it falls in the shop's quiet hours.
+7. **Restarts.** However the plan was edited, every slot and every permission to install is held for its whole length again. No terminal counts as working until it checks in, and every observation starts again. A rollout of the same version neither gains nor loses a pass, a failure, a try or any credit toward a wave. One of another version starts from nothing.
 
-src/audit.tests plays 600 unreliable fleets, and judges each permission from the history alone. test/large_fleet.py takes 100,000 terminals through a rollout with the built program. At that size the worker uses about 140 MB, and answers some 900,000 check-ins a second when they change nothing that's saved.
+## Where the proofs stop
+These are only tested:
+- **That anything goes ahead.** A worker that told every terminal to wait would keep all of the rules. Tests show that a sound terminal gets its permissions, is observed, isn't failed and passes, and that rollouts finish.
+- **Whether a shop is open or quiet at a given moment.** Rules 2 and 6 take that from src/hours.stet and the time zone, and assume that it only changes on a whole minute.
+- **The journal.** Rule 7 is proved from all of one run's records to the next run's start, and it's proved that no answers are returned until a save has succeeded. That the save has all that changed, and reads back after a kill, a power cut or a disk fault, is tested.
+- **The other reasons to wait,** such as a terminal's own battery or health, or its turn after a download that timed out.
+- **What's read and written.** That's the plan, the check-ins, the text and order of answers, and the reports.
+
+Nor is it proved that the worker never panics. Overflow, and lookups of a terminal or a model that has to be known, are checked at run time, and a failed check stops the worker.
+
+src/audit.tests plays 600 unreliable fleets, and judges each permission from the history alone. src/replanning.tests plays 300 more through restarts that edit the plan, and judges by what the terminals are really doing. test/large_fleet.py takes 100,000 terminals through a rollout with the built program. At that size the worker uses about 150 MB, and answers some 900,000 check-ins a second when they change nothing that's saved.
