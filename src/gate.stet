@@ -367,6 +367,16 @@ fn Gate.allow_install(edit self, id: Str, model: Str) -> Permission {
 
   // It sends this terminal away, and leaves its neighbors as they were.
   claim @has_sent_away(id, result)
+  claim @fleet.terminals.get(id) is some(terminal)
+    and (old @fleet).terminals.get(id) is some(was)
+    and terminal.model == was.model
+    and terminal.shop == was.shop
+    and terminal.version == was.version
+    and terminal.reading == was.reading
+  claim every other: Text {
+    other == id or @fleet.terminals.get(other) == (old @fleet).terminals.get(other)
+  }
+
   claim every shop: Text {
     if (old self).has_cover(id, shop) { @has_cover(id, shop) }
   }
