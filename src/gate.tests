@@ -303,3 +303,27 @@ test "a restart gives a silent terminal its whole time again, and no more" {
   gate = gate.restarted()
   expect gate.advance(after(30m)) == [] and gate.advance(after(30m + 1ms)) == ["a"]
 }
+
+test "a bad check-in that names another model starts the observation again" {
+  var gate = new_gate()
+  expect gate.ask(0s, [ready("a", "bakery")]) == "install"
+  for step in 0..24 {
+    expect gate.ask(5m * step, [updated("a", "bakery")]) == "observing"
+  }
+
+  confused = CheckIn { ..updated("a", "bakery"), model: "unknown", healthy: false }
+  expect gate.ask(117m, [confused]) == "no_update"
+  for step in 24..48 {
+    expect gate.ask(5m * step, [updated("a", "bakery")]) == "observing"
+  }
+
+  expect gate.ask(4h, [updated("a", "bakery")]) == "up_to_date"
+}
+
+test "a closed shop's last terminal waits for a broken neighbor that names another model" {
+  var gate = new_gate()
+  expect gate.ask(0s, [ready("a", "bakery")]) == "install"
+
+  confused = CheckIn { ..updated("a", "bakery"), model: "unknown", healthy: false }
+  expect gate.ask(20m, [confused, ready("b", "bakery")]) == "no_update neighbor_not_back"
+}
