@@ -252,6 +252,7 @@ pub fn Gate.answer(edit self, check_in: CheckIn) -> Answer {
   claim @leaves_other_trials(old self, check_in.model, check_in.terminal)
   claim @begins_trial_afresh(old self, check_in, result)
   claim @observes_in_full(old self, check_in)
+  claim @keeps_only_good_runs(check_in)
 
   // Rule 4
   claim if result is not :wait(_) {

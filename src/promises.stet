@@ -27,14 +27,19 @@ spec fn may_be_installing(terminal: Terminal, now: Now) -> Bool {
   terminal.install is some(install) and now.uptime - install.since < install.length
 }
 
-// Whether another terminal in the shop holds a permission to install, or was given this update and
-// hasn't passed.
+// Whether another terminal in the shop holds a permission to install, or was given one of the
+// plan's updates and hasn't passed.
 spec fn Gate.has_neighbor_at_risk(self, id: Str, shop: Str) -> Bool {
   any other, terminal in @fleet.terminals {
     other != id
       and terminal.shop == shop
-      and (may_be_installing(terminal, @now)
-        or (@trial_of(terminal.model, other) is some(trial) and trial.stage is not :passed))
+      and (may_be_installing(terminal, @now) or @has_yet_to_pass(other))
+  }
+}
+
+spec fn Gate.has_yet_to_pass(self, id: Str) -> Bool {
+  any _, rollout in @rollouts {
+    rollout.trials.get(id) is some(trial) and trial.stage is not :passed
   }
 }
 
@@ -123,6 +128,18 @@ spec fn Gate.observes_in_full(self, earlier: Gate, check_in: CheckIn) -> Bool {
   is_good(check_in, @plan)
     and (since == @now.uptime or goes_on)
     and (was.stage is :passed or (trial.stage is :passed) == is_long_enough)
+}
+
+// In whichever rollout a terminal is being observed, its run only outlasts a check-in that shows it
+// healthy on that rollout's update.
+spec fn Gate.keeps_only_good_runs(self, check_in: CheckIn) -> Bool {
+  every model: Text {
+    if @trial_of(model, check_in.terminal) is some(trial)
+        and trial.stage is :observing
+        and trial.healthy_since is not none {
+      model == check_in.model and is_good(check_in, @plan)
+    }
+  }
 }
 
 // Rule 4: waves and halts.
