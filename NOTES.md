@@ -19,13 +19,14 @@ SPEC.md is a short brief. These are the readings that the program takes, for the
 
 ## Other rules
 - An install has to fit wholly in the quiet hours.
-- A closed shop's last working terminal also waits while another there is installing, or is out of action after being given this update and not passing.
+- A closed shop's last working terminal also waits while another there is installing, or is out of action after being given one of the plan's updates and not passing.
 - A terminal that's healthy on the new version can cover for another, even while it's being observed.
 - A terminal takes its place in a wave when it's told to install, and keeps it even if it fails. Downloads are allowed while the wave has room.
 - A slot is for one version, and is freed once its terminal has downloaded or runs that version. If the terminal is told to download another meanwhile, the slot goes on to that one, and ends when it would have.
 - A terminal that doesn't finish its download in time loses its slot, and can't have another for as long again.
 - A terminal has until its permission ends to come back healthy. If it's then unhealthy, it has failed. If it's on its old version, it's told once more, and fails if that doesn't work either.
 - A terminal that has passed still fails if it's later unhealthy or leaves the new version, but not if it goes silent. A failure is final for that version, and a wave that has begun isn't taken back.
+- A check-in that names another model starts the terminal's observation again, and is otherwise silence to its trial, since the id may have gone to new hardware.
 - A terminal that was already on the new version counts neither as passed nor as failed.
 - An unhealthy terminal isn't updated, unless it runs a version that the worker gave it, since it may need the fix. Even then, an open shop has to have another that works.
 - Terminals are known from their check-ins, and are never forgotten. One that has been retired shows as offline.

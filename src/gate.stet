@@ -46,7 +46,7 @@ pub type Gate {
   claim every method except [answer, advance, hear, allow_download] {
     identical(@slots, old @slots)
   }
-  claim every method except [answer, advance, hear, allow_install] {
+  claim every method except [answer, advance, hear, interrupt_other_trials, allow_install] {
     identical(@rollouts, old @rollouts)
   }
 
@@ -305,6 +305,7 @@ fn Gate.hear(edit self, check_in: CheckIn) {
   claim @keeps_away(old self, check_in, :wait(:installing))
   claim @leaves_other_trials(old self, check_in.model, check_in.terminal)
   claim @observes_in_full(old self, check_in)
+  claim @keeps_only_good_runs(check_in)
   claim @counts_failure(old self, check_in)
   claim @trial_of(check_in.model, check_in.terminal)?.tries
     == (old self).trial_of(check_in.model, check_in.terminal)?.tries
@@ -328,6 +329,7 @@ fn Gate.hear(edit self, check_in: CheckIn) {
   id = check_in.terminal
   @fleet.hear(check_in, @now.uptime)
   @slots.release_if_done(check_in)
+  @interrupt_other_trials(id, check_in.model)
 
   edit rollout = @rollouts.get(check_in.model) else return
   sighting: Sighting = if @fleet.terminals[id].install is not none {
@@ -341,6 +343,20 @@ fn Gate.hear(edit self, check_in: CheckIn) {
   }
 
   rollout.observe(id, sighting, @now.uptime)
+}
+
+// A terminal that names one model shows nothing good about another's update. That isn't a failure,
+// since its id may have gone to new hardware.
+fn Gate.interrupt_other_trials(edit self, id: Str, own_model: Str) {
+  claim @leaves_other_trials(old self, own_model, id)
+  claim @trial_of(own_model, id) == (old self).trial_of(own_model, id)
+  claim every model, rollout in @rollouts {
+    if model != own_model and rollout.trials.get(id) is some(trial) { trial.healthy_since is none }
+  }
+
+  for model, edit rollout in @rollouts {
+    if model != own_model { rollout.interrupt(id) }
+  }
 }
 
 fn Gate.allow_download(edit self, id: Str, model: Str) -> Permission {
@@ -496,9 +512,8 @@ fn Gate.why_shop_needs(self, id: Str, shop: Shop) -> Reason? {
   none
 }
 
-// Whether the terminal is installing, or was given this update and hasn't passed.
+// Whether the terminal is installing, or was given one of the plan's updates and hasn't passed.
 fn Gate.is_unproven(self, id: Str, terminal: Terminal) -> Bool {
   if terminal.is_installing(@now.uptime) { return true }
-  rollout = @rollouts.get(terminal.model) else return false
-  rollout.trials.get(id) is some(trial) and not trial.has_passed()
+  @rollouts.any((_, rollout) => rollout.trials.get(id) is some(trial) and not trial.has_passed())
 }

@@ -96,12 +96,23 @@ spec fn is_good(check_in: CheckIn, plan: Plan) -> Bool {
     and check_in.version == update.version
 }
 
+// No other trial has changed, except that one of this terminal's may have lost its run.
 spec fn Gate.leaves_other_trials(self, earlier: Gate, own_model: Str, own_id: Str) -> Bool {
   every model: Text {
     every id: Text {
-      (model == own_model and id == own_id) or @trial_of(model, id) == earlier.trial_of(model, id)
+      @trial_of(model, id) == earlier.trial_of(model, id)
+        or (id == own_id and (model == own_model or @has_only_lost_run(earlier, model, id)))
     }
   }
+}
+
+spec fn Gate.has_only_lost_run(self, earlier: Gate, model: Str, id: Str) -> Bool {
+  earlier.trial_of(model, id) is some(was)
+    and @trial_of(model, id) is some(trial)
+    and trial.stage == was.stage
+    and trial.tries == was.tries
+    and trial.heard == was.heard
+    and trial.healthy_since is none
 }
 
 // A trial begins from nothing, and only when the terminal is told to install.

@@ -101,6 +101,11 @@ pub fn Rollout.observe(edit self, id: Str, sighting: Sighting, now: Duration) {
   if not @is_halted() { @credit = max(@credit, @passed) }
 }
 
+// The terminal's observation starts again at its next good check-in.
+pub fn Rollout.interrupt(edit self, id: Str) {
+  if edit @trials.get(id) is some(trial) { trial.end_run() }
+}
+
 // Whether the only change is that the open trials which had been silent for too long have failed.
 pub spec fn Rollout.is_expired_from(self, earlier: Rollout, now: Duration) -> Bool {
   @credit == earlier.credit

@@ -45,6 +45,8 @@ pub fn Trial.is_open(self) -> Bool { @stage is :installing | :observing }
 
 pub fn Trial.try_again(edit self) { @tries += 1 }
 
+pub fn Trial.end_run(edit self) { @healthy_since = none }
+
 pub fn Trial.is_overdue(self, timing: Timing, now: Duration) -> Bool {
   @is_open() and now - @heard > timing.silence_limit
 }
