@@ -327,3 +327,14 @@ test "a closed shop's last terminal waits for a broken neighbor that names anoth
   confused = CheckIn { ..updated("a", "bakery"), model: "unknown", healthy: false }
   expect gate.ask(20m, [confused, ready("b", "bakery")]) == "no_update neighbor_not_back"
 }
+
+test "a restart that shortens silence_limit doesn't fail a terminal that's still installing" {
+  var gate = new_gate()
+  expect gate.ask(0s, [idle("spare"), ready("a"), ready("b")]) == "download install install"
+
+  var shorter = example_plan()
+  shorter.timing = Timing { ..shorter.timing, install_time: 5m, silence_limit: 5m }
+  gate = gate.restarted(shorter)
+  expect gate.ask(15m - 1ms, [updated("a")]) == "observing"
+  expect gate.ask(15m, [updated("b")]) == "failed"
+}
