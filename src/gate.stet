@@ -215,6 +215,15 @@ pub fn Gate.advance(edit self, now: Now) -> List<Text> {
     (old @rollouts).get(model) is some(was) and rollout.is_expired_from(was, now.uptime)
   }
 
+  // A terminal is never failed for taking the time that it was given.
+  claim every model, was in old @rollouts {
+    every id, trial in was.trials {
+      if @fleet.terminals.get(id) is some(terminal) and may_be_installing(terminal, now) {
+        @trial_of(model, id) == trial
+      }
+    }
+  }
+
   @now = now
   var changed = @slots.expire(now.uptime)
   for _, edit rollout in @rollouts { changed.append(rollout.expire(now.uptime)) }
