@@ -56,7 +56,7 @@ The numbers are those of the rules in NOTES.md. The first six hold for every pla
 2. **Shops.** If a shop is open, or opens during the install, a terminal there is only told to install while another can cover for it. That one has lately checked in healthy and charged, and isn't away installing. A closed shop needs the same cover while another of its terminals is installing, or was given one of the plan's updates and hasn't passed. A terminal that's told to install is away until it checks in healthy on the version that it was given, or checks in after its permission has ended.
 3. **Growth.** A terminal passes only at the end of an unbroken run of healthy check-ins on the new version, which has lasted the plan's observation period by the worker's own clock. Time alone passes nobody. A wave begins only once the required number of distinct terminals have passed.
 4. **Waves and halts.** A wave never admits more terminals than its size. A halted rollout stays halted, doesn't grow, and gives no permissions. No terminal is told to install more than twice in a rollout. Each of these fails a terminal that was told to install, for good, going by its check-ins that name the rollout's model:
-   - It's silent for too long before it has passed.
+   - It's silent for too long before it has passed. That never fails it while its permission lasts.
    - It's unhealthy or on another version, once its observation has begun.
    - It checks in after its permission has ended, and is unhealthy, or is still without the update after both tries.
 5. **Slots.** A terminal that's told to download holds a slot, and no slot is given beyond the plan's limit. It's freed when the permission ends, or when the terminal says that it has downloaded or runs that very version, and at no other time. Asking again doesn't extend it.

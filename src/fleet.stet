@@ -121,6 +121,10 @@ pub fn Fleet.start_install(edit self, id: Str, version: Str, install: Install) {
   terminal.install = install
 }
 
+pub fn Fleet.is_installing(self, id: Str, now: Duration) -> Bool {
+  @terminals.get(id) is some(terminal) and terminal.is_installing(now)
+}
+
 // Whether the test holds for any other terminal in this one's shop.
 pub fn Fleet.has_neighbor(self, id: Str, test: fn(Str, Terminal) -> Bool) -> Bool {
   require @terminals.has(id)

@@ -212,7 +212,7 @@ pub fn Gate.advance(edit self, now: Now) -> List<Text> {
 
   // Time alone only changes a trial by failing it, once its terminal has been silent for too long.
   claim every model, rollout in @rollouts {
-    (old @rollouts).get(model) is some(was) and rollout.is_expired_from(was, now.uptime)
+    (old @rollouts).get(model) is some(was) and rollout.is_expired_from(was, @fleet, now.uptime)
   }
 
   // A terminal is never failed for taking the time that it was given.
@@ -226,7 +226,7 @@ pub fn Gate.advance(edit self, now: Now) -> List<Text> {
 
   @now = now
   var changed = @slots.expire(now.uptime)
-  for _, edit rollout in @rollouts { changed.append(rollout.expire(now.uptime)) }
+  for _, edit rollout in @rollouts { changed.append(rollout.expire(@fleet, now.uptime)) }
   changed
 }
 

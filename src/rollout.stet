@@ -1,4 +1,5 @@
 // One model's rollout, which grows a wave at a time, and halts if too many terminals fail.
+import ./fleet { Fleet }
 import ./plan { Timing, Update, Wave }
 import ./trial { Sighting, Trial }
 
@@ -106,31 +107,63 @@ pub fn Rollout.interrupt(edit self, id: Str) {
   if edit @trials.get(id) is some(trial) { trial.end_run() }
 }
 
-// Whether the only change is that the open trials which had been silent for too long have failed.
-pub spec fn Rollout.is_expired_from(self, earlier: Rollout, now: Duration) -> Bool {
+// Whether the only change is that the open trials which had been silent for too long have failed,
+// if their terminals' permissions have ended.
+pub spec fn Rollout.is_expired_from(self, earlier: Rollout, fleet: Fleet, now: Duration) -> Bool {
   @credit == earlier.credit
     and (every id, _ in @trials { earlier.trials.has(id) })
     and every id, was in earlier.trials {
       @trials.get(id) is some(trial)
-        and if was.stage is :installing | :observing
-            and now - was.heard > earlier.timing.silence_limit {
-              trial.stage == :failed(:silent)
-            } else {
-              trial == was
-            }
+        and is_expired(trial, was, earlier.timing, has_time_left(fleet, id, now), now)
     }
 }
 
-// Fails the terminals that have been silent for too long, and returns them.
-pub fn Rollout.expire(edit self, now: Duration) -> List<Text> {
-  claim every _, trial in @trials { not trial.is_overdue(@timing, now) }
-  claim @is_expired_from(old self, now)
+spec fn is_expired(
+  trial: Trial,
+  was: Trial,
+  timing: Timing,
+  is_excused: Bool,
+  now: Duration,
+) -> Bool {
+  if was.stage is :installing | :observing
+      and now - was.heard > timing.silence_limit
+      and not is_excused {
+    trial.stage == :failed(:silent)
+  } else {
+    trial == was
+  }
+}
+
+spec fn has_time_left(fleet: Fleet, id: Str, now: Duration) -> Bool {
+  fleet.terminals.get(id) is some(terminal)
+    and terminal.install is some(install)
+    and now - install.since < install.length
+}
+
+// Fails the terminals that have been silent for too long, and returns them. A permission from
+// before a restart may outlast the plan's silence limit, and its terminal has until it ends.
+pub fn Rollout.expire(edit self, fleet: Fleet, now: Duration) -> List<Text> {
+  claim every id, trial in @trials {
+    not trial.is_overdue(@timing, now) or has_time_left(fleet, id, now)
+  }
+
+  claim @is_expired_from(old self, fleet, now)
 
   if now - @oldest_heard <= @timing.silence_limit { return [] }
 
   var silent = List<Text>(), oldest_heard = now
   for id, edit trial in @trials {
-    if trial.is_overdue(@timing, now) {
+    invariant every other, was in old @trials {
+      @trials.get(other) is some(latest)
+        and if _rest.has(other) {
+          latest == was
+        } else {
+          is_expired(latest, was, @timing, has_time_left(fleet, other, now), now)
+            and if latest.is_open() { oldest_heard <= latest.heard }
+        }
+    }
+
+    if trial.is_overdue(@timing, now) and not fleet.is_installing(id, now) {
       trial.fail_for_silence()
       @failed += 1
       silent.push(id)

@@ -38,9 +38,9 @@ test "each silent terminal fails once, and the second halts the rollout" {
   var rollout = first_wave()
   rollout.observe("b", :healthy, 10m)
   rollout.observe("c", :healthy, 20m)
-  expect rollout.expire(30m) == []
-  expect rollout.expire(31m) == ["a"] and not rollout.is_halted()
-  expect rollout.expire(41m) == ["b"] and rollout.is_halted()
+  expect rollout.expire(Fleet.new(), 30m) == []
+  expect rollout.expire(Fleet.new(), 31m) == ["a"] and not rollout.is_halted()
+  expect rollout.expire(Fleet.new(), 41m) == ["b"] and rollout.is_halted()
   expect rollout.failed == 2
 }
 
