@@ -338,3 +338,16 @@ test "a restart that shortens silence_limit doesn't fail a terminal that's still
   expect gate.ask(15m - 1ms, [updated("a")]) == "observing"
   expect gate.ask(15m, [updated("b")]) == "failed"
 }
+
+test "a terminal that an update broke, and that missed one fix, still gets the next" {
+  var gate = new_gate()
+  broken = CheckIn { ..updated("a", "bakery"), healthy: false, downloaded: "2.1" }
+  expect gate.ask(0s, [ready("a", "bakery")]) == "install"
+
+  gate = gate.restarted(plan_with(`"2.0"`, `"2.1"`))
+  expect gate.ask(15m, [broken]) == "install"
+  expect gate.ask(30m, [broken]) == "failed"
+
+  gate = gate.restarted(plan_with(`"2.0"`, `"2.2"`))
+  expect gate.ask(0s, [broken]) == "download"
+}
