@@ -351,3 +351,26 @@ test "a terminal that an update broke, and that missed one fix, still gets the n
   gate = gate.restarted(plan_with(`"2.0"`, `"2.2"`))
   expect gate.ask(0s, [broken]) == "download"
 }
+
+// How many versions behind the last that it was given a terminal is, when the next release comes.
+// So 0 means that the install took, and more that it didn't, or that the terminal fell back.
+type Setback = Int where 0 <= it <= 3
+type Releases = List<Setback> where it.size <= 8
+
+test "an unhealthy terminal is updated just when it runs a version that it was given" (
+  releases: Releases,
+) {
+  var gate = new_gate()
+  for index, setback in releases {
+    var rules = copy gate.plan
+    rules.updates["P400"].version = "v{index}"
+    gate = gate.restarted(rules)
+
+    // The versions from v0 on are those that it was given.
+    running = index - 1 - setback
+    sound = CheckIn { ..idle("a", "bakery"), version: "v{running}" }
+    expect gate.ask(15m, [CheckIn { ..sound, healthy: false }])
+      == if running >= 0 { "download" } else { "unhealthy" }
+    expect gate.ask(15m, [CheckIn { ..sound, downloaded: "v{index}" }]) == "install"
+  }
+}
