@@ -35,6 +35,7 @@ SPEC.md is a short brief. These are the readings that the program takes, for the
 - After a restart, each observation and time limit starts again, and no terminal counts as working until it checks in.
 - A permission keeps the length that it was given with, even if a restart brings a plan with another. If that plan has fewer slots, those in use are kept, and none is given until enough are free.
 - A journal from the first release doesn't have its permissions' terms. They get the plan's lengths, and a slot is held until its time is up, unless its terminal is told to download again and finishes.
+- A journal from before `earlier_versions` was saved only knows the last version that each terminal was given.
 - Naming another version for a model, or leaving the model out of the plan, ends its rollout and discards its results.
 - A plan is refused if a full wave could end with too few passes to grow and too few failures to halt.
 - One worker at a time may use a state folder. It won't start if the journal there is damaged, apart from a bad last line, which it takes for a write that a crash cut short.

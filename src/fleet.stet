@@ -32,9 +32,14 @@ pub data Terminal {
   model: Text,
   shop: Text,
   version: Text,
-  reading: Reading? = none,     // none until it checks in with this run of the worker
-  given_version: Text? = none,  // the last version that it was told to install
-  install: Install? = none,     // set from then until it's back
+  reading: Reading? = none,           // none until it checks in with this run of the worker
+  given_version: Text? = none,        // the last version that it was told to install
+  install: Install? = none,           // set from then until it's back
+  earlier_versions: List<Text> = [],  // those that it was told to install before `given_version`
+}
+
+pub fn Terminal.runs_given_version(self) -> Bool {
+  @given_version == @version or @earlier_versions.has(@version)
 }
 
 // Its latest reading, unless that's too old to rely on.
@@ -117,6 +122,10 @@ pub fn Fleet.start_install(edit self, id: Str, version: Str, install: Install) {
   require @terminals.has(id)
 
   edit terminal = @terminals[id]
+  if terminal.given_version is some(earlier) and earlier != version {
+    terminal.earlier_versions.push_unique(earlier)
+  }
+
   terminal.given_version = version
   terminal.install = install
 }

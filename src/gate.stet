@@ -111,6 +111,7 @@ fn resume_terminal(record: TerminalRecord, timing: Timing) -> Terminal {
     shop: record.shop,
     version: record.version,
     given_version: record.given_version,
+    earlier_versions: record.earlier_versions,
     install: if record.is_installing { Install { since: 0s, length } } else { none },
   }
 }
@@ -187,6 +188,7 @@ fn Gate.terminal_record(self, id: Str) -> TerminalRecord {
     shop: terminal.shop,
     version: terminal.version,
     given_version: terminal.given_version,
+    earlier_versions: terminal.earlier_versions,
     is_installing: terminal.install is not none,
     install_time: terminal.install?.length,
     has_slot: slot is not none,
@@ -467,9 +469,7 @@ pub fn Gate.decide(self, id: Str) -> Decision {
   reading = terminal.fresh_reading(@plan, @now.uptime) else return :wait(:offline)
 
   // A terminal that an earlier update broke still needs to get the fix.
-  if not reading.is_healthy and terminal.given_version != terminal.version {
-    return :wait(:unhealthy)
-  }
+  if not reading.is_healthy and not terminal.runs_given_version() { return :wait(:unhealthy) }
 
   // A place in the wave is only taken at the install. If a download took it, terminals that can
   // never install could fill the wave.

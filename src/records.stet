@@ -20,6 +20,8 @@ pub data TerminalRecord {
   install_time: time.Milliseconds? = none,
   download_time: time.Milliseconds? = none,
   download_version: Text? = none,
+
+  earlier_versions: List<Text> = [],
 }
 
 pub data RolloutRecord { version: Text, credit: Size }

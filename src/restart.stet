@@ -9,6 +9,7 @@ pub proof fn restart_keeps_its_promises(gate: Gate, plan: Plan, wall: Moment) {
       resumed.fleet.terminals.get(id) is some(terminal)
         and terminal.shop == was.shop
         and terminal.given_version == was.given_version
+        and terminal.earlier_versions == was.earlier_versions
         and if was.install is some(install) {
           terminal.install == Install { since: resumed.now.uptime, length: install.length }
         }
@@ -61,6 +62,7 @@ spec fn Gate.is_recorded_as(self, id: Str, record: TerminalRecord) -> Bool {
     and record.shop == terminal.shop
     and record.version == terminal.version
     and record.given_version == terminal.given_version
+    and record.earlier_versions == terminal.earlier_versions
     and record.is_installing == (terminal.install is not none)
     and record.install_time == terminal.install?.length
     and record.has_slot == @slots.holders.has(id)
