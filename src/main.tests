@@ -180,3 +180,19 @@ test "a permission outlasts a power cut and a plan with shorter limits" with sce
       == "no_download_slot installing last_working_terminal"
   })
 }
+
+test "it doesn't forget a permission because the last record was damaged" with scenarios {
+  with_tool(() => {
+    first = run_command(command, input: input_for([ready("a"), ready("b")]))
+    expect words(first.stdout.lines()) == "last_working_terminal install"
+
+    saved = scenarios.read_file("state/journal") else panic("no journal")
+    write_file("state/journal", saved.replace("airport", "airpost"))
+    second = run_command(command, input: input_for([
+      CheckIn { ..ready("b"), unsent_sales: 1 },
+      ready("a"),
+    ]))
+    expect second
+      == CommandResult { exit_code: 2, stderr: "update-gate: the journal is damaged at line 2\n" }
+  })
+}
