@@ -66,3 +66,14 @@ test "a last line that's whole but can't be read is damage, and not a torn write
   contents = line_for(first, 0) + line_for(`{"rollouts":7}`, crc.crc32(0, first))
   expect parse(contents) fails Damaged { line_number: 2 }
 }
+
+test "whichever byte is damaged, the journal is refused or has all that was saved" {
+  contents = journal_of_three_lines()
+  for at, byte in contents {
+    for replacement in [byte ^ 1, 0, '\n', ' '] {
+      damaged = concat([contents[..at], [replacement], contents[at + 1..]])
+      records = parse(damaged) catch _ { continue }
+      expect records == credit(3)
+    }
+  }
+}
