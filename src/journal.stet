@@ -3,6 +3,9 @@
 // Each line is a checksum, a space and some Records as JSON. The first line has all of them, and is
 // only ever saved whole. Each later one has those that a batch changed. Their checksums start from
 // the first line's, so that what's left on the disk of an older journal can't pass for one.
+//
+// Once a batch's line is on the disk, it's followed by a seal, which is a line with no records. So
+// damage to the last batch doesn't look like a write that a crash cut short.
 import crc
 import io
 import json
@@ -48,13 +51,19 @@ pub fn Journal.save(edit self, take latest: Records) {
   latest.terminals.retain((id, record) => @records.terminals.get(id) != record)
   if latest.rollouts.is_empty() and latest.terminals.is_empty() { return }
 
-  line = line_for(json.encode(latest), @seed)
+  (line, seal) = (line_for(json.encode(latest), @seed), seal_for(@seed))
   merge(edit @records, latest)
-  if line.size > @room_left {
+  if line.size + seal.size > @room_left {
     self = write_whole(@path, replace(edit @records, Records {}))
     return
   }
 
+  @append(line)
+  @append(seal)
+}
+
+// Each line is synced by itself, or a power cut could keep a seal and tear the line before it.
+fn Journal.append(edit self, line: Str) {
   @file.add(line)
   @file.sync()
   @room_left -= line.size
@@ -69,6 +78,8 @@ fn checksum(body: [u8], seed: u32) -> Text { Int(crc.crc32(seed, body)).hex(8) }
 
 fn line_for(body: Str, seed: u32) -> Text { "{checksum(body, seed)} {body}\n" }
 
+fn seal_for(seed: u32) -> Text { line_for(json.encode(Records {}), seed) }
+
 fn checked_body(line: [u8], seed: u32) -> [u8]? {
   (stated, some(body)) = line.cut(' ') else return none
   if stated == checksum(body, seed).bytes { body } else { none }
@@ -81,7 +92,8 @@ fn parse(contents: [u8]) -> Records {
   for index, line in contents.split('\n').list() {
     line_number = index + 1
     body = checked_body(line, seed) else {
-      if index == 0 { fail Damaged { line_number } }
+      // Damage to a line's end joins its seal to it.
+      if index == 0 or line.ends_with(seal_for(seed).trim_end()) { fail Damaged { line_number } }
       first_bad_line = first_bad_line else line_number
       continue
     }

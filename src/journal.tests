@@ -9,7 +9,7 @@ fn credit(count: Size, model: Str = "P400") -> Records {
   records
 }
 
-fn journal_of_three_lines() -> List<u8> {
+fn journal_of_three_saves() -> List<u8> {
   var journal = Journal.create(".", credit(1))
   journal.save(credit(2))
   journal.save(credit(3))
@@ -40,8 +40,11 @@ test "the journal stays small, and loses nothing when it's rewritten" {
 }
 
 test "a last line that was cut short is dropped" {
-  contents = journal_of_three_lines()
-  expect parse(contents) == credit(3)
+  sealed = journal_of_three_saves()
+  seal_size = seal_for(0).size
+  for lost in 0..=seal_size { expect parse(sealed[..sealed.size - lost]) == credit(3) }
+
+  contents = sealed[..sealed.size - seal_size]
   for lost in 2..70 {
     expect parse(contents[..contents.size - lost]) == credit(2)
     expect parse(concat([contents[..contents.size - lost], "\0\0\n\0"])) == credit(2)
@@ -49,14 +52,14 @@ test "a last line that was cut short is dropped" {
 }
 
 test "a line from an older journal is ignored" {
-  older = journal_of_three_lines()
+  older = journal_of_three_saves()
   _ = Journal.create(".", credit(9))
   expect parse(concat([io.read("journal"), older.split('\n').get(1) else panic("a line"), "\n"]))
     == credit(9)
 }
 
 test "damage before the last line is refused" {
-  contents = journal_of_three_lines()
+  contents = journal_of_three_saves()
   expect parse(contents.replace(`"credit":1`, `"credit":5`)) fails Damaged { line_number: 1 }
   expect parse(contents.replace(`"credit":2`, `"credit":5`)) fails Damaged { line_number: 2 }
 }
@@ -68,7 +71,7 @@ test "a last line that's whole but can't be read is damage, and not a torn write
 }
 
 test "whichever byte is damaged, the journal is refused or has all that was saved" {
-  contents = journal_of_three_lines()
+  contents = journal_of_three_saves()
   for at, byte in contents {
     for replacement in [byte ^ 1, 0, '\n', ' '] {
       damaged = concat([contents[..at], [replacement], contents[at + 1..]])
@@ -76,4 +79,21 @@ test "whichever byte is damaged, the journal is refused or has all that was save
       expect records == credit(3)
     }
   }
+}
+
+test "a power cut during a save leaves a journal that loads, with all of the save or none" {
+  // The name is long enough for a write to be torn.
+  changes = credit(2, "x".repeat(1500))
+  var outcomes = Set<(Bool, Int)>()
+  for steps in 0..6 {
+    for seed in 0..20 {
+      var journal = Journal.create(".", credit(1)), is_saved = true
+      Disk.power_loss_after = steps
+      journal.save(changes) catch _ { is_saved = false }
+      Disk.restart(seed)
+      outcomes.add((is_saved, load(".").rollouts.size))
+    }
+  }
+
+  expect outcomes == Set.of([(false, 1), (false, 2), (true, 2)])
 }
