@@ -97,3 +97,8 @@ test "a power cut during a save leaves a journal that loads, with all of the sav
 
   expect outcomes == Set.of([(false, 1), (false, 2), (true, 2)])
 }
+
+test "a journal with a field from a later release is refused, so that it isn't erased" {
+  contents = line_for(`{"rollouts":{},"terminals":{},"recalled":["2.0"]}`, 0)
+  expect parse(contents) fails Damaged { line_number: 1 }
+}
