@@ -38,4 +38,4 @@ SPEC.md is a short brief. These are the readings that the program takes, for the
 - A journal from before `earlier_versions` was saved only knows the last version that each terminal was given.
 - Naming another version for a model, or leaving the model out of the plan, ends its rollout and discards its results.
 - A plan is refused if a full wave could end with too few passes to grow and too few failures to halt.
-- One worker at a time may use a state folder. It won't start if the journal there is damaged. But if the damage runs to the very end of the file, it's taken for a write that a crash cut short, and that part is dropped.
+- One worker at a time may use a state folder. It won't start if the journal there is damaged, or has fields from a later release. But if the damage runs to the very end of the file, it's taken for a write that a crash cut short, and that part is dropped.

@@ -100,7 +100,7 @@ fn parse(contents: [u8]) -> Records {
 
     if first_bad_line is some(bad) { fail Damaged { line_number: bad } }
     if index == 0 { seed = crc.crc32(0, body) }
-    merge(edit records, json.decode<Records>(body) catch _ { fail Damaged { line_number } })
+    merge(edit records, json.decode_saved<Records>(body) catch _ { fail Damaged { line_number } })
   }
 
   records
