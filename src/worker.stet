@@ -35,6 +35,11 @@ pub fn Keeper.resume(plan: Plan, folder: Path, report_every: Duration) -> Keeper
 
 // Runs until the input ends or the task is canceled. A batch that has been read is still answered.
 pub fn run(edit keeper: Keeper) {
+  // These would stop every task for as long as nobody read what they print.
+  claim never uses Stderr
+  claim never uses Log
+  claim never uses Console except [io.write_stdout]
+
   with Batches = queue.Queue<List<Request>>.new(1), Replies = queue.Queue<Text>.new(1) {
     _ = tasks.all(
       () => tasks.uncanceled(forever, () => keeper.run()) catch e {
