@@ -31,6 +31,7 @@ SPEC.md is a short brief. These are the readings that the program takes, for the
 - An unhealthy terminal isn't updated, unless it runs a version that the worker gave it, since it may need the fix. Even then, an open shop has to have another that works.
 - Terminals are known from their check-ins, and are never forgotten. One that has been retired shows as offline.
 - A rejected line counts as no check-in. A line over 64 KiB is rejected, and fields that aren't known are ignored.
+- While nobody reads the reports, only the latest is kept, and the worker waits 2 s at most for its last to be read.
 - An outage of the gateway looks like silence, and can halt a rollout. Time when the worker itself is down doesn't count.
 - After a restart, each observation and time limit starts again, and no terminal counts as working until it checks in.
 - A permission keeps the length that it was given with, even if a restart brings a plan with another. If that plan has fewer slots, those in use are kept, and none is given until enough are free.

@@ -1,7 +1,10 @@
-// Runs the gate as two tasks. The relay reads check-ins and writes answers, and the keeper owns the
-// gate. So silence is still noticed, and progress still reported, while the input is idle or nobody
-// reads the answers.
+// Runs the gate as three tasks. The relay reads check-ins and writes answers, the keeper owns the
+// gate, and the printer writes its reports. So silence is still noticed, and progress still
+// reported, while the input is idle or nobody reads the answers. And nobody has to read the
+// reports.
+import exec
 import io
+import net
 import queue
 import tasks
 import ./gate { Gate, Now }
@@ -13,15 +16,22 @@ import ./report
 // The longest that the keeper goes without looking at the clock.
 const tick = 1s
 
+// How long the worker waits at the end for its last report to be read.
+const last_report_wait = 2s
+
 // The relay sends one batch, and waits for its answers before it sends the next.
 shared port Batches = queue.Queue<List<Request>> { handle }
 shared port Replies = queue.Queue<Text> { handle }
+
+// Holds the latest report that the printer hasn't begun.
+shared port Reports = queue.Queue<Text> { handle }
 
 fn batches(take request: queue.Request<List<Request>>) -> queue.Response<List<Request>> {
   Batches.handle(request)
 }
 
 fn replies(take request: queue.Request<Text>) -> queue.Response<Text> { Replies.handle(request) }
+fn reports(take request: queue.Request<Text>) -> queue.Response<Text> { Reports.handle(request) }
 
 pub type Keeper { gate: Gate, journal: Journal, started: MonotonicTime, report_every: Duration }
 
@@ -35,14 +45,13 @@ pub fn Keeper.resume(plan: Plan, folder: Path, report_every: Duration) -> Keeper
 
 // Runs until the input ends or the task is canceled. A batch that has been read is still answered.
 pub fn run(edit keeper: Keeper) {
-  // These would stop every task for as long as nobody read what they print.
-  claim never uses Stderr
-  claim never uses Log
+  // An ordinary print or log line would stop every task for as long as nobody read it.
+  claim never uses Log except [print_reports_blocking]
   claim never uses Console except [io.write_stdout]
 
   with Batches = queue.Queue<List<Request>>.new(1), Replies = queue.Queue<Text>.new(1) {
     _ = tasks.all(
-      () => tasks.uncanceled(forever, () => keeper.run()) catch e {
+      () => tasks.uncanceled(forever, () => keeper.run_with_printer()) catch e {
         queue.close(replies)
         fail e
       },
@@ -76,6 +85,39 @@ fn exchange(batch: List<Request>) {
   if queue.pop(replies) is :ok(lines) { io.write_stdout(lines) }
 }
 
+fn print_reports() {
+  :ok(output) = Exec.standard_stream(:error) else return print_reports_blocking()
+  while queue.pop(reports) is :ok(text) {
+    // If this fails, there's nowhere left to say so, and the terminals still need their answers.
+    _ = Net.write(output, "{text}\n")
+  }
+}
+
+// For a system that can't give standard error as a Conn, such as the tests' simulated machine.
+fn print_reports_blocking() {
+  while queue.pop(reports) is :ok(text) { io.print_error(text) }
+}
+
+fn Keeper.run_with_printer(edit self) {
+  with Reports = queue.Queue<Text>.new(1) {
+    tasks.cancel_when(
+      () => {
+        @run()
+        queue.close(reports)
+        _ = tasks.sleep(last_report_wait)  // The printer cuts this short when it's done.
+      },
+      () => print_reports(),
+    )
+  }
+}
+
+fn Keeper.send_report(self) {
+  _ = queue.try_pop(reports)
+  if not queue.try_put(reports, report.progress(@gate)) {
+    panic("only the keeper fills this queue")
+  }
+}
+
 fn Keeper.run(edit self) {
   var next_report = @report_every, reported = report.milestones(@gate)
   loop {
@@ -89,12 +131,12 @@ fn Keeper.run(edit self) {
 
     milestones = report.milestones(@gate)
     if @gate.now.uptime >= next_report or milestones != reported {
-      io.print_error(report.progress(@gate))
+      @send_report()
       (next_report, reported) = (@gate.now.uptime + @report_every, milestones)
     }
   }
 
-  io.print_error(report.progress(@gate))
+  @send_report()
 }
 
 // Catches up with the clock, and returns a line for each request. They're only returned once what
