@@ -63,12 +63,14 @@ The numbers are those of the rules in NOTES.md. The first six hold for every pla
 6. **Quiet hours.** An install is only allowed if all of it falls in the shop's quiet hours.
 7. **Restarts.** However the plan was edited, every slot and every permission to install is held for its whole length again. No terminal counts as working until it checks in, and every observation starts again. A rollout of the same version neither gains nor loses a pass, a failure, a try or any credit toward a wave. One of another version starts from nothing.
 
+It's also proved that a permission is for the plan's version and needs `min_battery`, and that a terminal is only told to install what it has downloaded. One that hasn't failed, and checks in healthy on the update that it was last given, is then being observed or has passed.
+
 ## Where the proofs stop
 These are only tested:
-- **That anything goes ahead.** A worker that told every terminal to wait would keep all of the rules. Tests show that a sound terminal gets its permissions, is observed, isn't failed and passes, and that rollouts finish.
+- **That anything goes ahead.** A worker that told every terminal to wait would keep all of the rules. Tests show that a sound terminal gets its permissions and passes, that a broken one gets its fix, and that rollouts finish.
 - **Whether a shop is open or quiet at a given moment.** Rules 2 and 6 take that from src/hours.stet and the time zone, and assume that it only changes on a whole minute.
 - **The journal.** Rule 7 is proved from all of one run's records to the next run's start, and it's proved that no answers are returned until a save has succeeded. That the save has all that changed, and reads back after a kill, a power cut or a disk fault, is tested.
-- **The other reasons to wait,** such as a terminal's own battery or health, or its turn after a download that timed out.
+- **The other reasons to wait,** such as a terminal's own health, or its turn after a download that timed out.
 - **What's read and written.** That's the plan, the check-ins, the text and order of answers, and the reports.
 
 Nor is it proved that the worker never panics. Overflow, and lookups of a terminal or a model that has to be known, are checked at run time, and a failed check stops the worker.

@@ -239,6 +239,10 @@ pub fn Gate.answer(edit self, check_in: CheckIn) -> Answer {
     @plan.updates.get(check_in.model) is some(update) and update.version == permission.version
   }
 
+  // A terminal needs the charge to finish, and only installs what it has downloaded.
+  claim if result is not :wait(_) { check_in.battery >= @plan.min_battery }
+  claim if result is :install(permission) { check_in.downloaded == permission.version }
+
   // Rule 1
   claim if result is :install(_) { check_in.unsent_sales == 0 }
 
@@ -276,6 +280,7 @@ pub fn Gate.answer(edit self, check_in: CheckIn) -> Answer {
 
   claim @counts_tries(old self, check_in, result)
   claim @counts_failure(old self, check_in)
+  claim @observes_good_check_in(old self, check_in)
 
   // Rule 5
   claim if result is :download(permission) { @has_slot_for(check_in.terminal, permission) }
@@ -318,6 +323,7 @@ fn Gate.hear(edit self, check_in: CheckIn) {
   claim @observes_in_full(old self, check_in)
   claim @keeps_only_good_runs(check_in)
   claim @counts_failure(old self, check_in)
+  claim @observes_good_check_in(old self, check_in)
   claim @trial_of(check_in.model, check_in.terminal)?.tries
     == (old self).trial_of(check_in.model, check_in.terminal)?.tries
 
@@ -372,6 +378,7 @@ fn Gate.interrupt_other_trials(edit self, id: Str, own_model: Str) {
 
 fn Gate.allow_download(edit self, id: Str, model: Str) -> Permission {
   proved require @fleet.terminals.has(id) and @slots.has_room_for(id)
+  claim @plan.updates.get(model) is some(update) and update.version == result.version
   claim @has_slot_for(id, result)
   claim (old @slots).holders.has(id) or @has_new_slot(id)
   claim every holder, slot in (old @slots).holders {
@@ -392,6 +399,10 @@ fn Gate.allow_install(edit self, id: Str, model: Str) -> Permission {
     and open.has_room_for(id)
   claim @rollouts.get(model) is some(rollout) and not rollout.is_halted()
   claim @is_within_a_wave(old self, model, id)
+  claim @plan.updates.get(model) is some(update) and update.version == result.version
+  claim every name, was in old @rollouts {
+    @rollouts.get(name) is some(kept) and kept.credit == was.credit and kept.passed == was.passed
+  }
 
   // It sends this terminal away, and leaves its neighbors as they were.
   claim @has_sent_away(id, result)
@@ -443,6 +454,9 @@ pub fn Gate.decide(self, id: Str) -> Decision {
       and rollout.has_room_for(id)
       and terminal.install is none
       and terminal.version != rollout.update.version
+      and terminal.reading is some(reading)
+      and reading.battery >= @plan.min_battery
+      and (result is :download or reading.downloaded == rollout.update.version)
       and rollout.trials.get(id)?.stage is not some(:observing | :failed(_))
       and @is_within_a_wave(self, terminal.model, id)
   }

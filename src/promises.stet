@@ -188,6 +188,17 @@ spec fn Gate.counts_failure(self, earlier: Gate, check_in: CheckIn) -> Bool {
     or (@trial_of(check_in.model, check_in.terminal) is some(trial) and trial.stage is :failed(_))
 }
 
+// A good check-in never fails a terminal that's back, and it's then being observed or has passed.
+spec fn Gate.observes_good_check_in(self, earlier: Gate, check_in: CheckIn) -> Bool {
+  was = earlier.trial_of(check_in.model, check_in.terminal) else return true
+  terminal = earlier.fleet.terminals.get(check_in.terminal) else return false
+  is_back = terminal.given_version == check_in.version or not may_be_installing(terminal, @now)
+  if was.stage is :failed(_) or not is_back or not is_good(check_in, @plan) { return true }
+
+  @trial_of(check_in.model, check_in.terminal) is some(trial)
+    and (trial.stage is :passed or (trial.stage is :observing and was.stage is not :passed))
+}
+
 // Rule 5: download slots.
 
 // The terminal holds a slot for that version, until its permission ends.
