@@ -196,3 +196,32 @@ test "it doesn't forget a permission because the last record was damaged" with s
       == CommandResult { exit_code: 2, stderr: "update-gate: the journal is damaged at line 2\n" }
   })
 }
+
+test "a rollout that grows is reported at once" with scenarios {
+  with_tool(() => {
+    write_file("plan.json", example_json.replace(`"2h"`, `"10s"`))
+    process = start_command(command)
+    expect ask(process, [idle("spare"), ready("a"), ready("b"), updated("a"), updated("b")])
+      == "download install install observing observing"
+    wait(11s)
+    expect process.stderr() == ""
+    expect ask(process, [updated("a"), updated("b")]) == "up_to_date up_to_date"
+    expect process.stderr().contains("wave 2 of 3")
+  })
+}
+
+test "a check-in that's being saved when a signal comes is still answered" with scenarios {
+  with_tool(() => {
+    process = start_command(command)
+    expect ask(process, [idle("spare")]) == "download"
+    scenarios.set_disk_fault(:slow(500ms))
+    process.type_text(input_for([ready("a")]))
+    wait(200ms)
+    expect process.stdout().lines().size == 1
+
+    process.signal(:term)
+    expect process.wait_for_exit(10s) == 0
+    expect words(process.stdout().lines()) == "download install"
+    scenarios.set_disk_fault(:ok)
+  })
+}

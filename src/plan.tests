@@ -59,3 +59,14 @@ test "a model with no waves is refused" {
   expect problem(`"models": {`, `"models": { "V200": { "version": "2.0", "waves": [] },`)
     .contains("needs a first wave")
 }
+
+test "each shop goes by its own zone's weekday, and by every one of its hours" {
+  with_lunch = `"open": ["mon 07:00-12:00", "mon 13:00-18:00"]`
+  shop = copy parse(example.replace(`"open": ["00:00-24:00"]`, with_lunch)).shops["airport"]
+
+  // Singapore is 8 hours ahead, so its Monday begins on a Sunday in UTC.
+  monday = time.parse("2027-01-03T16:00:00Z") else panic("a time")
+  for hour in 0..7 * 24 {
+    expect shop.is_open_at(monday + 1h * hour) == (7 <= hour < 18 and hour != 12)
+  }
+}

@@ -40,3 +40,13 @@ test "after every batch, the journal has all that the gate knows" {
 
   expect seen == Set.of(["credit", "a change by time alone"])
 }
+
+test "of the reports that haven't been printed, the latest is kept" {
+  var keeper = Keeper.resume(samples.example_plan(), ".", 1m)
+  with Reports = queue.Queue<Text>.new(1) {
+    keeper.send_report()
+    _ = keeper.handle([:check_in(idle("a"))])
+    keeper.send_report()
+    expect queue.drain(reports) is [latest] and latest.contains("1 of 2 download slots")
+  }
+}
