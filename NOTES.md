@@ -7,6 +7,14 @@ SPEC.md is a short brief. These are the readings that the program takes, for the
 - **How does a shop with one terminal get an update?** Only while it's closed, and will stay closed for the whole install. If it never closes, that terminal waits, and the report says why.
 - **Are versions ordered?** No, they're only names. Any terminal that isn't on the plan's version is updated to it, even from a later one. That's also how to roll back.
 - **Who lifts a halt?** The operator does, by naming another version or raising `max_failures` in the plan.
+- **May a terminal that's still being observed cover for another?** It may. So an update that goes wrong after some minutes can reach all of an open shop's terminals first. Waiting for the cover to pass would prevent that, and add an observation period in each such shop.
+- **May a broken terminal get its fix when no other in its open shop works?** No, in case one bad check-in was a fluke, and it's reported as `last_working_terminal`. So a shop that never closes, and has only broken terminals, needs a visit. It could be let through once it has been unhealthy for a while.
+- **Should a rejected line count against its terminal?** It doesn't. One that says `"healthy":false` with `"battery":null` can still cover, and keeps its observation, for up to `offline_after`. The worker could distrust any terminal that a bad line names.
+- **Can check-ins carry the gateway's time?** They're timed as they're read. If the worker is paused, its disk hangs or nobody takes its answers, it then takes the backlog for fresh. So a terminal that has since died can count as cover, and sound ones can fail as silent. A time in each check-in would settle both.
+- **Should a version's failures outlast its rollout?** They don't. Naming a halted version again, after a run with another version or with its model misspelled, starts it afresh. Results could be kept for each version.
+- **Does a pass stand if the plan's `observation` is made longer?** It does, and still counts toward the next wave. Such terminals could be observed again.
+- **Should a trial have a deadline?** It has none. A terminal whose check-ins are further apart than `offline_after`, but within `silence_limit`, neither passes nor fails, and nor does one that's never ready for its second try. A few can stall a wave until its `size` is raised.
+- **Should the worker start if the journal's very end is unreadable?** It does, since a power cut leaves it so. If a disk lost that part instead, the permissions and failures in it are forgotten. Refusing would need an operator after some power cuts.
 
 ## Rules that must always hold
 1. A terminal with unsent sales is never told to install.
@@ -23,7 +31,7 @@ SPEC.md is a short brief. These are the readings that the program takes, for the
 - A terminal that's healthy on the new version can cover for another, even while it's being observed.
 - A terminal takes its place in a wave when it's told to install, and keeps it even if it fails. Downloads are allowed while the wave has room.
 - A slot is for one version, and is freed once its terminal has downloaded or runs that version. If the terminal is told to download another meanwhile, the slot goes on to that one, and ends when it would have.
-- A terminal that doesn't finish its download in time loses its slot, and can't have another for as long again.
+- A terminal that doesn't finish its download in time loses its slot, and can't have another for the plan's `download_time`, or until a restart.
 - A terminal has until its permission ends to come back healthy. If it's then unhealthy, it has failed. If it's on its old version, it's told once more, and fails if that doesn't work either.
 - A terminal that has passed still fails if it's later unhealthy or leaves the new version, but not if it goes silent. A failure is final for that version, and a wave that has begun isn't taken back.
 - A check-in that names another model starts the terminal's observation again, and is otherwise silence to its trial, since the id may have gone to new hardware.

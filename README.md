@@ -69,7 +69,7 @@ It's also proved that a permission is for the plan's version and needs `min_batt
 These are only tested:
 - **That anything goes ahead.** A worker that told every terminal to wait would keep all of the rules. Tests show that a sound terminal gets its permissions and passes, that a broken one gets its fix, and that rollouts finish.
 - **Whether a shop is open or quiet at a given moment.** Rules 2 and 6 take that from src/hours.stet and the time zone, and assume that it only changes on a whole minute.
-- **The journal.** Rule 7 is proved from all of one run's records to the next run's start, and it's proved that no answers are returned until a save has succeeded. That the save has all that changed, and reads back after a kill, a power cut or a disk fault, is tested.
+- **The journal.** Rule 7 is proved from all of one run's records to the next run's start, and it's proved that no answers are returned until a save has succeeded. That the save has all that changed, and reads back after a kill, a power cut or a failed write, is tested. So is that one damaged byte never loses a record unnoticed.
 - **The other reasons to wait,** such as a terminal's own health, or its turn after a download that timed out.
 - **What's read and written.** That's the plan, the check-ins, the text and order of answers, and the reports.
 
