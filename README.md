@@ -75,4 +75,4 @@ These are only tested:
 
 Nor is it proved that the worker never panics. Overflow, and lookups of a terminal or a model that has to be known, are checked at run time, and a failed check stops the worker.
 
-src/audit.tests plays 600 unreliable fleets, and judges each permission from the history alone. src/replanning.tests plays 300 more through restarts that edit the plan, and judges by what the terminals are really doing. test/large_fleet.py takes 100,000 terminals through a rollout with the built program. At that size the worker uses about 150 MB, and answers some 900,000 check-ins a second when they change nothing that's saved.
+src/audit.tests plays 600 unreliable fleets, and judges each permission from the history alone. src/replanning.tests plays 300 more through restarts that edit the plan, and judges by what the terminals are really doing. test/large_fleet.py takes 100,000 terminals through a rollout with the built program. At that size the worker uses about 160 MB, and answers some 900,000 check-ins a second when they change nothing that's saved.
