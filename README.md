@@ -63,7 +63,7 @@ The numbers are those of the rules in NOTES.md. The first six hold for every pla
 6. **Quiet hours.** An install is only allowed if all of it falls in the shop's quiet hours.
 7. **Restarts.** However the plan was edited, every slot and every permission to install is held for its whole length again. No terminal counts as working until it checks in, and every observation starts again. A rollout of the same version neither gains nor loses a pass, a failure, a try or any credit toward a wave. One of another version starts from nothing.
 
-It's also proved that a permission is for the plan's version and needs `min_battery`, and that a terminal is only told to install what it has downloaded. One that hasn't failed, and checks in healthy on the update that it was last given, is then being observed or has passed.
+It's also proved that a permission is for the plan's version and needs `min_battery`, and that a terminal is only told to install what it has downloaded. One that has a place in a rollout and hasn't failed, and comes back healthy on that update, is then being observed or has passed.
 
 ## Where the proofs stop
 These are only tested:
