@@ -1,5 +1,5 @@
 import json
-import ./samples { after, example_plan, idle, midnight, plan_with, ready, updated }
+import ./samples { after, example_plan, idle, midnight, plan_with, quick_plan, ready, updated }
 
 fn new_gate() -> Gate { Gate.new(example_plan(), midnight()) }
 
@@ -373,4 +373,35 @@ test "an unhealthy terminal is updated just when it runs a version that it was g
       == if running >= 0 { "download" } else { "unhealthy" }
     expect gate.ask(15m, [CheckIn { ..sound, downloaded: "v{index}" }]) == "install"
   }
+}
+
+test "an updated terminal only covers for another once it has passed" {
+  (shop, reason) = each(("airport", "last_working_terminal"), ("bakery", "neighbor_not_back"))
+  var gate = Gate.new(quick_plan(), midnight())
+  expect gate.ask(0s, [idle("b", shop), ready("a", shop)]) == "download install"
+  for step in 1..=10 {
+    expect gate.ask(200ms * step, [updated("a", shop), ready("b", shop)]) == "observing {reason}"
+  }
+
+  expect gate.ask(2200ms, [updated("a", shop), ready("b", shop)]) == "up_to_date install"
+}
+
+test "a terminal that has failed covers again once it's on another version" {
+  var gate = Gate.new(quick_plan(), midnight())
+  expect gate.ask(0s, [ready("b"), ready("a")]) == "last_working_terminal install"
+  expect gate.ask(600ms, [CheckIn { ..updated("a"), healthy: false }]) == "failed"
+  expect gate.ask(800ms, [updated("a"), ready("b")]) == "failed last_working_terminal"
+  expect gate.ask(1s, [idle("a"), ready("b")]) == "failed install"
+}
+
+test "a terminal that already had the new version covers" {
+  var gate = new_gate()
+  expect gate.ask(0s, [updated("a"), ready("b")]) == "up_to_date install"
+}
+
+test "naming another model doesn't make an untried update into cover" {
+  var gate = new_gate()
+  expect gate.ask(0s, [ready("b"), ready("a")]) == "last_working_terminal install"
+  expect gate.ask(1m, [CheckIn { ..updated("a"), model: "V200" }, ready("b")])
+    == "no_update last_working_terminal"
 }

@@ -225,3 +225,35 @@ test "a check-in that's being saved when a signal comes is still answered" with 
     scenarios.set_disk_fault(:ok)
   })
 }
+
+// One shop, which is always open and quiet, and one wave for all of its terminals.
+fn one_shop_plan(model: Str = "P400", version: Str = "2.0", max_failures: Int = 1) -> Text {
+  """
+    \{"download_slots": 2, "download_time": "30m", "install_time": "15m", "min_battery": 40,
+     "offline_after": "5m", "silence_limit": "30m", "observation": "2h",
+     "shops": \{"airport": \{"zone": "UTC", "open": ["00:00-24:00"], "quiet": ["00:00-24:00"]}},
+     "models": \{"{model}": \{"version": "{version}", "waves": [\{"max_failures": {max_failures}}]}}}
+    """
+}
+
+// An earlier release wrote this. "b" is on 1.0, and "a" has been told to install 2.0.
+const journal_with_a_installing = `f57f7eb5 {"rollouts":{"P400":{"version":"2.0","credit":0}},"terminals":{"b":{"model":"P400","shop":"airport","version":"1.0","is_installing":false,"has_slot":false,"trials":{},"earlier_versions":[]},"a":{"model":"P400","shop":"airport","version":"1.0","given_version":"2.0","is_installing":true,"has_slot":false,"trials":{"P400":{"stage":"installing","tries":1}},"install_time":900000,"earlier_versions":[]}}}`
+
+fn replies_to(input: Str) -> Text {
+  result = run_command(command, input: input)
+  expect result.exit_code == 0
+  words(result.stdout.lines())
+}
+
+test "an update that's being observed, or has failed, is no cover" with scenarios {
+  with_tool(() => {
+    write_file("plan.json", one_shop_plan())
+    write_file("state/journal", "{journal_with_a_installing}\n")
+    good = CheckIn { ..ready("a"), version: "2.0" }
+    expect replies_to(input_for([good, ready("b")])) == "observing last_working_terminal"
+
+    write_file("state/journal", "{journal_with_a_installing}\n")
+    expect replies_to(input_for([good, CheckIn { ..good, healthy: false }, good, ready("b")]))
+      == "observing failed failed last_working_terminal"
+  })
+}

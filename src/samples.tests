@@ -2,7 +2,7 @@
 import time
 import ./fleet { CheckIn }
 import ./gate { Now }
-import ./plan { Plan }
+import ./plan { Plan, Timing }
 
 pub const example_json: [u8] = embed "../example/plan.json"
 
@@ -40,4 +40,18 @@ pub fn after(uptime: Duration) -> Now { Now { uptime, wall: midnight() + uptime 
 // The example plan, with one part of its text replaced.
 pub fn plan_with(part: Str, replacement: Str) -> Plan {
   plan.parse(example_json.replace(part, replacement)) catch e { panic("{e.message}") }
+}
+
+// The example plan, with times short enough to follow a terminal that checks in every 200ms.
+pub fn quick_plan() -> Plan {
+  var quick = example_plan()
+  quick.timing = Timing {
+    ..quick.timing,
+    install_time: 500ms,
+    offline_after: 1s,
+    silence_limit: 2s,
+    observation: 2s,
+  }
+
+  quick
 }
