@@ -66,6 +66,13 @@ fn has_stayed_healthy(own: [Exchange]) -> Bool {
   false
 }
 
+// It works, and isn't on an update that it was given, unless it has stayed healthy on that.
+fn can_cover(own: [Exchange], shop: Str, minute: Int, run: Int) -> Bool {
+  if not is_working(own, shop, minute) { return false }
+  if not was_told(own) or own.last()?.check_in.version != "2.0" { return true }
+  has_stayed_healthy(own) and not has_plainly_failed(own, minute, run)
+}
+
 // It came back and then went wrong, or was silent for too long before it had passed.
 fn has_plainly_failed(own: [Exchange], minute: Int, run: Int) -> Bool {
   told = own.find_where(exchange => exchange.answer is :install(_)) else return false
@@ -110,7 +117,7 @@ fn audit(history: Map<Text, List<Exchange>>, latest: Exchange) {
   for during in minute..=minute + 5 {
     expect is_quiet(check_in.shop, during)
     if is_open(check_in.shop, during) {
-      expect history.any((_, own) => is_working(own, check_in.shop, minute))
+      expect history.any((_, own) => can_cover(own, check_in.shop, minute, latest.run))
     }
   }
 }

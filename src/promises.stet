@@ -20,6 +20,16 @@ spec fn Gate.has_cover(self, id: Str, shop: Str) -> Bool {
       and can_sell(terminal, @plan, @now)
       and terminal.reading is some(reading)
       and reading.battery >= @plan.min_battery
+      and not @is_untried(other, terminal.version)
+  }
+}
+
+// Whether the version is one of the plan's updates, which the terminal was given and hasn't passed.
+spec fn Gate.is_untried(self, id: Str, version: Str) -> Bool {
+  any _, rollout in @rollouts {
+    rollout.update.version == version
+      and rollout.trials.get(id) is some(trial)
+      and trial.stage is not :passed
   }
 }
 
