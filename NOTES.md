@@ -7,7 +7,6 @@ SPEC.md is a short brief. These are the readings that the program takes, for the
 - **How does a shop with one terminal get an update?** Only while it's closed, and will stay closed for the whole install. If it never closes, that terminal waits, and the report says why.
 - **Are versions ordered?** No, they're only names. Any terminal that isn't on the plan's version is updated to it, even from a later one. That's also how to roll back.
 - **Who lifts a halt?** The operator does, by naming another version or raising `max_failures` in the plan.
-- **May a terminal that's still being observed cover for another?** It may. So an update that goes wrong after some minutes can reach all of an open shop's terminals first. Waiting for the cover to pass would prevent that, and add an observation period in each such shop.
 - **May a broken terminal get its fix when no other in its open shop works?** No, in case one bad check-in was a fluke, and it's reported as `last_working_terminal`. So a shop that never closes, and has only broken terminals, needs a visit. It could be let through once it has been unhealthy for a while.
 - **Should a rejected line count against its terminal?** It doesn't. One that says `"healthy":false` with `"battery":null` can still cover, and keeps its observation, for up to `offline_after`. The worker could distrust any terminal that a bad line names.
 - **Can check-ins carry the gateway's time?** They're timed as they're read. If the worker is paused, its disk hangs or nobody takes its answers, it then takes the backlog for fresh. So a terminal that has since died can count as cover, and sound ones can fail as silent. A time in each check-in would settle both.
@@ -18,7 +17,7 @@ SPEC.md is a short brief. These are the readings that the program takes, for the
 
 ## Rules that must always hold
 1. A terminal with unsent sales is never told to install.
-2. An open shop's last working terminal is never taken out of service.
+2. An open shop's last working terminal is never taken out of service. A working terminal there is only sent to install while another is known to work, and isn't running one of the plan's updates that it was given and hasn't passed.
 3. A rollout grows only after the required number of distinct terminals have stayed healthy for the whole observation period.
 4. No more terminals get an update than its wave allows, and once too many have failed, no more of that model do.
 5. No more terminals download at once than there are slots.
@@ -27,8 +26,8 @@ SPEC.md is a short brief. These are the readings that the program takes, for the
 
 ## Other rules
 - An install has to fit wholly in the quiet hours.
-- A closed shop's last working terminal also waits while another there is installing, or is out of action after being given one of the plan's updates and not passing.
-- A terminal that's healthy on the new version can cover for another, even while it's being observed.
+- In a closed shop, a terminal with no cover waits while another there is installing, or was given one of the plan's updates and hasn't passed.
+- A terminal that's being observed, or has failed, doesn't cover for another while it runs that rollout's version, whichever model it names. One that has passed, is on another version, or had the new one already, does. That includes one that got it in an earlier rollout, whose results were discarded.
 - A terminal takes its place in a wave when it's told to install, and keeps it even if it fails. Downloads are allowed while the wave has room.
 - A slot is for one version, and is freed once its terminal has downloaded or runs that version. If the terminal is told to download another meanwhile, the slot goes on to that one, and ends when it would have.
 - A terminal that doesn't finish its download in time loses its slot, and can't have another for the plan's `download_time`, or until a restart.

@@ -53,7 +53,7 @@ A report goes to standard error every minute, when a rollout grows or halts, and
 The numbers are those of the rules in NOTES.md. The first six hold for every plan and every check-in within one run of the worker, and the seventh says what carries over to the next. Most of the claims are on `Gate.answer` and `Gate.advance`, in terms that src/promises.stet defines, and in src/restart.stet.
 
 1. **Sales.** A check-in with unsent sales is never answered with `install`.
-2. **Shops.** If a shop is open, or opens during the install, a terminal there is only told to install while another can cover for it. That one has lately checked in healthy and charged, and isn't away installing. A closed shop needs the same cover while another of its terminals is installing, or was given one of the plan's updates and hasn't passed. A terminal that's told to install is away until it checks in healthy on the version that it was given, or checks in after its permission has ended.
+2. **Shops.** If a shop is open, or opens during the install, a terminal there is only told to install while another can cover for it. That one has lately checked in healthy and charged, isn't away installing, and isn't running an update that it was given in one of the plan's rollouts and hasn't passed. No terminal is told to wait for cover while it has some. A closed shop needs the same cover while another of its terminals is installing, or was given one of the plan's updates and hasn't passed. A terminal that's told to install is away until it checks in healthy on the version that it was given, or checks in after its permission has ended.
 3. **Growth.** A terminal passes only at the end of an unbroken run of healthy check-ins on the new version, which has lasted the plan's observation period by the worker's own clock. Time alone passes nobody. A wave begins only once the required number of distinct terminals have passed.
 4. **Waves and halts.** A wave never admits more terminals than its size. A halted rollout stays halted, doesn't grow, and gives no permissions. No terminal is told to install more than twice in a rollout. Each of these fails a terminal that was told to install, for good, going by its check-ins that name the rollout's model:
    - It's silent for too long before it has passed. That never fails it while its permission lasts.

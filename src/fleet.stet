@@ -51,7 +51,7 @@ pub fn Terminal.fresh_reading(self, plan: Plan, now: Duration) -> read Reading? 
   }
 }
 
-// Whether its shop can count on it while another terminal installs.
+// Whether it's known to be able to sell, with the charge to go on while another terminal installs.
 pub fn Terminal.is_working(self, plan: Plan, now: Duration) -> Bool {
   reading = @fresh_reading(plan, now) else return false
   @install is none and reading.is_healthy and reading.battery >= plan.min_battery
@@ -139,15 +139,4 @@ pub fn Fleet.has_neighbor(self, id: Str, test: fn(Str, Terminal) -> Bool) -> Boo
   require @terminals.has(id)
 
   @ids_by_shop[@terminals[id].shop].any(other => other != id and test(other, @terminals[other]))
-}
-
-pub fn Fleet.has_working_neighbor(self, id: Str, plan: Plan, now: Duration) -> Bool {
-  require @terminals.has(id)
-  claim if result {
-    any other, neighbor in @terminals {
-      other != id and neighbor.shop == @terminals[id].shop and neighbor.is_working(plan, now)
-    }
-  }
-
-  @has_neighbor(id, (_, neighbor) => neighbor.is_working(plan, now))
 }

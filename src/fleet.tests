@@ -6,7 +6,9 @@ fn pair() -> Fleet {
   fleet
 }
 
-fn Fleet.covers_a(self, now: Duration) -> Bool { @has_working_neighbor("a", example_plan(), now) }
+fn Fleet.covers_a(self, now: Duration) -> Bool {
+  @has_neighbor("a", (_, neighbor) => neighbor.is_working(example_plan(), now))
+}
 
 test "a terminal works until it has been silent for too long" {
   expect pair().covers_a(5m) and not pair().covers_a(5m + 1ms)

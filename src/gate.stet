@@ -259,6 +259,11 @@ pub fn Gate.answer(edit self, check_in: CheckIn) -> Answer {
     @has_cover(check_in.terminal, check_in.shop)
   }
 
+  // Nobody is kept waiting for cover that's there.
+  claim if result is :wait(:last_working_terminal | :neighbor_not_back) {
+    not @has_cover(check_in.terminal, check_in.shop)
+  }
+
   claim @has_heard(old self, check_in)
   claim if result is :install(permission) { @has_sent_away(check_in.terminal, permission) }
   claim @keeps_away(old self, check_in, result)
@@ -474,6 +479,10 @@ pub fn Gate.decide(self, id: Str) -> Decision {
           or @has_neighbor_at_risk(id, terminal.shop)))
   }
 
+  claim if result is :wait(:last_working_terminal | :neighbor_not_back) {
+    @fleet.terminals.get(id) is some(terminal) and not @has_cover(id, terminal.shop)
+  }
+
   terminal = @fleet.terminals[id]
   rollout = @rollouts.get(terminal.model) else return :wait(:no_update)
   if progress(id, terminal, rollout) is some(reason) { return :wait(reason) }
@@ -524,7 +533,7 @@ fn Gate.decide_download(self, id: Str) -> Decision {
 
 // Why the shop can't spare this terminal, or none if it can.
 fn Gate.why_shop_needs(self, id: Str, shop: Shop) -> Reason? {
-  if @fleet.has_working_neighbor(id, @plan, @now.uptime) { return none }
+  if @fleet.has_neighbor(id, (other, neighbor) => @can_cover(other, neighbor)) { return none }
   if not shop.stays_closed(@now.wall, @plan.timing.install_time) { return :last_working_terminal }
 
   // Otherwise a bad update could take all of a closed shop's terminals in one night.
@@ -535,8 +544,16 @@ fn Gate.why_shop_needs(self, id: Str, shop: Shop) -> Reason? {
   none
 }
 
+// An update that hasn't passed may still break, so it's no cover, whatever model is named.
+fn Gate.can_cover(self, id: Str, terminal: Terminal) -> Bool {
+  terminal.is_working(@plan, @now.uptime)
+    and not @rollouts.any(
+      (_, rollout) => rollout.update.version == terminal.version and rollout.is_unpassed(id)
+    )
+}
+
 // Whether the terminal is installing, or was given one of the plan's updates and hasn't passed.
 fn Gate.is_unproven(self, id: Str, terminal: Terminal) -> Bool {
   if terminal.is_installing(@now.uptime) { return true }
-  @rollouts.any((_, rollout) => rollout.trials.get(id) is some(trial) and not trial.has_passed())
+  @rollouts.any((_, rollout) => rollout.is_unpassed(id))
 }

@@ -73,7 +73,11 @@ test "an open shop's terminals take turns" {
   expect gate.ask(0s, [ready("a"), ready("b"), ready("a")])
     == "last_working_terminal install last_working_terminal"
   expect gate.ask(1m, [ready("b"), ready("a")]) == "installing last_working_terminal"
-  expect gate.ask(9m, [updated("b"), ready("a")]) == "observing install"
+  for step in 0..24 {
+    expect gate.ask(9m + 5m * step, [updated("b"), ready("a")]) == "observing last_working_terminal"
+  }
+
+  expect gate.ask(129m, [updated("b"), ready("a")]) == "up_to_date install"
 }
 
 test "a shop that's about to open keeps its only terminal" {

@@ -78,6 +78,11 @@ pub fn Rollout.has_room_for(self, id: Str) -> Bool {
   @trials.has(id) or @trials.size < size
 }
 
+// Whether the terminal was told to install, and has either failed or has yet to pass.
+pub fn Rollout.is_unpassed(self, id: Str) -> Bool {
+  @trials.get(id) is some(trial) and not trial.has_passed()
+}
+
 pub fn Rollout.start_trial(edit self, id: Str, now: Duration) {
   proved require not @is_halted() and @has_room_for(id)
   require not @is_halted() and @has_room_for(id)
