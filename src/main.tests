@@ -257,3 +257,19 @@ test "an update that's being observed, or has failed, is no cover" with scenario
       == "observing failed failed last_working_terminal"
   })
 }
+
+test "a terminal whose line was rejected is offline, and no cover" with scenarios {
+  with_tool(() => {
+    write_file("plan.json", one_shop_plan())
+    battery = each("101", "null")
+    bad = input_for([CheckIn { ..ready("a"), healthy: false }]).replace("90", battery)
+    result = run_command(command, input: input_for([ready("a")]) + bad + input_for([ready("b")]))
+    expect result.exit_code == 0
+    expect words(result.stdout.lines()) == "last_working_terminal reject last_working_terminal"
+    expect result.stderr.contains("1 offline: it hasn't checked in lately (a)")
+    if battery == "101" {
+      expect result.stdout.lines()[1]
+        == `{"action":"reject","error":"\"battery\": must be 0 to 100"}`
+    }
+  })
+}

@@ -1,7 +1,8 @@
+import json
 import random
 import system { FakeDisk }
 import ./fleet { CheckIn }
-import ./samples { idle, plan_with, ready, updated }
+import ./samples { idle, plan_with, quick_plan, ready, updated }
 
 with Fs, Disk, FileInfo, FileControl = FakeDisk.new()
 
@@ -49,4 +50,40 @@ test "of the reports that haven't been printed, the latest is kept" {
     keeper.send_report()
     expect queue.drain(reports) is [latest] and latest.contains("1 of 2 download slots")
   }
+}
+
+fn line(check_in: CheckIn) -> Text { json.encode(check_in) }
+
+// Waits, sends the lines as one batch, and returns each reply's reason to wait, or else its action.
+fn Keeper.ask(edit self, delay: Duration, lines: [Text]) -> Text {
+  _ = tasks.sleep(delay)
+  var parser = protocol.Parser.new()
+  output = @handle(parser.parse(concat([lines.join("\n"), "\n"])))
+  output.lines()
+    .map(text => {
+      reply = json.parse(text) catch e { panic("{e}") }
+      copy reply.at("reason").as_text() else reply.at("action").as_text() else panic("no action")
+    })
+    .join(" ")
+}
+
+// "b" has covered for "a", which has just been told to install.
+fn keeper_with_a_installing() -> Keeper {
+  var keeper = Keeper.resume(quick_plan(), ".", 1m)
+  expect keeper.ask(0s, [line(idle("b")), line(ready("a"))]) == "download install"
+  keeper
+}
+
+test "a rejected line starts its terminal's observation again" {
+  var keeper = keeper_with_a_installing()
+  for _ in 0..=7 {
+    expect keeper.ask(200ms, [line(updated("a"))]) == "observing"
+  }
+
+  expect keeper.ask(0s, [`{"terminal":"a"}`]) == "reject"
+  for _ in 0..10 {
+    expect keeper.ask(200ms, [line(updated("a"))]) == "observing"
+  }
+
+  expect keeper.ask(200ms, [line(updated("a"))]) == "up_to_date"
 }
