@@ -1,5 +1,6 @@
 import json
 import random
+import sim
 import system { FakeDisk }
 import ./fleet { CheckIn }
 import ./samples { idle, plan_with, quick_plan, ready, updated }
@@ -86,4 +87,80 @@ test "a rejected line starts its terminal's observation again" {
   }
 
   expect keeper.ask(200ms, [line(updated("a"))]) == "up_to_date"
+}
+
+// Every way to spoil one field of this check-in, such that it's still an object that names "a".
+fn spoiled_lines(check_in: CheckIn) -> List<Text> {
+  members = line(check_in).trim_prefix("\{").trim_suffix("}").split(',').list()
+  too_deep = "[".repeat(200) + "]".repeat(200)
+  var lines = List<Text>()
+  for index, member in members {
+    (name, _) = member.cut(':')
+    var faults: List<Text> = ["{member},{member}", "{member},{name}:-1", "{name}:-1,{member}"]
+    if name != `"terminal"` {
+      faults.append(["null", "-1", "0.5", `""`, too_deep].map(value => "{name}:{value}"))
+      faults.push(`"unknown":0`)
+    }
+
+    for fault in faults {
+      spoiled = List.filled_by(members.size, at => if at == index { fault } else { members[at] })
+      lines.push("\{{spoiled.join(",")}}")
+    }
+  }
+
+  lines + lines.map(text => text.replace(`"a"`, `"\u0061"`))
+}
+
+test "whatever is wrong with a line, its terminal is no cover until it's heard again" {
+  var keeper = Keeper.resume(quick_plan(), ".", 1m)
+  for spoiled in spoiled_lines(idle("a")) {
+    expect keeper.ask(0s, [line(idle("a")), spoiled, line(ready("b"))])
+      == "download reject last_working_terminal"
+  }
+
+  expect keeper.ask(0s, [line(idle("a")), line(ready("b"))]) == "download install"
+}
+
+test "whatever is wrong with a line, no observation lasts through it" {
+  var keeper = keeper_with_a_installing()
+  for spoiled in spoiled_lines(updated("a")) {
+    for _ in 0..3 {
+      expect keeper.ask(900ms, [line(updated("a"))]) == "observing"
+    }
+
+    expect keeper.ask(0s, [spoiled]) == "reject"
+  }
+}
+
+test "a rejected line fails nobody, takes nothing back and is still silence" {
+  sim.set_max_delay(0ms)  // The silence is timed to the millisecond.
+  var keeper = keeper_with_a_installing()
+  spoiled = spoiled_lines(CheckIn { ..idle("a"), healthy: false }) + [`{"terminal":"b"}`]
+  var saved = journal.load(".")
+  _ = keeper.ask(0s, spoiled)
+  expect journal.load(".") == saved
+
+  has_passed = each(false, true)
+  for _ in 0..if has_passed { 3 } else { 1 } { _ = keeper.ask(1s, [line(updated("a"))]) }
+  saved = journal.load(".")
+  for _ in 0..2 { _ = keeper.ask(1s, spoiled) }
+  expect journal.load(".") == saved
+
+  _ = keeper.ask(1ms, spoiled)
+  expect keeper.gate.rollouts["P400"].trials["a"].stage
+    == if has_passed { :passed } else { :failed(:silent) }
+}
+
+test "a rejected line that doesn't name a known terminal changes nothing" {
+  nameless = each(
+    `{"terminal":"stranger"}`,
+    `{"terminal":["a"]}`,
+    `{"inner":{"terminal":"a"}}`,
+    `[{"terminal":"a"}]`,
+    `{"terminal":"a"`,
+    line(CheckIn { ..idle("a"), shop: "x".repeat(64 * 1024) }),
+  )
+  var keeper = Keeper.resume(quick_plan(), ".", 1m)
+  expect keeper.ask(0s, [line(idle("a")), nameless, line(ready("b"))]) == "download reject install"
+  expect keeper.gate.fleet.terminals.keys() == ["a", "b"]
 }
