@@ -8,7 +8,6 @@ SPEC.md is a short brief. These are the readings that the program takes, for the
 - **Are versions ordered?** No, they're only names. Any terminal that isn't on the plan's version is updated to it, even from a later one. That's also how to roll back.
 - **Who lifts a halt?** The operator does, by naming another version or raising `max_failures` in the plan.
 - **May a broken terminal get its fix when no other in its open shop works?** No, in case one bad check-in was a fluke, and it's reported as `last_working_terminal`. So a shop that never closes, and has only broken terminals, needs a visit. It could be let through once it has been unhealthy for a while.
-- **Should a rejected line count against its terminal?** It doesn't. One that says `"healthy":false` with `"battery":null` can still cover, and keeps its observation, for up to `offline_after`. The worker could distrust any terminal that a bad line names.
 - **Can check-ins carry the gateway's time?** They're timed as they're read. If the worker is paused, its disk hangs or nobody takes its answers, it then takes the backlog for fresh. So a terminal that has since died can count as cover, and sound ones can fail as silent. A time in each check-in would settle both.
 - **Should a version's failures outlast its rollout?** They don't. Naming a halted version again, after a run with another version or with its model misspelled, starts it afresh. Results could be kept for each version.
 - **Does a pass stand if the plan's `observation` is made longer?** It does, and still counts toward the next wave. Such terminals could be observed again.
@@ -23,6 +22,7 @@ SPEC.md is a short brief. These are the readings that the program takes, for the
 5. No more terminals download at once than there are slots.
 6. Nothing is installed outside the shop's quiet hours.
 7. A restart forgets no permission that was given, and no failure. Nor does it give a terminal more than its two tries, or a rollout a pass that it hasn't earned.
+8. No rejected line helps a terminal to cover or to pass.
 
 ## Other rules
 - An install has to fit wholly in the quiet hours.
@@ -37,7 +37,8 @@ SPEC.md is a short brief. These are the readings that the program takes, for the
 - A terminal that was already on the new version counts neither as passed nor as failed.
 - An unhealthy terminal isn't updated, unless it runs a version that the worker gave it, since it may need the fix. Even then, an open shop has to have another that works.
 - Terminals are known from their check-ins, and are never forgotten. One that has been retired shows as offline.
-- A rejected line counts as no check-in. A line over 64 KiB is rejected, and fields that aren't known are ignored.
+- If a rejected line is a JSON object whose `terminal` is a known id, that terminal counts as offline until its next accepted check-in, and its observation starts again. A line that repeats `terminal` names each of them. A rejected line fails nobody, takes back no pass or permission, and is still silence.
+- A line over 64 KiB is rejected, and names nobody. Fields that aren't known are ignored.
 - While nobody reads the reports, only the latest is kept, and the worker waits 2 s at most for its last to be read.
 - An outage of the gateway looks like silence, and can halt a rollout. Time when the worker itself is down doesn't count.
 - After a restart, each observation and time limit starts again, and no terminal counts as working until it checks in.

@@ -50,7 +50,7 @@ A report goes to standard error every minute, when a rollout grows or halts, and
       1 low_battery: its battery is too low (counter)
 
 ## What's proved
-The numbers are those of the rules in NOTES.md. The first six hold for every plan and every check-in within one run of the worker, and the seventh says what carries over to the next. Most of the claims are on `Gate.answer` and `Gate.advance`, in terms that src/promises.stet defines, and in src/restart.stet.
+The numbers are those of the rules in NOTES.md. The seventh says what carries over from one run of the worker to the next, and the others hold for every plan and every check-in within a run. Most of the claims are on `Gate.answer`, `Gate.advance` and `Gate.distrust`, in terms that src/promises.stet defines, and in src/restart.stet.
 
 1. **Sales.** A check-in with unsent sales is never answered with `install`.
 2. **Shops.** If a shop is open, or opens during the install, a terminal there is only told to install while another can cover for it. That one has lately checked in healthy and charged, isn't away installing, and isn't running an update that it was given in one of the plan's rollouts and hasn't passed. No terminal is told to wait for cover while it has some. A closed shop needs the same cover while another of its terminals is installing, or was given one of the plan's updates and hasn't passed. A terminal that's told to install is away until it checks in healthy on the version that it was given, or checks in after its permission has ended.
@@ -62,6 +62,7 @@ The numbers are those of the rules in NOTES.md. The first six hold for every pla
 5. **Slots.** A terminal that's told to download holds a slot, and no slot is given beyond the plan's limit. It's freed when the permission ends, or when the terminal says that it has downloaded or runs that very version, and at no other time. Asking again doesn't extend it.
 6. **Quiet hours.** An install is only allowed if all of it falls in the shop's quiet hours.
 7. **Restarts.** However the plan was edited, every slot and every permission to install is held for its whole length again. No terminal counts as working until it checks in, and every observation starts again. A rollout of the same version neither gains nor loses a pass, a failure, a try or any credit toward a wave. One of another version starts from nothing.
+8. **Rejected lines.** A terminal that's found to be named by one stops counting as working, and its observation starts again. Nothing else changes, so the line passes nobody, fails nobody and ends no silence. Finding the name is only tested.
 
 It's also proved that a permission is for the plan's version and needs `min_battery`, and that a terminal is only told to install what it has downloaded. One that has a place in a rollout and hasn't failed, and comes back healthy on that update, is then being observed or has passed.
 

@@ -32,7 +32,7 @@ pub data Terminal {
   model: Text,
   shop: Text,
   version: Text,
-  reading: Reading? = none,           // none until it checks in with this run of the worker
+  reading: Reading? = none,           // none after a restart or a rejected line, until it checks in
   given_version: Text? = none,        // the last version that it was told to install
   install: Install? = none,           // set from then until it's back
   earlier_versions: List<Text> = [],  // those that it was told to install before `given_version`
@@ -116,6 +116,11 @@ pub fn Fleet.hear(edit self, check_in: CheckIn, now: Duration) {
     else Terminal { model: check_in.model, shop: check_in.shop, version: check_in.version }
   terminal.hear(check_in, now)
   @put(check_in.terminal, terminal)
+}
+
+// The terminal counts as offline until it next checks in.
+pub fn Fleet.forget_reading(edit self, id: Str) {
+  if edit @terminals.get(id) is some(terminal) { terminal.reading = none }
 }
 
 pub fn Fleet.start_install(edit self, id: Str, version: Str, install: Install) {

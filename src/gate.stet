@@ -38,15 +38,18 @@ pub type Gate {
     every id, _ in rollout.trials { @fleet.terminals.has(id) }
   }
 
-  // Only a check-in changes what's known of a terminal. Time alone doesn't bring one back.
-  claim every method except [answer, hear, allow_install] { identical(@fleet, old @fleet) }
+  // Only a line from a terminal changes what's known of it. Time alone doesn't bring one back.
+  claim every method except [answer, distrust, hear, allow_install] {
+    identical(@fleet, old @fleet)
+  }
 
-  // The rules are claimed of `answer` and `advance`, so nothing else may change what they're about.
+  // The rules are claimed of `answer`, `advance` and `distrust`, so nothing else may change what
+  // they're about.
   claim every method except [advance] { @now == old @now }
   claim every method except [answer, advance, hear, allow_download] {
     identical(@slots, old @slots)
   }
-  claim every method except [answer, advance, hear, interrupt_other_trials, allow_install] {
+  claim every method except [answer, advance, distrust, hear, interrupt_trials, allow_install] {
     identical(@rollouts, old @rollouts)
   }
 
@@ -232,6 +235,28 @@ pub fn Gate.advance(edit self, now: Now) -> List<Text> {
   changed
 }
 
+// For a terminal that a rejected line names. The line may have been bad news, so what the terminal
+// said before no longer counts. But it isn't a check-in, and doesn't end a silence.
+pub fn Gate.distrust(edit self, id: Str) {
+  claim @is_distrusted(id)
+
+  // Nothing else changes, so nobody fails, passes or loses a permission.
+  claim every other: Text {
+    @fleet.terminals.get(other) == (old @fleet).terminals.get(other)
+      .map(was => if other == id { Terminal { ..was, reading: none } } else { was })
+  }
+
+  claim every model: Text {
+    every other: Text {
+      @trial_of(model, other) == (old self).trial_of(model, other)
+        or (other == id and @has_only_lost_run(old self, model, id))
+    }
+  }
+
+  @fleet.forget_reading(id)
+  @interrupt_trials(id, spared: none)
+}
+
 // promises.stet has the terms that these claims use.
 pub fn Gate.answer(edit self, check_in: CheckIn) -> Answer {
   // A permission is for the version that the plan names.
@@ -351,7 +376,10 @@ fn Gate.hear(edit self, check_in: CheckIn) {
   id = check_in.terminal
   @fleet.hear(check_in, @now.uptime)
   @slots.release_if_done(check_in)
-  @interrupt_other_trials(id, check_in.model)
+
+  // A terminal that names one model shows nothing good about another's update. That isn't a
+  // failure, since its id may have gone to new hardware.
+  @interrupt_trials(id, spared: check_in.model)
 
   edit rollout = @rollouts.get(check_in.model) else return
   sighting: Sighting = if @fleet.terminals[id].install is not none {
@@ -367,17 +395,31 @@ fn Gate.hear(edit self, check_in: CheckIn) {
   rollout.observe(id, sighting, @now.uptime)
 }
 
-// A terminal that names one model shows nothing good about another's update. That isn't a failure,
-// since its id may have gone to new hardware.
-fn Gate.interrupt_other_trials(edit self, id: Str, own_model: Str) {
-  claim @leaves_other_trials(old self, own_model, id)
-  claim @trial_of(own_model, id) == (old self).trial_of(own_model, id)
-  claim every model, rollout in @rollouts {
-    if model != own_model and rollout.trials.get(id) is some(trial) { trial.healthy_since is none }
+// Starts the terminal's observation again, in every rollout but that of the spared model.
+fn Gate.interrupt_trials(edit self, id: Str, spared: Str?) {
+  claim every model: Text {
+    every other: Text {
+      if other == id and spared != model and (old self).trial_of(model, id) is not none {
+        @has_only_lost_run(old self, model, id)
+      } else {
+        @trial_of(model, other) == (old self).trial_of(model, other)
+      }
+    }
   }
 
   for model, edit rollout in @rollouts {
-    if model != own_model { rollout.interrupt(id) }
+    invariant every name: Text {
+      every other: Text {
+        is_done = not _rest.has(name) and spared != name
+        if other == id and is_done and (old self).trial_of(name, id) is not none {
+          @has_only_lost_run(old self, name, id)
+        } else {
+          @trial_of(name, other) == (old self).trial_of(name, other)
+        }
+      }
+    }
+
+    if spared != model { rollout.interrupt(id) }
   }
 }
 

@@ -8,10 +8,14 @@ import sockets
 import system
 import ./gate { Gate }
 import ./plan
+import ./protocol
 import ./worker
 
 // Every answer comes from the one function that saves it before returning it.
 claim never uses Gate.answer except [worker.Keeper.handle]
+
+// Every rejection comes from the one function that stops trusting its terminal.
+claim never uses protocol.rejection_line except [worker.Keeper.reject]
 
 // Answers payment terminals' check-ins with permission to update, or a reason to wait.
 data Options {

@@ -250,3 +250,13 @@ spec fn Gate.frees_only_finished(self, earlier: Gate, check_in: CheckIn, answer:
     }
   }
 }
+
+// Rule 8: rejected lines.
+
+// The terminal can't cover for another, and has no time toward a pass.
+pub spec fn Gate.is_distrusted(self, id: Str) -> Bool {
+  (if @fleet.terminals.get(id) is some(terminal) { terminal.reading is none })
+    and every model: Text {
+      if @trial_of(model, id) is some(trial) { trial.healthy_since is none }
+    }
+}

@@ -7,7 +7,10 @@ import ./gate { Answer }
 // A check-in is some 150 bytes. This only stops a stream with no line ends from using up memory.
 const max_line_bytes = 64 * 1024
 
-pub type Request = check_in(CheckIn) | invalid(Text)
+// `terminals` are the ids that the line names, whether or not they're known.
+pub data Rejection { error: Text, terminals: List<Text> = [] }
+
+pub type Request = check_in(CheckIn) | invalid(Rejection)
 
 // Turns input into requests, however it's cut into chunks.
 pub type Parser { lines: streams.LineReader }
@@ -21,7 +24,7 @@ pub fn Parser.parse(edit self, take chunk: List<u8>?) -> List<Request> {
   var requests = List<Request>()
   loop {
     has_line = @lines.next_from_buffer(edit bytes, has_ended) catch streams.LineTooLong(_) {
-      requests.push(:invalid("the line is longer than {max_line_bytes} bytes"))
+      requests.push(:invalid(Rejection { error: "the line is longer than {max_line_bytes} bytes" }))
       continue
     }
 
@@ -31,7 +34,25 @@ pub fn Parser.parse(edit self, take chunk: List<u8>?) -> List<Request> {
 }
 
 fn parse_line(line: [u8]) -> Request {
-  :check_in(json.decode<CheckIn>(line) catch e { return :invalid("{e}") })
+  check_in = json.decode<CheckIn>(line) catch e {
+    return :invalid(Rejection { error: "{e}", terminals: terminals_named_by(line) })
+  }
+
+  :check_in(check_in)
+}
+
+// A repeated field or deep nesting may be why the line was rejected, so neither hides its terminal.
+// If it's `terminal` that's repeated, the line names each of them.
+fn terminals_named_by(line: [u8]) -> List<Text> {
+  options = json.Options { allow_duplicates: true, keep_deeper_raw: true }
+  document = json.parse_with(line, options) catch _ { return [] }
+  members = document.root().as_object() else return []
+  var ids = List<Text>()
+  for member in members {
+    if member.name == "terminal" and member.value.as_text() is some(id) { ids.push(id) }
+  }
+
+  ids
 }
 
 data PermitLine is Json { terminal: Text, action: Text, version: Text, until: Moment }

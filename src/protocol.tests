@@ -19,7 +19,8 @@ test "a line that's too long is one invalid request" {
   var parser = Parser.new(), requests = List<Request>()
   for _ in 0..5 { requests.append(parser.parse(List.filled(50_000, u8('x')))) }
   requests.append(parser.parse(concat(["\n{good}\n"])))
-  expect requests == [:invalid("the line is longer than 65536 bytes"), :check_in(idle("a"))]
+  too_long = Rejection { error: "the line is longer than 65536 bytes" }
+  expect requests == [:invalid(too_long), :check_in(idle("a"))]
 }
 
 test "a check-in that leaves any doubt is invalid" {
@@ -33,6 +34,11 @@ test "a check-in that leaves any doubt is invalid" {
     (`"a"`, `""`),
   )
   expect parse_line(good.replace(part, replacement)) is :invalid(_)
+}
+
+test "a line that repeats its terminal names each of them" {
+  expect parse_line(good.replace(`"model"`, `"terminal":"b","model"`)) is :invalid(rejection)
+    and rejection.terminals == ["a", "b"]
 }
 
 test "newer terminals may send fields that the worker doesn't know" {

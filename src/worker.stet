@@ -10,7 +10,7 @@ import tasks
 import ./gate { Gate, Now }
 import ./journal { Journal }
 import ./plan { Plan }
-import ./protocol { Request }
+import ./protocol { Rejection, Request }
 import ./report
 
 // The longest that the keeper goes without looking at the clock.
@@ -160,7 +160,7 @@ fn Keeper.handle(edit self, batch: [Request]) -> Text {
         lines.add(protocol.answer_line(check_in.terminal, @gate.answer(check_in)))
         touched.push(check_in.terminal)
       }
-      :invalid(error) => lines.add(protocol.rejection_line(error))
+      :invalid(rejection) => lines.add(@reject(rejection))
     }
 
     lines.push('\n')
@@ -168,4 +168,12 @@ fn Keeper.handle(edit self, batch: [Request]) -> Text {
 
   @journal.save(@gate.records_of(touched))
   lines
+}
+
+// This changes nothing that's saved, since a restart trusts no terminal either.
+fn Keeper.reject(edit self, rejection: Rejection) -> Text {
+  claim every id in rejection.terminals { @gate.is_distrusted(id) }
+
+  for id in rejection.terminals { @gate.distrust(id) }
+  protocol.rejection_line(rejection.error)
 }

@@ -12,7 +12,7 @@ fn random_request(gate: Gate, edit rng: random.Rng) -> Request {
   id = "{rng.below(5)}"
   was_told = gate.rollouts["P400"].trials.has(id)
   match rng.below(12) {
-    0 => :invalid("rubbish")
+    0 => :invalid(Rejection { error: "rubbish", terminals: [id] })
     1 => :check_in(CheckIn { ..idle(id, "bakery"), healthy: false })
     2..=8 => :check_in(if was_told { updated(id) } else { idle(id) })
     else => :check_in(if was_told { updated(id) } else { ready(id) })
