@@ -409,3 +409,52 @@ test "naming another model doesn't make an untried update into cover" {
   expect gate.ask(1m, [CheckIn { ..updated("a"), model: "V200" }, ready("b")])
     == "no_update last_working_terminal"
 }
+
+// "a" and "b" run the 2.0 that they were given, and nothing else in their shop has checked in since
+// the plan named 2.1.
+fn gate_with_a_fix(shop: Str) -> Gate {
+  var gate = Gate.new(quick_plan(), midnight())
+  expect gate.ask(0s, [idle("spare", shop), ready("a", shop), ready("b", shop)])
+    == "download install install"
+  expect gate.ask(0s, [updated("a", shop), updated("b", shop)]) == "observing observing"
+
+  var fixed = quick_plan()
+  fixed.updates["P400"].version = "2.1"
+  gate.restarted(fixed)
+}
+
+// It's unhealthy on 2.0, and has downloaded the fix.
+fn needing_fix(terminal: Str, shop: Str = "airport") -> CheckIn {
+  CheckIn { ..updated(terminal, shop), healthy: false, downloaded: "2.1" }
+}
+
+test "an open shop whose terminals are all broken gets its fix" {
+  var gate = gate_with_a_fix("airport")
+  for step in 0..10 {
+    expect gate.ask(200ms * step, [needing_fix("a"), needing_fix("b")])
+      == "last_working_terminal last_working_terminal"
+  }
+
+  expect gate.ask(2s, [needing_fix("a"), needing_fix("b")]) == "install install"
+}
+
+test "a broken terminal in a closed shop doesn't wait for good for its neighbor" {
+  var gate = gate_with_a_fix("bakery")
+  expect gate.ask(0s, [needing_fix("b", "bakery")]) == "install"
+  for step in 0..10 {
+    expect gate.ask(200ms * step, [needing_fix("a", "bakery")]) == "neighbor_not_back"
+  }
+
+  expect gate.ask(2s, [needing_fix("a", "bakery")]) == "install"
+}
+
+test "a terminal that needs no cover still waits for every other reason" {
+  (check_in, expected) = each(
+    (CheckIn { ..needing_fix("a"), unsent_sales: 1 }, "unsent_sales"),
+    (CheckIn { ..needing_fix("a"), battery: 39 }, "low_battery"),
+    (CheckIn { ..needing_fix("a"), version: "1.0" }, "unhealthy"),
+    (CheckIn { ..needing_fix("a"), downloaded: none }, "download"),
+  )
+  var gate = gate_with_a_fix("airport")
+  for step in 0..20 { expect gate.ask(200ms * step, [check_in]) == expected }
+}

@@ -273,3 +273,23 @@ test "a terminal whose line was rejected is offline, and no cover" with scenario
     }
   })
 }
+
+// An earlier release wrote this. "b" is on 1.0, and "a" has failed on 2.0.
+const journal_with_a_failed = `56a0e1d2 {"rollouts":{"P400":{"version":"2.0","credit":0}},"terminals":{"b":{"model":"P400","shop":"airport","version":"1.0","is_installing":false,"has_slot":false,"trials":{},"earlier_versions":[]},"a":{"model":"P400","shop":"airport","version":"2.0","given_version":"2.0","is_installing":false,"has_slot":false,"trials":{"P400":{"stage":{"failed":"unhealthy"},"tries":1}},"earlier_versions":[]}}}`
+
+test "a broken terminal gets its fix with no cover, but not at once" with scenarios {
+  with_tool(() => {
+    write_file("plan.json", one_shop_plan(version: "2.1"))
+    write_file("state/journal", "{journal_with_a_failed}\n")
+    broken = CheckIn { ..updated("a"), healthy: false, downloaded: "2.1" }
+    process = start_command(command)
+    expect ask(process, [broken, broken]) == "last_working_terminal last_working_terminal"
+    for _ in 0..7 {
+      wait(4m)
+      expect ask(process, [broken]) == "last_working_terminal"
+    }
+
+    wait(2m)
+    expect ask(process, [broken]) == "install"
+  })
+}
