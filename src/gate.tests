@@ -1,4 +1,5 @@
 import json
+import random
 import ./samples { after, example_plan, idle, midnight, plan_with, quick_plan, ready, updated }
 
 fn new_gate() -> Gate { Gate.new(example_plan(), midnight()) }
@@ -457,4 +458,48 @@ test "a terminal that needs no cover still waits for every other reason" {
   )
   var gate = gate_with_a_fix("airport")
   for step in 0..20 { expect gate.ask(200ms * step, [check_in]) == expected }
+}
+
+type Event = unhealthy | healthy | rejected_line | restart
+data Step { at: Duration, event: Event }
+
+// Whether the history ends with 2s or more of nothing but unhealthy check-ins, at most 1s apart.
+fn ends_broken(history: [Step]) -> Bool {
+  last = history.last() else return false
+  var next = last.at
+  for step in reverse history {
+    if step.event is not :unhealthy or next - step.at > 1s { return false }
+    if last.at - step.at >= 2s { return true }
+    next = step.at
+  }
+
+  false
+}
+
+test "a terminal goes without cover just when it has been broken for silence_limit" {
+  (shop, reason) = each(("airport", "last_working_terminal"), ("bakery", "neighbor_not_back"))
+  gaps = [0s, 1ms, 500ms, 1s - 1ms, 1s, 1s + 1ms]
+  var installs = 0
+  for seed in 0..300 {
+    var rng = random.new(u64(seed)), gate = gate_with_a_fix(shop), history = List<Step>(), at = 0s
+    if shop == "bakery" { expect gate.ask(0s, [needing_fix("b", shop)]) == "install" }
+    while history.size < 20 and not ends_broken(history) {
+      at += gaps[rng.below(gaps.size)]
+      event: Event = if rng.below(3) > 0 { :unhealthy } else { Event.all[rng.below(4)] }
+      history.push(Step { at, event })
+      match event {
+        :unhealthy | :healthy => {
+          check_in = CheckIn { ..needing_fix("a", shop), healthy: event is :healthy }
+          expect gate.ask(at, [check_in]) == if ends_broken(history) { "install" } else { reason }
+        }
+        :rejected_line => gate.distrust("a")
+        :restart => gate = gate.restarted(gate.plan)
+      }
+    }
+
+    if ends_broken(history) { installs += 1 }
+  }
+
+  // The runs have to end in both ways, or they'd show little.
+  expect 30 < installs < 270
 }
