@@ -33,7 +33,7 @@ example/plan.json is a whole one. It's read at the start, so restart the worker 
 | `download_time`, `install_time` | How long each permission lasts, such as `"15m"` |
 | `min_battery` | The percentage needed to download, to install, or to cover for a terminal that does |
 | `offline_after` | After this long without a check-in, a terminal isn't counted as working, and its observation starts again |
-| `silence_limit` | After any longer, a terminal that was told to install and hasn't yet passed has failed |
+| `silence_limit` | After any longer, a terminal that was told to install and hasn't yet passed has failed. One that has been unhealthy for this long needs no cover to install |
 | `observation` | How long an updated terminal has to stay healthy to pass |
 | `shops` | Each shop's time `zone`, its `open` hours, and the `quiet` hours in which it may install. Hours look like `"22:00-05:00"`, `"mon-sat 07:00-18:00"` or `"00:00-24:00"` |
 | `models` | Each model's new `version` and its `waves` |
@@ -53,7 +53,7 @@ A report goes to standard error every minute, when a rollout grows or halts, and
 The numbers are those of the rules in NOTES.md. The seventh says what carries over from one run of the worker to the next, and the others hold for every plan and every check-in within a run. Most of the claims are on `Gate.answer`, `Gate.advance` and `Gate.distrust`, in terms that src/promises.stet defines, and in src/restart.stet.
 
 1. **Sales.** A check-in with unsent sales is never answered with `install`.
-2. **Shops.** If a shop is open, or opens during the install, a terminal there is only told to install while another can cover for it. That one has lately checked in healthy and charged, isn't away installing, and isn't running an update that it was given in one of the plan's rollouts and hasn't passed. No terminal is told to wait for cover while it has some. A closed shop needs the same cover while another of its terminals is installing, or was given one of the plan's updates and hasn't passed. A terminal that's told to install is away until it checks in healthy on the version that it was given, or checks in after its permission has ended.
+2. **Shops.** If a shop is open, or opens during the install, a terminal there is only told to install while another can cover for it. That one has lately checked in healthy and charged, isn't away installing, and isn't running an update that it was given in one of the plan's rollouts and hasn't passed. A closed shop needs the same cover while another of its terminals is installing, or was given one of the plan's updates and hasn't passed. The one exception is a terminal whose unbroken run of unhealthy check-ins spans `silence_limit`. It's never told to wait for cover, and nor is one that has some. A terminal that's told to install is away until it checks in healthy on the version that it was given, or checks in after its permission has ended.
 3. **Growth.** A terminal passes only at the end of an unbroken run of healthy check-ins on the new version, which has lasted the plan's observation period by the worker's own clock. Time alone passes nobody. A wave begins only once the required number of distinct terminals have passed.
 4. **Waves and halts.** A wave never admits more terminals than its size. A halted rollout stays halted, doesn't grow, and gives no permissions. No terminal is told to install more than twice in a rollout. Each of these fails a terminal that was told to install, for good, going by its check-ins that name the rollout's model:
    - It's silent for too long before it has passed. That never fails it while its permission lasts.

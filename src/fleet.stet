@@ -22,6 +22,7 @@ pub data Reading {
   battery: Percent,
   unsent_sales: Size,
   is_healthy: Bool,
+  unhealthy_since: Duration?,  // the start of its unbroken run of unhealthy check-ins
   downloaded: Text?,
 }
 
@@ -57,17 +58,26 @@ pub fn Terminal.is_working(self, plan: Plan, now: Duration) -> Bool {
   @install is none and reading.is_healthy and reading.battery >= plan.min_battery
 }
 
+// Whether it has been unhealthy for too long to be a fluke, so that its shop has nothing to lose.
+pub fn Terminal.is_broken(self, plan: Plan) -> Bool {
+  @reading is some(reading)
+    and not reading.is_healthy
+    and reading.unhealthy_since is some(since)
+    and reading.at - since >= plan.timing.silence_limit
+}
+
 // Whether it may still act on a permission to install.
 pub fn Terminal.is_installing(self, now: Duration) -> Bool {
   @install is some(install) and now - install.since < install.length
 }
 
-fn Terminal.hear(edit self, check_in: CheckIn, now: Duration) {
+fn Terminal.hear(edit self, check_in: CheckIn, plan: Plan, now: Duration) {
   // A check-in on the old version may have crossed the permission on its way, so it doesn't show
   // that the terminal is back.
   is_back = check_in.healthy and @given_version == check_in.version
   if is_back or not @is_installing(now) { @install = none }
 
+  unhealthy_since = @fresh_reading(plan, now)?.unhealthy_since else now
   @model = check_in.model
   @shop = check_in.shop
   @version = check_in.version
@@ -76,6 +86,7 @@ fn Terminal.hear(edit self, check_in: CheckIn, now: Duration) {
     battery: check_in.battery,
     unsent_sales: check_in.unsent_sales,
     is_healthy: check_in.healthy,
+    unhealthy_since: if check_in.healthy { none } else { unhealthy_since },
     downloaded: check_in.downloaded,
   }
 }
@@ -105,16 +116,16 @@ pub fn Fleet.put(edit self, id: Str, take terminal: Terminal) {
   @terminals[id] = terminal
 }
 
-pub fn Fleet.hear(edit self, check_in: CheckIn, now: Duration) {
+pub fn Fleet.hear(edit self, check_in: CheckIn, plan: Plan, now: Duration) {
   // Nearly every check-in leaves the index of shops as it is.
   if edit @terminals.get(check_in.terminal) is some(known) and known.shop == check_in.shop {
-    known.hear(check_in, now)
+    known.hear(check_in, plan, now)
     return
   }
 
   var terminal = copy @terminals.get(check_in.terminal)
     else Terminal { model: check_in.model, shop: check_in.shop, version: check_in.version }
-  terminal.hear(check_in, now)
+  terminal.hear(check_in, plan, now)
   @put(check_in.terminal, terminal)
 }
 

@@ -2,7 +2,7 @@ import ./samples { example_plan, idle, updated }
 
 fn pair() -> Fleet {
   var fleet = Fleet.new()
-  for id in ["a", "b"] { fleet.hear(idle(id), 0s) }
+  for id in ["a", "b"] { fleet.hear(idle(id), example_plan(), 0s) }
   fleet
 }
 
@@ -21,10 +21,10 @@ test "one that's unhealthy, nearly flat or in another shop is no help" {
     CheckIn { ..idle("b"), battery: 39 },
     idle("b", "bakery"),
   )
-  fleet.hear(check_in, 1m)
+  fleet.hear(check_in, example_plan(), 1m)
   expect not fleet.covers_a(1m)
 
-  fleet.hear(CheckIn { ..idle("b"), battery: 40 }, 2m)
+  fleet.hear(CheckIn { ..idle("b"), battery: 40 }, example_plan(), 2m)
   expect fleet.covers_a(2m)
 }
 
@@ -34,20 +34,20 @@ test "one that was told to install is out until it's healthy on the new version"
   expect not fleet.covers_a(0s)
 
   for check_in in [idle("b"), CheckIn { ..updated("b"), healthy: false }, idle("b")] {
-    fleet.hear(check_in, 1m)
+    fleet.hear(check_in, example_plan(), 1m)
     expect not fleet.covers_a(1m)
   }
 
-  fleet.hear(updated("b"), 2m)
+  fleet.hear(updated("b"), example_plan(), 2m)
   expect fleet.covers_a(2m)
 }
 
 test "one that didn't install is back at its first check-in after the permission ends" {
   var fleet = pair()
   fleet.start_install("b", "2.0", Install { since: 0s, length: 15m })
-  fleet.hear(idle("b"), 14m)
+  fleet.hear(idle("b"), example_plan(), 14m)
   expect not fleet.covers_a(15m)
 
-  fleet.hear(idle("b"), 15m)
+  fleet.hear(idle("b"), example_plan(), 15m)
   expect fleet.covers_a(15m)
 }

@@ -271,10 +271,12 @@ pub fn Gate.answer(edit self, check_in: CheckIn) -> Answer {
   // Rule 1
   claim if result is :install(_) { check_in.unsent_sales == 0 }
 
-  // Rule 2. A shop that's open, or opens during the install, is left with another terminal.
+  // Rule 2. A shop that's open, or opens during the install, is left with another terminal,
+  // unless this one has long been no use to it.
   claim if result is :install(_) and @plan.shops.get(check_in.shop) is some(shop) {
     if shop.is_open_at(@now.wall) or shop.opens_during(@now.wall, @plan.timing.install_time) {
       @has_cover(check_in.terminal, check_in.shop)
+        or (not check_in.healthy and @has_long_been_unhealthy(check_in.terminal))
     }
   }
 
@@ -282,14 +284,17 @@ pub fn Gate.answer(edit self, check_in: CheckIn) -> Answer {
   // without one by a later answer either.
   claim if result is :install(_) and @has_neighbor_at_risk(check_in.terminal, check_in.shop) {
     @has_cover(check_in.terminal, check_in.shop)
+      or (not check_in.healthy and @has_long_been_unhealthy(check_in.terminal))
   }
 
-  // Nobody is kept waiting for cover that's there.
+  // Nobody is kept waiting for cover that's there, or that it doesn't need.
   claim if result is :wait(:last_working_terminal | :neighbor_not_back) {
     not @has_cover(check_in.terminal, check_in.shop)
+      and not @has_long_been_unhealthy(check_in.terminal)
   }
 
   claim @has_heard(old self, check_in)
+  claim @times_ill_health(old self, check_in)
   claim if result is :install(permission) { @has_sent_away(check_in.terminal, permission) }
   claim @keeps_away(old self, check_in, result)
 
@@ -348,6 +353,7 @@ fn Gate.hear(edit self, check_in: CheckIn) {
 
   // Hearing a check-in settles the terminal's trial, whatever the answer will be.
   claim @has_heard(old self, check_in)
+  claim @times_ill_health(old self, check_in)
   claim @keeps_away(old self, check_in, :wait(:installing))
   claim @leaves_other_trials(old self, check_in.model, check_in.terminal)
   claim @observes_in_full(old self, check_in)
@@ -374,7 +380,7 @@ fn Gate.hear(edit self, check_in: CheckIn) {
   }
 
   id = check_in.terminal
-  @fleet.hear(check_in, @now.uptime)
+  @fleet.hear(check_in, @plan, @now.uptime)
   @slots.release_if_done(check_in)
 
   // A terminal that names one model shows nothing good about another's update. That isn't a
@@ -516,13 +522,16 @@ pub fn Gate.decide(self, id: Str) -> Decision {
       and shop.is_quiet_at(@now.wall)
       and not shop.leaves_quiet_hours_during(@now.wall, @plan.timing.install_time)
       and (@has_cover(id, terminal.shop)
+        or @has_long_been_unhealthy(id)
         or not (shop.is_open_at(@now.wall)
           or shop.opens_during(@now.wall, @plan.timing.install_time)
           or @has_neighbor_at_risk(id, terminal.shop)))
   }
 
   claim if result is :wait(:last_working_terminal | :neighbor_not_back) {
-    @fleet.terminals.get(id) is some(terminal) and not @has_cover(id, terminal.shop)
+    @fleet.terminals.get(id) is some(terminal)
+      and not @has_cover(id, terminal.shop)
+      and not @has_long_been_unhealthy(id)
   }
 
   terminal = @fleet.terminals[id]
@@ -575,6 +584,7 @@ fn Gate.decide_download(self, id: Str) -> Decision {
 
 // Why the shop can't spare this terminal, or none if it can.
 fn Gate.why_shop_needs(self, id: Str, shop: Shop) -> Reason? {
+  if @fleet.terminals[id].is_broken(@plan) { return none }
   if @fleet.has_neighbor(id, (other, neighbor) => @can_cover(other, neighbor)) { return none }
   if not shop.stays_closed(@now.wall, @plan.timing.install_time) { return :last_working_terminal }
 

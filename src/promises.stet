@@ -33,6 +33,31 @@ spec fn Gate.is_untried(self, id: Str, version: Str) -> Bool {
   }
 }
 
+spec fn Gate.has_long_been_unhealthy(self, id: Str) -> Bool {
+  @fleet.terminals.get(id) is some(terminal)
+    and terminal.reading is some(reading)
+    and not reading.is_healthy
+    and reading.unhealthy_since is some(since)
+    and reading.at - since >= @plan.timing.silence_limit
+}
+
+// A healthy check-in ends a span of unhealthy ones. An unhealthy one carries it on, unless there's
+// no reading to go on from, as after a restart or a rejected line, or the terminal was offline.
+spec fn Gate.times_ill_health(self, earlier: Gate, check_in: CheckIn) -> Bool {
+  terminal = @fleet.terminals.get(check_in.terminal) else return false
+  reading = terminal.reading else return false
+  if check_in.healthy { return reading.unhealthy_since is none }
+
+  if earlier.fleet.terminals.get(check_in.terminal) is some(was)
+      and was.reading is some(last)
+      and last.unhealthy_since is some(since)
+      and @now.uptime - last.at <= @plan.timing.offline_after {
+    reading.unhealthy_since == since
+  } else {
+    reading.unhealthy_since == @now.uptime
+  }
+}
+
 spec fn may_be_installing(terminal: Terminal, now: Now) -> Bool {
   terminal.install is some(install) and now.uptime - install.since < install.length
 }
