@@ -293,3 +293,43 @@ test "a broken terminal gets its fix with no cover, but not at once" with scenar
     expect ask(process, [broken]) == "install"
   })
 }
+
+// The check-in's line, with this JSON as its `at`.
+fn input_at(check_in: CheckIn, at: Str) -> Text {
+  input_for([check_in]).replace("}", ",\"at\":{at}}")
+}
+
+test "a check-in from another time is rejected, and its terminal is no cover" with scenarios {
+  with_tool(() => {
+    write_file("plan.json", one_shop_plan())
+    input = input_at(ready("a"), "null")
+      + input_at(ready("a"), `"2020-01-01T09:00:00Z"`)
+      + input_for([ready("b")])
+      + input_at(ready("b"), `"2099-01-01T09:00:00+01:00"`)
+      + input_for([ready("a")])
+    result = run_command(command, input: input)
+    expect result.exit_code == 0
+    expect result.stdout.lines() == [
+      `{"terminal":"a","action":"wait","reason":"last_working_terminal"}`,
+      `{"action":"reject","error":"at is more than 30s from the worker's clock"}`,
+      `{"terminal":"b","action":"wait","reason":"last_working_terminal"}`,
+      `{"action":"reject","error":"at is more than 30s from the worker's clock"}`,
+      `{"terminal":"a","action":"wait","reason":"last_working_terminal"}`,
+    ]
+  })
+}
+
+test "a terminal that died while the worker was paused is no cover" with scenarios {
+  with_tool(() => {
+    process = start_command(command)
+    expect ask(process, [ready("a")]) == "last_working_terminal"
+    scenarios.main_host().pause(1m)
+    process.type_text(input_at(ready("a"), json.encode(Clock.now())))
+    wait(59s)
+    expect process.stdout().lines().size == 1
+
+    process.type_text(input_at(ready("b"), json.encode(Clock.now())))
+    wait(2s)
+    expect words(process.stdout().lines()[1..]) == "reject last_working_terminal"
+  })
+}

@@ -164,3 +164,25 @@ test "a rejected line that doesn't name a known terminal changes nothing" {
   expect keeper.ask(0s, [line(idle("a")), nameless, line(ready("b"))]) == "download reject install"
   expect keeper.gate.fleet.terminals.keys() == ["a", "b"]
 }
+
+fn line_at(check_in: CheckIn, at: Str) -> Text { line(check_in).replace("}", ",\"at\":{at}}") }
+
+test "a check-in's time may be 25s out either way, but not 35s" {
+  (behind, ahead, expected) = each(
+    (25s, 25s, "last_working_terminal install"),
+    (35s, 25s, "reject last_working_terminal"),
+    (25s, 35s, "last_working_terminal reject"),
+  )
+  var keeper = Keeper.resume(quick_plan(), ".", 1m)
+  first = line_at(ready("a"), json.encode(Clock.now() - behind))
+  second = line_at(ready("b"), json.encode(Clock.now() + ahead))
+  expect keeper.ask(0s, [first, second]) == expected
+}
+
+test "a malformed time is rejected" {
+  var keeper = Keeper.resume(quick_plan(), ".", 1m)
+  now = json.encode(Clock.now())
+  at = each(now.replace("Z", ""), "{now},\"at\":{now}", "{Clock.now().seconds()}", `""`, `"soon"`)
+  expect keeper.ask(0s, [line(idle("a")), line_at(idle("a"), at), line(ready("b"))])
+    == "download reject last_working_terminal"
+}
