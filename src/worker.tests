@@ -2,6 +2,7 @@ import json
 import random
 import sim
 import system { FakeDisk }
+import time
 import ./fleet { CheckIn }
 import ./samples { idle, plan_with, quick_plan, ready, updated }
 
@@ -185,4 +186,25 @@ test "a malformed time is rejected" {
   at = each(now.replace("Z", ""), "{now},\"at\":{now}", "{Clock.now().seconds()}", `""`, `"soon"`)
   expect keeper.ask(0s, [line(idle("a")), line_at(idle("a"), at), line(ready("b"))])
     == "download reject last_working_terminal"
+}
+
+// The line's age is negative if the gateway's clock is ahead. It may be held up after it's parsed.
+test "a check-in counts just when it's within 30s of the time when it's answered" {
+  sim.set_max_delay(0ms)  // The ages are timed to the millisecond.
+  age_ms = each(-3_600_000, -30_001, -30_000, 0, 29_000, 30_000, 30_001, 3_600_000)
+  held_up = each(0s, 1ms, 1s, 1h)
+  offset_minutes = each(0, 60, -330)
+  var keeper = Keeper.resume(samples.example_plan(), ".", 1m)
+  expect keeper.ask(0s, [line(ready("a"))]) == "last_working_terminal"
+
+  received = Clock.now() - 1ms * age_ms
+  at = time.Timestamp.of(received).format_with_offset(offset_minutes)
+  var parser = protocol.Parser.new()
+  batch = parser.parse(concat([line_at(ready("a"), json.quote(at)), "\n"]))
+  _ = tasks.sleep(held_up)
+
+  is_timely = (age_ms + held_up.ms()).abs() <= 30_000
+  expect keeper.handle(batch).contains("more than 30s") == not is_timely
+  expect keeper.ask(0s, [line(ready("b"))])
+    == if is_timely { "install" } else { "last_working_terminal" }
 }
