@@ -7,7 +7,6 @@ SPEC.md is a short brief. These are the readings that the program takes, for the
 - **How does a shop with one terminal get an update?** Only while it's closed, and will stay closed for the whole install. If it never closes, that terminal waits, and the report says why.
 - **Are versions ordered?** No, they're only names. Any terminal that isn't on the plan's version is updated to it, even from a later one. That's also how to roll back.
 - **Who lifts a halt?** The operator does, by naming another version or raising `max_failures` in the plan.
-- **Can check-ins carry the gateway's time?** They're timed as they're read. If the worker is paused, its disk hangs or nobody takes its answers, it then takes the backlog for fresh. So a terminal that has since died can count as cover, and sound ones can fail as silent. A time in each check-in would settle both.
 - **Should a version's failures outlast its rollout?** They don't. Naming a halted version again, after a run with another version or with its model misspelled, starts it afresh. Results could be kept for each version.
 - **Does a pass stand if the plan's `observation` is made longer?** It does, and still counts toward the next wave. Such terminals could be observed again.
 - **Should a trial have a deadline?** It has none. A terminal whose check-ins are further apart than `offline_after`, but within `silence_limit`, neither passes nor fails, and nor does one that's never ready for its second try. A few can stall a wave until its `size` is raised.
@@ -38,6 +37,7 @@ SPEC.md is a short brief. These are the readings that the program takes, for the
 - A terminal needs no cover, in an open shop or a closed one, once its unhealthy check-ins span at least `silence_limit`. A healthy check-in, a rejected line that names it, a gap over `offline_after` or a restart begins that span again. Every other reason to wait still applies.
 - Terminals are known from their check-ins, and are never forgotten. One that has been retired shows as offline.
 - If a rejected line is a JSON object whose `terminal` is a known id, that terminal counts as offline until its next accepted check-in, and its observation starts again. A line that repeats `terminal` names each of them. A rejected line fails nobody, takes back no pass or permission, and is still silence.
+- An `at` may also have a space for its `T`, or an offset such as `+0100` or `+01`.
 - A line over 64 KiB is rejected, and names nobody. Fields that aren't known are ignored.
 - While nobody reads the reports, only the latest is kept, and the worker waits 2 s at most for its last to be read.
 - An outage of the gateway looks like silence, and can halt a rollout. Time when the worker itself is down doesn't count.

@@ -12,7 +12,7 @@ Each is one line of JSON. Every line gets one answer, in order.
 
     {"terminal":"till-1","model":"P400","shop":"airport","version":"1.0","battery":90,"unsent_sales":0,"healthy":true,"downloaded":"2.0"}
 
-`healthy` says whether the terminal could take a payment. `downloaded` is the version that it has ready to install, and is the only field that may be left out. There are four answers:
+`healthy` says whether the terminal could take a payment. `downloaded` is the version that it has ready to install. The gateway can add `at`, which is when it received the check-in, in RFC 3339 with `Z` or an offset. Only those two may be null or left out. There are four answers:
 
     {"terminal":"till-1","action":"download","version":"2.0","until":"2027-01-07T23:30:00Z"}
     {"terminal":"till-1","action":"install","version":"2.0","until":"2027-01-07T23:15:00Z"}
@@ -22,7 +22,9 @@ Each is one line of JSON. Every line gets one answer, in order.
 src/reason.stet lists the reasons. The rules depend on three things from the other side:
 - A terminal acts on a permission at once or not at all, and is done by `until`.
 - It ignores `install` if it has made a sale since that check-in.
-- The gateway passes check-ins on promptly and in order, because they're timed as they're read.
+- The gateway passes check-ins on promptly and in order, because they're timed as they're answered.
+
+A check-in is rejected if its `at` is malformed, or is over 30 seconds before or after the worker's clock when it comes to be answered. As after any rejected line that names it, its terminal then counts as offline until its next accepted check-in. Without `at`, a backlog can't be told from fresh check-ins, so after a pause of the worker a terminal that has since died can count as cover. With or without it, a long pause can still fail sound terminals as silent.
 
 ## The plan
 example/plan.json is a whole one. It's read at the start, so restart the worker to change it.
@@ -62,7 +64,7 @@ The numbers are those of the rules in NOTES.md. The seventh says what carries ov
 5. **Slots.** A terminal that's told to download holds a slot, and no slot is given beyond the plan's limit. It's freed when the permission ends, or when the terminal says that it has downloaded or runs that very version, and at no other time. Asking again doesn't extend it.
 6. **Quiet hours.** An install is only allowed if all of it falls in the shop's quiet hours.
 7. **Restarts.** However the plan was edited, every slot and every permission to install is held for its whole length again. No terminal counts as working until it checks in, and every observation starts again. A rollout of the same version neither gains nor loses a pass, a failure, a try or any credit toward a wave. One of another version starts from nothing.
-8. **Rejected lines.** A terminal that's found to be named by one stops counting as working, and its observation starts again. Nothing else changes, so the line passes nobody, fails nobody and ends no silence. Finding the name is only tested.
+8. **Rejected lines.** A terminal that's found to be named by one stops counting as working, and its observation starts again. Nothing else changes, so the line passes nobody, fails nobody and ends no silence. Finding the name is only tested. A check-in whose `at` is over 30 seconds from the worker's clock, which is read for each batch of lines, is never taken as a check-in.
 
 It's also proved that a permission is for the plan's version and needs `min_battery`, and that a terminal is only told to install what it has downloaded. One that has a place in a rollout and hasn't failed, and comes back healthy on that update, is then being observed or has passed.
 

@@ -12,8 +12,9 @@ pub data CheckIn is Json {
   version: Name,
   battery: Percent,
   unsent_sales: Size,
-  healthy: Bool,      // whether it could take a payment
-  downloaded: Text?,  // the version that it has downloaded, and could install
+  healthy: Bool,       // whether it could take a payment
+  downloaded: Text?,   // the version that it has downloaded, and could install
+  at: Moment? = none,  // when the gateway received it
 }
 
 // The part of a check-in that goes out of date.

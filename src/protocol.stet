@@ -7,6 +7,9 @@ import ./gate { Answer }
 // A check-in is some 150 bytes. This only stops a stream with no line ends from using up memory.
 const max_line_bytes = 64 * 1024
 
+// How far a check-in's `at` may be from the worker's clock, either way.
+const max_skew = 30s
+
 // `terminals` are the ids that the line names, whether or not they're known.
 pub data Rejection { error: Text, terminals: List<Text> = [] }
 
@@ -53,6 +56,23 @@ fn terminals_named_by(line: [u8]) -> List<Text> {
   }
 
   ids
+}
+
+// A check-in that was held up shows nothing about its terminal now. So ask this when it comes to be
+// answered, which may be long after it was parsed.
+pub fn rejection_for_time(check_in: CheckIn, now: Moment) -> Rejection? {
+  claim if result is some(rejection) {
+    rejection.terminals == [check_in.terminal]
+      and check_in.at is some(at)
+      and (now - at > 30s or at - now > 30s)
+  }
+
+  at = try check_in.at
+  if now - at <= max_skew and at - now <= max_skew { return none }
+  Rejection {
+    error: "at is more than {max_skew} from the worker's clock",
+    terminals: [check_in.terminal],
+  }
 }
 
 data PermitLine is Json { terminal: Text, action: Text, version: Text, until: Moment }

@@ -152,13 +152,23 @@ fn Keeper.handle(edit self, batch: [Request]) -> Text {
 
   claim before Gate.advance(_, now) { last Clock.now returned wall and now.wall == wall }
 
+  // No backlog that says when it was received is taken as fresh.
+  claim before Gate.answer(answering, check_in) {
+    if check_in.at is some(at) {
+      answering.now.wall - at <= 30s and at - answering.now.wall <= 30s
+    }
+  }
+
   var touched = @gate.advance(Now { uptime: Clock.monotonic() - @started, wall: Clock.now() })
   var lines = ""
   for request in batch {
     match request {
-      :check_in(check_in) => {
-        lines.add(protocol.answer_line(check_in.terminal, @gate.answer(check_in)))
-        touched.push(check_in.terminal)
+      :check_in(check_in) => match protocol.rejection_for_time(check_in, @gate.now.wall) {
+        some(rejection) => lines.add(@reject(rejection))
+        none => {
+          lines.add(protocol.answer_line(check_in.terminal, @gate.answer(check_in)))
+          touched.push(check_in.terminal)
+        }
       }
       :invalid(rejection) => lines.add(@reject(rejection))
     }
