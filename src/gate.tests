@@ -503,3 +503,14 @@ test "a terminal goes without cover just when it has been broken for silence_lim
   // The runs have to end in both ways, or they'd show little.
   expect 30 < installs < 270
 }
+
+test "a model that was left out starts afresh only if it returns with another version" {
+  (version, expected) = each(("2.0", "halted"), ("2.1", "download"))
+  var gate = halted_gate().restarted(plan_with(`"P400"`, `"P40O"`))
+  gate = gate.restarted(plan_with(`"2.0"`, json.quote(version)))
+  expect gate.ask(0s, [idle("c")]) == expected
+
+  // Once they're discarded, the results don't come back.
+  gate = gate.restarted()
+  expect gate.ask(0s, [idle("c")]) == expected
+}

@@ -333,3 +333,18 @@ test "a terminal that died while the worker was paused is no cover" with scenari
     expect words(process.stdout().lines()[1..]) == "reject last_working_terminal"
   })
 }
+
+test "a halt outlasts restarts with its model misspelled" with scenarios {
+  with_tool(() => {
+    write_file("state/journal", "{journal_with_a_failed}\n")
+    both = input_for([CheckIn { ..ready("a"), version: "2.0" }, ready("b")])
+    write_file("plan.json", one_shop_plan(model: "P40O", max_failures: 0))
+    expect replies_to(both) == "no_update no_update"
+    expect replies_to(input_for([ready("b")])) == "no_update"
+
+    write_file("plan.json", one_shop_plan(max_failures: 0))
+    result = run_command(command, input: both)
+    expect words(result.stdout.lines()) == "failed halted"
+    expect result.exit_code == 0 and result.stderr.contains("HALTED")
+  })
+}
