@@ -41,7 +41,8 @@ data Device {
   check_in: CheckIn,
   download: Permission? = none,  // what it's busy with
   install: Permission? = none,
-  tries: Int = 0,  // how often it has been told to install in this rollout
+  named: Text? = none,  // the last version that a plan named for its model
+  tries: Int = 0,       // how often it has been told to install in that rollout
 }
 
 fn new_device(id: Str, model: Str, shop: Str) -> Device {
@@ -65,7 +66,8 @@ fn restart(gate: Gate, edit devices: List<Device>, wall: Moment, edit rng: rando
   rules = if rng.below(2) == 0 { random_plan(edit rng) } else { copy gate.plan }
   for edit device in devices {
     model = device.check_in.model
-    if rules.updates.get(model)?.version != gate.plan.updates.get(model)?.version {
+    if gate.plan.updates.get(model) is some(update) { device.named = update.version }
+    if rules.updates.get(model) is some(update) and device.named != update.version {
       device.tries = 0
     }
   }

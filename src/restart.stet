@@ -55,6 +55,19 @@ pub proof fn restart_keeps_its_promises(gate: Gate, plan: Plan, wall: Moment) {
   }
 }
 
+// This goes from one run's records to the next's, so it holds over any number of restarts.
+pub proof fn only_another_version_discards_results(saved: Records, plan: Plan, wall: Moment) {
+  claim if Gate.new(plan, wall, saved).all_records() returns kept {
+    every model, was in saved.rollouts {
+      if (plan.updates.get(model)?.version else was.version) == was.version {
+        kept.rollouts.get(model) == was and every id: Text {
+          saved_trial(kept, model, id) == saved_trial(saved, model, id)
+        }
+      }
+    }
+  }
+}
+
 // Whether the records say just what the gate knows of this terminal.
 spec fn Gate.is_recorded_as(self, id: Str, record: TerminalRecord) -> Bool {
   @fleet.terminals.get(id) is some(terminal)
