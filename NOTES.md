@@ -7,7 +7,6 @@ SPEC.md is a short brief. These are the readings that the program takes, for the
 - **How does a shop with one terminal get an update?** Only while it's closed, and will stay closed for the whole install. If it never closes, that terminal waits, and the report says why.
 - **Are versions ordered?** No, they're only names. Any terminal that isn't on the plan's version is updated to it, even from a later one. That's also how to roll back.
 - **Who lifts a halt?** The operator does, by naming another version or raising `max_failures` in the plan.
-- **Should a version's failures outlast its rollout?** They don't. Naming a halted version again, after a run with another version or with its model misspelled, starts it afresh. Results could be kept for each version.
 - **Does a pass stand if the plan's `observation` is made longer?** It does, and still counts toward the next wave. Such terminals could be observed again.
 - **Should a trial have a deadline?** It has none. A terminal whose check-ins are further apart than `offline_after`, but within `silence_limit`, neither passes nor fails, and nor does one that's never ready for its second try. A few can stall a wave until its `size` is raised.
 - **Should the worker start if the journal's very end is unreadable?** It does, since a power cut leaves it so. If a disk lost that part instead, the permissions and failures in it are forgotten. Refusing would need an operator after some power cuts.
@@ -19,7 +18,7 @@ SPEC.md is a short brief. These are the readings that the program takes, for the
 4. No more terminals get an update than its wave allows, and once too many have failed, no more of that model do.
 5. No more terminals download at once than there are slots.
 6. Nothing is installed outside the shop's quiet hours.
-7. A restart forgets no permission that was given, and no failure. Nor does it give a terminal more than its two tries, or a rollout a pass that it hasn't earned.
+7. A restart forgets no permission that was given, and forgets a model's failures only if the plan names another version for it. Nor does it give a terminal more than its two tries, or a rollout a pass that it hasn't earned.
 8. No rejected line helps a terminal to cover or to pass.
 
 ## Other rules
@@ -45,6 +44,7 @@ SPEC.md is a short brief. These are the readings that the program takes, for the
 - A permission keeps the length that it was given with, even if a restart brings a plan with another. If that plan has fewer slots, those in use are kept, and none is given until enough are free.
 - A journal from the first release doesn't have its permissions' terms. They get the plan's lengths, and a slot is held until its time is up, unless its terminal is told to download again and finishes.
 - A journal from before `earlier_versions` was saved only knows the last version that each terminal was given.
-- Naming another version for a model, or leaving the model out of the plan, ends its rollout and discards its results.
+- Naming another version for a model ends its rollout and discards its results, so naming a halted version again after that starts it afresh.
+- The results of a model that's left out of the plan are kept, over any number of restarts. Meanwhile they don't change, or affect any answer or report. If it returns with the same version, it resumes as after any restart.
 - A plan is refused if a full wave could end with too few passes to grow and too few failures to halt.
 - One worker at a time may use a state folder. It won't start if the journal there is damaged, or has fields from a later release. But if the damage runs to the very end of the file, it's taken for a write that a crash cut short, and that part is dropped.

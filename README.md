@@ -63,7 +63,7 @@ The numbers are those of the rules in NOTES.md. The seventh says what carries ov
    - It checks in after its permission has ended, and is unhealthy, or is still without the update after both tries.
 5. **Slots.** A terminal that's told to download holds a slot, and no slot is given beyond the plan's limit. It's freed when the permission ends, or when the terminal says that it has downloaded or runs that very version, and at no other time. Asking again doesn't extend it.
 6. **Quiet hours.** An install is only allowed if all of it falls in the shop's quiet hours.
-7. **Restarts.** However the plan was edited, every slot and every permission to install is held for its whole length again. No terminal counts as working until it checks in, and every observation starts again. A rollout of the same version neither gains nor loses a pass, a failure, a try or any credit toward a wave. One of another version starts from nothing.
+7. **Restarts.** However the plan was edited, every slot and every permission to install is held for its whole length again. No terminal counts as working until it checks in, and every observation starts again. A rollout of the same version neither gains nor loses a pass, a failure, a try or any credit toward a wave, however many runs its model was left out of. One of another version starts from nothing.
 8. **Rejected lines.** A terminal that's found to be named by one stops counting as working, and its observation starts again. Nothing else changes, so the line passes nobody, fails nobody and ends no silence. Finding the name is only tested. A check-in whose `at` is over 30 seconds from the worker's clock, which is read for each batch of lines, is never taken as a check-in.
 
 It's also proved that a permission is for the plan's version and needs `min_battery`, and that a terminal is only told to install what it has downloaded. One that has a place in a rollout and hasn't failed, and comes back healthy on that update, is then being observed or has passed.
@@ -73,6 +73,7 @@ These are only tested:
 - **That anything goes ahead.** A worker that told every terminal to wait would keep all of the rules. Tests show that a sound terminal gets its permissions and passes, that a broken one gets its fix, and that rollouts finish.
 - **Whether a shop is open or quiet at a given moment.** Rules 2 and 6 take that from src/hours.stet and the time zone, and assume that it only changes on a whole minute.
 - **The journal.** Rule 7 is proved from all of one run's records to the next run's start, and it's proved that no answers are returned until a save has succeeded. That the save has all that changed, and reads back after a kill, a power cut or a failed write, is tested. So is that one damaged byte never loses a record unnoticed.
+- **That the results of a model that's left out affect no answer or report.** It's proved that they don't change.
 - **The other reasons to wait,** such as a terminal's own health, or its turn after a download that timed out.
 - **What's read and written.** That's the plan, the check-ins, the text and order of answers, and the reports.
 

@@ -18,12 +18,16 @@ pub type Decision = download | install | wait(Reason)
 pub data Permission { version: Text, until: Moment }
 pub type Answer = download(Permission) | install(Permission) | wait(Reason)
 
+// The results of a model that the plan leaves out. They're only kept to be saved again.
+data LeftOut { record: RolloutRecord, trials: Map<Text, TrialRecord> }
+
 pub type Gate {
   pub readonly plan: Plan,
   pub readonly now: Now,
   pub readonly fleet: Fleet,
   pub readonly slots: Slots,
   pub readonly rollouts: Map<Text, Rollout>,  // by model
+  left_out: Map<Text, LeftOut>,               // by model
 }
   // The slots and the rollouts go by the plan's own numbers.
   claim @slots.limit == @plan.download_slots and @slots.download_time == @plan.timing.download_time
@@ -37,6 +41,13 @@ pub type Gate {
   claim every _, rollout in @rollouts {
     every id, _ in rollout.trials { @fleet.terminals.has(id) }
   }
+  claim every _, results in @left_out {
+    every id, _ in results.trials { @fleet.terminals.has(id) }
+  }
+
+  // A model's results are either in use or left alone.
+  claim every model, _ in @left_out { not @plan.updates.has(model) }
+  claim every method { identical(@left_out, old @left_out) }
 
   // Only a line from a terminal changes what's known of it. Time alone doesn't bring one back.
   claim every method except [answer, distrust, hear, allow_install] {
@@ -86,6 +97,8 @@ pub fn Gate.new(plan: Plan, wall: Moment, saved: Records = Records {}) -> Gate {
 
   claim every model, _ in plan.updates { result.rollouts.has(model) }
   claim every model, rollout in result.rollouts { is_resumed_from(rollout, model, saved) }
+  claim every model, _ in saved.rollouts { plan.updates.has(model) or result.left_out.has(model) }
+  claim every model, results in result.left_out { is_set_aside_from(results, model, saved) }
 
   var fleet = Fleet.new(), slot_holders = Map<Text, Slot>()
   for id, record in saved.terminals {
@@ -98,12 +111,20 @@ pub fn Gate.new(plan: Plan, wall: Moment, saved: Records = Records {}) -> Gate {
     rollouts[model] = resume_rollout(model, update, plan.timing, saved)
   }
 
+  var left_out = Map<Text, LeftOut>()
+  for model, record in saved.rollouts {
+    if not plan.updates.has(model) {
+      left_out[model] = LeftOut { record, trials: saved_trials(model, saved) }
+    }
+  }
+
   Gate {
     plan,
     now: Now { uptime: 0s, wall },
     fleet,
     slots: Slots.new(plan.download_slots, plan.timing.download_time, slot_holders),
     rollouts,
+    left_out,
   }
 }
 
@@ -132,23 +153,38 @@ fn resume_rollout(model: Str, update: Update, timing: Timing, saved: Records) ->
   earlier = saved.rollouts.get(model) else return Rollout.new(update, timing)
   if earlier.version != update.version { return Rollout.new(update, timing) }
 
+  trial_records = saved_trials(model, saved)
   var trials = Map<Text, Trial>()
-  for id, terminal in saved.terminals {
-    if terminal.trials.get(model) is some(record) {
-      trials[id] = Trial.restore(record.stage, record.tries)
+  for id, record in trial_records {
+    invariant every other: Text {
+      if not _rest.has(other) and saved_trial(saved, model, other) is some(was) {
+        trials.get(other) == Trial.restore(was.stage, was.tries)
+      } else {
+        not trials.has(other)
+      }
     }
+
+    trials[id] = Trial.restore(record.stage, record.tries)
   }
 
   Rollout.restore(update, timing, earlier.credit, trials)
 }
 
-// The records of these terminals, and of every rollout.
-pub fn Gate.records_of(self, ids: [Text]) -> Records {
-  claim every model: Text {
-    result.rollouts.get(model)?.version == @rollouts.get(model)?.update.version
-      and result.rollouts.get(model)?.credit == @rollouts.get(model)?.credit
+// One model's trials, by terminal.
+fn saved_trials(model: Str, saved: Records) -> Map<Text, TrialRecord> {
+  claim every id: Text { result.get(id) == saved_trial(saved, model, id) }
+
+  var trials = Map<Text, TrialRecord>()
+  for id, terminal in saved.terminals {
+    if terminal.trials.get(model) is some(record) { trials[id] = record }
   }
 
+  trials
+}
+
+// The records of these terminals, and of every rollout, including those that are left out.
+pub fn Gate.records_of(self, ids: [Text]) -> Records {
+  claim every model: Text { result.rollouts.get(model) == @kept_rollout(model) }
   claim every id in ids { result.terminals.has(id) }
   claim every id, record in result.terminals { @is_recorded_as(id, record) }
 
@@ -160,6 +196,7 @@ pub fn Gate.records_of(self, ids: [Text]) -> Records {
     }
   }
 
+  for model, results in @left_out { records.rollouts[model] = results.record }
   for id in ids { records.terminals[id] = @terminal_record(id) }
   records
 }
@@ -182,6 +219,14 @@ fn Gate.terminal_record(self, id: Str) -> TerminalRecord {
     if rollout.trials.get(id) is some(trial) {
       trials[model] = TrialRecord { stage: trial.stage, tries: trial.tries }
     }
+  }
+
+  for model, results in @left_out {
+    invariant every other: Text {
+      trials.get(other) == if _rest.has(other) { none } else { @kept_trial(other, id) }
+    }
+
+    if results.trials.get(id) is some(record) { trials[model] = record }
   }
 
   terminal = @fleet.terminals[id]

@@ -1,5 +1,6 @@
 import json
 import random
+import ./report
 import ./samples { after, example_plan, idle, midnight, plan_with, quick_plan, ready, updated }
 
 fn new_gate() -> Gate { Gate.new(example_plan(), midnight()) }
@@ -205,7 +206,7 @@ test "a closed shop's last terminal waits for a neighbor that's installing an ea
   var gate = new_gate()
   expect gate.ask(0s, [ready("a", "bakery")]) == "install"
 
-  // Either way, the neighbor no longer has a trial.
+  // Either way, the neighbor no longer has a trial that counts.
   (part, replacement, last) = each(
     (`"2.0"`, `"2.1"`, CheckIn { ..idle("b", "bakery"), downloaded: "2.1" }),
     (`"P400"`, `"V200"`, CheckIn { ..ready("b", "bakery"), model: "V200" }),
@@ -513,4 +514,40 @@ test "a model that was left out starts afresh only if it returns with another ve
   // Once they're discarded, the results don't come back.
   gate = gate.restarted()
   expect gate.ask(0s, [idle("c")]) == expected
+}
+
+test "results that are left out don't change, and affect no answer or report" {
+  shop = each("airport", "bakery")
+  var earlier = Gate.new(quick_plan(), midnight())
+  _ = earlier.ask(0s, [idle("spare", shop), ready("a", shop), ready("b", shop), ready("c", shop)])
+  for step in 0..=2 {
+    _ = earlier.ask(1s * step, [updated("a", shop), updated("b", shop)])
+  }
+
+  _ = earlier.ask(3s, [idle("spare", shop), ready("d", shop), updated("d", shop), ready("e", shop)])
+  results = earlier.all_records()
+  expect earlier.rollouts["P400"].trials.map((_, trial) => trial.stage)
+    == [:passed, :passed, :failed(:silent), :observing, :installing]
+
+  for seed in 0..50 {
+    var rng = random.new(u64(seed)), gate = earlier.restarted(plan_with(`"P400"`, `"V200"`))
+    var without = Gate { ..gate, left_out: Map() }
+    for minute in 0..60 {
+      check_in = CheckIn {
+        ..ready(["a", "b", "c", "d", "e", "f"][rng.below(6)], shop),
+        model: ["P400", "V200"][rng.below(2)],
+        version: ["1.0", "2.0"][rng.below(2)],
+        healthy: rng.below(4) > 0,
+      }
+
+      expect gate.ask(1m * minute, [check_in]) == without.ask(1m * minute, [check_in])
+      expect report.progress(gate) == report.progress(without)
+    }
+
+    kept = gate.all_records()
+    expect kept.rollouts["P400"] == results.rollouts["P400"]
+    for id, record in results.terminals {
+      expect kept.terminals[id].trials.get("P400") == record.trials.get("P400")
+    }
+  }
 }

@@ -31,15 +31,15 @@ pub proof fn restart_keeps_its_promises(gate: Gate, plan: Plan, wall: Moment) {
     every _, terminal in resumed.fleet.terminals { terminal.reading is none }
   }
 
-  // A rollout of the same version neither gains nor loses a pass, a failure, a try or any credit.
-  // Any other starts from nothing.
+  // A rollout of the same version neither gains nor loses a pass, a failure, a try or any credit,
+  // even if it had been left out. Any other starts from nothing.
   claim if Gate.new(plan, wall, gate.all_records()) returns resumed {
     every model, update in plan.updates {
       resumed.rollouts.get(model) is some(rollout)
-        and if gate.rollouts.get(model) is some(was) and was.update.version == update.version {
+        and if gate.kept_rollout(model) is some(was) and was.version == update.version {
           rollout.credit == was.credit and every id: Text {
-            rollout.trials.get(id)?.stage == was.trials.get(id)?.stage
-              and rollout.trials.get(id)?.tries == was.trials.get(id)?.tries
+            rollout.trials.get(id)?.stage == gate.kept_trial(model, id)?.stage
+              and rollout.trials.get(id)?.tries == gate.kept_trial(model, id)?.tries
           }
         } else {
           rollout.credit == 0 and rollout.trials.is_empty()
@@ -81,10 +81,19 @@ spec fn Gate.is_recorded_as(self, id: Str, record: TerminalRecord) -> Bool {
     and record.has_slot == @slots.holders.has(id)
     and record.download_version == @slots.holders.get(id)?.version
     and record.download_time == @slots.holders.get(id)?.length
-    and every model: Text {
-      record.trials.get(model)?.stage == @trial_of(model, id)?.stage
-        and record.trials.get(model)?.tries == @trial_of(model, id)?.tries
-    }
+    and every model: Text { record.trials.get(model) == @kept_trial(model, id) }
+}
+
+// These two are a model's results, whether it's in the plan or left out.
+spec fn Gate.kept_rollout(self, model: Str) -> RolloutRecord? {
+  rollout = @rollouts.get(model) else return @left_out.get(model)?.record
+  RolloutRecord { version: rollout.update.version, credit: rollout.credit }
+}
+
+spec fn Gate.kept_trial(self, model: Str, id: Str) -> TrialRecord? {
+  if @left_out.get(model) is some(results) { return results.trials.get(id) }
+  trial = @trial_of(model, id) else return none
+  TrialRecord { stage: trial.stage, tries: trial.tries }
 }
 
 spec fn saved_trial(saved: Records, model: Str, id: Str) -> TrialRecord? {
@@ -108,4 +117,9 @@ spec fn is_resumed_from(rollout: Rollout, model: Str, saved: Records) -> Bool {
   } else {
     rollout.credit == 0 and rollout.trials.is_empty()
   }
+}
+
+spec fn is_set_aside_from(results: LeftOut, model: Str, saved: Records) -> Bool {
+  saved.rollouts.get(model) == results.record
+    and every id: Text { results.trials.get(id) == saved_trial(saved, model, id) }
 }

@@ -35,8 +35,8 @@ fn reports(take request: queue.Request<Text>) -> queue.Response<Text> { Reports.
 
 pub type Keeper { gate: Gate, journal: Journal, started: MonotonicTime, report_every: Duration }
 
-// Writing the journal afresh drops any line that a crash cut short, and any rollout that has left
-// the plan.
+// Writing the journal afresh drops any line that a crash cut short, and the results of any model
+// for which the plan names another version.
 pub fn Keeper.resume(plan: Plan, folder: Path, report_every: Duration) -> Keeper {
   gate = Gate.new(plan, Clock.now(), journal.load(folder))
   opened = Journal.create(folder, gate.all_records())
