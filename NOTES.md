@@ -1,15 +1,7 @@
 # Notes
 
 ## Open questions
-SPEC.md is a short brief. These are the readings that the program takes, for the owner to confirm.
-
-- **Are quiet hours when updates may happen, or when they mustn't?** They're taken as the hours when trade is quiet, so installs happen only then. They may overlap the opening hours. Downloads happen at any hour.
-- **How does a shop with one terminal get an update?** Only while it's closed, and will stay closed for the whole install. If it never closes, that terminal waits, and the report says why.
-- **Are versions ordered?** No, they're only names. Any terminal that isn't on the plan's version is updated to it, even from a later one. That's also how to roll back.
-- **Who lifts a halt?** The operator does, by naming another version or raising `max_failures` in the plan.
-- **Does a pass stand if the plan's `observation` is made longer?** It does, and still counts toward the next wave. Such terminals could be observed again.
-- **Should a trial have a deadline?** It has none. A terminal whose check-ins are further apart than `offline_after`, but within `silence_limit`, neither passes nor fails, and nor does one that's never ready for its second try. A few can stall a wave until its `size` is raised.
-- **Should the worker start if the journal's very end is unreadable?** It does, since a power cut leaves it so. If a disk lost that part instead, the permissions and failures in it are forgotten. Refusing would need an operator after some power cuts.
+None.
 
 ## Rules that must always hold
 1. A terminal with unsent sales is never told to install.
@@ -22,7 +14,12 @@ SPEC.md is a short brief. These are the readings that the program takes, for the
 8. No rejected line helps a terminal to cover or to pass.
 
 ## Other rules
-- An install has to fit wholly in the quiet hours.
+- An install has to fit wholly in the quiet hours, which may overlap the opening hours. Downloads happen at any hour.
+- A lone working terminal only updates while its shop is closed, and will stay closed for the whole install. If the shop never closes, it waits.
+- Versions are only names. Any terminal that isn't on the plan's version is updated to it, even from a later one, which is how to roll back.
+- The operator lifts a halt, by naming another version or raising `max_failures` in the plan.
+- A pass stands if the plan's `observation` is made longer.
+- A trial has no deadline. A terminal whose check-ins are further apart than `offline_after`, but within `silence_limit`, neither passes nor fails, and nor does one that's never ready for its second try.
 - In a closed shop, a terminal with no cover waits while another there is installing, or was given one of the plan's updates and hasn't passed.
 - A terminal that's being observed, or has failed, doesn't cover for another while it runs that rollout's version, whichever model it names. One that has passed, is on another version, or had the new one already, does. That includes one that got it in an earlier rollout, whose results were discarded.
 - A terminal takes its place in a wave when it's told to install, and keeps it even if it fails. Downloads are allowed while the wave has room.
