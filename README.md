@@ -64,7 +64,7 @@ The numbers are those of the rules in NOTES.md. The seventh says what carries ov
 5. **Slots.** A terminal that's told to download holds a slot, and no slot is given beyond the plan's limit. It's freed when the permission ends, or when the terminal says that it has downloaded or runs that very version, and at no other time. Asking again doesn't extend it.
 6. **Quiet hours.** An install is only allowed if all of it falls in the shop's quiet hours.
 7. **Restarts.** However the plan was edited, every slot and every permission to install is held for its whole length again. No terminal counts as working until it checks in, and every observation starts again. A rollout of the same version neither gains nor loses a pass, a failure, a try or any credit toward a wave, however many runs its model was left out of. One of another version starts from nothing.
-8. **Rejected lines.** A terminal that's found to be named by one stops counting as working, and its observation starts again. Nothing else changes, so the line passes nobody, fails nobody and ends no silence. Finding the name is only tested. A check-in whose `at` is over 30 seconds from the worker's clock, which is read for each batch of lines, is never taken as a check-in.
+8. **Rejected lines.** A terminal that one names stops counting as working, and its observation and any run of unhealthy check-ins start again. The line passes nobody, fails nobody, takes back no permission and ends no silence. Finding which terminal a line names is only tested. A check-in whose `at` is over 30 seconds from the worker's clock, which is read for each batch of lines, is never taken as a check-in.
 
 It's also proved that a permission is for the plan's version and needs `min_battery`, and that a terminal is only told to install what it has downloaded. One that has a place in a rollout and hasn't failed, and comes back healthy on that update, is then being observed or has passed.
 
