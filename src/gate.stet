@@ -102,6 +102,15 @@ pub fn Gate.new(plan: Plan, wall: Moment, saved: Records = Records {}) -> Gate {
 
   var fleet = Fleet.new(), slot_holders = Map<Text, Slot>()
   for id, record in saved.terminals {
+    // This makes the proof quicker.
+    invariant every other: Text {
+      if not _rest.has(other) and saved.terminals.get(other) is some(was) and was.has_slot {
+        slot_holders.get(other) == resume_slot(was, plan.timing)
+      } else {
+        not slot_holders.has(other)
+      }
+    }
+
     fleet.put(id, resume_terminal(record, plan.timing))
     if record.has_slot { slot_holders[id] = resume_slot(record, plan.timing) }
   }
@@ -359,7 +368,7 @@ pub fn Gate.answer(edit self, check_in: CheckIn) -> Answer {
   }
 
   claim @counts_tries(old self, check_in, result)
-  claim @counts_failure(old self, check_in)
+  claim @counts_failure(old self, check_in) by { cases result }
   claim @observes_good_check_in(old self, check_in)
 
   // Rule 5
@@ -378,6 +387,9 @@ pub fn Gate.answer(edit self, check_in: CheckIn) -> Answer {
   }
 
   @hear(check_in)
+
+  // The exception to rule 2 never applies to a terminal that has just said that it's healthy.
+  prove if @has_long_been_unhealthy(check_in.terminal) { not check_in.healthy }
   match @decide(check_in.terminal) {
     :download => :download(@allow_download(check_in.terminal, check_in.model))
     :install => :install(@allow_install(check_in.terminal, check_in.model))
@@ -521,6 +533,8 @@ fn Gate.allow_install(edit self, id: Str, model: Str) -> Permission {
   claim every shop: Text {
     if @has_neighbor_at_risk(id, shop) { (old self).has_neighbor_at_risk(id, shop) }
   }
+
+  claim @has_long_been_unhealthy(id) == (old self).has_long_been_unhealthy(id)
 
   // It begins this terminal's trial, or else uses up a try.
   claim @leaves_other_trials(old self, model, id)
