@@ -368,7 +368,7 @@ pub fn Gate.answer(edit self, check_in: CheckIn) -> Answer {
   }
 
   claim @counts_tries(old self, check_in, result)
-  claim @counts_failure(old self, check_in) by { cases result }
+  claim @counts_failure(old self, check_in)
   claim @observes_good_check_in(old self, check_in)
 
   // Rule 5
