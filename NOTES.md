@@ -12,6 +12,8 @@ None.
 6. Nothing is installed outside the shop's quiet hours.
 7. A restart forgets no permission that was given, and forgets a model's failures only if the plan names another version for it. Nor does it give a terminal more than its two tries, or a rollout a pass that it hasn't earned.
 8. No rejected line helps a terminal to cover or to pass.
+9. With `open_hours_only`, time when its shop is shut never helps a terminal to pass, and never fails one that's being observed as silent. Setting the machine's clock never makes more time count than has really passed.
+10. While a wave has `min_sales`, no terminal passes until it has made and sent that many sales within one unbroken observation on the new version.
 
 ## Other rules
 - An install has to fit wholly in the quiet hours, which may overlap the opening hours. Downloads happen at any hour.
@@ -19,7 +21,7 @@ None.
 - Versions are only names. Any terminal that isn't on the plan's version is updated to it, even from a later one, which is how to roll back.
 - The operator lifts a halt, by naming another version or raising `max_failures` in the plan.
 - A pass stands if the plan's `observation` is made longer.
-- A trial has no deadline. A terminal whose check-ins are further apart than `offline_after`, but within `silence_limit`, neither passes nor fails, and nor does one that's never ready for its second try.
+- A trial has no deadline. A terminal whose check-ins are further apart than `offline_after`, but within `silence_limit`, neither passes nor fails, and nor does one that's never ready for its second try, or that makes too few sales.
 - In a closed shop, a terminal with no cover waits while another there is installing, or was given one of the plan's updates and hasn't passed.
 - A terminal that's being observed, or has failed, doesn't cover for another while it runs that rollout's version, whichever model it names. One that has passed, is on another version, or had the new one already, does. That includes one that got it in an earlier rollout, whose results were discarded.
 - A terminal takes its place in a wave when it's told to install, and keeps it even if it fails. Downloads are allowed while the wave has room.
@@ -45,3 +47,17 @@ None.
 - The results of a model that's left out of the plan are kept, over any number of restarts. Meanwhile they don't change, or affect any answer or report. If it returns with the same version, it resumes as after any restart.
 - A plan is refused if a full wave could end with too few passes to grow and too few failures to halt.
 - One worker at a time may use a state folder. It won't start if the journal there is damaged, or has fields from a later release. But if the damage runs to the very end of the file, it's taken for a write that a crash cut short, and that part is dropped.
+
+### With `open_hours_only`
+- For a terminal that's being observed, only its shop's open time counts toward `observation`, toward a gap over `offline_after`, and toward `silence_limit`. Each adds up across closings.
+- A bad check-in fails it at any hour, and one that has had its time may pass at any hour. A terminal that isn't back on the new version is timed around the clock, and so is whether one is online to cover.
+- The hours are those of the shop that it last named, even in a check-in that names another model. Naming another shop starts the observation again. In a shop that isn't in the plan, no time counts toward passing, and all of it counts as silence.
+- The worker reads the clock every second. If the clock was set in between, so that a shop may have opened or shut, that stretch counts for the lesser of its open time by the old setting and by the new.
+
+### Sales
+- A check-in's `total_sales` may be null or left out, which leaves the last count standing. A bad one is rejected under any plan. A rejected line's count is ignored, and a restart forgets all counts.
+- A wave's `min_sales` applies while that wave is current, to every terminal yet to pass, whichever wave admitted it. Counts are followed under every wave, so earlier sales in the same observation count.
+- While it's above 0, a terminal with no place in the rollout waits with `not_selling` until one of its counts since the worker started has been higher than the one before, whichever model or shop it named. That reason comes after `wave_full` and before `low_battery`.
+- A pass then needs a check-in whose own `total_sales`, less its `unsent_sales`, is at least `min_sales` above the starting count. That's the first count in the current observation, or the latest that was lower than the one before. Sales count at any hour.
+- A terminal that had the time but not the sales at its latest check-in waits with `awaiting_sales`, and is still being observed. Reports show it as `observing` again once a rejected line names it, or a wave without `min_sales` begins.
+- Passes and failures stand when `min_sales` or `open_hours_only` is added, changed or removed.
