@@ -12,9 +12,10 @@ pub data CheckIn is Json {
   version: Name,
   battery: Percent,
   unsent_sales: Size,
-  healthy: Bool,       // whether it could take a payment
-  downloaded: Text?,   // the version that it has downloaded, and could install
-  at: Moment? = none,  // when the gateway received it
+  healthy: Bool,              // whether it could take a payment
+  downloaded: Text?,          // the version that it has downloaded, and could install
+  at: Moment? = none,         // when the gateway received it
+  total_sales: Size? = none,  // its running count of sales made, sent or not
 }
 
 // The part of a check-in that goes out of date.
@@ -38,6 +39,8 @@ pub data Terminal {
   given_version: Text? = none,        // the last version that it was told to install
   install: Install? = none,           // set from then until it's back
   earlier_versions: List<Text> = [],  // those that it was told to install before `given_version`
+  total_sales: Size? = none,          // the last count that it gave since the worker started
+  has_sold: Bool = false,             // whether that count has ever risen
 }
 
 pub fn Terminal.runs_given_version(self) -> Bool {
@@ -77,6 +80,11 @@ fn Terminal.hear(edit self, check_in: CheckIn, plan: Plan, now: Duration) {
   // that the terminal is back.
   is_back = check_in.healthy and @given_version == check_in.version
   if is_back or not @is_installing(now) { @install = none }
+
+  if check_in.total_sales is some(count) {
+    if @total_sales is some(before) and count > before { @has_sold = true }
+    @total_sales = count
+  }
 
   unhealthy_since = @fresh_reading(plan, now)?.unhealthy_since else now
   @model = check_in.model

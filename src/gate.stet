@@ -607,6 +607,10 @@ pub fn Gate.decide(self, id: Str) -> Decision {
   // A place in the wave is only taken at the install. If a download took it, terminals that can
   // never install could fill the wave.
   if not rollout.has_room_for(id) { return :wait(:wave_full) }
+  if rollout.wave().min_sales > 0 and not terminal.has_sold and not rollout.trials.has(id) {
+    return :wait(:not_selling)
+  }
+
   if reading.battery < @plan.min_battery { return :wait(:low_battery) }
   if reading.downloaded != rollout.update.version { return @decide_download(id) }
 

@@ -4,7 +4,7 @@ import server/scenarios {
   CommandResult, HostProcess, run_command, start_command, wait, wait_for, write_file,
 }
 import ./fleet { CheckIn }
-import ./samples { example_json, idle, ready, updated }
+import ./samples { example_json, idle, ready, sold, updated }
 
 const command = "plan.json state"
 
@@ -346,5 +346,100 @@ test "a halt outlasts restarts with its model misspelled" with scenarios {
     result = run_command(command, input: both)
     expect words(result.stdout.lines()) == "failed halted"
     expect result.exit_code == 0 and result.stderr.contains("HALTED")
+  })
+}
+
+fn trading_plan(waves: Str = `{"min_sales": 3, "max_failures": 1}`) -> Text {
+  one_shop_plan().replace(`{"max_failures": 1}`, waves)
+}
+
+test "a terminal waits until its count has risen, and again after a restart" with scenarios {
+  with_tool(() => {
+    write_file("plan.json", trading_plan())
+    a = ready("a")
+    input = input_for([a, sold(a, 100), sold(a, 100), sold(a, 3)])
+      + input_for([a]).replace("}", `,"total_sales":null}`)
+      + input_for([sold(a, 4), sold(a, 0), a])
+    expect replies_to(input) == "not_selling ".repeat(5) + "last_working_terminal ".repeat(3).trim()
+    expect replies_to(input_for([sold(a, 9), sold(a, 10)])) == "not_selling last_working_terminal"
+  })
+}
+
+test "an unsent sale shows that a terminal sells, and one with none is reported" with scenarios {
+  with_tool(() => {
+    write_file("plan.json", trading_plan())
+    input = input_for([sold(ready("a"), 200), sold(ready("a"), 201, 1), sold(ready("b"), 300)])
+    result = run_command(command, input: input)
+    expect result.exit_code == 0
+    expect words(result.stdout.lines()) == "not_selling unsent_sales not_selling"
+    expect result.stderr.contains(
+      "1 not_selling: it hasn't been seen to sell, so its update would show nothing (b)"
+    )
+  })
+}
+
+test "not_selling comes after a terminal's health, and before its battery" with scenarios {
+  with_tool(() => {
+    write_file("plan.json", trading_plan())
+    flat = CheckIn { ..ready("a"), battery: 10 }
+    expect replies_to(input_for([
+      sold(CheckIn { ..ready("a"), healthy: false }, 5),
+      sold(flat, 5),
+      sold(idle("a"), 5),
+      sold(flat, 6),
+      CheckIn { ..ready("b"), version: "2.0" },
+      sold(CheckIn { ..ready("c"), model: "V200" }, 1),
+    ])) == "unhealthy not_selling not_selling low_battery up_to_date no_update"
+  })
+}
+
+test "a rejected line's count is ignored, and the one before it stands" with scenarios {
+  with_tool(() => {
+    write_file("plan.json", trading_plan())
+    (five, six) = (input_for([sold(ready("a"), 5)]), input_for([sold(ready("a"), 6)]))
+    rejected = five.replace(":5}", ":-1}") + input_at(sold(ready("a"), 9), `"2020-01-01T00:00:00Z"`)
+    result = run_command(command, input: five + rejected + five + six)
+    expect result.exit_code == 0
+    expect words(result.stdout.lines())
+      == "not_selling reject reject not_selling last_working_terminal"
+    expect result.stdout.lines()[1]
+      == `{"action":"reject","error":"\"total_sales\": must be at least 0, and not too large"}`
+    expect replies_to(five + rejected + six + rejected + six)
+      == "not_selling reject reject last_working_terminal reject reject last_working_terminal"
+  })
+}
+
+// An earlier release wrote this. "b" is on 1.0, and so is "a" after its first try.
+const journal_with_a_to_retry = `2833f752 {"rollouts":{"P400":{"version":"2.0","credit":0}},"terminals":{"b":{"model":"P400","shop":"airport","version":"1.0","is_installing":false,"has_slot":false,"trials":{},"earlier_versions":[]},"a":{"model":"P400","shop":"airport","version":"1.0","given_version":"2.0","is_installing":false,"has_slot":false,"trials":{"P400":{"stage":"installing","tries":1}},"earlier_versions":[]}}}`
+
+test "a terminal with a place needn't be seen to sell, and a full wave comes first" with scenarios {
+  with_tool(() => {
+    write_file("plan.json", trading_plan(`{"size": 1, "min_sales": 3, "max_failures": 0}`))
+    write_file("state/journal", "{journal_with_a_to_retry}\n")
+    expect replies_to(input_for([ready("a"), sold(ready("b"), 7)]))
+      == "last_working_terminal wave_full"
+  })
+}
+
+// An earlier release wrote this. "b" is on 1.0, and "a" has passed on 2.0.
+const journal_with_a_passed = `1e28db7f {"rollouts":{"P400":{"version":"2.0","credit":1}},"terminals":{"b":{"model":"P400","shop":"airport","version":"1.0","is_installing":false,"has_slot":false,"trials":{},"earlier_versions":[]},"a":{"model":"P400","shop":"airport","version":"2.0","given_version":"2.0","is_installing":false,"has_slot":false,"trials":{"P400":{"stage":"passed","tries":1}},"earlier_versions":[]}}}`
+
+test "a pass stands when the plan begins to ask for a day's trading" with scenarios {
+  with_tool(() => {
+    waves = `{"size": 1, "max_failures": 0, "min_sales": 3}, {"after_passed": 1, "max_failures": 0}`
+    write_file("plan.json", trading_plan(waves))
+    write_file("state/journal", "{journal_with_a_passed}\n")
+    result = run_command(command, input: input_for([ready("b"), sold(updated("a"), 0)]))
+    expect words(result.stdout.lines()) == "last_working_terminal up_to_date"
+    expect result.exit_code == 0
+    expect result.stderr.contains("wave 2 of 2, 1 told to install, 1 passed")
+  })
+}
+
+test "it doesn't start with a bad min_sales" with scenarios {
+  with_tool(() => {
+    write_file("plan.json", trading_plan(`{"min_sales": -1, "max_failures": 1}`))
+    result = run_command(command, input: input_for([sold(ready("a"), 1)]))
+    expect result.exit_code == 2 and result.stdout == "" and result.stderr.contains("min_sales")
   })
 }

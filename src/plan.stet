@@ -8,11 +8,12 @@ import ./hours { Hours }
 pub type Percent = Int where 0 <= it <= 100
 pub type Name = Text where not it.is_empty(), "can't be empty"
 
-// One step of a rollout. All three numbers count from the rollout's start, and not the wave's.
+// One step of a rollout. The first three numbers count from the rollout's start, not the wave's.
 pub data Wave {
   after_passed: Size = 0,  // It begins once this many terminals have passed their observation.
   size: Size? = none,      // This many may be told to install, or all of them if it's none.
   max_failures: Size,      // One failure more than this halts the model.
+  min_sales: Size = 0,     // While it's the current wave, a pass needs this many sales.
 }
 
 pub data Update { version: Name, waves: List<Wave> }

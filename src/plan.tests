@@ -51,6 +51,11 @@ test "other mistakes are named" {
   expect problem(part, replacement).contains(message)
 }
 
+test "min_sales has to be a whole number" {
+  value = each("-1", "1.5", `"3"`, "true", "null", "1e30")
+  expect problem(`"size": 50`, "\"size\": 50, \"min_sales\": {value}").contains("min_sales")
+}
+
 test "silence_limit may be just as long as the other limits" {
   expect problem(each(`"15m"`, `"5m"`), `"30m"`) == "accepted"
 }

@@ -36,6 +36,13 @@ test "a check-in that leaves any doubt is invalid" {
   expect parse_line(good.replace(part, replacement)) is :invalid(_)
 }
 
+test "a bad total_sales is rejected like a bad unsent_sales" {
+  value = each("-1", "0.5", `"3"`, "true", "[]", "9223372036854775807", "1e30")
+  :invalid(like) = parse_line(good.replace(":0,", ":{value},")) else panic("it was accepted")
+  expect parse_line(good.replace("}", ",\"total_sales\":{value}}"))
+    == :invalid(Rejection { error: like.error.replace("unsent", "total"), terminals: ["a"] })
+}
+
 test "a line that repeats its terminal names each of them" {
   expect parse_line(good.replace(`"model"`, `"terminal":"b","model"`)) is :invalid(rejection)
     and rejection.terminals == ["a", "b"]

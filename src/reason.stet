@@ -11,6 +11,7 @@ pub table Reason        | explanation: Str {
   offline               | "it hasn't checked in lately"
   unhealthy             | "it's unhealthy, so its update would show nothing"
   wave_full             | "this wave is full"
+  not_selling           | "it hasn't been seen to sell, so its update would show nothing"
   low_battery           | "its battery is too low"
   download_timed_out    | "its last download took too long, so others go first"
   no_download_slot      | "every download slot is taken"

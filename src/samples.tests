@@ -32,6 +32,10 @@ pub fn updated(terminal: Str, shop: Str = "airport") -> CheckIn {
   CheckIn { ..idle(terminal, shop), version: "2.0" }
 }
 
+pub fn sold(check_in: CheckIn, total: Size, unsent: Size = 0) -> CheckIn {
+  CheckIn { ..check_in, total_sales: total, unsent_sales: unsent }
+}
+
 // It's midnight in London, so the bakery is closed and quiet. The airport is always open and quiet.
 pub fn midnight() -> Moment { time.parse("2027-01-07T00:00:00Z") else panic("a bad time") }
 
