@@ -543,7 +543,7 @@ fn Gate.allow_install(edit self, id: Str, model: Str) -> Permission {
       trial.tries == was.tries + 1
         and trial.stage == was.stage
         and trial.heard == was.heard
-        and trial.healthy_since == was.healthy_since
+        and trial.run == was.run
     } else {
       trial.tries == 1 and trial.stage is :installing and trial.heard == @now.uptime
     }

@@ -147,7 +147,7 @@ spec fn Gate.has_only_lost_run(self, earlier: Gate, model: Str, id: Str) -> Bool
     and trial.stage == was.stage
     and trial.tries == was.tries
     and trial.heard == was.heard
-    and trial.healthy_since is none
+    and trial.run is none
 }
 
 // A trial begins from nothing, and only when the terminal is told to install.
@@ -168,11 +168,12 @@ spec fn Gate.observes_in_full(self, earlier: Gate, check_in: CheckIn) -> Bool {
   if trial.stage is :failed(_) { return true }
   if was.stage is :failed(_) or trial.heard != @now.uptime { return false }
 
-  since = trial.healthy_since else return was.stage is :passed or trial.stage is not :passed
-  goes_on = was.healthy_since == since and @now.uptime - was.heard <= @plan.timing.offline_after
-  is_long_enough = @now.uptime - since >= @plan.timing.observation
+  run = trial.run else return was.stage is :passed or trial.stage is not :passed
+  gap = @now.uptime - was.heard
+  so_far = if gap <= @plan.timing.offline_after { was.run } else { none }
+  is_long_enough = run.length >= @plan.timing.observation
   is_good(check_in, @plan)
-    and (since == @now.uptime or goes_on)
+    and run.length == (if so_far is some(before) { before.length + gap } else { 0s })
     and (was.stage is :passed or (trial.stage is :passed) == is_long_enough)
 }
 
@@ -182,7 +183,7 @@ spec fn Gate.keeps_only_good_runs(self, check_in: CheckIn) -> Bool {
   every model: Text {
     if @trial_of(model, check_in.terminal) is some(trial)
         and trial.stage is :observing
-        and trial.healthy_since is not none {
+        and trial.run is not none {
       model == check_in.model and is_good(check_in, @plan)
     }
   }
@@ -282,6 +283,6 @@ spec fn Gate.frees_only_finished(self, earlier: Gate, check_in: CheckIn, answer:
 pub spec fn Gate.is_distrusted(self, id: Str) -> Bool {
   (if @fleet.terminals.get(id) is some(terminal) { terminal.reading is none })
     and every model: Text {
-      if @trial_of(model, id) is some(trial) { trial.healthy_since is none }
+      if @trial_of(model, id) is some(trial) { trial.run is none }
     }
 }

@@ -50,7 +50,7 @@ pub proof fn restart_keeps_its_promises(gate: Gate, plan: Plan, wall: Moment) {
   // Every observation starts again.
   claim if Gate.new(plan, wall, gate.all_records()) returns resumed {
     every _, rollout in resumed.rollouts {
-      every _, trial in rollout.trials { trial.healthy_since is none }
+      every _, trial in rollout.trials { trial.run is none }
     }
   }
 }
@@ -108,7 +108,7 @@ spec fn is_resumed_from(rollout: Rollout, model: Str, saved: Records) -> Bool {
         rollout.trials.get(id) is some(trial)
           and trial.stage == record.stage
           and trial.tries == record.tries
-          and trial.healthy_since is none
+          and trial.run is none
           and trial.heard == 0s
       } else {
         not rollout.trials.has(id)

@@ -21,14 +21,18 @@ pub type Sighting =
   | unhealthy
   | old_version  // It's healthy on some other version.
 
+// An unbroken run of healthy check-ins on the new version.
+pub data Run {
+  length: Duration = 0s,  // the sum of the gaps between them
+}
+
 pub type Trial {
   pub readonly stage: Stage,
   pub readonly tries: Size,
   pub readonly heard: Duration,
-  // the start of its unbroken run of healthy check-ins
-  pub readonly healthy_since: Duration? = none,
+  pub readonly run: Run? = none,
 }
-  claim if @stage is :installing { @healthy_since is none }
+  claim if @stage is :installing { @run is none }
 
   // A failure is final.
   claim every method {
@@ -45,7 +49,7 @@ pub fn Trial.is_open(self) -> Bool { @stage is :installing | :observing }
 
 pub fn Trial.try_again(edit self) { @tries += 1 }
 
-pub fn Trial.end_run(edit self) { @healthy_since = none }
+pub fn Trial.end_run(edit self) { @run = none }
 
 pub fn Trial.is_overdue(self, timing: Timing, now: Duration) -> Bool {
   @is_open() and now - @heard > timing.silence_limit
@@ -60,16 +64,19 @@ pub fn Trial.observe(edit self, sighting: Sighting, timing: Timing, now: Duratio
     @has_passed()
       == (not (old self).has_failed()
         and sighting is :healthy
-        and @healthy_since is some(since)
-        and now - since >= timing.observation)
+        and @run is some(run)
+        and run.length >= timing.observation)
   }
 
   // A run either starts now, or goes on from the last check-in. It has only healthy check-ins, and
   // no spell offline.
-  claim if not @has_failed() and @healthy_since is some(since) {
+  claim if not @has_failed() and @run is some(run) {
     sighting is :healthy
-      and (since == now
-        or (old @healthy_since == since and now - old @heard <= timing.offline_after))
+      and if old @run is some(was) and now - old @heard <= timing.offline_after {
+        run.length == was.length + (now - old @heard)
+      } else {
+        run.length == 0s
+      }
   }
 
   claim @has_failed() or @heard == now
@@ -78,14 +85,15 @@ pub fn Trial.observe(edit self, sighting: Sighting, timing: Timing, now: Duratio
   if @has_failed() { return }
 
   // Nobody knows how it was doing while it was offline, so that time doesn't count.
-  if now - @heard > timing.offline_after { @healthy_since = none }
+  gap = now - @heard
+  if gap > timing.offline_after { @run = none }
   @heard = now
 
   match sighting {
-    :healthy => if not @has_passed() {
-      since = @healthy_since else now
-      @healthy_since = since
-      @stage = if now - since >= timing.observation { :passed } else { :observing }
+    :healthy => {
+      run = if @run is some(was) { Run { length: was.length + gap } } else { Run {} }
+      @stage = if @has_passed() or run.length >= timing.observation { :passed } else { :observing }
+      @run = run
     }
     :unhealthy => @stage = :failed(:unhealthy)
     :still_installing | :old_version => if @stage is not :installing {
