@@ -7,7 +7,7 @@ import ./reason { Reason }
 import ./records { Records, RolloutRecord, TerminalRecord, TrialRecord }
 import ./rollout { Rollout }
 import ./slots { Slot, Slots }
-import ./trial { Sighting, Trial }
+import ./trial { Counts, Run, Sales, Sighting, Trial }
 
 // Waits are measured by `uptime`. Only shops' hours and the answers use `wall`.
 pub data Now { uptime: Duration, wall: Moment }
@@ -399,7 +399,7 @@ pub fn Gate.answer(edit self, check_in: CheckIn) -> Answer {
 
 fn Gate.hear(edit self, check_in: CheckIn) {
   // A terminal only counts as healthy by its own word, on the version that's being rolled out.
-  claim before Rollout.observe(observed, terminal, seen, _) {
+  claim before Rollout.observe(observed, terminal, seen, _, _) {
     terminal == check_in.terminal
       and (seen is not :healthy
         or (check_in.healthy and check_in.version == observed.update.version))
@@ -455,7 +455,8 @@ fn Gate.hear(edit self, check_in: CheckIn) {
     :old_version
   }
 
-  rollout.observe(id, sighting, @now.uptime)
+  sales = Sales { total: check_in.total_sales, unsent: check_in.unsent_sales }
+  rollout.observe(id, sighting, sales, @now.uptime)
 }
 
 // Starts the terminal's observation again, in every rollout but that of the spared model.
@@ -632,7 +633,8 @@ fn progress(id: Str, terminal: Terminal, rollout: Rollout) -> Reason? {
   } else if terminal.install is not none {
     :installing
   } else if stage is some(:observing) {
-    :observing
+    needs_sales = rollout.wave().min_sales > 0 and rollout.trials[id].awaits_sales(rollout.timing)
+    if needs_sales { :awaiting_sales } else { :observing }
   } else if terminal.version == rollout.update.version {
     :up_to_date
   } else {

@@ -1,7 +1,9 @@
 import json
 import random
 import ./report
-import ./samples { after, example_plan, idle, midnight, plan_with, quick_plan, ready, updated }
+import ./samples {
+  after, example_plan, idle, midnight, plan_with, quick_plan, ready, sold, updated,
+}
 
 fn new_gate() -> Gate { Gate.new(example_plan(), midnight()) }
 
@@ -550,4 +552,88 @@ test "results that are left out don't change, and affect no answer or report" {
       expect kept.terminals[id].trials.get("P400") == record.trials.get("P400")
     }
   }
+}
+
+// Sends the check-ins every minute from one time to the other, and expects the same answers each
+// time.
+fn Gate.keep_asking(edit self, from: Duration, to: Duration, check_ins: [CheckIn], expected: Str) {
+  for minute in from / 1m..=to / 1m { expect @ask(1m * minute, check_ins) == expected }
+}
+
+// The first wave asks for 3 sales. The observation of "a" begins at 08:00, with a count of 100.
+fn gate_needing_sales() -> Gate {
+  var gate = Gate.new(plan_with(`"size": 3,`, `"size": 3, "min_sales": 3,`), midnight())
+  expect gate.ask(8h, [
+    idle("spare"),
+    sold(ready("a"), 1),
+    sold(ready("a"), 2),
+    sold(updated("a"), 100),
+  ]) == "not_selling not_selling install observing"
+  gate
+}
+
+test "a pass needs the sales to be made and sent" {
+  var gate = gate_needing_sales()
+  a = updated("a")
+  gate.keep_asking(8h + 1m, 9h + 59m, [sold(a, 102)], "observing")
+  expect gate.ask(10h, [sold(a, 102)]) == "awaiting_sales"
+  expect gate.ask(10h + 1m, [sold(a, 103, unsent: 1)]) == "awaiting_sales"
+  expect gate.ask(10h + 2m, [a]) == "awaiting_sales"
+  expect gate.ask(10h + 3m, [sold(a, 103)]) == "up_to_date"
+}
+
+test "a count that falls becomes the starting count, and the time runs on" {
+  var gate = gate_needing_sales()
+  a = updated("a")
+  gate.keep_asking(8h + 1m, 9h, [sold(a, 110)], "observing")
+  gate.keep_asking(9h + 1m, 9h + 59m, [sold(a, 4)], "observing")
+  expect gate.ask(10h, [sold(a, 6)]) == "awaiting_sales"
+  expect gate.ask(10h + 1m, [sold(a, 7)]) == "up_to_date"
+}
+
+test "whatever starts the observation again discards the starting count" {
+  var gate = gate_needing_sales(), start = 8h + 1m
+  a = updated("a")
+  match each(0..4) {
+    0 => start = 8h + 6m
+    1 => gate.distrust("a")
+    2 => _ = gate.answer(CheckIn { ..a, model: "V200" })
+    else => (gate, start) = (gate.restarted(gate.plan), 0s)
+  }
+
+  gate.keep_asking(start, start + 119m, [sold(a, 200)], "observing")
+  expect gate.ask(start + 2h, [sold(a, 202), sold(a, 203)]) == "awaiting_sales up_to_date"
+}
+
+test "a terminal that sells nothing is no cover, and passes in a wave without min_sales" {
+  var gate = gate_needing_sales()
+  a = sold(updated("a"), 100)
+  gate.keep_asking(8h + 1m, 9h + 59m, [a], "observing")
+  gate.keep_asking(10h, 30h, [a], "awaiting_sales")
+  expect report.progress(gate)
+    .contains("1 awaiting_sales: it's updated, and has yet to make and send enough sales (a)")
+  expect gate.ask(30h, [sold(ready("b"), 1), sold(ready("b"), 2)])
+    == "not_selling last_working_terminal"
+
+  for id in ["b", "c"] {
+    _ = gate.ask(30h, [idle("spare"), sold(ready(id), 1), sold(ready(id), 2), sold(updated(id), 2)])
+  }
+
+  all_three = [a, sold(updated("b"), 5), sold(updated("c"), 5)]
+  gate.keep_asking(30h, 31h + 59m, all_three, "awaiting_sales observing observing")
+  expect gate.ask(32h, all_three) == "awaiting_sales up_to_date up_to_date"
+  expect gate.decide("a") == :wait(:observing)
+  expect gate.ask(32h, [updated("a")]) == "up_to_date"
+}
+
+test "a later wave's min_sales applies to a terminal that an earlier wave admitted" {
+  var gate = Gate.new(plan_with(`"size": 50,`, `"size": 50, "min_sales": 3,`), midnight())
+  expect gate.ask(0s, [idle("spare"), ready("a"), ready("b"), ready("c")])
+    == "download install install install"
+
+  all_three = [updated("b"), updated("c"), sold(updated("a"), 102)]
+  expect gate.ask(0s, [sold(updated("a"), 100)]) == "observing"
+  gate.keep_asking(0s, 119m, all_three, "observing observing observing")
+  expect gate.ask(2h, all_three) == "up_to_date up_to_date awaiting_sales"
+  expect gate.ask(2h, [sold(updated("a"), 103), ready("d")]) == "up_to_date not_selling"
 }

@@ -436,6 +436,21 @@ test "a pass stands when the plan begins to ask for a day's trading" with scenar
   })
 }
 
+test "sales alone pass nobody, and don't excuse a bad check-in" with scenarios {
+  with_tool(() => {
+    write_file("plan.json", trading_plan())
+    write_file("state/journal", "{journal_with_a_installing}\n")
+    a = CheckIn { ..ready("a"), version: "2.0" }
+    expect replies_to(input_for([
+      sold(a, 100),
+      sold(a, 150),
+      sold(ready("b"), 1),
+      sold(ready("b"), 2),
+      sold(CheckIn { ..a, healthy: false }, 151),
+    ])) == "observing observing not_selling last_working_terminal failed"
+  })
+}
+
 test "it doesn't start with a bad min_sales" with scenarios {
   with_tool(() => {
     write_file("plan.json", trading_plan(`{"min_sales": -1, "max_failures": 1}`))

@@ -161,7 +161,8 @@ spec fn Gate.begins_trial_afresh(self, earlier: Gate, check_in: CheckIn, answer:
 }
 
 // By the gate's own time, a run of good check-ins either starts now or goes on with no spell
-// offline. The terminal passes once that has lasted the plan's observation period, and no sooner.
+// offline. The terminal passes once that has lasted the plan's observation period, with the sales
+// that the current wave asks for, and no sooner.
 spec fn Gate.observes_in_full(self, earlier: Gate, check_in: CheckIn) -> Bool {
   was = earlier.trial_of(check_in.model, check_in.terminal) else return true
   trial = @trial_of(check_in.model, check_in.terminal) else return false
@@ -171,10 +172,13 @@ spec fn Gate.observes_in_full(self, earlier: Gate, check_in: CheckIn) -> Bool {
   run = trial.run else return was.stage is :passed or trial.stage is not :passed
   gap = @now.uptime - was.heard
   so_far = if gap <= @plan.timing.offline_after { was.run } else { none }
-  is_long_enough = run.length >= @plan.timing.observation
+  rollout = earlier.rollouts.get(check_in.model) else return false
+  is_earned =
+    run.length >= @plan.timing.observation and shows_sales(check_in, run, rollout.wave().min_sales)
   is_good(check_in, @plan)
     and run.length == (if so_far is some(before) { before.length + gap } else { 0s })
-    and (was.stage is :passed or (trial.stage is :passed) == is_long_enough)
+    and run.counts == counts_after(check_in, so_far?.counts)
+    and (was.stage is :passed or (trial.stage is :passed) == is_earned)
 }
 
 // In whichever rollout a terminal is being observed, its run only outlasts a check-in that shows it
@@ -285,4 +289,20 @@ pub spec fn Gate.is_distrusted(self, id: Str) -> Bool {
     and every model: Text {
       if @trial_of(model, id) is some(trial) { trial.run is none }
     }
+}
+
+// Rule 10: a pass needs sales.
+
+// The starting count is the first in the run, or the last that was lower than the one before.
+spec fn counts_after(check_in: CheckIn, before: Counts?) -> Counts? {
+  count = check_in.total_sales else return before
+  was = before else return Counts { start: count, latest: count }
+  Counts { start: if count < was.latest { count } else { was.start }, latest: count }
+}
+
+spec fn shows_sales(check_in: CheckIn, run: Run, min_sales: Int) -> Bool {
+  min_sales == 0
+    or (check_in.total_sales is some(total)
+      and run.counts is some(counts)
+      and total - check_in.unsent_sales >= counts.start + min_sales)
 }

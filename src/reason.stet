@@ -5,6 +5,7 @@ pub table Reason        | explanation: Str {
   up_to_date            | "it's on the new version"
   installing            | "it was told to install, and isn't back yet"
   observing             | "it's updated, and has to stay healthy for the observation period"
+  awaiting_sales        | "it's updated, and has yet to make and send enough sales"
   failed                | "the update failed on it"
   halted                | "too many terminals of its model have failed"
   unknown_shop          | "its shop isn't in the plan"

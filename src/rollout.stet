@@ -1,7 +1,7 @@
 // One model's rollout, which grows a wave at a time, and halts if too many terminals fail.
 import ./fleet { Fleet }
 import ./plan { Timing, Update, Wave }
-import ./trial { Sighting, Trial }
+import ./trial { Sales, Sighting, Trial }
 
 pub type Rollout {
   pub readonly update: Update,
@@ -95,10 +95,11 @@ pub fn Rollout.start_trial(edit self, id: Str, now: Duration) {
   }
 }
 
-pub fn Rollout.observe(edit self, id: Str, sighting: Sighting, now: Duration) {
+pub fn Rollout.observe(edit self, id: Str, sighting: Sighting, sales: Sales, now: Duration) {
+  min_sales = @wave().min_sales
   edit trial = @trials.get(id) else return
   (had_passed, had_failed) = (trial.has_passed(), trial.has_failed())
-  trial.observe(sighting, @timing, now)
+  trial.observe(sighting, sales, min_sales, @timing, now)
   @oldest_heard = min(@oldest_heard, now)
 
   if trial.has_passed() and not had_passed { @passed += 1 }

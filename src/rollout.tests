@@ -1,5 +1,7 @@
 import ./samples { example_plan }
 
+const no_sales = Sales { total: none, unsent: 0 }
+
 // The first wave is full. It allows one failure, and the second needs two passes.
 fn first_wave() -> Rollout {
   plan = example_plan()
@@ -10,7 +12,7 @@ fn first_wave() -> Rollout {
 
 fn Rollout.stay_healthy(edit self, ids: [Str], from: Duration, to: Duration) {
   for step in 0..=(to - from) / 5m {
-    for id in ids { @observe(id, :healthy, from + 5m * step) }
+    for id in ids { @observe(id, :healthy, no_sales, from + 5m * step) }
   }
 }
 
@@ -29,15 +31,15 @@ test "it grows once two different terminals have passed" {
 test "a terminal that fails after passing no longer counts toward the next wave" {
   var rollout = first_wave()
   rollout.stay_healthy(["a"], 0s, 2h)
-  rollout.observe("a", :unhealthy, 2h)
+  rollout.observe("a", :unhealthy, no_sales, 2h)
   rollout.stay_healthy(["b"], 2h, 4h)
   expect (rollout.passed, rollout.failed, rollout.wave_index()) == (1, 1, 0)
 }
 
 test "each silent terminal fails once, and the second halts the rollout" {
   var rollout = first_wave()
-  rollout.observe("b", :healthy, 10m)
-  rollout.observe("c", :healthy, 20m)
+  rollout.observe("b", :healthy, no_sales, 10m)
+  rollout.observe("c", :healthy, no_sales, 20m)
   expect rollout.expire(Fleet.new(), 30m) == []
   expect rollout.expire(Fleet.new(), 31m) == ["a"] and not rollout.is_halted()
   expect rollout.expire(Fleet.new(), 41m) == ["b"] and rollout.is_halted()
@@ -48,7 +50,7 @@ test "passes after a halt don't lift it" {
   waves: List<Wave> = [Wave { size: 3, max_failures: 0 }, Wave { after_passed: 2, max_failures: 9 }]
   var rollout = Rollout.new(Update { version: "2.0", waves }, example_plan().timing)
   for id in ["a", "b", "c"] { rollout.start_trial(id, 0s) }
-  rollout.observe("c", :unhealthy, 0s)
+  rollout.observe("c", :unhealthy, no_sales, 0s)
   rollout.stay_healthy(["a", "b"], 0s, 3h)
   expect rollout.passed == 2 and rollout.is_halted() and rollout.wave_index() == 0
 }

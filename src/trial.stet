@@ -21,9 +21,29 @@ pub type Sighting =
   | unhealthy
   | old_version  // It's healthy on some other version.
 
+// What a check-in says of the terminal's sales.
+pub data Sales { total: Size?, unsent: Size }
+
+// The count that a run's sales are measured from, and the last that the terminal gave.
+pub data Counts { start: Size, latest: Size }
+
 // An unbroken run of healthy check-ins on the new version.
 pub data Run {
   length: Duration = 0s,  // the sum of the gaps between them
+  counts: Counts? = none,
+}
+
+// A count that falls was reset, so the sales before it can't be told.
+fn Run.note_count(edit self, count: Size) {
+  start = if @counts is some(was) and count >= was.latest { was.start } else { count }
+  @counts = Counts { start, latest: count }
+}
+
+fn Run.has_enough_sales(self, sales: Sales, min_sales: Size) -> Bool {
+  if min_sales == 0 { return true }
+  sales.total is some(total)
+    and @counts is some(counts)
+    and total - sales.unsent - counts.start >= min_sales
 }
 
 pub type Trial {
@@ -47,6 +67,11 @@ pub fn Trial.has_passed(self) -> Bool { @stage is :passed }
 pub fn Trial.has_failed(self) -> Bool { @stage is :failed(_) }
 pub fn Trial.is_open(self) -> Bool { @stage is :installing | :observing }
 
+// Whether it had the time to pass at its latest check-in, but not the sales.
+pub fn Trial.awaits_sales(self, timing: Timing) -> Bool {
+  @stage is :observing and @run is some(run) and run.length >= timing.observation
+}
+
 pub fn Trial.try_again(edit self) { @tries += 1 }
 
 pub fn Trial.end_run(edit self) { @run = none }
@@ -57,15 +82,23 @@ pub fn Trial.is_overdue(self, timing: Timing, now: Duration) -> Bool {
 
 pub fn Trial.fail_for_silence(edit self) { @stage = :failed(:silent) }
 
-pub fn Trial.observe(edit self, sighting: Sighting, timing: Timing, now: Duration) {
-  // It passes at a healthy check-in that ends a run as long as the observation period, and no
-  // sooner.
+pub fn Trial.observe(
+  edit self,
+  sighting: Sighting,
+  sales: Sales,
+  min_sales: Size,
+  timing: Timing,
+  now: Duration,
+) {
+  // It passes at a healthy check-in that ends a run as long as the observation period, with
+  // enough sales, and no sooner.
   claim if not (old self).has_passed() {
     @has_passed()
       == (not (old self).has_failed()
         and sighting is :healthy
         and @run is some(run)
-        and run.length >= timing.observation)
+        and run.length >= timing.observation
+        and run.has_enough_sales(sales, min_sales))
   }
 
   // A run either starts now, or goes on from the last check-in. It has only healthy check-ins, and
@@ -91,8 +124,10 @@ pub fn Trial.observe(edit self, sighting: Sighting, timing: Timing, now: Duratio
 
   match sighting {
     :healthy => {
-      run = if @run is some(was) { Run { length: was.length + gap } } else { Run {} }
-      @stage = if @has_passed() or run.length >= timing.observation { :passed } else { :observing }
+      var run = if @run is some(was) { Run { ..was, length: was.length + gap } } else { Run {} }
+      if sales.total is some(count) { run.note_count(count) }
+      is_done = run.length >= timing.observation and run.has_enough_sales(sales, min_sales)
+      @stage = if @has_passed() or is_done { :passed } else { :observing }
       @run = run
     }
     :unhealthy => @stage = :failed(:unhealthy)

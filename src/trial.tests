@@ -1,19 +1,23 @@
 import ./samples { example_plan }
 
+// A check-in with no count, in a wave that asks for no sales.
+fn Trial.see(edit self, sighting: Sighting, now: Duration) {
+  @observe(sighting, Sales { total: none, unsent: 0 }, 0, example_plan().timing, now)
+}
+
 // Reports it healthy every five minutes, at both ends too.
 fn Trial.stay_healthy(edit self, from: Duration, to: Duration) {
-  timing = example_plan().timing
-  for step in 0..=(to - from) / 5m { @observe(:healthy, timing, from + 5m * step) }
+  for step in 0..=(to - from) / 5m { @see(:healthy, from + 5m * step) }
 }
 
 test "the observation period starts when the terminal comes back" {
   var trial = Trial.new(0s)
-  trial.observe(:still_installing, example_plan().timing, 5m)
+  trial.see(:still_installing, 5m)
   trial.stay_healthy(10m, 2h + 5m)
-  trial.observe(:healthy, example_plan().timing, 2h + 10m - 1ms)
+  trial.see(:healthy, 2h + 10m - 1ms)
   expect trial.stage == :observing
 
-  trial.observe(:healthy, example_plan().timing, 2h + 10m)
+  trial.see(:healthy, 2h + 10m)
   expect trial.stage == :passed
 }
 
@@ -33,19 +37,19 @@ test "one bad check-in fails it for good, even after it has passed" {
   (sighting, failure) =
     each((Sighting.unhealthy, Failure.unhealthy), (Sighting.old_version, Failure.reverted))
   trial.stay_healthy(0s, until)
-  trial.observe(sighting, example_plan().timing, until)
+  trial.see(sighting, until)
   trial.stay_healthy(until, 9h)
   expect trial.stage == :failed(failure)
 }
 
 test "it gets two tries to install" {
   var trial = Trial.new(0s)
-  trial.observe(:old_version, example_plan().timing, 15m)
+  trial.see(:old_version, 15m)
   trial.try_again()
-  trial.observe(:still_installing, example_plan().timing, 20m)
+  trial.see(:still_installing, 20m)
   expect trial.stage == :installing
 
-  trial.observe(:old_version, example_plan().timing, 30m)
+  trial.see(:old_version, 30m)
   expect trial.stage == :failed(:not_installed)
 }
 
