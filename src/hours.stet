@@ -71,6 +71,38 @@ pub fn include(hours: [Hours], local_zone: Zone, moment: Moment) -> Bool {
   hours.any(part => part.includes(local.date.weekday() - 1, minute))
 }
 
+// The next time at which `include` may change, since some hours start or end, or the clocks change.
+pub fn next_change(hours: [Hours], local_zone: Zone, moment: Moment) -> Moment {
+  local = local_zone.to_local(moment)
+  minute = local.time.hour * 60 + local.time.minute
+  var minutes_left = minutes_per_day
+  for part in hours {
+    for edge in [part.from, part.to] {
+      minutes_left = min(minutes_left, (edge - minute - 1).floor_mod(minutes_per_day) + 1)
+    }
+  }
+
+  next_edge = moment.round_down(1m) + 1m * minutes_left
+  min(next_edge, local_zone.next_change(moment) else next_edge)
+}
+
+// How much of the time from `start` to `end` these hours include.
+pub fn time_included(hours: [Hours], local_zone: Zone, start: Moment, end: Moment) -> Duration {
+  claim 0s <= result <= max(end - start, 0s)
+  claim if result > 0s {
+    any moment: Moment { start <= moment < end and include(hours, local_zone, moment) }
+  }
+
+  var total = 0s, from = start
+  while from < end {
+    to = min(next_change(hours, local_zone, from), end)
+    if include(hours, local_zone, from) { total += to - from }
+    from = to
+  }
+
+  total
+}
+
 // Whether the minute that begins at `from` overlaps the time from `start` to `start + length`.
 pub spec fn overlaps(from: Moment, start: Moment, length: Duration) -> Bool {
   start.micros() - from.micros() < (1m).micros() and from <= start + length

@@ -98,3 +98,33 @@ test "a shop is open twice in the hour that repeats when the clocks go back" {
   expect times.filter(utc => include(open, london, at("2027-10-31T{utc}:00Z")))
     == ["00:00", "00:29", "01:00", "01:29"]
 }
+
+test "the time included adds up across closings, and counts hours that overlap once" {
+  open = [parsed("mon-fri 08:00-18:00"), parsed("fri 17:30-19:00")]
+  (friday, monday) = (at("2027-01-08T17:00:30Z"), at("2027-01-11T08:00:01Z"))
+  expect time_included(open, Zone.new_utc(), friday, monday) == 2h - 29s
+}
+
+// Each of these zones changes its clocks within a day or two.
+test "the time included agrees with a count of the minutes" (first: Hours, second: Hours) {
+  (name, day) = each(
+    ("Europe/London", "03-27"),
+    ("Europe/London", "10-30"),
+    ("Australia/Lord_Howe", "10-01"),
+    ("America/Santiago", "04-03"),
+  )
+  local_zone = tzdata.load(name) else panic("no zone")
+  open = [first, second, parsed("01:30-02:15")]
+  start = at("2027-{day}T00:00:00Z")
+  var total = 0s
+  for minute in 0..3 * minutes_per_day {
+    moment = start + 1m * minute
+    is_open = include(open, local_zone, moment)
+    if minute % 97 == 0 {
+      expect time_included(open, local_zone, start, moment + 1us)
+        == total + if is_open { 1us } else { 0s }
+    }
+
+    if is_open { total += 1m }
+  }
+}
