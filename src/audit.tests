@@ -2,9 +2,10 @@
 // judged by the rules in NOTES.md, from nothing but the history of check-ins and answers.
 import random
 import ./fleet { CheckIn }
-import ./gate { Answer, Gate, Now }
+import ./gate { Answer, Gate }
 import ./plan
 import ./samples { after, idle, midnight }
+import ./timekeeping { Now }
 
 const plan_json = """
   \{"download_slots": 2, "download_time": "6m", "install_time": "5m", "min_battery": 40,

@@ -7,10 +7,8 @@ import ./reason { Reason }
 import ./records { Records, RolloutRecord, TerminalRecord, TrialRecord }
 import ./rollout { Rollout }
 import ./slots { Slot, Slots }
+import ./timekeeping { Now, Stopwatch }
 import ./trial { Counts, Run, Sales, Sighting, Trial }
-
-// Waits are measured by `uptime`. Only shops' hours and the answers use `wall`.
-pub data Now { uptime: Duration, wall: Moment }
 
 pub type Decision = download | install | wait(Reason)
 
@@ -28,6 +26,9 @@ pub type Gate {
   pub readonly slots: Slots,
   pub readonly rollouts: Map<Text, Rollout>,  // by model
   left_out: Map<Text, LeftOut>,               // by model
+
+  // No shop opens or shuts from now until this, so there's seldom a need to visit every trial.
+  next_hours_change: Moment,
 }
   // The slots and the rollouts go by the plan's own numbers.
   claim @slots.limit == @plan.download_slots and @slots.download_time == @plan.timing.download_time
@@ -60,9 +61,16 @@ pub type Gate {
   claim every method except [answer, advance, hear, allow_download] {
     identical(@slots, old @slots)
   }
-  claim every method except [answer, advance, distrust, hear, interrupt_trials, allow_install] {
-    identical(@rollouts, old @rollouts)
-  }
+  claim every method except [
+    answer,
+    advance,
+    distrust,
+    hear,
+    interrupt_trials,
+    follow_hours,
+    follow_all_hours,
+    allow_install,
+  ] { identical(@rollouts, old @rollouts) }
 
   // A rollout is never dropped, and its credit only rises, to the number that stand as passed.
   claim every method {
@@ -134,6 +142,7 @@ pub fn Gate.new(plan: Plan, wall: Moment, saved: Records = Records {}) -> Gate {
     slots: Slots.new(plan.download_slots, plan.timing.download_time, slot_holders),
     rollouts,
     left_out,
+    next_hours_change: wall,
   }
 }
 
@@ -283,10 +292,21 @@ pub fn Gate.advance(edit self, now: Now) -> List<Text> {
     }
   }
 
+  @follow_all_hours(now)
   @now = now
   var changed = @slots.expire(now.uptime)
   for _, edit rollout in @rollouts { changed.append(rollout.expire(@fleet, now.uptime)) }
   changed
+}
+
+// Pauses or resumes the silence of the terminals whose shops have shut or opened by this later
+// time.
+fn Gate.follow_all_hours(edit self, now: Now) {
+  expected_wall = @now.wall + (now.uptime - @now.uptime)  // unless the clock has been set
+  if @now.wall <= now.wall and max(now.wall, expected_wall) < @next_hours_change { return }
+
+  for _, edit rollout in @rollouts { rollout.follow_all_hours(@fleet, @plan, @now, now) }
+  @next_hours_change = @plan.next_hours_change(now.wall)
 }
 
 // For a terminal that a rejected line names. The line may have been bad news, so what the terminal
@@ -387,6 +407,7 @@ pub fn Gate.answer(edit self, check_in: CheckIn) -> Answer {
   }
 
   @hear(check_in)
+  @follow_hours(check_in)
 
   // The exception to rule 2 never applies to a terminal that has just said that it's healthy.
   prove if @has_long_been_unhealthy(check_in.terminal) { not check_in.healthy }
@@ -437,12 +458,13 @@ fn Gate.hear(edit self, check_in: CheckIn) {
   }
 
   id = check_in.terminal
+  keeps_run = not @lacks_steady_hours(check_in)
   @fleet.hear(check_in, @plan, @now.uptime)
   @slots.release_if_done(check_in)
 
   // A terminal that names one model shows nothing good about another's update. That isn't a
   // failure, since its id may have gone to new hardware.
-  @interrupt_trials(id, spared: check_in.model)
+  @interrupt_trials(id, spared: if keeps_run { check_in.model } else { none })
 
   edit rollout = @rollouts.get(check_in.model) else return
   sighting: Sighting = if @fleet.terminals[id].install is not none {
@@ -457,6 +479,21 @@ fn Gate.hear(edit self, check_in: CheckIn) {
 
   sales = Sales { total: check_in.total_sales, unsent: check_in.unsent_sales }
   rollout.observe(id, sighting, sales, @now.uptime)
+}
+
+// Whether its model goes by opening hours, and it names a new shop or one that isn't in the plan.
+fn Gate.lacks_steady_hours(self, check_in: CheckIn) -> Bool {
+  @plan.updates.get(check_in.model) is some(update)
+    and update.open_hours_only
+    and (@fleet.terminals.get(check_in.terminal)?.shop != check_in.shop
+      or not @plan.shops.has(check_in.shop))
+}
+
+// From now on, each of the terminal's trials goes by the shop that it has just named.
+fn Gate.follow_hours(edit self, check_in: CheckIn) {
+  for _, edit rollout in @rollouts {
+    rollout.follow_hours(check_in.terminal, check_in.shop, @plan, @now)
+  }
 }
 
 // Starts the terminal's observation again, in every rollout but that of the spared model.
@@ -543,10 +580,10 @@ fn Gate.allow_install(edit self, id: Str, model: Str) -> Permission {
     and if (old self).trial_of(model, id) is some(was) {
       trial.tries == was.tries + 1
         and trial.stage == was.stage
-        and trial.heard == was.heard
+        and trial.silence == was.silence
         and trial.run == was.run
     } else {
-      trial.tries == 1 and trial.stage is :installing and trial.heard == @now.uptime
+      trial.tries == 1 and trial.stage is :installing and trial.silence == :running(@now.uptime)
     }
 
   edit rollout = @rollouts[model]

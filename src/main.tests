@@ -349,8 +349,12 @@ test "a halt outlasts restarts with its model misspelled" with scenarios {
   })
 }
 
-fn trading_plan(waves: Str = `{"min_sales": 3, "max_failures": 1}`) -> Text {
-  one_shop_plan().replace(`{"max_failures": 1}`, waves)
+fn trading_plan(
+  waves: Str = `{"min_sales": 3, "max_failures": 1}`,
+  open_hours_only: Bool = true,
+) -> Text {
+  one_shop_plan()
+    .replace(`{"max_failures": 1}]`, "{waves}], \"open_hours_only\": {open_hours_only}")
 }
 
 test "a terminal waits until its count has risen, and again after a restart" with scenarios {
@@ -414,7 +418,10 @@ const journal_with_a_to_retry = `2833f752 {"rollouts":{"P400":{"version":"2.0","
 
 test "a terminal with a place needn't be seen to sell, and a full wave comes first" with scenarios {
   with_tool(() => {
-    write_file("plan.json", trading_plan(`{"size": 1, "min_sales": 3, "max_failures": 0}`))
+    write_file(
+      "plan.json",
+      trading_plan(`{"size": 1, "min_sales": 3, "max_failures": 0}`, open_hours_only: false),
+    )
     write_file("state/journal", "{journal_with_a_to_retry}\n")
     expect replies_to(input_for([ready("a"), sold(ready("b"), 7)]))
       == "last_working_terminal wave_full"
@@ -453,7 +460,10 @@ test "sales alone pass nobody, and don't excuse a bad check-in" with scenarios {
 
 test "it doesn't start with a bad min_sales" with scenarios {
   with_tool(() => {
-    write_file("plan.json", trading_plan(`{"min_sales": -1, "max_failures": 1}`))
+    write_file(
+      "plan.json",
+      trading_plan(`{"min_sales": -1, "max_failures": 1}`, open_hours_only: false),
+    )
     result = run_command(command, input: input_for([sold(ready("a"), 1)]))
     expect result.exit_code == 2 and result.stdout == "" and result.stderr.contains("min_sales")
   })

@@ -16,8 +16,12 @@ pub data Wave {
   min_sales: Size = 0,     // While it's the current wave, a pass needs this many sales.
 }
 
-pub data Update { version: Name, waves: List<Wave> }
-  where waves.size > 0 and waves[0].after_passed == 0, "needs a first wave, with no after_passed"
+pub data Update {
+  version: Name,
+  waves: List<Wave>,
+  // A terminal that's being observed is timed by its shop's open time.
+  open_hours_only: Bool = false,
+} where waves.size > 0 and waves[0].after_passed == 0, "needs a first wave, with no after_passed"
 
 pub data Timing {
   download_time: Duration,
@@ -41,6 +45,20 @@ pub data InvalidPlan { message: Text }
 
 pub fn Shop.is_open_at(self, moment: Moment) -> Bool { hours.include(@open, @zone, moment) }
 pub fn Shop.is_quiet_at(self, moment: Moment) -> Bool { hours.include(@quiet, @zone, moment) }
+
+pub fn Plan.is_shut_at(self, shop_name: Str, moment: Moment) -> Bool {
+  @shops.get(shop_name) is some(shop) and not shop.is_open_at(moment)
+}
+
+// The next time at which any shop may open or shut.
+pub fn Plan.next_hours_change(self, moment: Moment) -> Moment {
+  var next = moment + 24h
+  for _, shop in @shops {
+    next = min(next, hours.next_change(shop.open, shop.zone, moment))
+  }
+
+  next
+}
 
 // Hours only change on a whole minute, so a shop that opens at all is open for a minute.
 pub spec fn Shop.opens_during(self, start: Moment, length: Duration) -> Bool {

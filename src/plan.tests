@@ -56,6 +56,11 @@ test "min_sales has to be a whole number" {
   expect problem(`"size": 50`, "\"size\": 50, \"min_sales\": {value}").contains("min_sales")
 }
 
+test "open_hours_only has to be true or false" {
+  value = each("1", `"true"`, "null")
+  expect problem(`"waves"`, "\"open_hours_only\": {value}, \"waves\"").contains("open_hours_only")
+}
+
 test "silence_limit may be just as long as the other limits" {
   expect problem(each(`"15m"`, `"5m"`), `"30m"`) == "accepted"
 }

@@ -146,7 +146,7 @@ spec fn Gate.has_only_lost_run(self, earlier: Gate, model: Str, id: Str) -> Bool
     and @trial_of(model, id) is some(trial)
     and trial.stage == was.stage
     and trial.tries == was.tries
-    and trial.heard == was.heard
+    and trial.silence == was.silence
     and trial.run is none
 }
 
@@ -157,7 +157,7 @@ spec fn Gate.begins_trial_afresh(self, earlier: Gate, check_in: CheckIn, answer:
   answer is :install(_)
     and trial.stage is :installing
     and trial.tries == 1
-    and trial.heard == @now.uptime
+    and trial.silence == :running(@now.uptime)
 }
 
 // By the gate's own time, a run of good check-ins either starts now or goes on with no spell
@@ -167,10 +167,10 @@ spec fn Gate.observes_in_full(self, earlier: Gate, check_in: CheckIn) -> Bool {
   was = earlier.trial_of(check_in.model, check_in.terminal) else return true
   trial = @trial_of(check_in.model, check_in.terminal) else return false
   if trial.stage is :failed(_) { return true }
-  if was.stage is :failed(_) or trial.heard != @now.uptime { return false }
+  if was.stage is :failed(_) or trial.silence.elapsed(@now.uptime) != 0s { return false }
 
   run = trial.run else return was.stage is :passed or trial.stage is not :passed
-  gap = @now.uptime - was.heard
+  gap = was.silence.elapsed(@now.uptime)
   so_far = if gap <= @plan.timing.offline_after { was.run } else { none }
   rollout = earlier.rollouts.get(check_in.model) else return false
   is_earned =

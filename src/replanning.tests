@@ -4,10 +4,11 @@
 import json
 import random
 import ./fleet { CheckIn }
-import ./gate { Gate, Now, Permission }
+import ./gate { Gate, Permission }
 import ./plan { Plan }
 import ./records { Records }
 import ./samples { after, idle }
+import ./timekeeping { Now }
 
 fn pick(choices: [Str], edit rng: random.Rng) -> Text { choices[rng.below(choices.size)] }
 

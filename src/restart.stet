@@ -109,7 +109,7 @@ spec fn is_resumed_from(rollout: Rollout, model: Str, saved: Records) -> Bool {
           and trial.stage == record.stage
           and trial.tries == record.tries
           and trial.run is none
-          and trial.heard == 0s
+          and trial.silence == :running(0s)
       } else {
         not rollout.trials.has(id)
       }

@@ -1,6 +1,7 @@
 // One model's rollout, which grows a wave at a time, and halts if too many terminals fail.
 import ./fleet { Fleet }
-import ./plan { Timing, Update, Wave }
+import ./plan { Plan, Timing, Update, Wave }
+import ./timekeeping { Now }
 import ./trial { Sales, Sighting, Trial }
 
 pub type Rollout {
@@ -14,14 +15,21 @@ pub type Rollout {
   // chooses the wave, so a plan whose waves were edited still only gets what has been earned.
   pub readonly credit: Size = 0,
 
-  // No open trial was last heard from before this, so there's seldom a need to search them.
+  // No open trial's silence runs from before this, so there's seldom a need to search them.
   oldest_heard: Duration = 0s,
 }
   // No terminal is counted twice, and no failure is missed.
   claim @passed == @trials.count((_, trial) => trial.stage is :passed)
   claim @failed == @trials.count((_, trial) => trial.stage is :failed(_))
   claim every _, trial in @trials {
-    if trial.is_open() { @oldest_heard <= trial.heard }
+    if trial.is_open() and trial.silence is :running(since) { @oldest_heard <= since }
+  }
+
+  // Silence is only paused for a model that goes by opening hours, and never once it's too long.
+  claim every _, trial in @trials {
+    if trial.is_open() and trial.silence is :paused(length) {
+      @update.open_hours_only and trial.stage is :observing and length <= @timing.silence_limit
+    }
   }
 
   // A terminal keeps its place, so the size of `trials` is all that were ever told to install.
@@ -52,10 +60,11 @@ pub fn Rollout.restore(
   credit: Size,
   take trials: Map<Text, Trial>,
 ) -> Rollout {
+  proved require every _, trial in trials { trial.silence == :running(0s) }
+
   passed = trials.count((_, trial) => trial.has_passed())
   failed = trials.count((_, trial) => trial.has_failed())
-  oldest_heard = trials.map((_, trial) => trial.heard).min() else 0s
-  Rollout { update, timing, trials, passed, failed, credit, oldest_heard }
+  Rollout { update, timing, trials, passed, failed, credit }
 }
 
 pub fn Rollout.wave_index(self) -> Size {
@@ -113,6 +122,27 @@ pub fn Rollout.interrupt(edit self, id: Str) {
   if edit @trials.get(id) is some(trial) { trial.end_run() }
 }
 
+// For a terminal that has just named this shop.
+pub fn Rollout.follow_hours(edit self, id: Str, shop: Str, plan: Plan, now: Now) {
+  proved require plan.timing == @timing
+
+  if not @update.open_hours_only { return }
+  edit trial = @trials.get(id) else return
+  trial.follow_hours(shop, plan, now, now)
+  if trial.silence is :running(since) { @oldest_heard = min(@oldest_heard, since) }
+}
+
+// For when shops may have opened or shut between the two times.
+pub fn Rollout.follow_all_hours(edit self, fleet: Fleet, plan: Plan, before: Now, now: Now) {
+  proved require plan.timing == @timing
+
+  if not @update.open_hours_only { return }
+  for id, edit trial in @trials {
+    trial.follow_hours(fleet.terminals[id].shop, plan, before, now)
+    if trial.silence is :running(since) { @oldest_heard = min(@oldest_heard, since) }
+  }
+}
+
 // Whether the only change is that the open trials which had been silent for too long have failed,
 // if their terminals' permissions have ended.
 pub spec fn Rollout.is_expired_from(self, earlier: Rollout, fleet: Fleet, now: Duration) -> Bool {
@@ -132,7 +162,7 @@ spec fn is_expired(
   now: Duration,
 ) -> Bool {
   if was.stage is :installing | :observing
-      and now - was.heard > timing.silence_limit
+      and was.silence.elapsed(now) > timing.silence_limit
       and not is_excused {
     trial.stage == :failed(:silent)
   } else {
@@ -165,7 +195,7 @@ pub fn Rollout.expire(edit self, fleet: Fleet, now: Duration) -> List<Text> {
           latest == was
         } else {
           is_expired(latest, was, @timing, has_time_left(fleet, other, now), now)
-            and if latest.is_open() { oldest_heard <= latest.heard }
+            and if latest.is_open() and latest.silence is :running(since) { oldest_heard <= since }
         }
     }
 
@@ -173,8 +203,8 @@ pub fn Rollout.expire(edit self, fleet: Fleet, now: Duration) -> List<Text> {
       trial.fail_for_silence()
       @failed += 1
       silent.push(id)
-    } else if trial.is_open() {
-      oldest_heard = min(oldest_heard, trial.heard)
+    } else if trial.is_open() and trial.silence is :running(since) {
+      oldest_heard = min(oldest_heard, since)
     }
   }
 

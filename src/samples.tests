@@ -1,8 +1,8 @@
 // The plan and the check-ins that the tests start from.
 import time
 import ./fleet { CheckIn }
-import ./gate { Now }
 import ./plan { Plan, Timing }
+import ./timekeeping { Now }
 
 pub const example_json: [u8] = embed "../example/plan.json"
 

@@ -1,5 +1,6 @@
 // One terminal's trial of an update, from being told to install it until it has passed or failed.
-import ./plan { Timing }
+import ./plan { Plan, Timing }
+import ./timekeeping { Now, Stopwatch }
 
 // A terminal that comes back on its old version is told once more, since the first answer may never
 // have reached it.
@@ -49,7 +50,7 @@ fn Run.has_enough_sales(self, sales: Sales, min_sales: Size) -> Bool {
 pub type Trial {
   pub readonly stage: Stage,
   pub readonly tries: Size,
-  pub readonly heard: Duration,
+  pub readonly silence: Stopwatch,  // the time that counts since its last check-in
   pub readonly run: Run? = none,
 }
   claim if @stage is :installing { @run is none }
@@ -59,9 +60,13 @@ pub type Trial {
     if (old self).has_failed() { @has_failed() }
   }
 
-pub fn Trial.new(now: Duration) -> Trial { Trial { stage: :installing, tries: 1, heard: now } }
+pub fn Trial.new(now: Duration) -> Trial {
+  Trial { stage: :installing, tries: 1, silence: :running(now) }
+}
 
-pub fn Trial.restore(stage: Stage, tries: Size) -> Trial { Trial { stage, tries, heard: 0s } }
+pub fn Trial.restore(stage: Stage, tries: Size) -> Trial {
+  Trial { stage, tries, silence: :running(0s) }
+}
 
 pub fn Trial.has_passed(self) -> Bool { @stage is :passed }
 pub fn Trial.has_failed(self) -> Bool { @stage is :failed(_) }
@@ -77,10 +82,23 @@ pub fn Trial.try_again(edit self) { @tries += 1 }
 pub fn Trial.end_run(edit self) { @run = none }
 
 pub fn Trial.is_overdue(self, timing: Timing, now: Duration) -> Bool {
-  @is_open() and now - @heard > timing.silence_limit
+  @is_open() and @silence.elapsed(now) > timing.silence_limit
 }
 
 pub fn Trial.fail_for_silence(edit self) { @stage = :failed(:silent) }
+
+// Brings the silence of a terminal that's being observed up to date, by its shop's hours.
+pub fn Trial.follow_hours(edit self, shop: Str, plan: Plan, before: Now, now: Now) {
+  if @stage is not :observing { return }
+  length = @silence.elapsed(before.uptime) + timekeeping.time_not_shut(plan, shop, before, now)
+
+  // One that was already overdue when its shop shut is left running, so that it's found and failed.
+  @silence = if plan.is_shut_at(shop, now.wall) and length <= plan.timing.silence_limit {
+    :paused(length)
+  } else {
+    :running(now.uptime - length)
+  }
+}
 
 pub fn Trial.observe(
   edit self,
@@ -105,22 +123,22 @@ pub fn Trial.observe(
   // no spell offline.
   claim if not @has_failed() and @run is some(run) {
     sighting is :healthy
-      and if old @run is some(was) and now - old @heard <= timing.offline_after {
-        run.length == was.length + (now - old @heard)
+      and if old @run is some(was) and (old @silence).elapsed(now) <= timing.offline_after {
+        run.length == was.length + (old @silence).elapsed(now)
       } else {
         run.length == 0s
       }
   }
 
-  claim @has_failed() or @heard == now
+  claim @has_failed() or @silence == :running(now)
   claim if sighting is :unhealthy { @has_failed() }
 
   if @has_failed() { return }
 
   // Nobody knows how it was doing while it was offline, so that time doesn't count.
-  gap = now - @heard
+  gap = @silence.elapsed(now)
   if gap > timing.offline_after { @run = none }
-  @heard = now
+  @silence = :running(now)
 
   match sighting {
     :healthy => {

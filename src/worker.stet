@@ -7,11 +7,12 @@ import io
 import net
 import queue
 import tasks
-import ./gate { Gate, Now }
+import ./gate { Gate }
 import ./journal { Journal }
 import ./plan { Plan }
 import ./protocol { Rejection, Request }
 import ./report
+import ./timekeeping { Now }
 
 // The longest that the keeper goes without looking at the clock.
 const tick = 1s
