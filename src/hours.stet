@@ -71,36 +71,91 @@ pub fn include(hours: [Hours], local_zone: Zone, moment: Moment) -> Bool {
   hours.any(part => part.includes(local.date.weekday() - 1, minute))
 }
 
-// The next time at which `include` may change, since some hours start or end, or the clocks change.
+// The next time at which `include` may change, going by the hours and by the zone's clock changes.
 pub fn next_change(hours: [Hours], local_zone: Zone, moment: Moment) -> Moment {
+  claim result >= moment and is_steady(hours, local_zone, moment, result)
+
   local = local_zone.to_local(moment)
   minute = local.time.hour * 60 + local.time.minute
-  var minutes_left = minutes_per_day
-  for part in hours {
-    for edge in [part.from, part.to] {
-      minutes_left = min(minutes_left, (edge - minute - 1).floor_mod(minutes_per_day) + 1)
-    }
+  edge = moment.round_down(1s) + 1s * ((next_edge(hours, minute) - minute) * 60 - local.time.second)
+  min(edge, local_zone.next_change(moment) else edge)
+}
+
+// The first later minute at which some hours start or end, or else the day does.
+fn next_edge(hours: [Hours], minute: Int) -> MinuteOfDay {
+  claim if minute < minutes_per_day { minute < result }
+  claim every part in hours {
+    not (minute < part.from < result) and not (minute < part.to < result)
   }
 
-  next_edge = moment.round_down(1m) + 1m * minutes_left
-  min(next_edge, local_zone.next_change(moment) else next_edge)
+  var next: MinuteOfDay = minutes_per_day
+  for part in hours {
+    if part.from > minute { next = min(next, part.from) }
+    if part.to > minute { next = min(next, part.to) }
+  }
+
+  next
 }
 
 // How much of the time from `start` to `end` these hours include.
 pub fn time_included(hours: [Hours], local_zone: Zone, start: Moment, end: Moment) -> Duration {
-  claim 0s <= result <= max(end - start, 0s)
-  claim if result > 0s {
-    any moment: Moment { start <= moment < end and include(hours, local_zone, moment) }
-  }
+  claim result == count_included(hours, local_zone, start, end)
 
   var total = 0s, from = start
   while from < end {
+    invariant start <= from <= max(start, end)
+    invariant total == count_included(hours, local_zone, start, from)
+
     to = min(next_change(hours, local_zone, from), end)
+    proof steady_stretch(hours, local_zone, start, from, to)
     if include(hours, local_zone, from) { total += to - from }
     from = to
   }
 
   total
+}
+
+// The same, counted a microsecond at a time.
+pub spec fn count_included(
+  hours: [Hours],
+  local_zone: Zone,
+  start: Moment,
+  end: Moment,
+) -> Duration {
+  claim 0s <= result <= max(end - start, 0s)
+  claim if start <= end and is_steady(hours, local_zone, start, end) {
+    result == if is_included(hours, local_zone, start) { end - start } else { 0s }
+  }
+
+  decreases max(end.micros() - start.micros(), 0)
+
+  if end <= start { return 0s }
+  last = end - 1us
+  count_included(hours, local_zone, start, last)
+    + if is_included(hours, local_zone, last) { 1us } else { 0s }
+}
+
+// A proof's lists have no limit on their size, but those that `include` takes do.
+spec fn is_included(hours: [Hours], local_zone: Zone, moment: Moment) -> Bool {
+  hours.size <= Size.max_items() and include(hours, local_zone, moment)
+}
+
+pub spec fn is_steady(hours: [Hours], local_zone: Zone, start: Moment, end: Moment) -> Bool {
+  every moment: Moment {
+    if start <= moment < end {
+      is_included(hours, local_zone, moment) == is_included(hours, local_zone, start)
+    }
+  }
+}
+
+proof fn steady_stretch(hours: [Hours], local_zone: Zone, start: Moment, from: Moment, to: Moment) {
+  require start <= from <= to, is_steady(hours, local_zone, from, to)
+  claim count_included(hours, local_zone, start, to)
+    == count_included(hours, local_zone, start, from)
+      + if is_included(hours, local_zone, from) { to - from } else { 0s }
+  decreases to.micros() - from.micros()
+
+  if from < to { steady_stretch(hours, local_zone, start, from, to - 1us) }
 }
 
 // Whether the minute that begins at `from` overlaps the time from `start` to `start + length`.

@@ -52,6 +52,8 @@ pub fn Plan.is_shut_at(self, shop_name: Str, moment: Moment) -> Bool {
 
 // The next time at which any shop may open or shut.
 pub fn Plan.next_hours_change(self, moment: Moment) -> Moment {
+  claim every _, shop in @shops { hours.is_steady(shop.open, shop.zone, moment, result) }
+
   var next = moment + 24h
   for _, shop in @shops {
     next = min(next, hours.next_change(shop.open, shop.zone, moment))
