@@ -2,13 +2,14 @@
 part promises, restart
 
 import ./fleet { CheckIn, Fleet, Install, Terminal }
+import ./hours
 import ./plan { Plan, Shop, Timing, Update }
 import ./reason { Reason }
 import ./records { Records, RolloutRecord, TerminalRecord, TrialRecord }
 import ./rollout { Rollout }
 import ./slots { Slot, Slots }
 import ./timekeeping { Now, Stopwatch }
-import ./trial { Counts, Run, Sales, Sighting, Trial }
+import ./trial { Run, Sales, Sighting, Trial, counts_after }
 
 pub type Decision = download | install | wait(Reason)
 
@@ -46,6 +47,10 @@ pub type Gate {
     every id, _ in results.trials { @fleet.terminals.has(id) }
   }
 
+  claim every _, shop in @plan.shops {
+    hours.is_steady(shop.open, shop.zone, @now.wall, @next_hours_change)
+  }
+
   // A model's results are either in use or left alone.
   claim every model, _ in @left_out { not @plan.updates.has(model) }
   claim every method { identical(@left_out, old @left_out) }
@@ -57,7 +62,7 @@ pub type Gate {
 
   // The rules are claimed of `answer`, `advance` and `distrust`, so nothing else may change what
   // they're about.
-  claim every method except [advance] { @now == old @now }
+  claim every method except [advance, set_time] { @now == old @now }
   claim every method except [answer, advance, hear, allow_download] {
     identical(@slots, old @slots)
   }
@@ -68,7 +73,7 @@ pub type Gate {
     hear,
     interrupt_trials,
     follow_hours,
-    follow_all_hours,
+    set_time,
     allow_install,
   ] { identical(@rollouts, old @rollouts) }
 
@@ -90,6 +95,7 @@ pub type Gate {
 
 pub fn Gate.new(plan: Plan, wall: Moment, saved: Records = Records {}) -> Gate {
   claim identical(result.plan, plan) and result.now == Now { uptime: 0s, wall }
+  claim result.keeps_to_hours()
   claim every id: Text {
     result.fleet.terminals.get(id)
       == saved.terminals.get(id).map(record => resume_terminal(record, plan.timing))
@@ -110,7 +116,15 @@ pub fn Gate.new(plan: Plan, wall: Moment, saved: Records = Records {}) -> Gate {
 
   var fleet = Fleet.new(), slot_holders = Map<Text, Slot>()
   for id, record in saved.terminals {
-    // This makes the proof quicker.
+    // These make the proof quicker.
+    invariant every other: Text {
+      if not _rest.has(other) and saved.terminals.get(other) is some(was) {
+        fleet.terminals.get(other) == resume_terminal(was, plan.timing)
+      } else {
+        not fleet.terminals.has(other)
+      }
+    }
+
     invariant every other: Text {
       if not _rest.has(other) and saved.terminals.get(other) is some(was) and was.has_slot {
         slot_holders.get(other) == resume_slot(was, plan.timing)
@@ -280,20 +294,34 @@ pub fn Gate.advance(edit self, now: Now) -> List<Text> {
 
   // Time alone only changes a trial by failing it, once its terminal has been silent for too long.
   claim every model, rollout in @rollouts {
-    (old @rollouts).get(model) is some(was) and rollout.is_expired_from(was, @fleet, now.uptime)
+    (old @rollouts).get(model) is some(was) and rollout.credit == was.credit
   }
+
+  claim every model: Text {
+    every id: Text { @fails_only_for_silence(old self, model, id) }
+  }
+
+  // Rule 9
+  claim every model: Text {
+    every id: Text {
+      if (old self).goes_by_hours(model, id) {
+        @counts_open_time(old self, model, id) and @is_spared_while_shut(old self, model, id)
+      }
+    }
+  }
+
+  claim if (old self).keeps_to_hours() and old @now.uptime <= now.uptime { @keeps_to_hours() }
 
   // A terminal is never failed for taking the time that it was given.
   claim every model, was in old @rollouts {
     every id, trial in was.trials {
       if @fleet.terminals.get(id) is some(terminal) and may_be_installing(terminal, now) {
-        @trial_of(model, id) == trial
+        @trial_of(model, id)?.stage == trial.stage
       }
     }
   }
 
-  @follow_all_hours(now)
-  @now = now
+  @set_time(now)
   var changed = @slots.expire(now.uptime)
   for _, edit rollout in @rollouts { changed.append(rollout.expire(@fleet, now.uptime)) }
   changed
@@ -301,18 +329,66 @@ pub fn Gate.advance(edit self, now: Now) -> List<Text> {
 
 // Pauses or resumes the silence of the terminals whose shops have shut or opened by this later
 // time.
-fn Gate.follow_all_hours(edit self, now: Now) {
-  expected_wall = @now.wall + (now.uptime - @now.uptime)  // unless the clock has been set
-  if @now.wall <= now.wall and max(now.wall, expected_wall) < @next_hours_change { return }
+fn Gate.set_time(edit self, now: Now) {
+  claim @now == now
+  claim every model, rollout in @rollouts {
+    (old @rollouts).get(model) is some(was) and rollout.credit == was.credit
+  }
 
-  for _, edit rollout in @rollouts { rollout.follow_all_hours(@fleet, @plan, @now, now) }
-  @next_hours_change = @plan.next_hours_change(now.wall)
+  claim every model: Text {
+    every id: Text {
+      if (old self).goes_by_hours(model, id) {
+        @has_only_changed_silence(old self, model, id) and @counts_open_time(old self, model, id)
+      } else {
+        @trial_of(model, id) == (old self).trial_of(model, id)
+      }
+    }
+  }
+
+  claim if (old self).keeps_to_hours() and old @now.uptime <= now.uptime { @keeps_to_hours() }
+
+  expected_wall = @now.wall + (now.uptime - @now.uptime)  // unless the clock has been set
+  if now.wall < @now.wall or max(now.wall, expected_wall) >= @next_hours_change {
+    for _, edit rollout in @rollouts {
+      invariant every model: Text {
+        every id: Text {
+          if not _rest.has(model) and (old self).goes_by_hours(model, id) {
+            (old self).trial_of(model, id) is some(was)
+              and @trial_of(model, id) is some(trial)
+              and @fleet.terminals.get(id) is some(terminal)
+              and trial.has_followed_hours(was, terminal.shop, @plan, @now, now)
+          } else {
+            @trial_of(model, id) == (old self).trial_of(model, id)
+          }
+        }
+      }
+
+      rollout.follow_all_hours(@fleet, @plan, @now, now)
+    }
+
+    @next_hours_change = @plan.next_hours_change(now.wall)
+  } else {
+    prove every _, shop in @plan.shops {
+      shop.is_open_at(now.wall) == shop.is_open_at(@now.wall)
+        and hours.is_steady(shop.open, shop.zone, @now.wall, expected_wall)
+    }
+
+    prove every _, shop in @plan.shops {
+      if @now.uptime <= now.uptime {
+        shop.open_time(@now.wall, expected_wall)
+          == if shop.is_open_at(@now.wall) { now.uptime - @now.uptime } else { 0s }
+      }
+    }
+  }
+
+  @now = now
 }
 
 // For a terminal that a rejected line names. The line may have been bad news, so what the terminal
 // said before no longer counts. But it isn't a check-in, and doesn't end a silence.
 pub fn Gate.distrust(edit self, id: Str) {
   claim @is_distrusted(id)
+  claim if (old self).keeps_to_hours() { @keeps_to_hours() }
 
   // Nothing else changes, so nobody fails, passes or loses a permission.
   claim every other: Text {
@@ -372,7 +448,7 @@ pub fn Gate.answer(edit self, check_in: CheckIn) -> Answer {
   claim if result is :install(permission) { @has_sent_away(check_in.terminal, permission) }
   claim @keeps_away(old self, check_in, result)
 
-  // Rule 3
+  // Rules 3 and 10
   claim @leaves_other_trials(old self, check_in.model, check_in.terminal)
   claim @begins_trial_afresh(old self, check_in, result)
   claim @observes_in_full(old self, check_in)
@@ -406,8 +482,10 @@ pub fn Gate.answer(edit self, check_in: CheckIn) -> Answer {
       and not shop.leaves_quiet_hours_during(@now.wall, @plan.timing.install_time)
   }
 
+  // Rule 9
+  claim if (old self).keeps_to_hours() { @keeps_to_hours() }
+
   @hear(check_in)
-  @follow_hours(check_in)
 
   // The exception to rule 2 never applies to a terminal that has just said that it's healthy.
   prove if @has_long_been_unhealthy(check_in.terminal) { not check_in.healthy }
@@ -438,17 +516,12 @@ fn Gate.hear(edit self, check_in: CheckIn) {
   claim @keeps_only_good_runs(check_in)
   claim @counts_failure(old self, check_in)
   claim @observes_good_check_in(old self, check_in)
+  claim if (old self).keeps_to_hours() { @keeps_to_hours() }
   claim @trial_of(check_in.model, check_in.terminal)?.tries
     == (old self).trial_of(check_in.model, check_in.terminal)?.tries
 
-  // One that's back without the update has either failed, or has a try left.
-  claim if @trial_of(check_in.model, check_in.terminal) is some(trial)
-      and @fleet.terminals.get(check_in.terminal) is some(terminal)
-      and terminal.install is none
-      and @rollouts.get(check_in.model)?.update.version != terminal.version {
-    trial.stage is :failed(_) or (trial.stage is :installing and trial.tries < 2)
-  }
-
+  claim @has_failed_or_may_retry(check_in)
+  claim every id, _ in @slots.holders { (old @slots).holders.has(id) }
   claim every id, slot in (old @slots).holders {
     if ends_download(check_in, id, slot) {
       not @slots.holders.has(id)
@@ -461,24 +534,44 @@ fn Gate.hear(edit self, check_in: CheckIn) {
   keeps_run = not @lacks_steady_hours(check_in)
   @fleet.hear(check_in, @plan, @now.uptime)
   @slots.release_if_done(check_in)
+  prove every holder, slot in (old @slots).holders {
+    @slots.holders.get(holder) == if ends_download(check_in, holder, slot) { none } else { slot }
+  }
 
   // A terminal that names one model shows nothing good about another's update. That isn't a
   // failure, since its id may have gone to new hardware.
   @interrupt_trials(id, spared: if keeps_run { check_in.model } else { none })
 
-  edit rollout = @rollouts.get(check_in.model) else return
-  sighting: Sighting = if @fleet.terminals[id].install is not none {
+  if edit @rollouts.get(check_in.model) is some(rollout) {
+    prove (old @rollouts).get(check_in.model) is some(was)
+      and was.wave_index() == rollout.wave_index()
+      and was.wave() == rollout.wave()
+    prove keeps_run
+      == (not rollout.update.open_hours_only or (old self).stays_in_known_shop(check_in))
+    sighting = sighting_of(@fleet.terminals[id], check_in, rollout.update)
+    sales = Sales { total: check_in.total_sales, unsent: check_in.unsent_sales }
+    rollout.observe(id, sighting, sales, @now.uptime)
+  }
+
+  prove @leaves_other_trials(old self, check_in.model, id)
+  prove @observes_in_full(old self, check_in)
+  prove @keeps_only_good_runs(check_in)
+  prove @counts_failure(old self, check_in)
+  prove @observes_good_check_in(old self, check_in)
+  prove @has_failed_or_may_retry(check_in)
+  @follow_hours(check_in)
+}
+
+fn sighting_of(terminal: Terminal, check_in: CheckIn, update: Update) -> Sighting {
+  if terminal.install is not none {
     :still_installing
   } else if not check_in.healthy {
     :unhealthy
-  } else if check_in.version == rollout.update.version {
+  } else if check_in.version == update.version {
     :healthy
   } else {
     :old_version
   }
-
-  sales = Sales { total: check_in.total_sales, unsent: check_in.unsent_sales }
-  rollout.observe(id, sighting, sales, @now.uptime)
 }
 
 // Whether its model goes by opening hours, and it names a new shop or one that isn't in the plan.
@@ -491,13 +584,48 @@ fn Gate.lacks_steady_hours(self, check_in: CheckIn) -> Bool {
 
 // From now on, each of the terminal's trials goes by the shop that it has just named.
 fn Gate.follow_hours(edit self, check_in: CheckIn) {
+  claim every model, was in old @rollouts {
+    @rollouts.get(model) is some(kept) and kept.credit == was.credit and kept.passed == was.passed
+  }
+
+  claim every model: Text {
+    every id: Text {
+      if id == check_in.terminal and (old self).goes_by_hours(model, id) {
+        @has_only_changed_silence(old self, model, id)
+          and @silence_of(model, id) == (old self).silence_of(model, id)
+          and @trial_of(model, id) is some(trial)
+          and trial.keeps_to_hours(check_in.shop, @plan, @now)
+      } else {
+        @trial_of(model, id) == (old self).trial_of(model, id)
+      }
+    }
+  }
+
   for _, edit rollout in @rollouts {
+    invariant every model: Text {
+      every id: Text {
+        if id == check_in.terminal
+            and not _rest.has(model)
+            and (old self).goes_by_hours(model, id) {
+          (old self).trial_of(model, id) is some(was)
+            and @trial_of(model, id) is some(trial)
+            and trial.has_followed_hours(was, check_in.shop, @plan, @now, @now)
+        } else {
+          @trial_of(model, id) == (old self).trial_of(model, id)
+        }
+      }
+    }
+
     rollout.follow_hours(check_in.terminal, check_in.shop, @plan, @now)
   }
 }
 
 // Starts the terminal's observation again, in every rollout but that of the spared model.
 fn Gate.interrupt_trials(edit self, id: Str, spared: Str?) {
+  claim every model, was in old @rollouts {
+    @rollouts.get(model) is some(kept) and kept.credit == was.credit and kept.passed == was.passed
+  }
+
   claim every model: Text {
     every other: Text {
       if other == id and spared != model and (old self).trial_of(model, id) is not none {
@@ -576,6 +704,7 @@ fn Gate.allow_install(edit self, id: Str, model: Str) -> Permission {
 
   // It begins this terminal's trial, or else uses up a try.
   claim @leaves_other_trials(old self, model, id)
+  claim if (old self).keeps_to_hours() { @keeps_to_hours() }
   claim @trial_of(model, id) is some(trial)
     and if (old self).trial_of(model, id) is some(was) {
       trial.tries == was.tries + 1

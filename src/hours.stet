@@ -141,6 +141,8 @@ spec fn is_included(hours: [Hours], local_zone: Zone, moment: Moment) -> Bool {
 }
 
 pub spec fn is_steady(hours: [Hours], local_zone: Zone, start: Moment, end: Moment) -> Bool {
+  opaque
+
   every moment: Moment {
     if start <= moment < end {
       is_included(hours, local_zone, moment) == is_included(hours, local_zone, start)

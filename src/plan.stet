@@ -62,6 +62,10 @@ pub fn Plan.next_hours_change(self, moment: Moment) -> Moment {
   next
 }
 
+pub spec fn Shop.open_time(self, start: Moment, end: Moment) -> Duration {
+  hours.count_included(@open, @zone, start, end)
+}
+
 // Hours only change on a whole minute, so a shop that opens at all is open for a minute.
 pub spec fn Shop.opens_during(self, start: Moment, length: Duration) -> Bool {
   any from: Moment {

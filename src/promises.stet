@@ -131,12 +131,16 @@ spec fn is_good(check_in: CheckIn, plan: Plan) -> Bool {
     and check_in.version == update.version
 }
 
-// No other trial has changed, except that one of this terminal's may have lost its run.
+// No other trial has changed, except that one of this terminal's may have lost its run, and may go
+// by another shop's hours.
 spec fn Gate.leaves_other_trials(self, earlier: Gate, own_model: Str, own_id: Str) -> Bool {
   every model: Text {
     every id: Text {
       @trial_of(model, id) == earlier.trial_of(model, id)
-        or (id == own_id and (model == own_model or @has_only_lost_run(earlier, model, id)))
+        or (id == own_id
+          and (model == own_model
+            or @has_only_lost_run(earlier, model, id)
+            or @has_only_moved(earlier, model, id)))
     }
   }
 }
@@ -171,13 +175,15 @@ spec fn Gate.observes_in_full(self, earlier: Gate, check_in: CheckIn) -> Bool {
 
   run = trial.run else return was.stage is :passed or trial.stage is not :passed
   gap = was.silence.elapsed(@now.uptime)
-  so_far = if gap <= @plan.timing.offline_after { was.run } else { none }
   rollout = earlier.rollouts.get(check_in.model) else return false
+  goes_on = gap <= @plan.timing.offline_after
+    and (not rollout.update.open_hours_only or earlier.stays_in_known_shop(check_in))
+  so_far = if goes_on { was.run } else { none }
   is_earned =
     run.length >= @plan.timing.observation and shows_sales(check_in, run, rollout.wave().min_sales)
   is_good(check_in, @plan)
     and run.length == (if so_far is some(before) { before.length + gap } else { 0s })
-    and run.counts == counts_after(check_in, so_far?.counts)
+    and run.counts == counts_after(check_in.total_sales, so_far?.counts)
     and (was.stage is :passed or (trial.stage is :passed) == is_earned)
 }
 
@@ -216,6 +222,18 @@ spec fn Gate.counts_tries(self, earlier: Gate, check_in: CheckIn, answer: Answer
   trial.tries == was.tries + 1 and trial.tries <= 2 and trial.stage is :installing
 }
 
+// One that's back without the update has either failed, or has a try left.
+spec fn Gate.has_failed_or_may_retry(self, check_in: CheckIn) -> Bool {
+  if @trial_of(check_in.model, check_in.terminal) is some(trial)
+      and @fleet.terminals.get(check_in.terminal) is some(terminal)
+      and terminal.install is none
+      and @rollouts.get(check_in.model)?.update.version != terminal.version {
+    trial.stage is :failed(_) or (trial.stage is :installing and trial.tries < 2)
+  } else {
+    true
+  }
+}
+
 // Any check-in but a good one fails a terminal that has come back. One that hasn't fails if its
 // permission has ended, and it's unhealthy or has had both tries.
 spec fn Gate.counts_failure(self, earlier: Gate, check_in: CheckIn) -> Bool {
@@ -226,6 +244,23 @@ spec fn Gate.counts_failure(self, earlier: Gate, check_in: CheckIn) -> Bool {
   is_good(check_in, @plan)
     or (was.stage is :installing and (has_time or may_try_again))
     or (@trial_of(check_in.model, check_in.terminal) is some(trial) and trial.stage is :failed(_))
+}
+
+// An open trial fails once its silence is too long and its terminal's permission has ended. Nothing
+// else about a trial changes, except that its silence may go by its shop's hours.
+spec fn Gate.fails_only_for_silence(self, earlier: Gate, model: Str, id: Str) -> Bool {
+  was = earlier.trial_of(model, id) else return @trial_of(model, id) is none
+  trial = @trial_of(model, id) else return false
+  terminal = @fleet.terminals.get(id) else return false
+  if trial.silence != was.silence and not earlier.goes_by_hours(model, id) { return false }
+
+  if was.stage is :installing | :observing
+      and trial.silence.elapsed(@now.uptime) > @plan.timing.silence_limit
+      and not may_be_installing(terminal, @now) {
+    trial.stage == :failed(:silent)
+  } else {
+    @has_only_changed_silence(earlier, model, id)
+  }
 }
 
 // A good check-in never fails a terminal that's back, and it's then being observed or has passed.
@@ -291,14 +326,93 @@ pub spec fn Gate.is_distrusted(self, id: Str) -> Bool {
     }
 }
 
-// Rule 10: a pass needs sales.
+// Rule 9: time when a shop is shut doesn't count. A run's length is the sum of the silences between
+// its check-ins, so these say what counts toward a pass too.
 
-// The starting count is the first in the run, or the last that was lower than the one before.
-spec fn counts_after(check_in: CheckIn, before: Counts?) -> Counts? {
-  count = check_in.total_sales else return before
-  was = before else return Counts { start: count, latest: count }
-  Counts { start: if count < was.latest { count } else { was.start }, latest: count }
+spec fn Gate.goes_by_hours(self, model: Str, id: Str) -> Bool {
+  @plan.updates.get(model) is some(update)
+    and update.open_hours_only
+    and @trial_of(model, id) is some(trial)
+    and trial.stage is :observing
 }
+
+spec fn Gate.stays_in_known_shop(self, check_in: CheckIn) -> Bool {
+  @fleet.terminals.get(check_in.terminal) is some(terminal)
+    and terminal.shop == check_in.shop
+    and @plan.shops.has(terminal.shop)
+}
+
+spec fn Gate.silence_of(self, model: Str, id: Str) -> Duration? {
+  trial = @trial_of(model, id) else return none
+  trial.silence.elapsed(@now.uptime)
+}
+
+// Each silence is paused or running as its shop's hours say, or will be put right before any time
+// counts. A new gate keeps to this, and so does each of its steps.
+spec fn Gate.keeps_to_hours(self) -> Bool {
+  opaque
+
+  @next_hours_change <= @now.wall or every model: Text {
+    every id: Text {
+      if @goes_by_hours(model, id)
+          and @trial_of(model, id) is some(trial)
+          and @fleet.terminals.get(id) is some(terminal) {
+        trial.keeps_to_hours(terminal.shop, @plan, @now)
+      }
+    }
+  }
+}
+
+// The silence grows by just the shop's open time, or by all of the time if it isn't in the plan. If
+// the clock was set, it grows by no more than it would have, and no more than has really passed.
+spec fn Gate.counts_open_time(self, earlier: Gate, model: Str, id: Str) -> Bool {
+  if not earlier.keeps_to_hours() or not (0s <= earlier.now.uptime <= @now.uptime) { return true }
+
+  was = earlier.silence_of(model, id) else return false
+  if was > @plan.timing.silence_limit { return true }  // It's only waiting for a permission to end.
+
+  silence = @silence_of(model, id) else return false
+  terminal = @fleet.terminals.get(id) else return false
+  elapsed = @now.uptime - earlier.now.uptime
+  shop = @plan.shops.get(terminal.shop) else return silence == was + elapsed
+  open_time = shop.open_time(earlier.now.wall, earlier.now.wall + elapsed)
+  if @now.wall - earlier.now.wall == elapsed {
+    silence == was + open_time
+  } else {
+    was <= silence <= was + min(open_time, elapsed)
+  }
+}
+
+// However long its shop stays shut, a terminal that wasn't already overdue doesn't fail meanwhile.
+spec fn Gate.is_spared_while_shut(self, earlier: Gate, model: Str, id: Str) -> Bool {
+  if not earlier.keeps_to_hours() or not (0s <= earlier.now.uptime <= @now.uptime) { return true }
+
+  was = earlier.silence_of(model, id) else return false
+  terminal = @fleet.terminals.get(id) else return false
+  shop = @plan.shops.get(terminal.shop) else return true
+  end = earlier.now.wall + (@now.uptime - earlier.now.uptime)
+  was > @plan.timing.silence_limit
+    or shop.open_time(earlier.now.wall, end) > 0s
+    or @trial_of(model, id)?.stage is some(:observing)
+}
+
+spec fn Gate.has_only_changed_silence(self, earlier: Gate, model: Str, id: Str) -> Bool {
+  earlier.trial_of(model, id) is some(was)
+    and @trial_of(model, id) is some(trial)
+    and trial.stage == was.stage
+    and trial.tries == was.tries
+    and trial.run == was.run
+}
+
+spec fn Gate.has_only_moved(self, earlier: Gate, model: Str, id: Str) -> Bool {
+  earlier.goes_by_hours(model, id)
+    and @goes_by_hours(model, id)
+    and @trial_of(model, id)?.tries == earlier.trial_of(model, id)?.tries
+    and @trial_of(model, id)?.run is none
+    and @silence_of(model, id) == earlier.silence_of(model, id)
+}
+
+// Rule 10: a pass needs sales.
 
 spec fn shows_sales(check_in: CheckIn, run: Run, min_sales: Int) -> Bool {
   min_sales == 0

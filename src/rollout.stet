@@ -125,6 +125,14 @@ pub fn Rollout.interrupt(edit self, id: Str) {
 // For a terminal that has just named this shop.
 pub fn Rollout.follow_hours(edit self, id: Str, shop: Str, plan: Plan, now: Now) {
   proved require plan.timing == @timing
+  claim @credit == old @credit and @passed == old @passed
+  claim every other: Text {
+    if other == id and @update.open_hours_only and (old @trials).get(id) is some(was) {
+      @trials.get(id) is some(trial) and trial.has_followed_hours(was, shop, plan, now, now)
+    } else {
+      @trials.get(other) == (old @trials).get(other)
+    }
+  }
 
   if not @update.open_hours_only { return }
   edit trial = @trials.get(id) else return
@@ -135,6 +143,15 @@ pub fn Rollout.follow_hours(edit self, id: Str, shop: Str, plan: Plan, now: Now)
 // For when shops may have opened or shut between the two times.
 pub fn Rollout.follow_all_hours(edit self, fleet: Fleet, plan: Plan, before: Now, now: Now) {
   proved require plan.timing == @timing
+  claim every id: Text {
+    if @update.open_hours_only and (old @trials).get(id) is some(was) {
+      @trials.get(id) is some(trial)
+        and fleet.terminals.get(id) is some(terminal)
+        and trial.has_followed_hours(was, terminal.shop, plan, before, now)
+    } else {
+      @trials.get(id) == (old @trials).get(id)
+    }
+  }
 
   if not @update.open_hours_only { return }
   for id, edit trial in @trials {
@@ -145,7 +162,7 @@ pub fn Rollout.follow_all_hours(edit self, fleet: Fleet, plan: Plan, before: Now
 
 // Whether the only change is that the open trials which had been silent for too long have failed,
 // if their terminals' permissions have ended.
-pub spec fn Rollout.is_expired_from(self, earlier: Rollout, fleet: Fleet, now: Duration) -> Bool {
+spec fn Rollout.is_expired_from(self, earlier: Rollout, fleet: Fleet, now: Duration) -> Bool {
   @credit == earlier.credit
     and (every id, _ in @trials { earlier.trials.has(id) })
     and every id, was in earlier.trials {
@@ -164,7 +181,7 @@ spec fn is_expired(
   if was.stage is :installing | :observing
       and was.silence.elapsed(now) > timing.silence_limit
       and not is_excused {
-    trial.stage == :failed(:silent)
+    trial.stage == :failed(:silent) and trial.silence == was.silence
   } else {
     trial == was
   }

@@ -34,6 +34,13 @@ pub data Run {
   counts: Counts? = none,
 }
 
+// The starting count is the first in the run, or the last that was lower than the one before.
+pub spec fn counts_after(total: Size?, before: Counts?) -> Counts? {
+  count = total else return before
+  was = before else return Counts { start: count, latest: count }
+  Counts { start: if count < was.latest { count } else { was.start }, latest: count }
+}
+
 // A count that falls was reset, so the sales before it can't be told.
 fn Run.note_count(edit self, count: Size) {
   start = if @counts is some(was) and count >= was.latest { was.start } else { count }
@@ -87,8 +94,34 @@ pub fn Trial.is_overdue(self, timing: Timing, now: Duration) -> Bool {
 
 pub fn Trial.fail_for_silence(edit self) { @stage = :failed(:silent) }
 
+// Whether its silence is paused just when the shop is shut, unless it's already too long.
+pub spec fn Trial.keeps_to_hours(self, shop: Str, plan: Plan, now: Now) -> Bool {
+  (@silence is :paused(_))
+    == (plan.is_shut_at(shop, now.wall)
+      and @silence.elapsed(now.uptime) <= plan.timing.silence_limit)
+}
+
+pub spec fn Trial.has_followed_hours(
+  self,
+  was: Trial,
+  shop: Str,
+  plan: Plan,
+  before: Now,
+  now: Now,
+) -> Bool {
+  if was.stage is not :observing { return self == was }
+  @stage == was.stage
+    and @tries == was.tries
+    and @run == was.run
+    and @keeps_to_hours(shop, plan, now)
+    and @silence.elapsed(now.uptime)
+      == was.silence.elapsed(before.uptime) + timekeeping.counted_time(plan, shop, before, now)
+}
+
 // Brings the silence of a terminal that's being observed up to date, by its shop's hours.
 pub fn Trial.follow_hours(edit self, shop: Str, plan: Plan, before: Now, now: Now) {
+  claim @has_followed_hours(old self, shop, plan, before, now)
+
   if @stage is not :observing { return }
   length = @silence.elapsed(before.uptime) + timekeeping.time_not_shut(plan, shop, before, now)
 
@@ -96,7 +129,7 @@ pub fn Trial.follow_hours(edit self, shop: Str, plan: Plan, before: Now, now: No
   @silence = if plan.is_shut_at(shop, now.wall) and length <= plan.timing.silence_limit {
     :paused(length)
   } else {
-    :running(now.uptime - length)
+    Stopwatch.running_from(length, now.uptime)
   }
 }
 
@@ -128,6 +161,22 @@ pub fn Trial.observe(
       } else {
         run.length == 0s
       }
+  }
+
+  // Its sales only count from within the run.
+  claim if not @has_failed() and @run is some(run) {
+    run.counts == counts_after(
+      sales.total,
+      if (old @silence).elapsed(now) <= timing.offline_after { (old @run)?.counts } else { none },
+    )
+  }
+
+  // An update that can't sell, or can't send, never passes in a wave that asks for sales.
+  claim if min_sales > 0 and @has_passed() and not (old self).has_passed() {
+    (old @run)?.counts is some(counts)
+      and sales.total is some(total)
+      and total >= counts.latest
+      and total >= counts.start + sales.unsent + min_sales
   }
 
   claim @has_failed() or @silence == :running(now)
