@@ -468,3 +468,21 @@ test "it doesn't start with a bad min_sales" with scenarios {
     expect result.exit_code == 2 and result.stdout == "" and result.stderr.contains("min_sales")
   })
 }
+
+test "an update made at night passes after the next morning's trading" with scenarios {
+  with_tool(() => {
+    by_day = trading_plan().replace(`"open": ["00:00-24:00"]`, `"open": ["08:00-18:00"]`)
+    write_file("plan.json", by_day.replace(`"2h"`, `"3m"`))
+    scenarios.move_clock(Clock.now().round_up(24h) + 7h - Clock.now())
+    process = start_command(command)
+    a = updated("a")
+    expect ask(process, [sold(ready("a"), 1), sold(ready("a"), 2), sold(a, 2)])
+      == "not_selling install observing"
+
+    wait(62m)
+    expect ask(process, [sold(a, 3)]) == "observing"
+
+    wait(2m)
+    expect ask(process, [sold(a, 5, unsent: 1), sold(a, 5)]) == "awaiting_sales up_to_date"
+  })
+}
