@@ -12,7 +12,7 @@ Each is one line of JSON. Every line gets one answer, in order.
 
     {"terminal":"till-1","model":"P400","shop":"airport","version":"1.0","battery":90,"unsent_sales":0,"healthy":true,"downloaded":"2.0"}
 
-`healthy` says whether the terminal could take a payment. `downloaded` is the version that it has ready to install. The gateway can add `at`, which is when it received the check-in, in RFC 3339 with `Z` or an offset. Only those two may be null or left out. There are four answers:
+`healthy` says whether the terminal could take a payment. `downloaded` is the version that it has ready to install. The gateway can add `at`, which is when it received the check-in, in RFC 3339 with `Z` or an offset. `total_sales` is the terminal's running count of sales made, sent or not. Only those three may be null or left out. There are four answers:
 
     {"terminal":"till-1","action":"download","version":"2.0","until":"2027-01-07T23:30:00Z"}
     {"terminal":"till-1","action":"install","version":"2.0","until":"2027-01-07T23:15:00Z"}
@@ -38,9 +38,36 @@ example/plan.json is a whole one. It's read at the start, so restart the worker 
 | `silence_limit` | After any longer, a terminal that was told to install and hasn't yet passed has failed. One that has been unhealthy for this long needs no cover to install |
 | `observation` | How long an updated terminal has to stay healthy to pass |
 | `shops` | Each shop's time `zone`, its `open` hours, and the `quiet` hours in which it may install. Hours look like `"22:00-05:00"`, `"mon-sat 07:00-18:00"` or `"00:00-24:00"` |
-| `models` | Each model's new `version` and its `waves` |
+| `models` | Each model's new `version`, its `waves` and, if you like, `open_hours_only` |
 
 A wave begins once `after_passed` terminals have passed. It lets `size` terminals install, or all of them if that's left out, and halts at one failure more than `max_failures`. All three count from the start of the rollout.
+
+### Judging an update by a day's trading
+By default, a terminal can pass while its shop is shut. So a whole fleet can update in one night, and an update that breaks at the first sale takes every shop. And shops that switch off overnight halt a sound update as silent. Two settings prevent that, apart or together:
+
+    {
+      "download_slots": 2, "download_time": "30m", "install_time": "15m", "min_battery": 40,
+      "offline_after": "5m", "silence_limit": "30m", "observation": "2h",
+      "shops": {
+        "bakery": { "zone": "Europe/London", "open": ["08:00-18:00"], "quiet": ["19:00-06:00"] }
+      },
+      "models": {
+        "P400": {
+          "version": "2.0",
+          "open_hours_only": true,
+          "waves": [
+            { "size": 3, "max_failures": 1, "min_sales": 3 },
+            { "after_passed": 2, "size": 50, "max_failures": 3, "min_sales": 3 },
+            { "after_passed": 40, "max_failures": 20 }
+          ]
+        }
+      }
+    }
+
+- **`open_hours_only`** (default false) times a terminal that's being observed by its shop's open time alone, for `observation`, `offline_after` and `silence_limit`. Here, one that installs at 19:00 passes at 10:00 at the earliest, and may be switched off overnight once it has checked in healthy on the update. A bad check-in still fails it at any hour.
+- **`min_sales`** (default 0) applies while its wave is current. A terminal waits with `not_selling` until its `total_sales` has been seen to rise, so that spares don't fill the wave. Once updated, it has to make and send that many sales within one observation, and waits with `awaiting_sales` if it only has the time. Too few sales never fail it.
+
+Leave `min_sales` off the last wave, so that spare terminals can finish. A restart forgets all counts, so a terminal that an earlier update stopped from selling also has to wait for such a wave to get its fix.
 
 ## Reports
 A report goes to standard error every minute, when a rollout grows or halts, and at the end. The example prints this:
@@ -58,25 +85,27 @@ The numbers are those of the rules in NOTES.md. The seventh says what carries ov
 2. **Shops.** If a shop is open, or opens during the install, a terminal there is only told to install while another can cover for it. That one has lately checked in healthy and charged, isn't away installing, and isn't running an update that it was given in one of the plan's rollouts and hasn't passed. A closed shop needs the same cover while another of its terminals is installing, or was given one of the plan's updates and hasn't passed. The one exception is a terminal whose unbroken run of unhealthy check-ins spans `silence_limit`. It's never told to wait for cover, and nor is one that has some. A terminal that's told to install is away until it checks in healthy on the version that it was given, or checks in after its permission has ended.
 3. **Growth.** A terminal passes only at the end of an unbroken run of healthy check-ins on the new version, which has lasted the plan's observation period by the worker's own clock. Time alone passes nobody. A wave begins only once the required number of distinct terminals have passed.
 4. **Waves and halts.** A wave never admits more terminals than its size. A halted rollout stays halted, doesn't grow, and gives no permissions. No terminal is told to install more than twice in a rollout. Each of these fails a terminal that was told to install, for good, going by its check-ins that name the rollout's model:
-   - It's silent for too long before it has passed. That never fails it while its permission lasts.
+   - It's silent for too long before it has passed, going by the time that counts (see 9). That never fails it while its permission lasts.
    - It's unhealthy or on another version, once its observation has begun.
    - It checks in after its permission has ended, and is unhealthy, or is still without the update after both tries.
 5. **Slots.** A terminal that's told to download holds a slot, and no slot is given beyond the plan's limit. It's freed when the permission ends, or when the terminal says that it has downloaded or runs that very version, and at no other time. Asking again doesn't extend it.
 6. **Quiet hours.** An install is only allowed if all of it falls in the shop's quiet hours.
 7. **Restarts.** However the plan was edited, every slot and every permission to install is held for its whole length again. No terminal counts as working until it checks in, and every observation starts again. A rollout of the same version neither gains nor loses a pass, a failure, a try or any credit toward a wave, however many runs its model was left out of. One of another version starts from nothing.
 8. **Rejected lines.** A terminal that one names stops counting as working, and its observation and any run of unhealthy check-ins start again. The line passes nobody, fails nobody, takes back no permission and ends no silence. Finding which terminal a line names is only tested. A check-in whose `at` is over 30 seconds from the worker's clock, which is read for each batch of lines, is never taken as a check-in.
+9. **Opening hours.** With `open_hours_only`, what counts toward an observed terminal's pass, gap or silence is exactly the open time of the shop that it last named. So it doesn't fail as silent while that's shut, unless it was already overdue. If the machine's clock is set between two readings, no more counts than would have by the earlier setting, and never more than has really passed. Naming another shop, or one that isn't in the plan, starts the observation again, and in the latter all time is silence. This assumes that the machine's monotonic clock never goes back.
+10. **Sales to pass.** While the current wave has `min_sales`, a terminal that has had its time passes just when a check-in's `total_sales`, less its `unsent_sales`, is at least that far above the starting count. That's the first count in the same unbroken observation, or the last that fell.
 
 It's also proved that a permission is for the plan's version and needs `min_battery`, and that a terminal is only told to install what it has downloaded. One that has a place in a rollout and hasn't failed, and comes back healthy on that update, is then being observed or has passed.
 
 ## Where the proofs stop
 These are only tested:
 - **That anything goes ahead.** A worker that told every terminal to wait would keep all of the rules. Tests show that a sound terminal gets its permissions and passes, that a broken one gets its fix, and that rollouts finish.
-- **Whether a shop is open or quiet at a given moment.** Rules 2 and 6 take that from src/hours.stet and the time zone, and assume that it only changes on a whole minute.
+- **Whether a shop is open or quiet at a given moment.** Rules 2, 6 and 9 take that from src/hours.stet and the time zone. Rules 2 and 6 also assume that it only changes on a whole minute.
 - **The journal.** Rule 7 is proved from all of one run's records to the next run's start, and it's proved that no answers are returned until a save has succeeded. That the save has all that changed, and reads back after a kill, a power cut or a failed write, is tested. So is that one damaged byte never loses a record unnoticed.
 - **That the results of a model that's left out affect no answer or report.** It's proved that they don't change.
-- **The other reasons to wait,** such as a terminal's own health, or its turn after a download that timed out.
+- **The other reasons to wait,** such as a terminal's own health, `not_selling`, or its turn after a download that timed out. So is the choice between `observing` and `awaiting_sales`.
 - **What's read and written.** That's the plan, the check-ins, the text and order of answers, and the reports.
 
 Nor is it proved that the worker never panics. Overflow, and lookups of a terminal or a model that has to be known, are checked at run time, and a failed check stops the worker.
 
-src/audit.tests plays 600 unreliable fleets, and judges each permission from the history alone. src/replanning.tests plays 300 more through restarts that edit the plan, and judges by what the terminals are really doing. test/large_fleet.py takes 100,000 terminals through a rollout with the built program. At that size the worker uses about 160 MB, and answers some 900,000 check-ins a second when they change nothing that's saved.
+src/audit.tests plays 600 unreliable fleets, and judges each permission from the history alone. src/replanning.tests plays 300 more through restarts that edit the plan, and judges by what the terminals are really doing. src/trading.tests compares 1,000 runs with both settings against a slow model. test/large_fleet.py takes 100,000 terminals through a rollout with the built program. At that size the worker uses about 160 MB, and answers some 900,000 check-ins a second when they change nothing that's saved. test/silent_weekend.py shows that answers are no slower while that many are silent in shut shops. With `open_hours_only`, the worker visits every observed terminal whenever a shop may open or shut, which takes about 0.1 s for 100,000.
