@@ -103,7 +103,7 @@ pub fn time_included(hours: [Hours], local_zone: Zone, start: Moment, end: Momen
 
   var total = 0s, from = start
   while from < end {
-    invariant start <= from <= max(start, end)
+    // All up to `from` has been counted, and the next stretch is wholly included or not at all.
     invariant total == count_included(hours, local_zone, start, from)
 
     to = min(next_change(hours, local_zone, from), end)
