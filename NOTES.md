@@ -1,7 +1,8 @@
 # Notes
 
 ## Open questions
-None.
+- **Should retiring a terminal free its place in a wave, or take back its failure?** The ticket says to forget it, but rules 4 and 7 forbid both, so they stay. A wave can then be left with too few terminals to grow, until the operator raises its `size`.
+- **Should a repaired terminal get two new tries?** The ticket says that it's updated like any other, but rule 7 allows two in all, so it only gets those that it has left.
 
 ## Rules that must always hold
 1. A terminal with unsent sales is never told to install.
@@ -14,6 +15,8 @@ None.
 8. No rejected line helps a terminal to cover or to pass.
 9. With `open_hours_only`, time when its shop is shut never helps a terminal to pass, and never fails one that's being observed as silent. Setting the machine's clock never makes more time count than has really passed.
 10. While a wave has `min_sales`, no terminal passes until it has made and sent that many sales within one unbroken observation on the new version.
+11. A retired terminal is never told to download or install.
+12. A retired terminal never counts as cover for another.
 
 ## Other rules
 - An install has to fit wholly in the quiet hours, which may overlap the opening hours. Downloads happen at any hour.
@@ -28,12 +31,12 @@ None.
 - A slot is for one version, and is freed once its terminal has downloaded or runs that version. If the terminal is told to download another meanwhile, the slot goes on to that one, and ends when it would have.
 - A terminal that doesn't finish its download in time loses its slot, and can't have another for the plan's `download_time`, or until a restart.
 - A terminal has until its permission ends to come back healthy. If it's then unhealthy, it has failed. If it's on its old version, it's told once more, and fails if that doesn't work either.
-- A terminal that has passed still fails if it's later unhealthy or leaves the new version, but not if it goes silent. A failure is final for that version, and a wave that has begun isn't taken back.
+- A terminal that has passed still fails if it's later unhealthy or leaves the new version, but not if it goes silent. A failure is final for that version, unless the terminal is retired and returns, and a wave that has begun isn't taken back.
 - A check-in that names another model starts the terminal's observation again, and is otherwise silence to its trial, since the id may have gone to new hardware.
 - A terminal that was already on the new version counts neither as passed nor as failed.
 - An unhealthy terminal isn't updated, unless it runs a version that the worker gave it, since it may need the fix.
 - A terminal needs no cover, in an open shop or a closed one, once its unhealthy check-ins span at least `silence_limit`. A healthy check-in, a rejected line that names it, a gap over `offline_after` or a restart begins that span again. Every other reason to wait still applies.
-- Terminals are known from their check-ins, and are never forgotten. One that has been retired shows as offline.
+- Terminals are known from their check-ins, and are only forgotten if the plan retires them. One that's gone but isn't listed shows as offline.
 - If a rejected line is a JSON object whose `terminal` is a known id, that terminal counts as offline until its next accepted check-in, and its observation starts again. A line that repeats `terminal` names each of them. A rejected line fails nobody, takes back no pass or permission, and is still silence.
 - An `at` may also have a space for its `T`, or an offset such as `+0100` or `+01`.
 - A line over 64 KiB is rejected, and names nobody. Fields that aren't known are ignored.
@@ -44,7 +47,7 @@ None.
 - A journal from the first release doesn't have its permissions' terms. They get the plan's lengths, and a slot is held until its time is up, unless its terminal is told to download again and finishes.
 - A journal from before `earlier_versions` was saved only knows the last version that each terminal was given.
 - Naming another version for a model ends its rollout and discards its results, so naming a halted version again after that starts it afresh.
-- The results of a model that's left out of the plan are kept, over any number of restarts. Meanwhile they don't change, or affect any answer or report. If it returns with the same version, it resumes as after any restart.
+- The results of a model that's left out of the plan are kept, over any number of restarts. Meanwhile only retiring a terminal changes them, and they affect no answer or report. If it returns with the same version, it resumes as after any restart.
 - A plan is refused if a full wave could end with too few passes to grow and too few failures to halt.
 - One worker at a time may use a state folder. It won't start if the journal there is damaged, or has fields from a later release. But if the damage runs to the very end of the file, it's taken for a write that a crash cut short, and that part is dropped.
 
@@ -61,3 +64,13 @@ None.
 - A pass then needs a check-in whose own `total_sales`, less its `unsent_sales`, is at least `min_sales` above the starting count. That's the first count in the current observation, or the latest that was lower than the one before. Sales count at any hour.
 - A terminal that had the time but not the sales at its latest check-in waits with `awaiting_sales`, and is still being observed. Reports show it as `observing` again once a rejected line names it, or a wave without `min_sales` begins.
 - Passes and failures stand when `min_sales` or `open_hours_only` is added, changed or removed.
+
+### Retired terminals
+- A terminal that's in `retired` when the worker starts is forgotten, until it has been taken off the list and has checked in. Meanwhile it's in no report's list, it's nobody's neighbor, and its silence fails nothing.
+- While it's listed, its check-ins are answered with `retired` before any other reason, and change nothing. A bad line is still rejected.
+- Its place in the wave, its tries, and its pass or failure stay with the rollout, and in the totals of a report's headline. So retiring lifts no halt.
+- A slot or a permission to install that it holds runs its course, and is timed afresh by a restart until it has. If it returns before then, that still holds.
+- One that returns has its old place, even in a full wave, but waits with `not_selling` like a new one. It can't fail, or keep a neighbor waiting, until it's told to install again or its observation begins.
+- If it returns healthy on the update that it was given, it's observed from the start, even if it had failed, and doesn't cover until it passes. If it had passed, it's up to date. It loses that pass, without failing, at any other check-in that names that model.
+- If it returns on another version, it's updated with the tries that it has left. With none, it waits with `failed`, which adds no failure.
+- An earlier failure still counts if it goes on to pass. No terminal counts as more than one pass and one failure.
