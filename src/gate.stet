@@ -485,6 +485,7 @@ pub fn Gate.answer(edit self, check_in: CheckIn) -> Answer {
   // Rule 9
   claim if (old self).keeps_to_hours() { @keeps_to_hours() }
 
+  if @plan.retired.has(check_in.terminal) { return :wait(:retired) }
   @hear(check_in)
 
   // The exception to rule 2 never applies to a terminal that has just said that it's healthy.

@@ -486,3 +486,58 @@ test "an update made at night passes after the next morning's trading" with scen
     expect ask(process, [sold(a, 5, unsent: 1), sold(a, 5)]) == "awaiting_sales up_to_date"
   })
 }
+
+fn plan_retiring(ids: Str) -> Text {
+  one_shop_plan().replace(`"models"`, "\"retired\": {ids}, \"models\"")
+}
+
+test "retired comes before every other reason, but not before a rejection" with scenarios {
+  with_tool(() => {
+    write_file("plan.json", plan_retiring(`["a", "never-seen", "a"]`))
+    input = input_for([
+      CheckIn { ..ready("a"), model: "V200" },
+      ready("a", "nowhere"),
+      CheckIn { ..ready("a"), version: "2.0" },
+      CheckIn { ..ready("a"), healthy: false },
+      idle("a"),
+    ])
+      + input_for([ready("a")]).replace("90", "101")
+      + input_for([
+        CheckIn { ..ready("A"), battery: 10 },
+        CheckIn { ..ready("a1"), unsent_sales: 2 },
+      ])
+      + input_at(ready("a"), `"2020-01-01T09:00:00Z"`)
+    result = run_command(command, input: input)
+    expect result.exit_code == 0 and result.stderr.contains("0 of 2 download slots in use")
+    for line in result.stdout.lines()[..5] {
+      expect line == `{"terminal":"a","action":"wait","reason":"retired"}`
+    }
+
+    expect result.stdout.lines()[5..] == [
+      `{"action":"reject","error":"\"battery\": must be 0 to 100"}`,
+      `{"terminal":"A","action":"wait","reason":"low_battery"}`,
+      `{"terminal":"a1","action":"wait","reason":"unsent_sales"}`,
+      `{"action":"reject","error":"at is more than 30s from the worker's clock"}`,
+    ]
+  })
+}
+
+test "a retired terminal that checks in is no cover" with scenarios {
+  with_tool(() => {
+    write_file("plan.json", plan_retiring(`["b"]`))
+    input =
+      input_for([CheckIn { ..ready("b"), version: "2.0" }, ready("a"), ready("b"), ready("a")])
+    result = run_command(command, input: input)
+    expect words(result.stdout.lines())
+      == "retired last_working_terminal retired last_working_terminal"
+    expect result.exit_code == 0 and result.stderr.contains("wave 1 of 1, 0 told to install")
+  })
+}
+
+test "it doesn't start with a bad list of retired terminals" with scenarios {
+  with_tool(() => {
+    write_file("plan.json", plan_retiring(each(`["a", ""]`, `"a"`)))
+    result = run_command(command, input: input_for([ready("a")]))
+    expect result.exit_code == 2 and result.stdout == "" and result.stderr.contains("retired")
+  })
+}

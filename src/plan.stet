@@ -39,6 +39,7 @@ pub data Plan {
   timing: Timing,
   shops: Map<Text, Shop>,
   updates: Map<Text, Update>,  // by model
+  retired: Set<Text>,          // the ids of the terminals to forget
 }
 
 pub data InvalidPlan { message: Text }
@@ -112,6 +113,7 @@ data PlanFile is Json {
   observation: Period,
   shops: Map<Text, ShopEntry>,
   models: Map<Text, Update>,
+  retired: List<Name> = [],
 }
 
 pub fn parse(bytes: [u8]) -> Plan {
@@ -142,6 +144,7 @@ pub fn parse(bytes: [u8]) -> Plan {
     timing,
     shops: load_shops(file.shops),
     updates: file.models,
+    retired: Set.of(file.retired),
   }
 }
 

@@ -61,6 +61,11 @@ test "open_hours_only has to be true or false" {
   expect problem(`"waves"`, "\"open_hours_only\": {value}, \"waves\"").contains("open_hours_only")
 }
 
+test "retired has to be a list of texts, none of them empty" {
+  value = each(`"a"`, "null", "7", `{}`, "[7]", "[null]", `[["a"]]`, `["a", ""]`)
+  expect problem(`"models"`, "\"retired\": {value}, \"models\"").contains("retired")
+}
+
 test "silence_limit may be just as long as the other limits" {
   expect problem(each(`"15m"`, `"5m"`), `"30m"`) == "accepted"
 }

@@ -1,6 +1,7 @@
 // Why a terminal is told to wait. Terminals get the name, and reports give the explanation too.
 
 pub table Reason        | explanation: Str {
+  retired               | "the plan lists it as retired"
   no_update             | "the plan has no update for its model"
   up_to_date            | "it's on the new version"
   installing            | "it was told to install, and isn't back yet"

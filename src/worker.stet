@@ -167,8 +167,9 @@ fn Keeper.handle(edit self, batch: [Request]) -> Text {
       :check_in(check_in) => match protocol.rejection_for_time(check_in, @gate.now.wall) {
         some(rejection) => lines.add(@reject(rejection))
         none => {
-          lines.add(protocol.answer_line(check_in.terminal, @gate.answer(check_in)))
-          touched.push(check_in.terminal)
+          answer = @gate.answer(check_in)
+          lines.add(protocol.answer_line(check_in.terminal, answer))
+          if answer is not :wait(:retired) { touched.push(check_in.terminal) }
         }
       }
       :invalid(rejection) => lines.add(@reject(rejection))
