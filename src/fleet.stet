@@ -41,6 +41,7 @@ pub data Terminal {
   earlier_versions: List<Text> = [],  // those that it was told to install before `given_version`
   total_sales: Size? = none,          // the last count that it gave since the worker started
   has_sold: Bool = false,             // whether that count has ever risen
+  is_forgotten: Bool = false,         // set when it's retired, until it's next heard from
 }
 
 pub fn Terminal.runs_given_version(self) -> Bool {
@@ -87,6 +88,7 @@ fn Terminal.hear(edit self, check_in: CheckIn, plan: Plan, now: Duration) {
   }
 
   unhealthy_since = @fresh_reading(plan, now)?.unhealthy_since else now
+  @is_forgotten = false
   @model = check_in.model
   @shop = check_in.shop
   @version = check_in.version
@@ -102,32 +104,34 @@ fn Terminal.hear(edit self, check_in: CheckIn, plan: Plan, now: Duration) {
 
 pub type Fleet {
   pub readonly terminals: Map<Text, Terminal> = Map(),
-  ids_by_shop: Map<Text, Set<Text>> = Map(),
+  ids_by_shop: Map<Text, Set<Text>> = Map(),  // leaves out those that are forgotten
 }
   claim every shop, ids in @ids_by_shop {
     every id in ids {
-      @terminals.get(id) is some(terminal) and terminal.shop == shop
+      @terminals.get(id) is some(terminal) and terminal.shop == shop and not terminal.is_forgotten
     }
   }
   claim every id, terminal in @terminals {
-    @ids_by_shop.get(terminal.shop) is some(ids) and ids.has(id)
+    terminal.is_forgotten or (@ids_by_shop.get(terminal.shop) is some(ids) and ids.has(id))
   }
 
 pub fn Fleet.new() -> Fleet { Fleet {} }
 
 // Adds a terminal, or replaces what was known about it.
 pub fn Fleet.put(edit self, id: Str, take terminal: Terminal) {
-  if @terminals.get(id) is some(known) and known.shop != terminal.shop {
+  if @terminals.get(id) is some(known) and (known.shop != terminal.shop or terminal.is_forgotten) {
     if edit @ids_by_shop.get(known.shop) is some(ids) { ids.swap_remove(id) }
   }
 
-  @ids_by_shop.get_or_insert(terminal.shop, Set()).add(id)
+  if not terminal.is_forgotten { @ids_by_shop.get_or_insert(terminal.shop, Set()).add(id) }
   @terminals[id] = terminal
 }
 
 pub fn Fleet.hear(edit self, check_in: CheckIn, plan: Plan, now: Duration) {
   // Nearly every check-in leaves the index of shops as it is.
-  if edit @terminals.get(check_in.terminal) is some(known) and known.shop == check_in.shop {
+  if edit @terminals.get(check_in.terminal) is some(known)
+      and known.shop == check_in.shop
+      and not known.is_forgotten {
     known.hear(check_in, plan, now)
     return
   }

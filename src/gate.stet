@@ -93,7 +93,12 @@ pub type Gate {
     }
   }
 
-pub fn Gate.new(plan: Plan, wall: Moment, saved: Records = Records {}) -> Gate {
+pub fn Gate.new(plan: Plan, wall: Moment, take saved: Records = Records {}) -> Gate {
+  saved.retire(plan.retired)
+  Gate.resume(plan, wall, saved)
+}
+
+fn Gate.resume(plan: Plan, wall: Moment, saved: Records) -> Gate {
   claim identical(result.plan, plan) and result.now == Now { uptime: 0s, wall }
   claim result.keeps_to_hours()
   claim every id: Text {
@@ -168,6 +173,7 @@ fn resume_terminal(record: TerminalRecord, timing: Timing) -> Terminal {
     version: record.version,
     given_version: record.given_version,
     earlier_versions: record.earlier_versions,
+    is_forgotten: record.is_forgotten,
     install: if record.is_installing { Install { since: 0s, length } } else { none },
   }
 }
@@ -269,6 +275,7 @@ fn Gate.terminal_record(self, id: Str) -> TerminalRecord {
     version: terminal.version,
     given_version: terminal.given_version,
     earlier_versions: terminal.earlier_versions,
+    is_forgotten: terminal.is_forgotten,
     is_installing: terminal.install is not none,
     install_time: terminal.install?.length,
     has_slot: slot is not none,

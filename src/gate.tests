@@ -764,3 +764,54 @@ test "setting the clock changes whether a shop is open, and adds no time" {
 
   expect gate.rollouts["P400"].trials["a"].run?.length == if is_open { 2h } else { 0s }
 }
+
+fn Gate.retiring(self, ids: [Text]) -> Gate { @restarted(Plan { ..@plan, retired: Set.of(ids) }) }
+
+test "a terminal that was taken away partway through an update keeps nobody waiting" {
+  var gate = new_gate()
+  expect gate.ask(0s, [ready("gone", "bakery"), ready("new", "bakery")])
+    == "install neighbor_not_back"
+
+  gate = gate.retiring(["gone"])
+  if each(false, true) { gate = gate.retiring([]) }
+  expect not report.progress(gate).contains("gone")
+  expect gate.ask(0s, [ready("new", "bakery")]) == "install"
+}
+
+test "a terminal that returns is a neighbor again, in whichever shop it names" {
+  var gate = new_gate()
+  expect gate.ask(0s, [idle("spare", each("airport", "bakery"))]) == "download"
+
+  gate = gate.retiring(["spare"]).retiring([])
+  expect gate.ask(0s, [ready("a"), idle("spare"), ready("a")])
+    == "last_working_terminal download install"
+}
+
+test "a retired terminal's slot is held until its time is up, whatever it says" {
+  var gate = new_gate()
+  expect gate.ask(0s, [idle("x"), idle("y")]) == "download download"
+
+  gate = gate.retiring(["x", "y"])
+  expect gate.ask(29m, [ready("x"), idle("y"), idle("z")]) == "retired retired no_download_slot"
+  expect gate.ask(30m, [idle("z")]) == "download"
+}
+
+test "a terminal that's retired and returns within its permission to install is still out" {
+  var gate = new_gate()
+  expect gate.ask(0s, [ready("a"), ready("b")]) == "last_working_terminal install"
+
+  gate = gate.retiring(["b"]).retiring([])
+  expect gate.ask(0s, [ready("b"), ready("a")]) == "installing last_working_terminal"
+}
+
+test "the versions that a retired terminal was given are forgotten" {
+  var gate = new_gate()
+  expect gate.ask(0s, [ready("a", "bakery"), updated("a", "bakery")]) == "install observing"
+
+  gate = gate.restarted(plan_with(`"2.0"`, `"2.1"`))
+  broken = CheckIn { ..updated("a", "bakery"), healthy: false }
+  expect gate.ask(0s, [broken]) == "download"
+
+  gate = gate.retiring(["a"]).retiring([])
+  expect gate.ask(0s, [broken]) == "unhealthy"
+}

@@ -541,3 +541,37 @@ test "it doesn't start with a bad list of retired terminals" with scenarios {
     expect result.exit_code == 2 and result.stdout == "" and result.stderr.contains("retired")
   })
 }
+
+test "a retired terminal is in no report, and then unknown until it checks in" with scenarios {
+  with_tool(() => {
+    [a, b, c] = ["a", "b", "c"].map(id => CheckIn { ..ready(id), battery: 10 }) else panic("three")
+    runs = [
+      (
+        one_shop_plan(),
+        input_for([a, b, c]),
+        "low_battery low_battery low_battery",
+        "3 low_battery",
+      ),
+      (
+        plan_retiring(`["b"]`),
+        input_for([b, a]),
+        "retired low_battery",
+        "1 offline: it hasn't checked in lately (c)",
+      ),
+      (
+        plan_retiring("[]"),
+        input_for([c]),
+        "low_battery",
+        "1 offline: it hasn't checked in lately (a)",
+      ),
+      (one_shop_plan(), input_for([ready("b")]), "last_working_terminal", "2 offline"),
+    ]
+
+    for (rules, input, replies, reported) in runs {
+      write_file("plan.json", rules)
+      result = run_command(command, input: input)
+      expect words(result.stdout.lines()) == replies
+      expect result.exit_code == 0 and result.stderr.contains(reported)
+    }
+  })
+}

@@ -22,6 +22,8 @@ pub data TerminalRecord {
   download_version: Text? = none,
 
   earlier_versions: List<Text> = [],
+  // It was retired, and hasn't been heard from since it came off the list.
+  is_forgotten: Bool = false,
 }
 
 pub data RolloutRecord { version: Text, credit: Size }
@@ -32,3 +34,16 @@ pub data Records {
 }
 
 pub Records is Json { is_saved = true }
+
+// Forgets these terminals. The permissions that they hold are kept, since they may be using them.
+pub fn Records.retire(edit self, ids: Set<Text>) {
+  for id in ids {
+    if edit @terminals.get(id) is some(record) { record.retire() }
+  }
+}
+
+fn TerminalRecord.retire(edit self) {
+  @is_forgotten = true
+  @earlier_versions = []
+  if not @is_installing { @given_version = none }
+}

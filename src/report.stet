@@ -13,6 +13,7 @@ pub fn progress(gate: Gate) -> Text {
   var groups_by_model = Map<Text, Map<Text, Group>>()
   for model, _ in gate.rollouts { groups_by_model[model] = Map() }
   for id, terminal in gate.fleet.terminals {
+    if terminal.is_forgotten { continue }
     state = state_of(gate, id, terminal.model)
     edit group = groups_by_model.get_or_insert(terminal.model, Map()).get_or_insert(state, Group {})
     group.count += 1

@@ -76,6 +76,7 @@ spec fn Gate.is_recorded_as(self, id: Str, record: TerminalRecord) -> Bool {
     and record.version == terminal.version
     and record.given_version == terminal.given_version
     and record.earlier_versions == terminal.earlier_versions
+    and record.is_forgotten == terminal.is_forgotten
     and record.is_installing == (terminal.install is not none)
     and record.install_time == terminal.install?.length
     and record.has_slot == @slots.holders.has(id)
