@@ -196,13 +196,13 @@ fn resume_rollout(model: Str, update: Update, timing: Timing, saved: Records) ->
   for id, record in trial_records {
     invariant every other: Text {
       if not _rest.has(other) and saved_trial(saved, model, other) is some(was) {
-        trials.get(other) == Trial.restore(was.stage, was.tries)
+        trials.get(other) == Trial.restore(was.stage, was.tries, was.earlier_failure)
       } else {
         not trials.has(other)
       }
     }
 
-    trials[id] = Trial.restore(record.stage, record.tries)
+    trials[id] = Trial.restore(record.stage, record.tries, record.earlier_failure)
   }
 
   Rollout.restore(update, timing, earlier.credit, trials)
@@ -248,14 +248,22 @@ fn Gate.terminal_record(self, id: Str) -> TerminalRecord {
   for model, rollout in @rollouts {
     invariant every other: Text {
       if not _rest.has(other) and @trial_of(other, id) is some(trial) {
-        trials.get(other) == TrialRecord { stage: trial.stage, tries: trial.tries }
+        trials.get(other) == TrialRecord {
+          stage: trial.stage,
+          tries: trial.tries,
+          earlier_failure: trial.earlier_failure,
+        }
       } else {
         not trials.has(other)
       }
     }
 
     if rollout.trials.get(id) is some(trial) {
-      trials[model] = TrialRecord { stage: trial.stage, tries: trial.tries }
+      trials[model] = TrialRecord {
+        stage: trial.stage,
+        tries: trial.tries,
+        earlier_failure: trial.earlier_failure,
+      }
     }
   }
 
@@ -782,7 +790,7 @@ pub fn Gate.decide(self, id: Str) -> Decision {
   // A place in the wave is only taken at the install. If a download took it, terminals that can
   // never install could fill the wave.
   if not rollout.has_room_for(id) { return :wait(:wave_full) }
-  if rollout.wave().min_sales > 0 and not terminal.has_sold and not rollout.trials.has(id) {
+  if rollout.wave().min_sales > 0 and not terminal.has_sold and not rollout.is_trying(id) {
     return :wait(:not_selling)
   }
 
@@ -811,6 +819,8 @@ fn progress(id: Str, terminal: Terminal, rollout: Rollout) -> Reason? {
     if needs_sales { :awaiting_sales } else { :observing }
   } else if terminal.version == rollout.update.version {
     :up_to_date
+  } else if stage is some(:withdrawn(_)) and not rollout.trials[id].has_try_left() {
+    :failed
   } else {
     none
   }
@@ -843,8 +853,8 @@ fn Gate.can_cover(self, id: Str, terminal: Terminal) -> Bool {
     )
 }
 
-// Whether the terminal is installing, or was given one of the plan's updates and hasn't passed.
+// Whether the terminal is installing, or is trying one of the plan's updates and hasn't passed.
 fn Gate.is_unproven(self, id: Str, terminal: Terminal) -> Bool {
   if terminal.is_installing(@now.uptime) { return true }
-  @rollouts.any((_, rollout) => rollout.is_unpassed(id))
+  @rollouts.any((_, rollout) => rollout.is_unpassed(id) and rollout.is_trying(id))
 }

@@ -815,3 +815,118 @@ test "the versions that a retired terminal was given are forgotten" {
   gate = gate.retiring(["a"]).retiring([])
   expect gate.ask(0s, [broken]) == "unhealthy"
 }
+
+// How many were told to install, have passed and have failed.
+fn Gate.totals(self) -> (Int, Int, Int) {
+  rollout = @rollouts["P400"]
+  (rollout.trials.size, rollout.passed, rollout.failed)
+}
+
+type Progress = installing | observing | passed | failed
+
+// "a" has got this far on its first try, at the airport, with `quick_plan`.
+fn gate_where_a_is(stage: Progress) -> Gate {
+  var gate = Gate.new(quick_plan(), midnight())
+  expect gate.ask(0s, [idle("spare"), ready("a")]) == "download install"
+  match stage {
+    :installing => {}
+    :observing => expect gate.ask(0s, [updated("a")]) == "observing"
+    :passed => gate.stays_healthy("a", 0s)
+    :failed => expect gate.ask(3s, [ready("a")]) == "failed"
+  }
+
+  gate
+}
+
+fn Gate.stays_healthy(edit self, id: Str, from: Duration) {
+  for step in 0..2 { expect @ask(from + 1s * step, [updated(id)]) == "observing" }
+  expect @ask(from + 2s, [updated(id)]) == "up_to_date"
+}
+
+test "a retired terminal's silence is no failure, and its place and result still count" {
+  var gate = gate_where_a_is(each(Progress.all))
+  before = gate.totals()
+  gate = gate.retiring(["a"])
+  expect gate.ask(9h, [CheckIn { ..updated("a"), healthy: false }]) == "retired"
+  expect gate.totals() == before
+
+  gate = gate.retiring([])
+  expect gate.ask(9h, []) == "" and gate.totals() == before
+}
+
+test "a terminal that's retired while its model is left out isn't expected when that returns" {
+  var gate = gate_where_a_is(:observing).restarted(plan_with(`"P400"`, `"V200"`)).retiring(["a"])
+  gate = gate.restarted()
+  expect gate.ask(9h, []) == "" and gate.totals() == (1, 0, 0)
+}
+
+test "retiring terminals neither lifts a halt nor makes room in a wave" {
+  var gate = new_gate()
+  expect gate.ask(0s, [idle("spare"), ready("a"), ready("b"), ready("c")])
+    == "download install install install"
+
+  (silence, expected) = each((0s, "wave_full"), (31m, "halted"))
+  _ = gate.ask(silence, [])
+  for ids in [["a", "b", "c"], ["x", "y", "z"]] {
+    gate = gate.retiring(ids.map(id => copy id))
+    expect gate.ask(0s, [idle("spare"), ready("d")]) == "{expected} {expected}"
+  }
+}
+
+test "a terminal that returns on its old version is updated, and counted once" {
+  stage = each(Progress.all)
+  failures = if stage is :failed { 1 } else { 0 }
+  var gate = gate_where_a_is(stage).retiring(["a"]).retiring([])
+
+  // Until it's told to install, it can't fail or hold anyone back.
+  expect gate.ask(1s, [CheckIn { ..ready("a"), healthy: false }]) == "unhealthy"
+  expect gate.ask(1h, [ready("a"), idle("spare"), ready("a")])
+    == "last_working_terminal download install"
+  expect gate.totals() == (1, 0, failures)
+
+  if each(true, false) {
+    gate.stays_healthy("a", 1h)
+    expect gate.totals() == (1, 1, failures)
+  } else {
+    expect gate.ask(each(1h + 1s, 2h), [ready("a")]) == "failed"
+    expect gate.totals() == (1, 0, 1)
+  }
+
+  before = gate.totals()
+  expect gate.restarted(gate.plan).totals() == before
+
+  // Those were its two tries.
+  gate = gate.retiring(["a"]).retiring([])
+  expect gate.ask(1h, [idle("spare"), ready("a"), idle("a")]) == "download failed failed"
+  expect gate.totals() == (1, 0, before.2)
+}
+
+test "a terminal that returns on the update only covers once it has passed" {
+  stage = each(Progress.all)
+  var gate = gate_where_a_is(stage).retiring(["a"]).retiring([])
+  if stage is :passed {
+    expect gate.ask(1h, [updated("a")]) == "up_to_date"
+  } else {
+    expect gate.ask(1h, [updated("a"), ready("b")]) == "observing last_working_terminal"
+    gate.stays_healthy("a", 1h)
+  }
+
+  expect gate.totals() == (1, 1, if stage is :failed { 1 } else { 0 })
+  expect gate.ask(1h + 2s, [updated("a"), ready("b")]) == "up_to_date install"
+}
+
+test "a terminal that has returned, and isn't being tried, keeps nobody waiting" {
+  var gate = gate_where_a_is(each(Progress.all)).retiring(["a"]).retiring([])
+  expect gate.ask(1m, [CheckIn { ..ready("a", "bakery"), battery: 5 }, ready("b", "bakery")])
+    == "low_battery install"
+}
+
+test "a terminal that returns has its place in a full wave, but has to be seen to sell" {
+  gate = gate_where_a_is(:observing).retiring(["a"])
+  var rules = quick_plan()
+  rules.updates["P400"].waves[0].size = 1
+  rules.updates["P400"].waves[0].min_sales = 3
+  var resumed = gate.restarted(rules)
+  expect resumed.ask(1m, [ready("spare"), sold(ready("a"), 1), sold(ready("a"), 2)])
+    == "wave_full not_selling install"
+}

@@ -3,9 +3,9 @@
 // healthy nor as silent, and every wait starts again.
 import json { Json }
 import time
-import ./trial { Stage }
+import ./trial { Failure, Stage }
 
-pub data TrialRecord { stage: Stage, tries: Size }
+pub data TrialRecord { stage: Stage, tries: Size, earlier_failure: Failure? = none }
 
 pub data TerminalRecord {
   model: Text,
@@ -36,6 +36,7 @@ pub data Records {
 pub Records is Json { is_saved = true }
 
 // Forgets these terminals. The permissions that they hold are kept, since they may be using them.
+// So are their tries and results, or retiring one could lift a halt or make room in a wave.
 pub fn Records.retire(edit self, ids: Set<Text>) {
   for id in ids {
     if edit @terminals.get(id) is some(record) { record.retire() }
@@ -46,4 +47,8 @@ fn TerminalRecord.retire(edit self) {
   @is_forgotten = true
   @earlier_versions = []
   if not @is_installing { @given_version = none }
+  for _, edit trial in @trials {
+    if trial.stage is :failed(failure) { trial.earlier_failure = failure }
+    trial.stage = :withdrawn(trial.stage is :passed | :withdrawn(true))
+  }
 }

@@ -94,7 +94,7 @@ spec fn Gate.kept_rollout(self, model: Str) -> RolloutRecord? {
 spec fn Gate.kept_trial(self, model: Str, id: Str) -> TrialRecord? {
   if @left_out.get(model) is some(results) { return results.trials.get(id) }
   trial = @trial_of(model, id) else return none
-  TrialRecord { stage: trial.stage, tries: trial.tries }
+  TrialRecord { stage: trial.stage, tries: trial.tries, earlier_failure: trial.earlier_failure }
 }
 
 spec fn saved_trial(saved: Records, model: Str, id: Str) -> TrialRecord? {

@@ -19,8 +19,9 @@ pub type Rollout {
   oldest_heard: Duration = 0s,
 }
   // No terminal is counted twice, and no failure is missed.
-  claim @passed == @trials.count((_, trial) => trial.stage is :passed)
-  claim @failed == @trials.count((_, trial) => trial.stage is :failed(_))
+  claim @passed == @trials.count((_, trial) => trial.stage is :passed | :withdrawn(true))
+  claim @failed
+    == @trials.count((_, trial) => trial.stage is :failed(_) or trial.earlier_failure is not none)
   claim every _, trial in @trials {
     if trial.is_open() and trial.silence is :running(since) { @oldest_heard <= since }
   }
@@ -63,7 +64,7 @@ pub fn Rollout.restore(
   proved require every _, trial in trials { trial.silence == :running(0s) }
 
   passed = trials.count((_, trial) => trial.has_passed())
-  failed = trials.count((_, trial) => trial.has_failed())
+  failed = trials.count((_, trial) => trial.has_ever_failed())
   Rollout { update, timing, trials, passed, failed, credit }
 }
 
@@ -92,28 +93,34 @@ pub fn Rollout.is_unpassed(self, id: Str) -> Bool {
   @trials.get(id) is some(trial) and not trial.has_passed()
 }
 
+// Whether the terminal was told to install, and its trial hasn't been withdrawn.
+pub fn Rollout.is_trying(self, id: Str) -> Bool {
+  @trials.get(id) is some(trial) and not trial.is_withdrawn()
+}
+
 pub fn Rollout.start_trial(edit self, id: Str, now: Duration) {
   proved require not @is_halted() and @has_room_for(id)
   require not @is_halted() and @has_room_for(id)
 
   if edit @trials.get(id) is some(trial) {
-    trial.try_again()
+    trial.try_again(now)
   } else {
     @trials[id] = Trial.new(now)
-    @oldest_heard = min(@oldest_heard, now)
   }
+
+  @oldest_heard = min(@oldest_heard, now)
 }
 
 pub fn Rollout.observe(edit self, id: Str, sighting: Sighting, sales: Sales, now: Duration) {
   min_sales = @wave().min_sales
   edit trial = @trials.get(id) else return
-  (had_passed, had_failed) = (trial.has_passed(), trial.has_failed())
+  (had_passed, had_failed) = (trial.has_passed(), trial.has_ever_failed())
   trial.observe(sighting, sales, min_sales, @timing, now)
   @oldest_heard = min(@oldest_heard, now)
 
   if trial.has_passed() and not had_passed { @passed += 1 }
   if had_passed and not trial.has_passed() { @passed -= 1 }
-  if trial.has_failed() and not had_failed { @failed += 1 }
+  if trial.has_ever_failed() and not had_failed { @failed += 1 }
   if not @is_halted() { @credit = max(@credit, @passed) }
 }
 
@@ -217,8 +224,8 @@ pub fn Rollout.expire(edit self, fleet: Fleet, now: Duration) -> List<Text> {
     }
 
     if trial.is_overdue(@timing, now) and not fleet.is_installing(id, now) {
+      if not trial.has_ever_failed() { @failed += 1 }
       trial.fail_for_silence()
-      @failed += 1
       silent.push(id)
     } else if trial.is_open() and trial.silence is :running(since) {
       oldest_heard = min(oldest_heard, since)

@@ -13,7 +13,12 @@ pub table Failure | explanation: Str {
   reverted        | "it left the new version"
 }
 
-pub type Stage = installing | observing | passed | failed(Failure)
+pub type Stage =
+  | installing
+  | observing
+  | passed
+  | failed(Failure)
+  | withdrawn(has_passed: Bool)  // Its terminal was retired, so nothing is expected of it.
 
 // What a check-in shows about the update.
 pub type Sighting =
@@ -59,6 +64,7 @@ pub type Trial {
   pub readonly tries: Size,
   pub readonly silence: Stopwatch,  // the time that counts since its last check-in
   pub readonly run: Run? = none,
+  pub readonly earlier_failure: Failure? = none,  // from before it was withdrawn
 }
   claim if @stage is :installing { @run is none }
 
@@ -71,20 +77,26 @@ pub fn Trial.new(now: Duration) -> Trial {
   Trial { stage: :installing, tries: 1, silence: :running(now) }
 }
 
-pub fn Trial.restore(stage: Stage, tries: Size) -> Trial {
-  Trial { stage, tries, silence: :running(0s) }
+pub fn Trial.restore(stage: Stage, tries: Size, earlier_failure: Failure?) -> Trial {
+  Trial { stage, tries, silence: :running(0s), earlier_failure }
 }
 
-pub fn Trial.has_passed(self) -> Bool { @stage is :passed }
+pub fn Trial.has_passed(self) -> Bool { @stage is :passed | :withdrawn(true) }
 pub fn Trial.has_failed(self) -> Bool { @stage is :failed(_) }
 pub fn Trial.is_open(self) -> Bool { @stage is :installing | :observing }
+pub fn Trial.is_withdrawn(self) -> Bool { @stage is :withdrawn(_) }
+pub fn Trial.has_ever_failed(self) -> Bool { @has_failed() or @earlier_failure is not none }
+pub fn Trial.has_try_left(self) -> Bool { @tries < max_tries }
 
 // Whether it had the time to pass at its latest check-in, but not the sales.
 pub fn Trial.awaits_sales(self, timing: Timing) -> Bool {
   @stage is :observing and @run is some(run) and run.length >= timing.observation
 }
 
-pub fn Trial.try_again(edit self) { @tries += 1 }
+pub fn Trial.try_again(edit self, now: Duration) {
+  @tries += 1
+  if @stage == :withdrawn(false) { (@stage, @silence) = (:installing, :running(now)) }
+}
 
 pub fn Trial.end_run(edit self) { @run = none }
 
@@ -189,6 +201,13 @@ pub fn Trial.observe(
   if gap > timing.offline_after { @run = none }
   @silence = :running(now)
 
+  // A terminal that returns may have been through anything, so that says nothing of the update. But
+  // if it's healthy on an update that it hasn't passed, it has to be observed before it can cover.
+  if @stage is :withdrawn(has_passed) and (has_passed or sighting is not :healthy) {
+    @stage = :withdrawn(sighting is :healthy)
+    return
+  }
+
   match sighting {
     :healthy => {
       var run = if @run is some(was) { Run { ..was, length: was.length + gap } } else { Run {} }
@@ -200,7 +219,7 @@ pub fn Trial.observe(
     :unhealthy => @stage = :failed(:unhealthy)
     :still_installing | :old_version => if @stage is not :installing {
       @stage = :failed(:reverted)
-    } else if sighting is :old_version and @tries >= max_tries {
+    } else if sighting is :old_version and not @has_try_left() {
       @stage = :failed(:not_installed)
     }
   }

@@ -45,7 +45,7 @@ test "one bad check-in fails it for good, even after it has passed" {
 test "it gets two tries to install" {
   var trial = Trial.new(0s)
   trial.see(:old_version, 15m)
-  trial.try_again()
+  trial.try_again(15m)
   trial.see(:still_installing, 20m)
   expect trial.stage == :installing
 
