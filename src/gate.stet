@@ -30,6 +30,10 @@ pub type Gate {
 
   // No shop opens or shuts from now until this, so there's seldom a need to visit every trial.
   next_hours_change: Moment,
+
+  // When each forgotten terminal's permission to install ends, with the soonest last. It may never
+  // check in to say that it's done, so that has to be saved when the time comes.
+  forgotten_installs: List<(Duration, Text)>,
 }
   // The slots and the rollouts go by the plan's own numbers.
   claim @slots.limit == @plan.download_slots and @slots.download_time == @plan.timing.download_time
@@ -154,6 +158,7 @@ fn Gate.resume(plan: Plan, wall: Moment, saved: Records) -> Gate {
     }
   }
 
+  forgotten_installs = installs_of_forgotten(fleet)
   Gate {
     plan,
     now: Now { uptime: 0s, wall },
@@ -162,7 +167,19 @@ fn Gate.resume(plan: Plan, wall: Moment, saved: Records) -> Gate {
     rollouts,
     left_out,
     next_hours_change: wall,
+    forgotten_installs,
   }
+}
+
+fn installs_of_forgotten(fleet: Fleet) -> List<(Duration, Text)> {
+  var installs = List<(Duration, Text)>()
+  for id, terminal in fleet.terminals {
+    if terminal.is_forgotten and terminal.install is some(install) {
+      installs.push((install.since + install.length, id))
+    }
+  }
+
+  installs.sorted().reversed()
 }
 
 fn resume_terminal(record: TerminalRecord, timing: Timing) -> Terminal {
@@ -276,6 +293,8 @@ fn Gate.terminal_record(self, id: Str) -> TerminalRecord {
   }
 
   terminal = @fleet.terminals[id]
+  is_over = terminal.is_forgotten and not terminal.is_installing(@now.uptime)
+  install = if is_over { none } else { terminal.install }
   slot = @slots.holders.get(id)
   TerminalRecord {
     model: terminal.model,
@@ -284,8 +303,8 @@ fn Gate.terminal_record(self, id: Str) -> TerminalRecord {
     given_version: terminal.given_version,
     earlier_versions: terminal.earlier_versions,
     is_forgotten: terminal.is_forgotten,
-    is_installing: terminal.install is not none,
-    install_time: terminal.install?.length,
+    is_installing: install is not none,
+    install_time: install?.length,
     has_slot: slot is not none,
     download_version: slot?.version,
     download_time: slot?.length,
@@ -293,7 +312,7 @@ fn Gate.terminal_record(self, id: Str) -> TerminalRecord {
   }
 }
 
-// Moves to a later time, and returns the terminals that have lost a slot or failed by then.
+// Moves to a later time, and returns the terminals that have lost a permission or failed by then.
 pub fn Gate.advance(edit self, now: Now) -> List<Text> {
   claim @now == now
   claim every id, _ in @slots.holders { (old @slots).holders.has(id) }
@@ -339,6 +358,11 @@ pub fn Gate.advance(edit self, now: Now) -> List<Text> {
   @set_time(now)
   var changed = @slots.expire(now.uptime)
   for _, edit rollout in @rollouts { changed.append(rollout.expire(@fleet, now.uptime)) }
+  while @forgotten_installs.last() is some((end, id)) and end <= now.uptime {
+    changed.push(id)
+    _ = @forgotten_installs.pop()
+  }
+
   changed
 }
 

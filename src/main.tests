@@ -575,3 +575,20 @@ test "a retired terminal is in no report, and then unknown until it checks in" w
     }
   })
 }
+
+test "a retired terminal's permission is held over restarts only until it has run out"
+    with scenarios {
+  with_tool(() => {
+    write_file("state/journal", "{journal_with_a_installing}\n")
+    write_file("plan.json", plan_retiring(`["a"]`))
+    (minutes, expected) = each((14, "installing"), (16, "install"), (40, "install"))
+    _ = start_command(command)
+    for _ in 0..minutes { wait(1m) }
+    scenarios.power_loss()
+
+    write_file("plan.json", one_shop_plan())
+    result = run_command(command, input: input_for([ready("b"), ready("a")]))
+    expect words(result.stdout.lines()) == "last_working_terminal {expected}"
+    expect result.exit_code == 0 and result.stderr.contains("1 told to install, 0 passed, 0 failed")
+  })
+}

@@ -44,6 +44,35 @@ test "after every batch, the journal has all that the gate knows" {
   expect seen == Set.of(["credit", "a change by time alone"])
 }
 
+test "the journal keeps up with the gate while terminals are retired and return" {
+  var seen = Set<Text>()
+  for seed in 0..20 {
+    io.remove("journal")
+    var rng = random.new(u64(seed))
+    for _ in 0..8 {
+      var rules = plan_with(`"observation": "2h"`, `"observation": "1m"`)
+      rules.timing.install_time = 1m * (1 + rng.below(6))
+      rules.retired = Set.of(List.filled_by(rng.below(4), _ => "{rng.below(6)}"))
+      var keeper = Keeper.resume(rules, ".", 1m)
+      for _ in 0..rng.below(8) {
+        _ = tasks.sleep(if rng.below(15) == 0 { 31m } else { 1m })
+        before = journal.load(".")
+        _ = keeper.handle(List.filled_by(rng.below(6), _ => random_request(keeper.gate, edit rng)))
+
+        after = journal.load(".")
+        expect after == keeper.gate.all_records()
+        for id, was in before.terminals {
+          if not rules.retired.has(id) { continue }
+          if was.has_slot and not after.terminals[id].has_slot { seen.add("slot") }
+          if was.is_installing and not after.terminals[id].is_installing { seen.add("install") }
+        }
+      }
+    }
+  }
+
+  expect seen == Set.of(["slot", "install"])
+}
+
 test "of the reports that haven't been printed, the latest is kept" {
   var keeper = Keeper.resume(samples.example_plan(), ".", 1m)
   with Reports = queue.Queue<Text>.new(1) {
