@@ -1,6 +1,6 @@
 // Plays a fleet of two models against the gate, while the operator keeps restarting it with other
-// versions and limits. Each permission is judged by what the terminals are really doing, which they
-// know from the answers alone.
+// versions, limits and retired terminals. Each permission is judged by what the terminals are
+// really doing, which they know from the answers alone.
 import json
 import random
 import ./fleet { CheckIn }
@@ -42,8 +42,9 @@ data Device {
   check_in: CheckIn,
   download: Permission? = none,  // what it's busy with
   install: Permission? = none,
-  named: Text? = none,  // the last version that a plan named for its model
-  tries: Int = 0,       // how often it has been told to install in that rollout
+  named: Text? = none,         // the last version that a plan named for its model
+  tries: Int = 0,              // how often it has been told to install in that rollout
+  is_forgotten: Bool = false,  // from when it's retired, until it checks in off the list
 }
 
 fn new_device(id: Str, model: Str, shop: Str) -> Device {
@@ -63,9 +64,21 @@ fn Device.work(edit self, wall: Moment, edit rng: random.Rng) {
   }
 }
 
-fn restart(gate: Gate, edit devices: List<Device>, wall: Moment, edit rng: random.Rng) -> Gate {
-  rules = if rng.below(2) == 0 { random_plan(edit rng) } else { copy gate.plan }
+fn restart(
+  gate: Gate,
+  edit devices: List<Device>,
+  wall: Moment,
+  retires: Bool,
+  edit rng: random.Rng,
+) -> Gate {
+  var rules = if rng.below(2) == 0 { random_plan(edit rng) } else { copy gate.plan }
+  if retires {
+    rules.retired =
+      Set.of(List.filled_by(rng.below(4), _ => pick(["a", "b", "c", "d", "e"], edit rng)))
+  }
+
   for edit device in devices {
+    if rules.retired.has(device.check_in.terminal) { device.is_forgotten = true }
     model = device.check_in.model
     if gate.plan.updates.get(model) is some(update) { device.named = update.version }
     if rules.updates.get(model) is some(update) and device.named != update.version {
@@ -84,7 +97,11 @@ fn is_open(shop: Str, from: Moment, to: Moment) -> Bool {
 // Sends one device's check-in, has it start on what it's allowed to do, and looks for any harm.
 fn exchange(edit gate: Gate, edit devices: List<Device>, index: Int) {
   check_in = copy devices[index].check_in
-  match gate.answer(check_in) {
+  answer = gate.answer(check_in)
+  expect (answer is :wait(:retired)) == gate.plan.retired.has(check_in.terminal)
+  if answer is not :wait(:retired) { devices[index].is_forgotten = false }
+
+  match answer {
     :download(permission) => {
       devices[index].download = permission
       expect permission.version == gate.plan.updates[check_in.model].version
@@ -96,16 +113,20 @@ fn exchange(edit gate: Gate, edit devices: List<Device>, index: Int) {
       devices[index].tries += 1
       expect devices[index].tries <= 2
 
-      in_shop = devices.filter(device => device.check_in.shop == check_in.shop)
+      in_shop =
+        devices.filter(device => device.check_in.shop == check_in.shop and not device.is_forgotten)
       if in_shop.size > 1 or is_open(check_in.shop, gate.now.wall, permission.until) {
         expect in_shop.any(device => device.install is none)
       }
     }
+    :wait(:neighbor_not_back) => expect devices.count(
+      device => device.check_in.shop == check_in.shop and not device.is_forgotten
+    ) > 1
     :wait(_) => {}
   }
 }
 
-fn play(seed: u64) -> List<Device> {
+fn play(seed: u64, retires: Bool) -> List<Device> {
   var rng = random.new(seed), started = 0
   var gate = Gate.new(random_plan(edit rng), after(0s).wall)
   var devices: List<Device> = [
@@ -119,7 +140,7 @@ fn play(seed: u64) -> List<Device> {
   for minute in 0..120 {
     wall = after(1m * minute).wall
     if rng.below(8) == 0 {
-      (gate, started) = (restart(gate, edit devices, wall, edit rng), minute)
+      (gate, started) = (restart(gate, edit devices, wall, retires, edit rng), minute)
     }
 
     _ = gate.advance(Now { uptime: 1m * (minute - started), wall })
@@ -138,8 +159,9 @@ test "no edit to the plan overfills the slots, empties a shop or gives a third t
 
   // Every terminal has to get every version in some run, or the runs would show little.
   var endings = Set<(Text, Text)>()
+  retires = each(false, true)
   for seed in 0..300 {
-    for device in play(u64(seed)) {
+    for device in play(u64(seed), retires) {
       endings.add((device.check_in.terminal, device.check_in.version))
     }
   }
