@@ -5,7 +5,7 @@ import ./fleet { CheckIn, Fleet, Install, Terminal }
 import ./hours
 import ./plan { Plan, Shop, Timing, Update }
 import ./reason { Reason }
-import ./records { Records, RolloutRecord, TerminalRecord, TrialRecord }
+import ./records { Records, RolloutRecord, TerminalRecord, TrialRecord, is_withdrawn_from }
 import ./rollout { Rollout }
 import ./slots { Slot, Slots }
 import ./timekeeping { Now, Stopwatch }
@@ -55,6 +55,16 @@ pub type Gate {
     hours.is_steady(shop.open, shop.zone, @now.wall, @next_hours_change)
   }
 
+  // A retired terminal stays forgotten for the whole run, and nothing is expected of it.
+  claim every id, terminal in @fleet.terminals {
+    if @plan.retired.has(id) { terminal.is_forgotten }
+  }
+  claim every _, rollout in @rollouts {
+    every id, trial in rollout.trials {
+      if @plan.retired.has(id) { trial.stage is :withdrawn(_) }
+    }
+  }
+
   // A model's results are either in use or left alone.
   claim every model, _ in @left_out { not @plan.updates.has(model) }
   claim every method { identical(@left_out, old @left_out) }
@@ -98,11 +108,20 @@ pub type Gate {
   }
 
 pub fn Gate.new(plan: Plan, wall: Moment, take saved: Records = Records {}) -> Gate {
+  claim identical(result.plan, plan) and result.now == Now { uptime: 0s, wall }
+  claim result.keeps_to_hours()
+
   saved.retire(plan.retired)
   Gate.resume(plan, wall, saved)
 }
 
 fn Gate.resume(plan: Plan, wall: Moment, saved: Records) -> Gate {
+  proved require every id, record in saved.terminals {
+    if plan.retired.has(id) {
+      record.is_forgotten and every _, trial in record.trials { trial.stage is :withdrawn(_) }
+    }
+  }
+
   claim identical(result.plan, plan) and result.now == Now { uptime: 0s, wall }
   claim result.keeps_to_hours()
   claim every id: Text {
@@ -358,12 +377,18 @@ pub fn Gate.advance(edit self, now: Now) -> List<Text> {
   @set_time(now)
   var changed = @slots.expire(now.uptime)
   for _, edit rollout in @rollouts { changed.append(rollout.expire(@fleet, now.uptime)) }
-  while @forgotten_installs.last() is some((end, id)) and end <= now.uptime {
-    changed.push(id)
-    _ = @forgotten_installs.pop()
+  changed.append(pop_ended(edit @forgotten_installs, now.uptime))
+  changed
+}
+
+fn pop_ended(edit installs: List<(Duration, Text)>, now: Duration) -> List<Text> {
+  var ids = List<Text>()
+  while installs.last() is some((end, id)) and end <= now {
+    ids.push(id)
+    _ = installs.pop()
   }
 
-  changed
+  ids
 }
 
 // Pauses or resumes the silence of the terminals whose shops have shut or opened by this later
@@ -457,10 +482,17 @@ pub fn Gate.answer(edit self, check_in: CheckIn) -> Answer {
   claim if result is not :wait(_) { check_in.battery >= @plan.min_battery }
   claim if result is :install(permission) { check_in.downloaded == permission.version }
 
+  // Rule 11. Nothing is learned from a retired terminal, and any other is heard in full.
+  claim (result is :wait(:retired)) == @plan.retired.has(check_in.terminal)
+  claim if result is :wait(:retired) { identical(self, old self) }
+  claim if result is not :wait(:retired) {
+    @has_heard(old self, check_in) and @times_ill_health(old self, check_in)
+  }
+
   // Rule 1
   claim if result is :install(_) { check_in.unsent_sales == 0 }
 
-  // Rule 2. A shop that's open, or opens during the install, is left with another terminal,
+  // Rules 2 and 12. A shop that's open, or opens during the install, is left with another terminal,
   // unless this one has long been no use to it.
   claim if result is :install(_) and @plan.shops.get(check_in.shop) is some(shop) {
     if shop.is_open_at(@now.wall) or shop.opens_during(@now.wall, @plan.timing.install_time) {
@@ -482,16 +514,19 @@ pub fn Gate.answer(edit self, check_in: CheckIn) -> Answer {
       and not @has_long_been_unhealthy(check_in.terminal)
   }
 
-  claim @has_heard(old self, check_in)
-  claim @times_ill_health(old self, check_in)
+  claim if result is :wait(:neighbor_not_back) {
+    @has_neighbor_at_risk(check_in.terminal, check_in.shop)
+  }
+
   claim if result is :install(permission) { @has_sent_away(check_in.terminal, permission) }
   claim @keeps_away(old self, check_in, result)
 
   // Rules 3 and 10
   claim @leaves_other_trials(old self, check_in.model, check_in.terminal)
   claim @begins_trial_afresh(old self, check_in, result)
-  claim @observes_in_full(old self, check_in)
+  claim result is :wait(:retired) or @observes_in_full(old self, check_in)
   claim @keeps_only_good_runs(check_in)
+  claim result is :wait(:retired) or @takes_back_fairly(old self, check_in)
 
   // Rule 4
   claim if result is not :wait(_) {
@@ -504,7 +539,7 @@ pub fn Gate.answer(edit self, check_in: CheckIn) -> Answer {
 
   claim @counts_tries(old self, check_in, result)
   claim @counts_failure(old self, check_in)
-  claim @observes_good_check_in(old self, check_in)
+  claim result is :wait(:retired) or @observes_good_check_in(old self, check_in)
 
   // Rule 5
   claim if result is :download(permission) { @has_slot_for(check_in.terminal, permission) }
@@ -512,7 +547,7 @@ pub fn Gate.answer(edit self, check_in: CheckIn) -> Answer {
     @has_new_slot(check_in.terminal)
   }
 
-  claim @frees_only_finished(old self, check_in, result)
+  claim result is :wait(:retired) or @frees_only_finished(old self, check_in, result)
 
   // Rule 6
   claim if result is :install(_) {
@@ -537,6 +572,8 @@ pub fn Gate.answer(edit self, check_in: CheckIn) -> Answer {
 }
 
 fn Gate.hear(edit self, check_in: CheckIn) {
+  proved require not @plan.retired.has(check_in.terminal)
+
   // A terminal only counts as healthy by its own word, on the version that's being rolled out.
   claim before Rollout.observe(observed, terminal, seen, _, _) {
     terminal == check_in.terminal
@@ -554,6 +591,7 @@ fn Gate.hear(edit self, check_in: CheckIn) {
   claim @leaves_other_trials(old self, check_in.model, check_in.terminal)
   claim @observes_in_full(old self, check_in)
   claim @keeps_only_good_runs(check_in)
+  claim @takes_back_fairly(old self, check_in)
   claim @counts_failure(old self, check_in)
   claim @observes_good_check_in(old self, check_in)
   claim if (old self).keeps_to_hours() { @keeps_to_hours() }
@@ -573,7 +611,14 @@ fn Gate.hear(edit self, check_in: CheckIn) {
   id = check_in.terminal
   keeps_run = not @lacks_steady_hours(check_in)
   @fleet.hear(check_in, @plan, @now.uptime)
+  prove @fleet.terminals.get(id) is some(heard)
+    and heard.version == check_in.version
+    and (heard.install is not none)
+      == ((old @fleet).terminals.get(id) is some(was)
+        and may_be_installing(was, @now)
+        and not (check_in.healthy and was.given_version == check_in.version))
   @slots.release_if_done(check_in)
+  prove every holder, _ in @slots.holders { (old @slots).holders.has(holder) }
   prove every holder, slot in (old @slots).holders {
     @slots.holders.get(holder) == if ends_download(check_in, holder, slot) { none } else { slot }
   }
@@ -589,6 +634,10 @@ fn Gate.hear(edit self, check_in: CheckIn) {
     prove keeps_run
       == (not rollout.update.open_hours_only or (old self).stays_in_known_shop(check_in))
     sighting = sighting_of(@fleet.terminals[id], check_in, rollout.update)
+    prove (sighting is :still_installing) == (@fleet.terminals[id].install is not none)
+    prove (sighting is :healthy)
+      == (@fleet.terminals[id].install is none and is_good(check_in, @plan))
+    prove if sighting is :old_version { check_in.healthy }
     sales = Sales { total: check_in.total_sales, unsent: check_in.unsent_sales }
     rollout.observe(id, sighting, sales, @now.uptime)
   }
@@ -596,6 +645,7 @@ fn Gate.hear(edit self, check_in: CheckIn) {
   prove @leaves_other_trials(old self, check_in.model, id)
   prove @observes_in_full(old self, check_in)
   prove @keeps_only_good_runs(check_in)
+  prove @takes_back_fairly(old self, check_in)
   prove @counts_failure(old self, check_in)
   prove @observes_good_check_in(old self, check_in)
   prove @has_failed_or_may_retry(check_in)
@@ -713,6 +763,7 @@ fn Gate.allow_install(edit self, id: Str, model: Str) -> Permission {
   proved require @rollouts.get(model) is some(open)
     and not open.is_halted()
     and open.has_room_for(id)
+  proved require not @plan.retired.has(id)
   claim @rollouts.get(model) is some(rollout) and not rollout.is_halted()
   claim @is_within_a_wave(old self, model, id)
   claim @plan.updates.get(model) is some(update) and update.version == result.version
@@ -728,6 +779,7 @@ fn Gate.allow_install(edit self, id: Str, model: Str) -> Permission {
     and terminal.shop == was.shop
     and terminal.version == was.version
     and terminal.reading == was.reading
+    and terminal.is_forgotten == was.is_forgotten
   claim every other: Text {
     other == id or @fleet.terminals.get(other) == (old @fleet).terminals.get(other)
   }
@@ -748,9 +800,12 @@ fn Gate.allow_install(edit self, id: Str, model: Str) -> Permission {
   claim @trial_of(model, id) is some(trial)
     and if (old self).trial_of(model, id) is some(was) {
       trial.tries == was.tries + 1
-        and trial.stage == was.stage
-        and trial.silence == was.silence
         and trial.run == was.run
+        and if was.stage is :withdrawn(false) {
+          trial.stage is :installing and trial.silence == :running(@now.uptime)
+        } else {
+          trial.stage == was.stage and trial.silence == was.silence
+        }
     } else {
       trial.tries == 1 and trial.stage is :installing and trial.silence == :running(@now.uptime)
     }
@@ -777,6 +832,9 @@ pub fn Gate.decide(self, id: Str) -> Decision {
       and reading.battery >= @plan.min_battery
       and (result is :download or reading.downloaded == rollout.update.version)
       and rollout.trials.get(id)?.stage is not some(:observing | :failed(_))
+      and (if rollout.trials.get(id) is some(trial) and trial.stage is :withdrawn(_) {
+        trial.tries < 2
+      })
       and @is_within_a_wave(self, terminal.model, id)
   }
 
@@ -799,6 +857,12 @@ pub fn Gate.decide(self, id: Str) -> Decision {
       and not @has_cover(id, terminal.shop)
       and not @has_long_been_unhealthy(id)
   }
+
+  claim if result is :wait(:neighbor_not_back) {
+    @fleet.terminals.get(id) is some(terminal) and @has_neighbor_at_risk(id, terminal.shop)
+  }
+
+  claim result is not :wait(:retired)
 
   terminal = @fleet.terminals[id]
   rollout = @rollouts.get(terminal.model) else return :wait(:no_update)

@@ -4,7 +4,11 @@
 // Where there are two gates, `earlier` is the one before a check-in, and `self` the one after it.
 part of gate
 
-// Rule 2: a shop keeps a terminal to sell with.
+// Rules 2 and 12: a shop keeps a terminal to sell with, and a retired one doesn't count.
+
+spec fn Gate.is_known(self, id: Str, terminal: Terminal) -> Bool {
+  not @plan.retired.has(id) and not terminal.is_forgotten
+}
 
 spec fn can_sell(terminal: Terminal, plan: Plan, now: Now) -> Bool {
   terminal.install is none
@@ -16,6 +20,7 @@ spec fn can_sell(terminal: Terminal, plan: Plan, now: Now) -> Bool {
 spec fn Gate.has_cover(self, id: Str, shop: Str) -> Bool {
   any other, terminal in @fleet.terminals {
     other != id
+      and @is_known(other, terminal)
       and terminal.shop == shop
       and can_sell(terminal, @plan, @now)
       and terminal.reading is some(reading)
@@ -29,7 +34,7 @@ spec fn Gate.is_untried(self, id: Str, version: Str) -> Bool {
   any _, rollout in @rollouts {
     rollout.update.version == version
       and rollout.trials.get(id) is some(trial)
-      and trial.stage is not :passed
+      and trial.stage is not :passed | :withdrawn(true)
   }
 }
 
@@ -63,10 +68,11 @@ spec fn may_be_installing(terminal: Terminal, now: Now) -> Bool {
 }
 
 // Whether another terminal in the shop holds a permission to install, or was given one of the
-// plan's updates and hasn't passed.
+// plan's updates and hasn't passed, unless that trial is withdrawn.
 spec fn Gate.has_neighbor_at_risk(self, id: Str, shop: Str) -> Bool {
   any other, terminal in @fleet.terminals {
     other != id
+      and @is_known(other, terminal)
       and terminal.shop == shop
       and (may_be_installing(terminal, @now) or @has_yet_to_pass(other))
   }
@@ -74,13 +80,14 @@ spec fn Gate.has_neighbor_at_risk(self, id: Str, shop: Str) -> Bool {
 
 spec fn Gate.has_yet_to_pass(self, id: Str) -> Bool {
   any _, rollout in @rollouts {
-    rollout.trials.get(id) is some(trial) and trial.stage is not :passed
+    rollout.trials.get(id) is some(trial) and trial.stage is not :passed | :withdrawn(_)
   }
 }
 
 // What's known of the terminal is what it has just said, and no other terminal has changed.
 spec fn Gate.has_heard(self, earlier: Gate, check_in: CheckIn) -> Bool {
   @fleet.terminals.get(check_in.terminal) is some(terminal)
+    and not terminal.is_forgotten
     and terminal.model == check_in.model
     and terminal.shop == check_in.shop
     and terminal.version == check_in.version
@@ -199,6 +206,16 @@ spec fn Gate.keeps_only_good_runs(self, check_in: CheckIn) -> Bool {
   }
 }
 
+// No check-in withdraws a trial, or fails one that's withdrawn. A pass from before the terminal was
+// retired only outlasts a good check-in.
+spec fn Gate.takes_back_fairly(self, earlier: Gate, check_in: CheckIn) -> Bool {
+  was = earlier.trial_of(check_in.model, check_in.terminal) else return true
+  trial = @trial_of(check_in.model, check_in.terminal) else return false
+  :withdrawn(had_passed) = was.stage else return trial.stage is not :withdrawn(_)
+  trial.stage is not :failed(_)
+    and if trial.stage is :withdrawn(true) { had_passed and is_good(check_in, @plan) }
+}
+
 // Rule 4: waves and halts.
 
 // Some wave of the plan that has been earned allows the failures so far, and has a place for a
@@ -222,26 +239,28 @@ spec fn Gate.counts_tries(self, earlier: Gate, check_in: CheckIn, answer: Answer
   trial.tries == was.tries + 1 and trial.tries <= 2 and trial.stage is :installing
 }
 
-// One that's back without the update has either failed, or has a try left.
+// One that's back without the update has either failed, or has a try left, or is withdrawn.
 spec fn Gate.has_failed_or_may_retry(self, check_in: CheckIn) -> Bool {
   if @trial_of(check_in.model, check_in.terminal) is some(trial)
       and @fleet.terminals.get(check_in.terminal) is some(terminal)
       and terminal.install is none
       and @rollouts.get(check_in.model)?.update.version != terminal.version {
-    trial.stage is :failed(_) or (trial.stage is :installing and trial.tries < 2)
+    trial.stage is :failed(_) | :withdrawn(false)
+      or (trial.stage is :installing and trial.tries < 2)
   } else {
     true
   }
 }
 
 // Any check-in but a good one fails a terminal that has come back. One that hasn't fails if its
-// permission has ended, and it's unhealthy or has had both tries.
+// permission has ended, and it's unhealthy or has had both tries. A withdrawn trial is let off.
 spec fn Gate.counts_failure(self, earlier: Gate, check_in: CheckIn) -> Bool {
   was = earlier.trial_of(check_in.model, check_in.terminal) else return true
   has_time = earlier.fleet.terminals.get(check_in.terminal) is some(terminal)
     and may_be_installing(terminal, @now)
   may_try_again = check_in.healthy and was.tries < 2
   is_good(check_in, @plan)
+    or was.stage is :withdrawn(_)
     or (was.stage is :installing and (has_time or may_try_again))
     or (@trial_of(check_in.model, check_in.terminal) is some(trial) and trial.stage is :failed(_))
 }
@@ -271,7 +290,8 @@ spec fn Gate.observes_good_check_in(self, earlier: Gate, check_in: CheckIn) -> B
   if was.stage is :failed(_) or not is_back or not is_good(check_in, @plan) { return true }
 
   @trial_of(check_in.model, check_in.terminal) is some(trial)
-    and (trial.stage is :passed or (trial.stage is :observing and was.stage is not :passed))
+    and (trial.stage is :passed | :withdrawn(true)
+      or (trial.stage is :observing and was.stage is not :passed | :withdrawn(true)))
 }
 
 // Rule 5: download slots.

@@ -38,12 +38,23 @@ pub Records is Json { is_saved = true }
 // Forgets these terminals. The permissions that they hold are kept, since they may be using them.
 // So are their tries and results, or retiring one could lift a halt or make room in a wave.
 pub fn Records.retire(edit self, ids: Set<Text>) {
+  claim identical(@rollouts, old @rollouts)
+  claim every id: Text {
+    if ids.has(id) and (old @terminals).get(id) is some(was) {
+      @terminals.get(id) is some(record) and record.is_retired_from(was)
+    } else {
+      identical(@terminals.get(id), (old @terminals).get(id))
+    }
+  }
+
   for id in ids {
     if edit @terminals.get(id) is some(record) { record.retire() }
   }
 }
 
 fn TerminalRecord.retire(edit self) {
+  claim @is_retired_from(old self)
+
   @is_forgotten = true
   @earlier_versions = []
   if not @is_installing { @given_version = none }
@@ -51,4 +62,27 @@ fn TerminalRecord.retire(edit self) {
     if trial.stage is :failed(failure) { trial.earlier_failure = failure }
     trial.stage = :withdrawn(trial.stage is :passed | :withdrawn(true))
   }
+}
+
+pub spec fn TerminalRecord.is_retired_from(self, was: TerminalRecord) -> Bool {
+  @is_forgotten
+    and @shop == was.shop
+    and @is_installing == was.is_installing
+    and @install_time == was.install_time
+    and (if was.is_installing { @given_version == was.given_version })
+    and @has_slot == was.has_slot
+    and @download_time == was.download_time
+    and @download_version == was.download_version
+    and every model: Text { is_withdrawn_from(@trials.get(model), was.trials.get(model)) }
+}
+
+// It neither gains nor loses a place, a try, a pass or a failure.
+pub spec fn is_withdrawn_from(kept: TrialRecord?, earlier: TrialRecord?) -> Bool {
+  was = earlier else return kept is none
+  kept is some(trial)
+    and trial.tries == was.tries
+    and trial.stage is :withdrawn(has_passed)
+    and has_passed == (was.stage is :passed | :withdrawn(true))
+    and (trial.earlier_failure is not none)
+      == (was.stage is :failed(_) or was.earlier_failure is not none)
 }

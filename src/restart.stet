@@ -3,15 +3,19 @@
 part of gate
 
 pub proof fn restart_keeps_its_promises(gate: Gate, plan: Plan, wall: Moment) {
-  // A permission to install is still held, for its whole length again.
+  // A permission to install is still held, for its whole length again, even if its terminal is
+  // retired. But a forgotten terminal's isn't, once it has ended.
   claim if Gate.new(plan, wall, gate.all_records()) returns resumed {
     every id, was in gate.fleet.terminals {
       resumed.fleet.terminals.get(id) is some(terminal)
         and terminal.shop == was.shop
-        and terminal.given_version == was.given_version
-        and terminal.earlier_versions == was.earlier_versions
-        and if was.install is some(install) {
+        and terminal.is_forgotten == (was.is_forgotten or plan.retired.has(id))
+        and (plan.retired.has(id)
+          or (terminal.given_version == was.given_version
+            and terminal.earlier_versions == was.earlier_versions))
+        and if gate.kept_install(was) is some(install) {
           terminal.install == Install { since: resumed.now.uptime, length: install.length }
+            and terminal.given_version == was.given_version
         }
     }
   }
@@ -38,8 +42,7 @@ pub proof fn restart_keeps_its_promises(gate: Gate, plan: Plan, wall: Moment) {
       resumed.rollouts.get(model) is some(rollout)
         and if gate.kept_rollout(model) is some(was) and was.version == update.version {
           rollout.credit == was.credit and every id: Text {
-            rollout.trials.get(id)?.stage == gate.kept_trial(model, id)?.stage
-              and rollout.trials.get(id)?.tries == gate.kept_trial(model, id)?.tries
+            is_kept(resumed.kept_trial(model, id), gate.kept_trial(model, id), plan.retired.has(id))
           }
         } else {
           rollout.credit == 0 and rollout.trials.is_empty()
@@ -61,10 +64,22 @@ pub proof fn only_another_version_discards_results(saved: Records, plan: Plan, w
     every model, was in saved.rollouts {
       if (plan.updates.get(model)?.version else was.version) == was.version {
         kept.rollouts.get(model) == was and every id: Text {
-          saved_trial(kept, model, id) == saved_trial(saved, model, id)
+          is_kept(saved_trial(kept, model, id), saved_trial(saved, model, id), plan.retired.has(id))
         }
       }
     }
+  }
+}
+
+spec fn is_kept(trial: TrialRecord?, was: TrialRecord?, is_retired: Bool) -> Bool {
+  if is_retired { is_withdrawn_from(trial, was) } else { trial == was }
+}
+
+spec fn Gate.kept_install(self, terminal: Terminal) -> Install? {
+  if terminal.is_forgotten and not may_be_installing(terminal, @now) {
+    none
+  } else {
+    terminal.install
   }
 }
 
@@ -77,8 +92,8 @@ spec fn Gate.is_recorded_as(self, id: Str, record: TerminalRecord) -> Bool {
     and record.given_version == terminal.given_version
     and record.earlier_versions == terminal.earlier_versions
     and record.is_forgotten == terminal.is_forgotten
-    and record.is_installing == (terminal.install is not none)
-    and record.install_time == terminal.install?.length
+    and record.is_installing == (@kept_install(terminal) is not none)
+    and record.install_time == @kept_install(terminal)?.length
     and record.has_slot == @slots.holders.has(id)
     and record.download_version == @slots.holders.get(id)?.version
     and record.download_time == @slots.holders.get(id)?.length
@@ -109,6 +124,7 @@ spec fn is_resumed_from(rollout: Rollout, model: Str, saved: Records) -> Bool {
         rollout.trials.get(id) is some(trial)
           and trial.stage == record.stage
           and trial.tries == record.tries
+          and trial.earlier_failure == record.earlier_failure
           and trial.run is none
           and trial.silence == :running(0s)
       } else {

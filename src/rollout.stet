@@ -38,6 +38,8 @@ pub type Rollout {
     every id, _ in old @trials { @trials.has(id) }
   }
 
+  claim every method { @failed >= old @failed }
+
   // It only earns credit for terminals that have passed.
   claim every method {
     @credit == old @credit or (old @credit < @credit and @credit == @passed)
@@ -112,6 +114,15 @@ pub fn Rollout.start_trial(edit self, id: Str, now: Duration) {
 }
 
 pub fn Rollout.observe(edit self, id: Str, sighting: Sighting, sales: Sales, now: Duration) {
+  claim every other: Text {
+    if other == id and (old @trials).get(id) is some(was) {
+      @trials.get(id) is some(trial)
+        and trial.has_observed(was, sighting, sales, (old self).wave().min_sales, @timing, now)
+    } else {
+      @trials.get(other) == (old @trials).get(other)
+    }
+  }
+
   min_sales = @wave().min_sales
   edit trial = @trials.get(id) else return
   (had_passed, had_failed) = (trial.has_passed(), trial.has_ever_failed())

@@ -56,6 +56,11 @@ pub fn Slots.release_if_done(edit self, check_in: CheckIn) {
 
 // Frees the slots whose time is up, and returns the terminals that held them.
 pub fn Slots.expire(edit self, now: Duration) -> List<Text> {
+  claim every id: Text {
+    @holders.get(id)
+      == if (old @holders).get(id) is some(slot) and now < slot.deadline { slot } else { none }
+  }
+
   var expired = List<Text>()
   for id, slot in @holders {
     if slot.deadline <= now {

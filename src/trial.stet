@@ -66,9 +66,10 @@ pub type Trial {
   pub readonly run: Run? = none,
   pub readonly earlier_failure: Failure? = none,  // from before it was withdrawn
 }
-  claim if @stage is :installing { @run is none }
+  claim if @stage is :installing | :withdrawn(_) { @run is none }
 
-  // A failure is final.
+  // A failure is final, and one from before the trial was withdrawn is never forgotten.
+  claim every method { @earlier_failure == old @earlier_failure }
   claim every method {
     if (old self).has_failed() { @has_failed() }
   }
@@ -145,6 +146,37 @@ pub fn Trial.follow_hours(edit self, shop: Str, plan: Plan, before: Now, now: No
   }
 }
 
+// All that a check-in does to a trial, for the gate's proofs to go on from.
+pub spec fn Trial.has_observed(
+  self,
+  was: Trial,
+  sighting: Sighting,
+  sales: Sales,
+  min_sales: Size,
+  timing: Timing,
+  now: Duration,
+) -> Bool {
+  if was.has_failed() { return self == was }
+  if @tries != was.tries or @silence != :running(now) { return false }
+
+  if sighting is :healthy and was.stage is not :withdrawn(true) {
+    run = @run else return false
+    gap = was.silence.elapsed(now)
+    so_far = if gap <= timing.offline_after { was.run } else { none }
+    is_earned = run.length >= timing.observation and run.has_enough_sales(sales, min_sales)
+    run.length == (if so_far is some(before) { before.length + gap } else { 0s })
+      and run.counts == counts_after(sales.total, so_far?.counts)
+      and @stage == if was.stage is :passed or is_earned { :passed } else { :observing }
+  } else if was.is_withdrawn() {
+    @stage == :withdrawn(sighting is :healthy)
+  } else if was.stage is :installing
+      and (sighting is :still_installing or (sighting is :old_version and was.tries < 2)) {
+    @stage is :installing
+  } else {
+    @has_failed()
+  }
+}
+
 pub fn Trial.observe(
   edit self,
   sighting: Sighting,
@@ -192,7 +224,8 @@ pub fn Trial.observe(
   }
 
   claim @has_failed() or @silence == :running(now)
-  claim if sighting is :unhealthy { @has_failed() }
+  claim if sighting is :unhealthy { @has_failed() or (old self).is_withdrawn() }
+  claim @has_observed(old self, sighting, sales, min_sales, timing, now)
 
   if @has_failed() { return }
 
