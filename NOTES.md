@@ -25,7 +25,7 @@
 - The operator lifts a halt, by naming another version or raising `max_failures` in the plan.
 - A pass stands if the plan's `observation` is made longer.
 - A trial has no deadline. A terminal whose check-ins are further apart than `offline_after`, but within `silence_limit`, neither passes nor fails, and nor does one that's never ready for its second try, or that makes too few sales.
-- In a closed shop, a terminal with no cover waits while another there is installing, or was given one of the plan's updates and hasn't passed.
+- In a closed shop, a terminal with no cover waits while another there is installing, or was given one of the plan's updates and hasn't passed. Retired terminals are an exception, below.
 - A terminal that's being observed, or has failed, doesn't cover for another while it runs that rollout's version, whichever model it names. One that has passed, is on another version, or had the new one already, does. That includes one that got it in an earlier rollout, whose results were discarded.
 - A terminal takes its place in a wave when it's told to install, and keeps it even if it fails. Downloads are allowed while the wave has room.
 - A slot is for one version, and is freed once its terminal has downloaded or runs that version. If the terminal is told to download another meanwhile, the slot goes on to that one, and ends when it would have.
@@ -67,6 +67,7 @@
 
 ### Retired terminals
 - A terminal that's in `retired` when the worker starts is forgotten, until it has been taken off the list and has checked in. Meanwhile it's in no report's list, it's nobody's neighbor, and its silence fails nothing.
+- The versions that it was given are forgotten, apart from one that it wasn't back from installing. So if it returns unhealthy on a forgotten one, it waits with `unhealthy`.
 - While it's listed, its check-ins are answered with `retired` before any other reason, and change nothing. A bad line is still rejected.
 - Its place in the wave, its tries, and its pass or failure stay with the rollout, and in the totals of a report's headline. So retiring lifts no halt.
 - A slot or a permission to install that it holds runs its course, and is timed afresh by a restart until it has. If it returns before then, that still holds.

@@ -39,6 +39,7 @@ example/plan.json is a whole one. It's read at the start, so restart the worker 
 | `observation` | How long an updated terminal has to stay healthy to pass |
 | `shops` | Each shop's time `zone`, its `open` hours, and the `quiet` hours in which it may install. Hours look like `"22:00-05:00"`, `"mon-sat 07:00-18:00"` or `"00:00-24:00"` |
 | `models` | Each model's new `version`, its `waves` and, if you like, `open_hours_only` |
+| `retired` | The ids of terminals to forget, if there are any |
 
 A wave begins once `after_passed` terminals have passed. It lets `size` terminals install, or all of them if that's left out, and halts at one failure more than `max_failures`. All three count from the start of the rollout.
 
@@ -69,6 +70,17 @@ By default, a terminal can pass while its shop is shut. So a whole fleet can upd
 
 Leave `min_sales` off the last wave, so that spare terminals can finish. A restart forgets all counts, so a terminal that an earlier update stopped from selling also has to wait for such a wave to get its fix.
 
+### Retiring a terminal
+When a terminal is scrapped or sent back, add its exact id to the plan, and restart the worker:
+
+    "retired": ["till-7", "till-9"],
+
+It's then under no reason in the reports, it's nobody's neighbor, and its silence isn't a failure. If it still checks in, it's told to wait with `retired`, and nothing is learned from it.
+
+Retiring doesn't undo what has happened. A slot that it holds stays taken until its time is up. Its place in the wave and its pass or failure still count, in a report's headline too, so a halt stays. If that leaves a full wave with too few terminals to grow, raise the wave's `size`.
+
+When one is repaired, take its id off the list and restart. It's unknown until it checks in, and is then updated like any other, even if it had failed. But it only gets two tries at a version in all, and waits with `failed` if it has had them. If it comes back running an update that it was given and hadn't passed, it's observed first.
+
 ## Reports
 A report goes to standard error every minute, when a rollout grows or halts, and at the end. The example prints this:
 
@@ -79,33 +91,35 @@ A report goes to standard error every minute, when a rollout grows or halts, and
       1 low_battery: its battery is too low (counter)
 
 ## What's proved
-The numbers are those of the rules in NOTES.md. The seventh says what carries over from one run of the worker to the next, and the others hold for every plan and every check-in within a run. Most of the claims are on `Gate.answer`, `Gate.advance` and `Gate.distrust`, in terms that src/promises.stet defines, and in src/restart.stet.
+The numbers are those of the rules in NOTES.md. The seventh says what carries over from one run of the worker to the next, and the others hold for every plan and every check-in within a run. A retired terminal's check-in changes nothing (see 11), and a forgotten terminal is one that was retired, and hasn't checked in since it came off the list. Most of the claims are on `Gate.answer`, `Gate.advance` and `Gate.distrust`, in terms that src/promises.stet defines, and in src/restart.stet.
 
 1. **Sales.** A check-in with unsent sales is never answered with `install`.
-2. **Shops.** If a shop is open, or opens during the install, a terminal there is only told to install while another can cover for it. That one has lately checked in healthy and charged, isn't away installing, and isn't running an update that it was given in one of the plan's rollouts and hasn't passed. A closed shop needs the same cover while another of its terminals is installing, or was given one of the plan's updates and hasn't passed. The one exception is a terminal whose unbroken run of unhealthy check-ins spans `silence_limit`. It's never told to wait for cover, and nor is one that has some. A terminal that's told to install is away until it checks in healthy on the version that it was given, or checks in after its permission has ended.
+2. **Shops.** If a shop is open, or opens during the install, a terminal there is only told to install while another can cover for it. That one has lately checked in healthy and charged, isn't away installing, and isn't running an update that it was given in one of the plan's rollouts and hasn't passed. A closed shop needs the same cover while another of its terminals is installing, or was given one of the plan's updates and hasn't passed, leaving out forgotten terminals and withdrawn trials (see 12). The one exception is a terminal whose unbroken run of unhealthy check-ins spans `silence_limit`. It's never told to wait for cover, and nor is one that has some. A terminal that's told to install is away until it checks in healthy on the version that it was given, or checks in after its permission has ended.
 3. **Growth.** A terminal passes only at the end of an unbroken run of healthy check-ins on the new version, which has lasted the plan's observation period by the worker's own clock. Time alone passes nobody. A wave begins only once the required number of distinct terminals have passed.
-4. **Waves and halts.** A wave never admits more terminals than its size. A halted rollout stays halted, doesn't grow, and gives no permissions. No terminal is told to install more than twice in a rollout. Each of these fails a terminal that was told to install, for good, going by its check-ins that name the rollout's model:
+4. **Waves and halts.** A wave never admits more terminals than its size. A halted rollout stays halted, doesn't grow, and gives no permissions. No terminal is told to install more than twice in a rollout. A rollout's count of failures never falls. Each of these fails a terminal that was told to install, unless its trial is withdrawn, going by its check-ins that name the rollout's model:
    - It's silent for too long before it has passed, going by the time that counts (see 9). That never fails it while its permission lasts.
    - It's unhealthy or on another version, once its observation has begun.
    - It checks in after its permission has ended, and is unhealthy, or is still without the update after both tries.
 5. **Slots.** A terminal that's told to download holds a slot, and no slot is given beyond the plan's limit. It's freed when the permission ends, or when the terminal says that it has downloaded or runs that very version, and at no other time. Asking again doesn't extend it.
 6. **Quiet hours.** An install is only allowed if all of it falls in the shop's quiet hours.
-7. **Restarts.** However the plan was edited, every slot and every permission to install is held for its whole length again. No terminal counts as working until it checks in, and every observation starts again. A rollout of the same version neither gains nor loses a pass, a failure, a try or any credit toward a wave, however many runs its model was left out of. One of another version starts from nothing.
+7. **Restarts.** However the plan was edited, every slot and every permission to install is held for its whole length again, apart from a forgotten terminal's permission that had ended. No terminal counts as working until it checks in, and every observation starts again. A rollout of the same version neither gains nor loses a pass, a failure, a try or any credit toward a wave, however many runs its model was left out of, and whichever terminals are retired. One of another version starts from nothing.
 8. **Rejected lines.** A terminal that one names stops counting as working, and its observation and any run of unhealthy check-ins start again. The line passes nobody, fails nobody, takes back no permission and ends no silence. Finding which terminal a line names is only tested. A check-in whose `at` is over 30 seconds from the worker's clock, which is read for each batch of lines, is never taken as a check-in.
 9. **Opening hours.** With `open_hours_only`, what counts toward an observed terminal's pass, gap or silence is exactly the open time of the shop that it last named. So it doesn't fail as silent while that's shut, unless it was already overdue. If the machine's clock is set between two readings, no more counts than would have by the earlier setting, and never more than has really passed. Naming another shop, or one that isn't in the plan, starts the observation again, and in the latter all time is silence. This assumes that the machine's monotonic clock never goes back.
 10. **Sales to pass.** While the current wave has `min_sales`, a terminal that has had its time passes just when a check-in's `total_sales`, less its `unsent_sales`, is at least that far above the starting count. That's the first count in the same unbroken observation, or the last that fell.
+11. **Retired terminals.** A check-in is answered with `retired` just when its id is on the plan's list, so it gets no permission. That check-in changes nothing.
+12. **Forgetting them.** A retired or forgotten terminal is never cover, and never the reason for `neighbor_not_back`. A retired terminal's trials are all withdrawn, and neither silence nor a check-in fails a withdrawn trial.
 
 It's also proved that a permission is for the plan's version and needs `min_battery`, and that a terminal is only told to install what it has downloaded. One that has a place in a rollout and hasn't failed, and comes back healthy on that update, is then being observed or has passed.
 
 ## Where the proofs stop
 These are only tested:
-- **That anything goes ahead.** A worker that told every terminal to wait would keep all of the rules. Tests show that a sound terminal gets its permissions and passes, that a broken one gets its fix, and that rollouts finish.
+- **That anything goes ahead.** A worker that told every terminal to wait would keep all of the rules. Tests show that a sound terminal gets its permissions and passes, that a broken one gets its fix, that a repaired one is updated, and that rollouts finish.
 - **Whether a shop is open or quiet at a given moment.** Rules 2, 6 and 9 take that from src/hours.stet and the time zone. Rules 2 and 6 also assume that it only changes on a whole minute.
 - **The journal.** Rule 7 is proved from all of one run's records to the next run's start, and it's proved that no answers are returned until a save has succeeded. That the save has all that changed, and reads back after a kill, a power cut or a failed write, is tested. So is that one damaged byte never loses a record unnoticed.
-- **That the results of a model that's left out affect no answer or report.** It's proved that they don't change.
+- **That the results of a model that's left out affect no answer or report.** It's proved that only retiring a terminal changes them.
 - **The other reasons to wait,** such as a terminal's own health, `not_selling`, or its turn after a download that timed out. So is the choice between `observing` and `awaiting_sales`.
-- **What's read and written.** That's the plan, the check-ins, the text and order of answers, and the reports.
+- **What's read and written.** That's the plan, the check-ins, the text and order of answers, and the reports, including that they leave out retired terminals.
 
 Nor is it proved that the worker never panics. Overflow, and lookups of a terminal or a model that has to be known, are checked at run time, and a failed check stops the worker.
 
-src/audit.tests plays 600 unreliable fleets, and judges each permission from the history alone. src/replanning.tests plays 300 more through restarts that edit the plan, and judges by what the terminals are really doing. src/trading.tests compares 1,000 runs with both settings against a slow model. test/large_fleet.py takes 100,000 terminals through a rollout with the built program. At that size the worker uses about 160 MB, and answers some 900,000 check-ins a second when they change nothing that's saved. test/silent_weekend.py shows that answers are no slower while that many are silent in shut shops. With `open_hours_only`, the worker visits every observed terminal whenever a shop may open or shut, which takes about 0.1 s for 100,000.
+src/audit.tests plays 600 unreliable fleets, and judges each permission from the history alone. src/replanning.tests plays 600 more through restarts that edit the plan, half of them with retirements, and judges by what the terminals are really doing. src/trading.tests compares 1,000 runs with both settings against a slow model. test/large_fleet.py takes 100,000 terminals through a rollout with the built program. At that size the worker uses about 160 MB, and answers some 900,000 check-ins a second when they change nothing that's saved. test/silent_weekend.py shows that answers are no slower while that many are silent in shut shops, and test/many_retired.py that they're no slower with 50,000 retired. With `open_hours_only`, the worker visits every observed terminal whenever a shop may open or shut, which takes about 0.1 s for 100,000.
