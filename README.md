@@ -91,23 +91,37 @@ A report goes to standard error every minute, when a rollout grows or halts, and
       1 low_battery: its battery is too low (counter)
 
 ## What's proved
-The numbers are those of the rules in NOTES.md. The seventh says what carries over from one run of the worker to the next, and the others hold for every plan and every check-in within a run. A retired terminal's check-in changes nothing (see 11), and a forgotten terminal is one that was retired, and hasn't checked in since it came off the list. Most of the claims are on `Gate.answer`, `Gate.advance` and `Gate.distrust`, in terms that src/promises.stet defines, and in src/restart.stet.
+The numbers are those of the rules in NOTES.md. Rule 7 says what carries over from one run of the worker to the next, and the others hold within a run, for every plan. All of them go by what the terminals say, and learn nothing from a retired terminal's check-in. Most of the claims are on `Gate.answer`, `Gate.advance` and `Gate.distrust`, in terms that src/promises.stet defines, and in src/restart.stet.
 
 1. **Sales.** A check-in with unsent sales is never answered with `install`.
-2. **Shops.** If a shop is open, or opens during the install, a terminal there is only told to install while another can cover for it. That one has lately checked in healthy and charged, isn't away installing, and isn't running an update that it was given in one of the plan's rollouts and hasn't passed. A closed shop needs the same cover while another of its terminals is installing, or was given one of the plan's updates and hasn't passed, leaving out forgotten terminals and withdrawn trials (see 12). The one exception is a terminal whose unbroken run of unhealthy check-ins spans `silence_limit`. It's never told to wait for cover, and nor is one that has some. A terminal that's told to install is away until it checks in healthy on the version that it was given, or checks in after its permission has ended.
+2. **Shops.** If a shop is open, or opens during the install, a terminal there is only told to install while another can cover for it.
+   - To cover, a terminal has to have lately checked in healthy and charged. It can't be away installing, or be running one of the plan's updates that it was given and hasn't passed. Only the plan's current rollouts count, so even a terminal that failed can cover once the plan names another version or leaves its model out.
+   - A terminal that's told to install is away until it checks in healthy on that version, or checks in after its permission has ended.
+   - A closed shop needs the same cover while another of its terminals is installing, or was given one of the plan's updates and hasn't passed (but see 12).
+   - A terminal needs no cover once its unbroken run of unhealthy check-ins spans `silence_limit`. It's never told to wait for cover, and nor is one that has some.
 3. **Growth.** A terminal passes only at the end of an unbroken run of healthy check-ins on the new version, which has lasted the plan's observation period by the worker's own clock. Time alone passes nobody. A wave begins only once the required number of distinct terminals have passed.
-4. **Waves and halts.** A wave never admits more terminals than its size. A halted rollout stays halted, doesn't grow, and gives no permissions. No terminal is told to install more than twice in a rollout. A rollout's count of failures never falls. Each of these fails a terminal that was told to install, unless its trial is withdrawn, going by its check-ins that name the rollout's model:
+4. **Waves and halts.** A wave never admits more terminals than its size. A halted rollout stays halted, doesn't grow, and gives no permissions. No terminal is told to install more than twice in a rollout. A rollout's count of failures never falls. Each of these fails a terminal that was told to install (but see 12), going by its check-ins that name the rollout's model:
    - It's silent for too long before it has passed, going by the time that counts (see 9). That never fails it while its permission lasts.
    - It's unhealthy or on another version, once its observation has begun.
    - It checks in after its permission has ended, and is unhealthy, or is still without the update after both tries.
 5. **Slots.** A terminal that's told to download holds a slot, and no slot is given beyond the plan's limit. It's freed when the permission ends, or when the terminal says that it has downloaded or runs that very version, and at no other time. Asking again doesn't extend it.
 6. **Quiet hours.** An install is only allowed if all of it falls in the shop's quiet hours.
-7. **Restarts.** However the plan was edited, every slot and every permission to install is held for its whole length again, apart from a forgotten terminal's permission that had ended. No terminal counts as working until it checks in, and every observation starts again. A rollout of the same version neither gains nor loses a pass, a failure, a try or any credit toward a wave, however many runs its model was left out of, and whichever terminals are retired. One of another version starts from nothing.
-8. **Rejected lines.** A terminal that one names stops counting as working, and its observation and any run of unhealthy check-ins start again. The line passes nobody, fails nobody, takes back no permission and ends no silence. Finding which terminal a line names is only tested. A check-in whose `at` is over 30 seconds from the worker's clock, which is read for each batch of lines, is never taken as a check-in.
-9. **Opening hours.** With `open_hours_only`, what counts toward an observed terminal's pass, gap or silence is exactly the open time of the shop that it last named. So it doesn't fail as silent while that's shut, unless it was already overdue. If the machine's clock is set between two readings, no more counts than would have by the earlier setting, and never more than has really passed. Naming another shop, or one that isn't in the plan, starts the observation again, and in the latter all time is silence. This assumes that the machine's monotonic clock never goes back.
-10. **Sales to pass.** While the current wave has `min_sales`, a terminal that has had its time passes just when a check-in's `total_sales`, less its `unsent_sales`, is at least that far above the starting count. That's the first count in the same unbroken observation, or the last that fell.
-11. **Retired terminals.** A check-in is answered with `retired` just when its id is on the plan's list, so it gets no permission. That check-in changes nothing.
-12. **Forgetting them.** A retired or forgotten terminal is never cover, and never the reason for `neighbor_not_back`. A retired terminal's trials are all withdrawn, and neither silence nor a check-in fails a withdrawn trial.
+7. **Restarts.** However the plan was edited:
+   - Every slot and every permission to install is held for its whole length again. The exception is an ended permission whose terminal was retired in an earlier run, and hasn't returned.
+   - No terminal counts as working until it checks in, and every observation starts again.
+   - A rollout of the same version neither gains nor loses a pass, a failure, a try or any progress toward a wave, even if its model was left out for a while or its terminals are retired. One of another version starts from nothing.
+8. **Rejected lines.** A terminal that a rejected line names stops counting as working, and its observation and any run of unhealthy check-ins start again. The line passes nobody, fails nobody, takes back no permission and ends no silence. Finding which terminal it names is only tested, and a line that's too long or isn't valid JSON names nobody. A check-in is never accepted if its `at` is over 30 seconds from the worker's clock, which is read for each batch of lines.
+9. **Opening hours.** With `open_hours_only`, a terminal that's being observed goes by the shop that it last named. This assumes that the machine's monotonic clock never goes back.
+   - Time when that shop is shut never counts toward its pass, `offline_after` or `silence_limit`. So it doesn't fail as silent then, unless it was already overdue.
+   - If the machine's clock is set between two readings, no more counts than would have by the earlier setting, and never more than has really passed.
+   - That all of the open time counts is only proved while the time of day and the monotonic clock move exactly together, which real clocks needn't do. Otherwise it's only tested that a silent terminal fails on time.
+   - Naming another shop starts the observation again. In a shop that isn't in the plan, every check-in starts it again, and all time counts as silence.
+10. **Sales to pass.** While the current wave has `min_sales`, a terminal only passes at a check-in whose `total_sales`, less its `unsent_sales`, is at least that far above the starting count. That's the first count in the same unbroken observation, or the last that fell. So a count that dips and recovers is taken for new sales.
+11. **Retired terminals.** A check-in that isn't rejected is answered with `retired` just when its id is on the plan's list. It gets no permission, and changes nothing.
+12. **Forgetting them.** A retired terminal returns when it checks in after being taken off the list.
+    - Until then it's never cover, never the reason for `neighbor_not_back`, and can't fail.
+    - After that, an update from before it was retired still can't fail it, until it's told to install again or is observed again. So one that had passed can return and break without counting as a failure.
+    - Over that same time, it only keeps a closed shop's other terminal waiting while it holds a permission to install.
 
 It's also proved that a permission is for the plan's version and needs `min_battery`, and that a terminal is only told to install what it has downloaded. One that has a place in a rollout and hasn't failed, and comes back healthy on that update, is then being observed or has passed.
 
