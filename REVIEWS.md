@@ -33,3 +33,41 @@ I saw each of these. All but the last follow from README.md or NOTES.md, but cou
 - **Without `open_hours_only` or `min_sales`, a whole shop can update while it's shut.**
 - **Three things can stall a rollout or a terminal.** Retiring the only terminal of a wave of 1 leaves its replacement with `wave_full`. So does one whose check-ins are always further apart than `offline_after`. And one that passed at its second try, and returns from repair on 1.0, is reported as "the update failed on it".
 - **One huge shop is slow.** Telling all but one of a single open shop's terminals to install took 1.2 s for 10,000, 11 s for 30,000 and 210 s for 100,000, against 1 s for 100,000 in shops of four. I don't count that as a bug, since no real shop is so large.
+
+## 2027-01-08, second review, at bf72ced
+I read the code, and tried the built program where the first review hadn't. Its three bugs are still open. These held:
+- State folders left by a kill of each of five earlier releases, opened with and without retirements, and 152 writes that failed at a file size limit.
+- 23,920 random timetables in 598 zones, at one moment, against Python. They differed only in 13 zone names of Canada, Cuba, Morocco and Western Sahara. The five that I checked are an hour apart, and Python's zone data was the older (2025b, against 2026f). I didn't try a change of the clocks.
+- Streams that are sockets, a terminal or one shared file, and a log that fills up or loses its reader and then recovers.
+- Fractional and huge durations, unknown fields that are deep, repeated or look like known ones, a 512 MB line, and a million empty ones.
+- Memory and open files over 260,000 batches, and 100,000 terminals with 1,000 models (3.6 s) or all holding slots (1,800 answers a second, one at a time).
+
+The plan and check-ins below are as in the first review.
+
+### Bugs, worst first
+1. **If a backup is copied over the journal while the worker runs, later permissions and halts are lost with no warning.** Like the first review's bug 1, it takes an operator's slip. But here the folder stays, and the file is overwritten in place.
+   - **Input:** the shop is always open, `install_time` is 15m, `offline_after` 5m and `silence_limit` 30m. With a new state folder, `b` checks in, and the input ends. Run `cp state/journal backup`. Start the worker, and `b` checks in. Run `cp backup state/journal`. `a` checks in, and is told to install. End the input, and start again. `a` checks in, still on 1.0, and then `b` does.
+   - **Right:** `installing` and `last_working_terminal`, by rules 2 and 7, since `a` got its permission after the copy. Or the worker stops with 1 and doesn't answer `a`, as it does with `mv` in place of that `cp`.
+   - **Seen:** every run stopped with 0 and no warning, and `b`, the open shop's last terminal, was told to install. A halt that came after the copy was lost too. If the journal is emptied in place instead, the worker goes on answering, and only the next start says that it's damaged.
+2. **After a halt is lifted, a rollout that has its passes doesn't grow.** It's stuck until a terminal that has a place in it checks in, so for good if those are all retired.
+   - **Input:** the waves are `{"size":2,"max_failures":0}` and `{"after_passed":1,"max_failures":5}`, and each terminal has its own shop. `a` and `b` are told to install. `b` checks in on 2.0, healthy and then unhealthy, which halts the rollout. Then `a` passes. Restart with the first `max_failures` at 1 and `"retired":["a"]`. `c` checks in.
+   - **Right:** `install`. README.md says that a wave begins once `after_passed` terminals have passed, and that a retired terminal's pass still counts.
+   - **Seen:** `wave_full`, after another restart too, under the headline `wave 1 of 2, 2 of 2 told to install, 1 passed (1 to grow), 1 failed (1 allowed)`. With nobody retired, `c` waits in the same way until `a` checks in.
+3. **Reports don't show every terminal that's gone as offline.** So an update that kills terminals after their observation looks like a success.
+   - **Input:** `a` installs and passes. `x` checks in with a model that isn't in the plan. Both are then silent for 3 s, and the input ends.
+   - **Right:** both are `offline`. NOTES.md says that one that's gone, but isn't listed as retired, shows as offline. If these reasons are meant to come first, it's that line that's wrong.
+   - **Seen:** `a` is under `up_to_date`, and `x` under `no_update`. And one that failed as silent under 2.0 is under `installing` once the plan names 2.1, long after its permission has ended.
+
+### For the owner to decide
+I saw each of these. All but the last two follow from README.md or NOTES.md, but could hurt.
+- **Terminals that can never finish a download can keep every slot between them.** With 2 slots, `a` to `e` check in, always in that order, and nobody finishes. `a` and `b` take turns with `c` and `d`. `e` got `no_download_slot` 500 times out of 500, over some 30 turns, while the report said "others go first". In a shuffled order, it got its share.
+- **An install that breaks a terminal without changing its version leaves it with no fix.** `a` fails as unhealthy, still on 1.0. Under 2.1 it waits with `unhealthy`, while its closed shop's only working terminal is told to install.
+- **A terminal that passes and then dies holds nothing back.** With `max_failures` 0, nothing halts, and its closed shop's only other terminal is told to install.
+- **After one rollout, faulty hardware can halt the next.** `a` passes on 2.0, and is later unhealthy for a reason of its own. It runs a version that it was given, so it takes a place in the first wave of 3.0, is still unhealthy afterward, and halts that.
+- **A busy terminal can fail by doing as README.md says.** It ignores `install` twice, because it made a sale each time. That's a final failure, and counts toward a halt.
+- **A terminal that comes back late but healthy blocks its shop.** It stays `failed`, so its only neighbor waits with `neighbor_not_back` however long it stays healthy.
+- **A restart excuses bad news.** `a`'s permission ends, the worker restarts, and `a` checks in unhealthy on 2.0. It doesn't fail, and can go on to pass.
+- **Reports never mention rejected lines.** A gateway whose clock is 31 s fast halts a sound rollout, and the report only says that the terminal "went silent".
+- **Lowering the next wave's `after_passed` can lift a halt,** since that wave's `max_failures` then applies. NOTES.md doesn't list that way. And a way that it does list, raising `max_failures`, gets example/plan.json refused unless the first wave's `size` is raised too.
+- **Nothing says that ids must be unique across shops.** If two shops each have a `till-1`, one's check-in on 1.0 fails the other as "it left the new version". Or it moves the one that's installing out of its closed shop, whose last terminal is then told to install.
+- **A slow reader of the answers has two surprises.** With `2>&1` into one pipe, reports landed inside 2 of 20,000 answers. And if nobody reads, SIGTERM kills the worker after 10 s with a dump of its tasks, where README.md says that it stops with 0.
