@@ -145,6 +145,23 @@ test "a permission that can't be saved isn't given" with scenarios {
   })
 }
 
+test "a permission isn't given if the journal is overwritten while it's being saved"
+    with scenarios {
+  with_tool(() => {
+    process = start_command(command)
+    expect ask(process, [ready("a")]) == "last_working_terminal"
+    scenarios.set_disk_fault(:slow(500ms))
+    process.type_text(input_for([ready("b")]))
+    wait(each(200ms, 700ms))  // It's syncing the line, or the seal.
+
+    saved = scenarios.read_file("state/journal") else panic("no journal")
+    write_file("state/journal", each("", saved.replace("airport", "airpost")))
+    expect process.wait_for_exit(1m) == 1 and process.stdout().lines().size == 1
+    expect process.stderr().contains("state was changed")
+    scenarios.set_disk_fault(:ok)
+  })
+}
+
 test "whatever fails, a permission that was given is remembered" with scenarios {
   with_tool(() => {
     first = input_for([idle("x", "bakery"), idle("y", "bakery"), ready("a"), ready("b")])

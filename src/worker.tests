@@ -1,3 +1,4 @@
+import file_details
 import json
 import random
 import sim
@@ -71,6 +72,92 @@ test "the journal keeps up with the gate while terminals are retired and return"
   }
 
   expect seen == Set.of(["slot", "install"])
+}
+
+// What somebody else may do to the folder "state" while the worker runs.
+table Meddling         | is_harmless: Bool {
+  move_folder          | false
+  remove_folder        | false
+  copy_into_new_folder | false
+  move_into_new_folder | false
+  move_journal         | false
+  replace_journal      | false
+  empty_journal        | false
+  restore_in_place     | false
+  add_a_line           | false
+  edit_and_keep_times  | false
+  copy_journal         | true
+  link_journal         | true
+  add_a_file           | true
+  write_the_same_bytes | true
+}
+
+fn overwrite_journal(contents: [u8]) {
+  file = io.open_to_write("state/journal")
+  file.resize(0)
+  file.add(contents)
+}
+
+fn Meddling.apply(self, backup: [u8], edit rng: random.Rng) {
+  var contents = io.read("state/journal")
+  match self {
+    :move_folder => io.rename("state", "other/state")
+    :remove_folder => io.remove_tree("state")
+    :copy_into_new_folder | :move_into_new_folder => {
+      io.rename("state", "other/state")
+      io.make_folders("state")
+      if self is :copy_into_new_folder {
+        io.copy_file("other/state/journal", "state/journal")
+      } else {
+        io.rename("other/state/journal", "state/journal")
+      }
+    }
+    :move_journal => io.rename("state/journal", "other/journal")
+    :replace_journal => io.save("state/journal", contents)
+    :empty_journal => overwrite_journal("")
+    :restore_in_place => overwrite_journal(backup)
+    :add_a_line => overwrite_journal(concat([contents, "\n"]))
+    :edit_and_keep_times => {
+      was = io.open("state/journal").stat()
+      contents[rng.below(contents.size)] ^= 1
+      overwrite_journal(contents)
+      file_details.set_times("state/journal", was.modified, was.modified)
+    }
+    :copy_journal => io.copy_file("state/journal", "other/journal")
+    :link_journal => file_details.make_hard_link("state/journal", "other/journal")
+    :add_a_file => io.save("state/journal.bak", contents)
+    :write_the_same_bytes => overwrite_journal(contents)
+  }
+}
+
+// A batch that needs a save. A large one makes the journal be rewritten.
+fn newcomers(prefix: Str, count: Size) -> List<Request> {
+  List.filled_by(count, number => Request.check_in(updated("{prefix}-{number}")))
+}
+
+test "a batch is answered just when the state is still the worker's own" {
+  meddling = each(Meddling.all)
+  count = each(0, 1, 40)
+  var rng = random.new(u64(each(0..5)))
+  io.make_folders("state")
+  io.make_folders("other")
+  var keeper = Keeper.resume(samples.example_plan(), "state", 1m)
+  _ = keeper.handle(newcomers("early", rng.below(40)))
+  backup = io.read("state/journal")
+  _ = keeper.handle(newcomers("later", rng.below(40)) + [:check_in(idle("a"))])
+
+  _ = tasks.sleep(1s)
+  meddling.apply(backup, edit rng)
+
+  // "a" gives up its slot and gets a new one, which by itself leaves nothing to write.
+  batch = newcomers("last", count) + [:check_in(updated("a")), :check_in(idle("a"))]
+  output = keeper.handle(batch) catch e {
+    expect not meddling.is_harmless and "{e}".contains("state was changed")
+    return
+  }
+
+  expect meddling.is_harmless and output.contains(`"download"`)
+  expect journal.load("state") == keeper.gate.all_records()
 }
 
 test "of the reports that haven't been printed, the latest is kept" {

@@ -12,9 +12,20 @@ COMMAND = [os.environ["PROGRAM"], "../plan.json", "state"]
 HARMFUL = [
     "mv state state.old; cp -r state.old state",
     "cp older state/journal",
+    "mv state state.old",
+    "mv state state.old; mkdir state; ln state.old/journal state/journal",
+    "mv state state.old; touch state",
+    "rm -r state",
+    "mv older state/journal",
+    "mv state/journal state/moved",
+    ": > state/journal",
+    "cp -p state/journal was; tr b c < was > state/journal; touch -r was state/journal",
 ]
 HARMLESS = [
     "cp -r state backup",
+    "cp state/journal state/journal.bak",
+    "ln state/journal backup",
+    "touch state state/journal",
 ]
 
 with open("plan.json", "w") as file:
