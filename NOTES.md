@@ -17,6 +17,7 @@
 10. While a wave has `min_sales`, no terminal passes until it has made and sent that many sales within one unbroken observation on the new version.
 11. A retired terminal is never told to download or install.
 12. A retired terminal never counts as cover for another.
+13. The worker gives no new permission once its state has been replaced under it.
 
 ## Other rules
 - An install has to fit wholly in the quiet hours, which may overlap the opening hours. Downloads happen at any hour.

@@ -5,7 +5,7 @@ A worker that answers payment terminals' check-ins with permission to download a
     stet build
     tmp/main example/plan.json tmp/state < example/check-ins.jsonl
 
-The full command is `update-gate PLAN STATE [--report-every DURATION]`. It reads check-ins from standard input, answers on standard output, and keeps its progress in the folder STATE. Run it behind the gateway that authenticates your terminals, since it believes what it reads. It stops with 0 at the end of its input, SIGTERM or Ctrl-C, with 1 if it can't read, save or answer, and with 2 if it can't start.
+The full command is `update-gate PLAN STATE [--report-every DURATION]`. It reads check-ins from standard input, answers on standard output, and keeps its progress in the folder STATE. Run it behind the gateway that authenticates your terminals, since it believes what it reads. It stops with 0 at the end of its input, SIGTERM or Ctrl-C, with 1 if it can't read, save or answer or its state is changed under it, and with 2 if it can't start.
 
 ## Check-ins and answers
 Each is one line of JSON. Every line gets one answer, in order.
@@ -81,6 +81,15 @@ Retiring doesn't undo what has happened. A slot that it holds stays taken until 
 
 When one is repaired, take its id off the list and restart. It's unknown until it checks in, and is then updated like any other, even if it had failed. But it only gets two tries at a version in all, and waits with `failed` if it has had them. If it comes back running an update that it was given and hadn't passed, it's observed first.
 
+## The state folder
+You can take a backup at any time, but stop the worker before you restore one. If the folder or its `journal` is moved, replaced, emptied or overwritten with something else, the worker says that its state was changed, and stops with 1. It looks before it answers each batch of lines, and every second while it's idle, and that batch gets no answers.
+
+It can't notice these:
+- **A restore while the worker is stopped.** It believes the older journal, and every permission, failure and halt since then is lost. A missing journal is taken for a first start. Before you start it, wait for the permissions that it gave to end.
+- **A restore while it's starting,** or in the instant when it puts a rewritten journal in place. It may write its own state over yours.
+- **An edit that keeps the journal's exact size,** and comes during one of the worker's writes or within a tick of the disk's clock after it.
+- **A change that leaves the same folder and journal at the same path,** such as a move that's undone before it looks. That loses nothing.
+
 ## Reports
 A report goes to standard error every minute, when a rollout grows or halts, and at the end. The example prints this:
 
@@ -130,6 +139,7 @@ These are only tested:
 - **That anything goes ahead.** A worker that told every terminal to wait would keep all of the rules. Tests show that a sound terminal gets its permissions and passes, that a broken one gets its fix, that a repaired one is updated, and that rollouts finish.
 - **Whether a shop is open or quiet at a given moment.** Rules 2, 6 and 9 take that from src/hours.stet and the time zone. Rules 2 and 6 also assume that it only changes on a whole minute.
 - **The journal.** Rule 7 is proved from all of one run's records to the next run's start, and it's proved that no answers are returned until a save has succeeded. That the save has all that changed, and reads back after a kill, a power cut or a failed write, is tested. So is that one damaged byte never loses a record unnoticed.
+- **Noticing that the state was changed (rule 13).** It's proved that a save only succeeds if a check for that has. What the check catches is tested, on a simulated disk and with real commands.
 - **That the results of a model that's left out affect no answer or report.** It's proved that only retiring a terminal changes them.
 - **The other reasons to wait,** such as a terminal's own health, `not_selling`, or its turn after a download that timed out. So is the choice between `observing` and `awaiting_sales`.
 - **What's read and written.** That's the plan, the check-ins, the text and order of answers, and the reports, including that they leave out retired terminals.

@@ -9,6 +9,7 @@
 import crc
 import io
 import json
+import ./journal_file { JournalFile }
 import ./records { Records }
 
 // The journal is rewritten once its changes outgrow both this and its first line.
@@ -20,33 +21,38 @@ Damaged is Shown {
   fn text(self) -> LogLine { "the journal is damaged at line {@line_number}" }
 }
 
-pub type Journal { path: Path, file: io.File, records: Records, seed: u32, room_left: Int }
+pub type Journal { file: JournalFile, records: Records, seed: u32, room_left: Int }
 
 // Returns no records if there's no journal yet.
 pub fn load(folder: Path) -> Records {
-  parse(io.read("{folder}/journal") catch io.Error { reason: :missing, .. } { return Records {} })
+  path = journal_file.path_in(folder)
+  parse(io.read(path) catch io.Error { reason: :missing, .. } { return Records {} })
 }
 
 // Replaces the journal with one that has just these records.
 pub fn Journal.create(folder: Path, take records: Records) -> Journal {
-  write_whole("{folder}/journal", records)
+  body = json.encode(records)
+  file = JournalFile.create(folder, line_for(body, 0))
+  Journal { file, records, seed: crc.crc32(0, body), room_left: room_after(body) }
 }
 
-fn write_whole(path: Path, take records: Records) -> Journal {
-  body = json.encode(records)
-  io.save(path, line_for(body, 0))
-  Journal {
-    path,
-    file: io.open_to_write(path),
-    records,
-    seed: crc.crc32(0, body),
-    room_left: max(body.size, min_rewrite_bytes),
-  }
-}
+fn room_after(first_body: Str) -> Int { max(first_body.size, min_rewrite_bytes) }
 
 // Saves those of the records that have changed, and returns once they'd survive a power cut. Most
-// check-ins change nothing, and cost no write. After a failure, the Journal mustn't be used again.
+// check-ins change nothing, and cost no write. It fails if somebody else has changed the state,
+// even then. After a failure, the Journal mustn't be used again.
 pub fn Journal.save(edit self, take latest: Records) {
+  claim if succeeds { JournalFile.check returned _ }
+
+  @write_changes(latest) catch e {
+    @file.check()  // If that's why the write failed, say so.
+    fail e
+  }
+
+  @file.check()
+}
+
+fn Journal.write_changes(edit self, take latest: Records) {
   latest.rollouts.retain((model, record) => @records.rollouts.get(model) != record)
   latest.terminals.retain((id, record) => @records.terminals.get(id) != record)
   if latest.rollouts.is_empty() and latest.terminals.is_empty() { return }
@@ -54,19 +60,16 @@ pub fn Journal.save(edit self, take latest: Records) {
   (line, seal) = (line_for(json.encode(latest), @seed), seal_for(@seed))
   merge(edit @records, latest)
   if line.size + seal.size > @room_left {
-    self = write_whole(@path, replace(edit @records, Records {}))
+    body = json.encode(@records)
+    @file.rewrite(line_for(body, 0))
+    (@seed, @room_left) = (crc.crc32(0, body), room_after(body))
     return
   }
 
-  @append(line)
-  @append(seal)
-}
-
-// Each line is synced by itself, or a power cut could keep a seal and tear the line before it.
-fn Journal.append(edit self, line: Str) {
-  @file.add(line)
-  @file.sync()
-  @room_left -= line.size
+  // Each line is synced by itself, or a power cut could keep a seal and tear the line before it.
+  @file.append(line)
+  @file.append(seal)
+  @room_left -= line.size + seal.size
 }
 
 fn merge(edit records: Records, changes: Records) {

@@ -98,6 +98,23 @@ test "a power cut during a save leaves a journal that loads, with all of the sav
   expect outcomes == Set.of([(false, 1), (false, 2), (true, 2)])
 }
 
+test "a power cut during a rewrite leaves the old journal or the new, and stops no later start" {
+  changes = credit(2, "x".repeat(min_rewrite_bytes))
+  var outcomes = Set<(Bool, Int)>()
+  for steps in 0..10 {
+    for seed in 0..20 {
+      var journal = Journal.create(".", credit(1)), is_saved = true
+      expect io.list_names(".") == ["journal"]
+      Disk.power_loss_after = steps
+      journal.save(changes) catch _ { is_saved = false }
+      Disk.restart(seed)
+      outcomes.add((is_saved, load(".").rollouts.size))
+    }
+  }
+
+  expect outcomes == Set.of([(false, 1), (false, 2), (true, 2)])
+}
+
 test "a journal with a field from a later release is refused, so that it isn't erased" {
   contents = line_for(`{"rollouts":{},"terminals":{},"recalled":["2.0"]}`, 0)
   expect parse(contents) fails Damaged { line_number: 1 }

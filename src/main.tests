@@ -151,8 +151,10 @@ test "a permission isn't given if the journal is overwritten while it's being sa
     process = start_command(command)
     expect ask(process, [ready("a")]) == "last_working_terminal"
     scenarios.set_disk_fault(:slow(500ms))
-    process.type_text(input_for([ready("b")]))
-    wait(each(200ms, 700ms))  // It's syncing the line, or the seal.
+
+    // It's in one of two syncs, whether it adds a line or, for the larger batch, rewrites the file.
+    process.type_text(input_for(List.filled_by(each(1, 40), number => ready("b{number}"))))
+    wait(each(200ms, 700ms))
 
     saved = scenarios.read_file("state/journal") else panic("no journal")
     write_file("state/journal", each("", saved.replace("airport", "airpost")))

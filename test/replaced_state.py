@@ -18,6 +18,7 @@ HARMFUL = [
     "rm -r state",
     "mv older state/journal",
     "mv state/journal state/moved",
+    "ln -sf ../older state/journal",
     ": > state/journal",
     "cp -p state/journal was; tr b c < was > state/journal; touch -r was state/journal",
 ]
