@@ -611,3 +611,25 @@ test "a retired terminal's permission is held over restarts only until it has ru
     expect result.exit_code == 0 and result.stderr.contains("1 told to install, 0 passed, 0 failed")
   })
 }
+
+// An earlier release wrote this. "b" is on 1.0. "a", "c" and "d" passed on 2.0, and were retired.
+const journal_with_passes_retired = `fcfe0bac {"rollouts":{"P400":{"version":"2.0","credit":3}},"terminals":{"b":{"model":"P400","shop":"open","version":"1.0","is_installing":false,"has_slot":false,"trials":{},"earlier_versions":[],"is_forgotten":false},"a":{"model":"P400","shop":"open","version":"2.0","is_installing":false,"has_slot":false,"trials":{"P400":{"stage":{"withdrawn":true},"tries":1}},"earlier_versions":[],"is_forgotten":true},"c":{"model":"P400","shop":"open","version":"2.0","is_installing":false,"has_slot":false,"trials":{"P400":{"stage":{"withdrawn":true},"tries":1}},"earlier_versions":[],"is_forgotten":true},"d":{"model":"P400","shop":"open","version":"2.0","is_installing":false,"has_slot":false,"trials":{"P400":{"stage":{"withdrawn":true},"tries":1}},"earlier_versions":[],"is_forgotten":true}}}`
+
+test "a terminal that passed only fails after retirement if it has returned healthy"
+    with scenarios {
+  with_tool(() => {
+    write_file("plan.json", one_shop_plan(max_failures: 0))
+    write_file("state/journal", "{journal_with_passes_retired}\n")
+    result = run_command(command, input: input_for([
+      CheckIn { ..ready("c"), battery: 10 },
+      CheckIn { ..updated("d"), healthy: false },
+      CheckIn { ..ready("b"), battery: 10 },
+      updated("a"),
+      CheckIn { ..updated("a"), healthy: false },
+      ready("b"),
+    ]))
+    expect words(result.stdout.lines()[3..]) == "up_to_date failed halted"
+    expect result.exit_code == 0
+    expect result.stderr.contains("HALTED in wave 1 of 1, 3 told to install, 0 passed, 1 failed")
+  })
+}
