@@ -930,3 +930,40 @@ test "a terminal that returns has its place in a full wave, but has to be seen t
   expect resumed.ask(1m, [ready("spare"), sold(ready("a"), 1), sold(ready("a"), 2)])
     == "wave_full not_selling install"
 }
+
+type Sequel = good | unhealthy | reverted | other_model | neighbor | silence | restart | retirement
+
+test "once it has returned healthy, a terminal that passed is like one that was never retired" (
+  sequels: List<Sequel>,
+) {
+  var stayed = gate_where_a_is(:passed).retiring([]), returned = stayed.retiring(["a"]).retiring([])
+  var at = 0s
+  a = updated("a", "bakery")
+  expect stayed.ask(at, [a]) == "up_to_date" and returned.ask(at, [a]) == "up_to_date"
+  for sequel in sequels {
+    var check_ins = List<CheckIn>()
+    match sequel {
+      :good => check_ins.push(a)
+      :unhealthy => check_ins.push(CheckIn { ..a, healthy: false })
+      :reverted => check_ins.push(ready("a", "bakery"))
+      :other_model => check_ins.push(CheckIn { ..a, model: "V200" })
+      :neighbor => check_ins.push(ready("b", "bakery"))
+      :silence => at += 1h
+      :restart => (stayed, returned) = (stayed.retiring([]), returned.retiring([]))
+      :retirement => (stayed, returned) = (stayed.retiring(["a"]), returned.retiring(["a"]))
+    }
+
+    expect returned.ask(at, check_ins) == stayed.ask(at, check_ins)
+    expect returned.totals() == stayed.totals()
+  }
+}
+
+test "a terminal that failed, passed and then breaks after another return is one failure" {
+  var gate = gate_where_a_is(:failed).retiring(["a"]).retiring([])
+  gate.stays_healthy("a", 0s)
+
+  gate = gate.retiring(["a"]).retiring([])
+  expect gate.ask(0s, [updated("a"), CheckIn { ..updated("a"), healthy: false }])
+    == "up_to_date failed"
+  expect gate.totals() == (1, 0, 1)
+}

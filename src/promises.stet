@@ -283,6 +283,7 @@ spec fn Gate.fails_only_for_silence(self, earlier: Gate, model: Str, id: Str) ->
 }
 
 // A good check-in never fails a terminal that's back, and it's then being observed or has passed.
+// Its trial is no longer withdrawn, so `counts_failure` lets off nothing that it says later.
 spec fn Gate.observes_good_check_in(self, earlier: Gate, check_in: CheckIn) -> Bool {
   was = earlier.trial_of(check_in.model, check_in.terminal) else return true
   terminal = earlier.fleet.terminals.get(check_in.terminal) else return false
@@ -290,7 +291,7 @@ spec fn Gate.observes_good_check_in(self, earlier: Gate, check_in: CheckIn) -> B
   if was.stage is :failed(_) or not is_back or not is_good(check_in, @plan) { return true }
 
   @trial_of(check_in.model, check_in.terminal) is some(trial)
-    and (trial.stage is :passed | :withdrawn(true)
+    and (trial.stage is :passed
       or (trial.stage is :observing and was.stage is not :passed | :withdrawn(true)))
 }
 
