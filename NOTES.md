@@ -18,6 +18,7 @@
 11. A retired terminal is never told to download or install.
 12. A retired terminal never counts as cover for another.
 13. The worker gives no new permission once its state has been replaced under it.
+14. A terminal that breaks on an update after returning healthy on it counts against that update, if the worker gave it.
 
 ## Other rules
 - An install has to fit wholly in the quiet hours, which may overlap the opening hours. Downloads happen at any hour.
@@ -72,7 +73,7 @@
 - While it's listed, its check-ins are answered with `retired` before any other reason, and change nothing. A bad line is still rejected.
 - Its place in the wave, its tries, and its pass or failure stay with the rollout, and in the totals of a report's headline. So retiring lifts no halt.
 - A slot or a permission to install that it holds runs its course, and is timed afresh by a restart until it has. If it returns before then, that still holds.
-- One that returns has its old place, even in a full wave, but waits with `not_selling` like a new one. It can't fail, or keep a neighbor waiting, until it's told to install again or its observation begins.
-- If it returns healthy on the update that it was given, it's observed from the start, even if it had failed, and doesn't cover until it passes. If it had passed, it's up to date. It loses that pass, without failing, at any other check-in that names that model.
+- One that returns has its old place, even in a full wave, but waits with `not_selling` like a new one. It can't fail, or keep a neighbor waiting, until it's told to install again or checks in healthy on the update.
+- If it returns healthy on the update that it was given, it's observed from the start, even if it had failed, and doesn't cover until it passes. If it had passed, it's then like any other that passed, and can fail. But if its first check-in that names that model is unhealthy or on another version, it only loses that pass.
 - If it returns on another version, it's updated with the tries that it has left. With none, it waits with `failed`, which adds no failure.
 - An earlier failure still counts if it goes on to pass. No terminal counts as more than one pass and one failure.

@@ -191,7 +191,7 @@ spec fn Gate.observes_in_full(self, earlier: Gate, check_in: CheckIn) -> Bool {
   is_good(check_in, @plan)
     and run.length == (if so_far is some(before) { before.length + gap } else { 0s })
     and run.counts == counts_after(check_in.total_sales, so_far?.counts)
-    and (was.stage is :passed or (trial.stage is :passed) == is_earned)
+    and (was.stage is :passed | :withdrawn(true) or (trial.stage is :passed) == is_earned)
 }
 
 // In whichever rollout a terminal is being observed, its run only outlasts a check-in that shows it
@@ -211,9 +211,9 @@ spec fn Gate.keeps_only_good_runs(self, check_in: CheckIn) -> Bool {
 spec fn Gate.takes_back_fairly(self, earlier: Gate, check_in: CheckIn) -> Bool {
   was = earlier.trial_of(check_in.model, check_in.terminal) else return true
   trial = @trial_of(check_in.model, check_in.terminal) else return false
-  :withdrawn(had_passed) = was.stage else return trial.stage is not :withdrawn(_)
-  trial.stage is not :failed(_)
-    and if trial.stage is :withdrawn(true) { had_passed and is_good(check_in, @plan) }
+  if was.stage is not :withdrawn(_) { return trial.stage is not :withdrawn(_) }
+  trial.stage is not :failed(_) | :withdrawn(true)
+    and if trial.stage is :passed { is_good(check_in, @plan) }
 }
 
 // Rule 4: waves and halts.

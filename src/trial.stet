@@ -159,16 +159,17 @@ pub spec fn Trial.has_observed(
   if was.has_failed() { return self == was }
   if @tries != was.tries or @silence != :running(now) { return false }
 
-  if sighting is :healthy and was.stage is not :withdrawn(true) {
+  if sighting is :healthy {
     run = @run else return false
     gap = was.silence.elapsed(now)
     so_far = if gap <= timing.offline_after { was.run } else { none }
     is_earned = run.length >= timing.observation and run.has_enough_sales(sales, min_sales)
     run.length == (if so_far is some(before) { before.length + gap } else { 0s })
       and run.counts == counts_after(sales.total, so_far?.counts)
-      and @stage == if was.stage is :passed or is_earned { :passed } else { :observing }
+      and @stage
+        == if was.stage is :passed | :withdrawn(true) or is_earned { :passed } else { :observing }
   } else if was.is_withdrawn() {
-    @stage == :withdrawn(sighting is :healthy)
+    @stage == :withdrawn(false)
   } else if was.stage is :installing
       and (sighting is :still_installing or (sighting is :old_version and was.tries < 2)) {
     @stage is :installing
@@ -235,9 +236,9 @@ pub fn Trial.observe(
   @silence = :running(now)
 
   // A terminal that returns may have been through anything, so that says nothing of the update. But
-  // if it's healthy on an update that it hasn't passed, it has to be observed before it can cover.
-  if @stage is :withdrawn(has_passed) and (has_passed or sighting is not :healthy) {
-    @stage = :withdrawn(sighting is :healthy)
+  // once it's healthy on the update, it's judged like any other.
+  if @is_withdrawn() and sighting is not :healthy {
+    @stage = :withdrawn(false)
     return
   }
 
