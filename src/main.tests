@@ -612,6 +612,38 @@ test "a retired terminal's permission is held over restarts only until it has ru
   })
 }
 
+test "a terminal that failed and was retired is unhealthy when it returns, and gets its fix"
+    with scenarios {
+  with_tool(() => {
+    write_file("state/journal", "{journal_with_a_failed}\n")
+    (a, n) =
+      (CheckIn { ..updated("a"), healthy: false }, CheckIn { ..updated("n"), healthy: false })
+    with_fix = [a, n].map(check_in => CheckIn { ..check_in, downloaded: "2.1", unsent_sales: 1 })
+    runs = [
+      (
+        plan_retiring(`["a"]`),
+        input_for([a, n, updated("n")]),
+        "retired unhealthy up_to_date",
+        "0 passed, 1 failed",
+      ),
+      (one_shop_plan(), input_for([a]), "unhealthy", "1 unhealthy"),
+      (
+        one_shop_plan(version: "2.1"),
+        input_for(with_fix),
+        "unsent_sales unhealthy",
+        "0 passed, 0 failed",
+      ),
+    ]
+
+    for (rules, input, replies, reported) in runs {
+      write_file("plan.json", rules.replace(`"max_failures": 1`, `"max_failures": 0`))
+      result = run_command(command, input: input)
+      expect words(result.stdout.lines()) == replies
+      expect result.exit_code == 0 and result.stderr.contains(reported)
+    }
+  })
+}
+
 // An earlier release wrote this. "b" is on 1.0. "a", "c" and "d" passed on 2.0, and were retired.
 const journal_with_passes_retired = `fcfe0bac {"rollouts":{"P400":{"version":"2.0","credit":3}},"terminals":{"b":{"model":"P400","shop":"open","version":"1.0","is_installing":false,"has_slot":false,"trials":{},"earlier_versions":[],"is_forgotten":false},"a":{"model":"P400","shop":"open","version":"2.0","is_installing":false,"has_slot":false,"trials":{"P400":{"stage":{"withdrawn":true},"tries":1}},"earlier_versions":[],"is_forgotten":true},"c":{"model":"P400","shop":"open","version":"2.0","is_installing":false,"has_slot":false,"trials":{"P400":{"stage":{"withdrawn":true},"tries":1}},"earlier_versions":[],"is_forgotten":true},"d":{"model":"P400","shop":"open","version":"2.0","is_installing":false,"has_slot":false,"trials":{"P400":{"stage":{"withdrawn":true},"tries":1}},"earlier_versions":[],"is_forgotten":true}}}`
 
@@ -628,7 +660,8 @@ test "a terminal that passed only fails after retirement if it has returned heal
       CheckIn { ..updated("a"), healthy: false },
       ready("b"),
     ]))
-    expect words(result.stdout.lines()[3..]) == "up_to_date failed halted"
+    expect words(result.stdout.lines())
+      == "low_battery unhealthy low_battery up_to_date failed halted"
     expect result.exit_code == 0
     expect result.stderr.contains("HALTED in wave 1 of 1, 3 told to install, 0 passed, 1 failed")
   })
