@@ -482,6 +482,13 @@ pub fn Gate.answer(edit self, check_in: CheckIn) -> Answer {
   claim if result is not :wait(_) { check_in.battery >= @plan.min_battery }
   claim if result is :install(permission) { check_in.downloaded == permission.version }
 
+  // Only a terminal that works is up to date, and one that an update may have broken is never kept
+  // from the fix for being unhealthy.
+  claim if result is :wait(:up_to_date) { is_good(check_in, @plan) }
+  claim if result is :wait(:unhealthy) {
+    not check_in.healthy and not @may_need_fix(check_in.terminal)
+  }
+
   // Rule 11. Nothing is learned from a retired terminal, and any other is heard in full.
   claim (result is :wait(:retired)) == @plan.retired.has(check_in.terminal)
   claim if result is :wait(:retired) { identical(self, old self) }
@@ -860,6 +867,18 @@ pub fn Gate.decide(self, id: Str) -> Decision {
 
   claim if result is :wait(:neighbor_not_back) {
     @fleet.terminals.get(id) is some(terminal) and @has_neighbor_at_risk(id, terminal.shop)
+  }
+
+  claim if result is :wait(:up_to_date) {
+    @fleet.terminals.get(id) is some(terminal)
+      and terminal.reading?.is_healthy != false
+      and @plan.updates.get(terminal.model)?.version == terminal.version
+  }
+
+  claim if result is :wait(:unhealthy) {
+    @fleet.terminals.get(id) is some(terminal)
+      and terminal.reading?.is_healthy == false
+      and not @may_need_fix(id)
   }
 
   claim result is not :wait(:retired)

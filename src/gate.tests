@@ -804,18 +804,6 @@ test "a terminal that's retired and returns within its permission to install is 
   expect gate.ask(0s, [ready("b"), ready("a")]) == "installing last_working_terminal"
 }
 
-test "the versions that a retired terminal was given are forgotten" {
-  var gate = new_gate()
-  expect gate.ask(0s, [ready("a", "bakery"), updated("a", "bakery")]) == "install observing"
-
-  gate = gate.restarted(plan_with(`"2.0"`, `"2.1"`))
-  broken = CheckIn { ..updated("a", "bakery"), healthy: false }
-  expect gate.ask(0s, [broken]) == "download"
-
-  gate = gate.retiring(["a"]).retiring([])
-  expect gate.ask(0s, [broken]) == "unhealthy"
-}
-
 // How many were told to install, have passed and have failed.
 fn Gate.totals(self) -> (Int, Int, Int) {
   rollout = @rollouts["P400"]
@@ -966,4 +954,29 @@ test "a terminal that failed, passed and then breaks after another return is one
   expect gate.ask(0s, [updated("a"), CheckIn { ..updated("a"), healthy: false }])
     == "up_to_date failed"
   expect gate.totals() == (1, 0, 1)
+}
+
+test "however it was retired, a terminal that an update broke gets the fix" {
+  var gate = gate_where_a_is(each(Progress.all)), rules = quick_plan()
+  broken = CheckIn { ..updated("a"), healthy: false }
+
+  // It may have been given an earlier fix, which didn't take.
+  if each(false, true) {
+    rules.updates["P400"].version = "2.1"
+    gate = gate.restarted(rules)
+    expect gate.ask(1s, [broken, idle("spare"), needing_fix("a")]) == "download download install"
+  }
+
+  for _ in 0..each(1, 2, 3) {
+    gate = gate.retiring(["a"])
+    expect gate.ask(1h, [broken]) == "retired"
+  }
+
+  gate = gate.retiring([])
+  if each(false, true) { _ = gate.ask(1s, [updated("a")]) }
+  if each(false, true) { expect gate.ask(1s, [broken]) != "up_to_date" }
+
+  rules.updates["P400"].version = "2.2"
+  gate = gate.restarted(rules)
+  expect gate.ask(1s, [broken]) == "download"
 }

@@ -441,3 +441,13 @@ spec fn shows_sales(check_in: CheckIn, run: Run, min_sales: Int) -> Bool {
       and run.counts is some(counts)
       and total - check_in.unsent_sales >= counts.start + min_sales)
 }
+
+// A terminal that an update broke gets the fix.
+
+// Whether it runs a version that it was given, and the plan names another.
+spec fn Gate.may_need_fix(self, id: Str) -> Bool {
+  @fleet.terminals.get(id) is some(terminal)
+    and (terminal.given_version == terminal.version
+      or terminal.earlier_versions.has(terminal.version))
+    and @plan.updates.get(terminal.model)?.version != terminal.version
+}

@@ -69,7 +69,8 @@ pub spec fn TerminalRecord.is_retired_from(self, was: TerminalRecord) -> Bool {
     and @shop == was.shop
     and @is_installing == was.is_installing
     and @install_time == was.install_time
-    and (if was.is_installing { @given_version == was.given_version })
+    and @given_version == was.given_version
+    and @earlier_versions == was.earlier_versions
     and @has_slot == was.has_slot
     and @download_time == was.download_time
     and @download_version == was.download_version

@@ -4,18 +4,17 @@ part of gate
 
 pub proof fn restart_keeps_its_promises(gate: Gate, plan: Plan, wall: Moment) {
   // A permission to install is still held, for its whole length again, even if its terminal is
-  // retired. But a forgotten terminal's isn't, once it has ended.
+  // retired. But a forgotten terminal's isn't, once it has ended. The versions that a terminal was
+  // given are always kept.
   claim if Gate.new(plan, wall, gate.all_records()) returns resumed {
     every id, was in gate.fleet.terminals {
       resumed.fleet.terminals.get(id) is some(terminal)
         and terminal.shop == was.shop
         and terminal.is_forgotten == (was.is_forgotten or plan.retired.has(id))
-        and (plan.retired.has(id)
-          or (terminal.given_version == was.given_version
-            and terminal.earlier_versions == was.earlier_versions))
+        and terminal.given_version == was.given_version
+        and terminal.earlier_versions == was.earlier_versions
         and if gate.kept_install(was) is some(install) {
           terminal.install == Install { since: resumed.now.uptime, length: install.length }
-            and terminal.given_version == was.given_version
         }
     }
   }
