@@ -37,6 +37,7 @@
 - A check-in that names another model starts the terminal's observation again, and is otherwise silence to its trial, since the id may have gone to new hardware.
 - A terminal that was already on the new version counts neither as passed nor as failed.
 - An unhealthy terminal isn't updated, unless it runs a version that the worker gave it, since it may need the fix.
+- No unhealthy terminal is `up_to_date`, whoever updated it. Its reason is `unhealthy` instead, even during a halt, and that adds no failure.
 - A terminal needs no cover, in an open shop or a closed one, once its unhealthy check-ins span at least `silence_limit`. A healthy check-in, a rejected line that names it, a gap over `offline_after` or a restart begins that span again. Every other reason to wait still applies.
 - Terminals are known from their check-ins, and are only forgotten if the plan retires them. One that's gone but isn't listed shows as offline.
 - If a rejected line is a JSON object whose `terminal` is a known id, that terminal counts as offline until its next accepted check-in, and its observation starts again. A line that repeats `terminal` names each of them. A rejected line fails nobody, takes back no pass or permission, and is still silence.
@@ -69,7 +70,7 @@
 
 ### Retired terminals
 - A terminal that's in `retired` when the worker starts is forgotten, until it has been taken off the list and has checked in. Meanwhile it's in no report's list, it's nobody's neighbor, and its silence fails nothing.
-- The versions that it was given are forgotten, apart from one that it wasn't back from installing. So if it returns unhealthy on a forgotten one, it waits with `unhealthy`.
+- The versions that it was given are remembered, so it gets a fix like any other. Those that an earlier release forgot stay forgotten.
 - While it's listed, its check-ins are answered with `retired` before any other reason, and change nothing. A bad line is still rejected.
 - Its place in the wave, its tries, and its pass or failure stay with the rollout, and in the totals of a report's headline. So retiring lifts no halt.
 - A slot or a permission to install that it holds runs its course, and is timed afresh by a restart until it has. If it returns before then, that still holds.

@@ -925,7 +925,11 @@ fn progress(id: Str, terminal: Terminal, rollout: Rollout) -> Reason? {
     needs_sales = rollout.wave().min_sales > 0 and rollout.trials[id].awaits_sales(rollout.timing)
     if needs_sales { :awaiting_sales } else { :observing }
   } else if terminal.version == rollout.update.version {
-    :up_to_date
+    if terminal.reading is some(reading) and not reading.is_healthy {
+      :unhealthy
+    } else {
+      :up_to_date
+    }
   } else if stage is some(:withdrawn(_)) and not rollout.trials[id].has_try_left() {
     :failed
   } else {

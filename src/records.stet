@@ -36,7 +36,8 @@ pub data Records {
 pub Records is Json { is_saved = true }
 
 // Forgets these terminals. The permissions that they hold are kept, since they may be using them.
-// So are their tries and results, or retiring one could lift a halt or make room in a wave.
+// So are their tries and results, or retiring one could lift a halt or make room in a wave. And
+// so are the versions that they were given, since one may return in need of a fix.
 pub fn Records.retire(edit self, ids: Set<Text>) {
   claim identical(@rollouts, old @rollouts)
   claim every id: Text {
@@ -56,8 +57,6 @@ fn TerminalRecord.retire(edit self) {
   claim @is_retired_from(old self)
 
   @is_forgotten = true
-  @earlier_versions = []
-  if not @is_installing { @given_version = none }
   for _, edit trial in @trials {
     if trial.stage is :failed(failure) { trial.earlier_failure = failure }
     trial.stage = :withdrawn(trial.stage is :passed | :withdrawn(true))
