@@ -76,5 +76,6 @@
 - A slot or a permission to install that it holds runs its course, and is timed afresh by a restart until it has. If it returns before then, that still holds.
 - One that returns has its old place, even in a full wave, but waits with `not_selling` like a new one. It can't fail, or keep a neighbor waiting, until it's told to install again or checks in healthy on the update.
 - If it returns healthy on the update that it was given, it's observed from the start, even if it had failed, and doesn't cover until it passes. If it had passed, it's then like any other that passed, and can fail. But if its first check-in that names that model is unhealthy or on another version, it only loses that pass.
+- A journal from the release that first retired terminals doesn't say how one returned. If it still has its pass, and has checked in on that update since it came off the list, it's taken to have returned healthy.
 - If it returns on another version, it's updated with the tries that it has left. With none, it waits with `failed`, which adds no failure.
 - An earlier failure still counts if it goes on to pass. No terminal counts as more than one pass and one failure.

@@ -1,4 +1,5 @@
 // These tests run the real main on a simulated machine.
+import crc
 import json
 import server/scenarios {
   CommandResult, HostProcess, run_command, start_command, wait, wait_for, write_file,
@@ -664,5 +665,31 @@ test "a terminal that passed only fails after retirement if it has returned heal
       == "low_battery unhealthy low_battery up_to_date failed halted"
     expect result.exit_code == 0
     expect result.stderr.contains("HALTED in wave 1 of 1, 3 told to install, 0 passed, 1 failed")
+  })
+}
+
+test "a return that an earlier release saw counts too" with scenarios {
+  with_tool(() => {
+    // That release left "a" like this, once it had returned healthy.
+    body = journal_with_passes_retired[9..].replace(`true},"c"`, `false},"c"`)
+    write_file("state/journal", "{Int(crc.crc32(0, body)).hex(8)} {body}\n")
+    write_file("plan.json", one_shop_plan(max_failures: 0))
+    expect replies_to(input_for([CheckIn { ..ready("c"), battery: 10 }])) == "low_battery"
+    expect replies_to(input_for([CheckIn { ..updated("a"), healthy: false }, ready("b")]))
+      == "failed halted"
+  })
+}
+
+test "a terminal that returns unhealthy while its model is left out only loses its pass"
+    with scenarios {
+  with_tool(() => {
+    write_file("state/journal", "{journal_with_a_passed}\n")
+    broken = input_for([CheckIn { ..updated("a"), healthy: false }])
+    write_file("plan.json", plan_retiring(`["a"]`))
+    expect replies_to(broken) == "retired"
+    write_file("plan.json", one_shop_plan(model: "V200"))
+    expect replies_to(broken) == "no_update"
+    write_file("plan.json", one_shop_plan())
+    expect run_command(command, input: broken).stderr.contains("0 passed, 0 failed")
   })
 }

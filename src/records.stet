@@ -35,6 +35,18 @@ pub data Records {
 
 pub Records is Json { is_saved = true }
 
+// An earlier release left a pass withdrawn even once its terminal had returned healthy. Only that
+// release forgot which version a terminal was given, so its records can be told by that.
+pub fn Records.reinstate_returned(edit self) {
+  for _, edit record in @terminals {
+    if record.is_forgotten or record.given_version is not none { continue }
+    if @rollouts.get(record.model)?.version != record.version { continue }
+    if edit record.trials.get(record.model) is some(trial) and trial.stage is :withdrawn(true) {
+      trial.stage = :passed
+    }
+  }
+}
+
 // Forgets these terminals. The permissions that they hold are kept, since they may be using them.
 // So are their tries and results, or retiring one could lift a halt or make room in a wave. And
 // so are the versions that they were given, since one may return in need of a fix.

@@ -39,7 +39,9 @@ pub type Keeper { gate: Gate, journal: Journal, started: MonotonicTime, report_e
 // Writing the journal afresh drops any line that a crash cut short, and the results of any model
 // for which the plan names another version.
 pub fn Keeper.resume(plan: Plan, folder: Path, report_every: Duration) -> Keeper {
-  gate = Gate.new(plan, Clock.now(), journal.load(folder))
+  var saved = journal.load(folder)
+  saved.reinstate_returned()
+  gate = Gate.new(plan, Clock.now(), saved)
   opened = Journal.create(folder, gate.all_records())
   Keeper { gate, journal: opened, started: Clock.monotonic(), report_every }
 }
