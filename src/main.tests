@@ -693,3 +693,27 @@ test "a terminal that returns unhealthy while its model is left out only loses i
     expect run_command(command, input: broken).stderr.contains("0 passed, 0 failed")
   })
 }
+
+// An earlier release wrote this. "c" is on 1.0. "b" failed on 2.0, and "a" passed during the halt.
+const journal_with_a_late_pass = `e5dc647a {"rollouts":{"P400":{"version":"2.0","credit":0}},"terminals":{"c":{"model":"P400","shop":"open","version":"1.0","is_installing":false,"has_slot":false,"trials":{},"earlier_versions":[],"is_forgotten":false},"a":{"model":"P400","shop":"open","version":"2.0","given_version":"2.0","is_installing":false,"has_slot":false,"trials":{"P400":{"stage":"passed","tries":1}},"earlier_versions":[],"is_forgotten":false},"b":{"model":"P400","shop":"open","version":"2.0","given_version":"2.0","is_installing":false,"has_slot":false,"trials":{"P400":{"stage":{"failed":"unhealthy"},"tries":1}},"earlier_versions":[],"is_forgotten":false}}}`
+
+test "a pass from during a halt grows the rollout once that's lifted, and not before"
+    with scenarios {
+  with_tool(() => {
+    write_file("state/journal", "{journal_with_a_late_pass}\n")
+    runs = [
+      (0, "[]", "halted", "HALTED in wave 1 of 2"),
+      (1, `["a"]`, "low_battery", "wave 2 of 2, 2 told to install, 1 passed, 1 failed (5 allowed)"),
+    ]
+
+    for (allowed, retired, reply, reported) in runs {
+      waves = """
+        \{"size": 2, "max_failures": {allowed}}, \{"after_passed": 1, "max_failures": 5}
+        """
+      write_file("plan.json", plan_retiring(retired).replace(`{"max_failures": 1}`, waves))
+      result = run_command(command, input: input_for([CheckIn { ..ready("c"), battery: 10 }]))
+      expect words(result.stdout.lines()) == reply
+      expect result.exit_code == 0 and result.stderr.contains(reported)
+    }
+  })
+}
