@@ -45,6 +45,9 @@ pub type Rollout {
     @credit == old @credit or (old @credit < @credit and @credit == @passed)
   }
 
+  // Unless it's halted, it has credit for every pass, and so has begun each wave that they earn.
+  claim @passed <= @credit or halts(@update, @credit, @failed)
+
   // A halt is final, and nobody is admitted after it, or beyond the wave's size.
   claim every method {
     if (old self).is_halted() {
@@ -54,6 +57,12 @@ pub type Rollout {
   claim every method {
     if @trials.size > old @trials.size and @wave().size is some(size) { @trials.size <= size }
   }
+
+// Whether these are too many failures for the wave that this credit has reached.
+pub spec fn halts(update: Update, credit: Int, failed: Int) -> Bool {
+  update.waves.find_last_where(wave => wave.after_passed <= credit) is some(index)
+    and failed > update.waves[index].max_failures
+}
 
 pub fn Rollout.new(update: Update, timing: Timing) -> Rollout { Rollout { update, timing } }
 

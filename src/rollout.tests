@@ -54,3 +54,22 @@ test "passes after a halt don't lift it" {
   rollout.stay_healthy(["a", "b"], 0s, 3h)
   expect rollout.passed == 2 and rollout.is_halted() and rollout.wave_index() == 0
 }
+
+test "a rollout resumes in the last wave that its passes earn, unless it's still halted" {
+  (passes, allowed) = (each(0..=3), each(0, 1))
+  waves: List<Wave> = [
+    Wave { size: 4, max_failures: allowed },
+    Wave { after_passed: 1, size: 8, max_failures: 5 },
+    Wave { after_passed: 3, max_failures: 5 },
+  ]
+
+  var trials = Map<Text, Trial>()
+  trials["broken"] = Trial.restore(:failed(:unhealthy), 1, none)
+  for number in 0..passes {
+    trials["{number}"] = Trial.restore(each(:passed, :withdrawn(true)), 1, none)
+  }
+
+  rollout = Rollout.restore(Update { version: "2.0", waves }, example_plan().timing, 0, trials)
+  expect rollout.is_halted() == (allowed == 0)
+  expect rollout.wave_index() == if allowed == 0 { 0 } else { [0, 1, 1, 2][passes] }
+}
