@@ -19,12 +19,13 @@
 12. A retired terminal never counts as cover for another.
 13. The worker gives no new permission once its state has been replaced under it.
 14. A terminal that breaks on an update after returning healthy on it counts against that update, if the worker gave it.
+15. A rollout that isn't halted has begun every wave that its passes have earned.
 
 ## Other rules
 - An install has to fit wholly in the quiet hours, which may overlap the opening hours. Downloads happen at any hour.
 - A lone working terminal only updates while its shop is closed, and will stay closed for the whole install. If the shop never closes, it waits.
 - Versions are only names. Any terminal that isn't on the plan's version is updated to it, even from a later one, which is how to roll back.
-- The operator lifts a halt, by naming another version or raising `max_failures` in the plan.
+- The operator lifts a halt, by naming another version or raising `max_failures` in the plan. With the same version, passes from during the halt then count toward growing as soon as the worker starts. A rollout that's still halted doesn't grow, even if the next wave allows more failures.
 - A pass stands if the plan's `observation` is made longer.
 - A trial has no deadline. A terminal whose check-ins are further apart than `offline_after`, but within `silence_limit`, neither passes nor fails, and nor does one that's never ready for its second try, or that makes too few sales.
 - In a closed shop, a terminal with no cover waits while another there is installing, or was given one of the plan's updates and hasn't passed. Retired terminals are an exception, below.

@@ -6,7 +6,7 @@ import ./hours
 import ./plan { Plan, Shop, Timing, Update }
 import ./reason { Reason }
 import ./records { Records, RolloutRecord, TerminalRecord, TrialRecord, is_withdrawn_from }
-import ./rollout { Rollout }
+import ./rollout { Rollout, halts }
 import ./slots { Slot, Slots }
 import ./timekeeping { Now, Stopwatch }
 import ./trial { Run, Sales, Sighting, Trial, counts_after }

@@ -34,13 +34,13 @@ pub proof fn restart_keeps_its_promises(gate: Gate, plan: Plan, wall: Moment) {
     every _, terminal in resumed.fleet.terminals { terminal.reading is none }
   }
 
-  // A rollout of the same version neither gains nor loses a pass, a failure, a try or any credit,
-  // even if it had been left out. Any other starts from nothing.
+  // A rollout of the same version neither gains nor loses a pass, a failure or a try, even if it
+  // had been left out, and only gains the credit that it's due. Any other starts from nothing.
   claim if Gate.new(plan, wall, gate.all_records()) returns resumed {
     every model, update in plan.updates {
       resumed.rollouts.get(model) is some(rollout)
         and if gate.kept_rollout(model) is some(was) and was.version == update.version {
-          rollout.credit == was.credit and every id: Text {
+          has_due_credit(rollout, was.credit) and every id: Text {
             is_kept(resumed.kept_trial(model, id), gate.kept_trial(model, id), plan.retired.has(id))
           }
         } else {
@@ -59,14 +59,34 @@ pub proof fn restart_keeps_its_promises(gate: Gate, plan: Plan, wall: Moment) {
 
 // This goes from one run's records to the next's, so it holds over any number of restarts.
 pub proof fn only_another_version_discards_results(saved: Records, plan: Plan, wall: Moment) {
-  claim if Gate.new(plan, wall, saved).all_records() returns kept {
+  claim if Gate.new(plan, wall, saved) returns resumed and resumed.all_records() returns kept {
     every model, was in saved.rollouts {
       if (plan.updates.get(model)?.version else was.version) == was.version {
-        kept.rollouts.get(model) == was and every id: Text {
-          is_kept(saved_trial(kept, model, id), saved_trial(saved, model, id), plan.retired.has(id))
-        }
+        kept.rollouts.get(model) is some(record)
+          and record.version == was.version
+          and (if resumed.rollouts.get(model) is some(rollout) {
+            record.credit == rollout.credit and has_due_credit(rollout, was.credit)
+          } else {
+            record.credit == was.credit
+          })
+          and every id: Text {
+            is_kept(
+              saved_trial(kept, model, id),
+              saved_trial(saved, model, id),
+              plan.retired.has(id),
+            )
+          }
       }
     }
+  }
+}
+
+// All of its standing passes count at once, unless it's still halted in the wave that it was in.
+spec fn has_due_credit(rollout: Rollout, saved_credit: Int) -> Bool {
+  if halts(rollout.update, saved_credit, rollout.failed) {
+    rollout.credit == saved_credit
+  } else {
+    rollout.credit == max(saved_credit, rollout.passed)
   }
 }
 
@@ -118,7 +138,7 @@ spec fn saved_trial(saved: Records, model: Str, id: Str) -> TrialRecord? {
 
 spec fn is_resumed_from(rollout: Rollout, model: Str, saved: Records) -> Bool {
   if saved.rollouts.get(model) is some(earlier) and earlier.version == rollout.update.version {
-    rollout.credit == earlier.credit and every id: Text {
+    has_due_credit(rollout, earlier.credit) and every id: Text {
       if saved_trial(saved, model, id) is some(record) {
         rollout.trials.get(id) is some(trial)
           and trial.stage == record.stage

@@ -76,18 +76,29 @@ pub fn Rollout.restore(
 
   passed = trials.count((_, trial) => trial.has_passed())
   failed = trials.count((_, trial) => trial.has_ever_failed())
-  Rollout { update, timing, trials, passed, failed, credit }
+
+  // The plan may have lifted a halt, during which some of them passed.
+  earned = credit_after(update, credit, passed, failed)
+  Rollout { update, timing, trials, passed, failed, credit: earned }
 }
 
-pub fn Rollout.wave_index(self) -> Size {
-  claim result < @update.waves.size and @update.waves[result].after_passed <= @credit
-  claim every later in result + 1..@update.waves.size {
-    @update.waves[later].after_passed > @credit
-  }
+// Passes earn nothing during a halt, even if the next wave would allow the failures.
+fn credit_after(update: Update, credit: Size, passed: Size, failed: Size) -> Size {
+  claim result == if halts(update, credit, failed) { credit } else { max(credit, passed) }
 
-  @update.waves.find_last_where(wave => wave.after_passed <= @credit)
+  is_halted = failed > update.waves[wave_index_for(update, credit)].max_failures
+  if is_halted { credit } else { max(credit, passed) }
+}
+
+fn wave_index_for(update: Update, credit: Size) -> Size {
+  claim result < update.waves.size and update.waves[result].after_passed <= credit
+  claim every later in result + 1..update.waves.size { update.waves[later].after_passed > credit }
+
+  update.waves.find_last_where(wave => wave.after_passed <= credit)
     else panic("the first wave needs no passes")
 }
+
+pub fn Rollout.wave_index(self) -> Size { wave_index_for(@update, @credit) }
 
 pub fn Rollout.wave(self) -> Wave { @update.waves[@wave_index()] }
 
