@@ -717,3 +717,21 @@ test "a pass from during a halt grows the rollout once that's lifted, and not be
     }
   })
 }
+
+test "a report shows a terminal as offline, even if it needs no update" with scenarios {
+  with_tool(() => {
+    write_file("plan.json", one_shop_plan(max_failures: 0))
+    input = input_for([updated("a"), updated("b"), CheckIn { ..ready("x"), model: "V200" }])
+      + input_for([updated("a")]).replace("90", "101")
+    first = run_command(command, input: input)
+    expect first.exit_code == 0
+    expect words(first.stdout.lines()) == "up_to_date up_to_date no_update reject"
+    expect first.stderr.contains(
+      "1 offline: it's on the new version, but hasn't checked in lately (a)"
+    )
+
+    second = run_command(command, input: input_for([updated("a")]))
+    expect second.exit_code == 0 and words(second.stdout.lines()) == "up_to_date"
+    expect second.stderr.contains("1 offline: it hasn't checked in lately (x)")
+  })
+}
