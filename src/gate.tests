@@ -980,3 +980,16 @@ test "however it was retired, a terminal that an update broke gets the fix" {
   gate = gate.restarted(rules)
   expect gate.ask(1s, [broken]) == "download"
 }
+
+test "an offline terminal is still reported as awaiting sales, or as out of tries" {
+  var gate = gate_needing_sales()
+  gate.keep_asking(8h + 1m, 9h + 59m, [updated("a")], "observing")
+  expect gate.ask(10h, [updated("a")]) == "awaiting_sales" and gate.ask(10h + 6m, []) == ""
+  expect report.progress(gate).contains("1 awaiting_sales")
+
+  gate = gate_where_a_is(:installing)
+  expect gate.ask(500ms, [ready("a")]) == "install"
+  gate = gate.retiring(["a"]).retiring([])
+  expect gate.ask(1s, [ready("a")]) == "failed" and gate.ask(1h, []) == ""
+  expect report.progress(gate).contains("1 failed: the update failed on it (a)")
+}

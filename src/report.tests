@@ -1,5 +1,6 @@
+import random
 import ./fleet { CheckIn }
-import ./samples { after, example_plan, idle, midnight, ready, updated }
+import ./samples { after, example_plan, idle, midnight, plan_with, ready, updated }
 
 fn hear(edit gate: Gate, uptime: Duration, check_ins: [CheckIn]) {
   _ = gate.advance(after(uptime))
@@ -38,4 +39,79 @@ test "a halt is reported with each failure's cause" {
       1 failed: it went silent after it was told to install (a)
       1 failed: it was unhealthy after it was told to install (b)
     """
+}
+
+// What the report says of "a", without the count and the ids. It has to be the first terminal.
+fn line_of_a(gate: Gate) -> Text {
+  report = progress(gate)
+  lines = report.lines()
+  line = lines.first_where(text => text.contains("(a)") or text.contains("(a,"))
+    else panic("it isn't listed")
+  line[4..].cut_text(" (").0
+}
+
+fn random_check_in_of_a(edit rng: random.Rng) -> CheckIn {
+  CheckIn {
+    ..ready("a", if rng.below(8) == 0 { "moon" } else { "airport" }),
+    model: if rng.below(8) == 0 { "V200" } else { "P400" },
+    version: ["1.0", "2.0"][rng.below(2)],
+    healthy: rng.below(8) > 0,
+  }
+}
+
+test "a terminal is reported as offline just when it's silent, unless its trial says more" {
+  var seen = Set<Text>()
+  for seed in 0..500 {
+    var rng = random.new(u64(seed)), gate = Gate.new(plan_with(`"2h"`, `"1ms"`), midnight())
+    var latest = idle("a"), at = 0s, online_until = 5m, permitted_until: Duration? = none
+    var state = "downloading"
+    hear(edit gate, at, [latest])
+    for _ in 0..30 {
+      at += [0s, 1ms, 1ms, 5m, 10m][rng.below(5)]
+      hear(edit gate, at, [updated("spare")])
+      match rng.below(10) {
+        0..=3 => {
+          latest = random_check_in_of_a(edit rng)
+          online_until = at + 5m
+          is_back = latest.healthy and latest.version == "2.0"
+          if permitted_until is some(end) and (is_back or at >= end) { permitted_until = none }
+          if gate.answer(latest) is :install(_) { permitted_until = at + 15m }
+        }
+        4 => {
+          gate.distrust("a")
+          online_until = -1ms
+        }
+        5 => {
+          var rules = copy gate.plan
+          rules.updates["P400"].version = ["2.0", "2.0", "2.1"][rng.below(3)]
+          gate = Gate.new(rules, midnight(), gate.all_records())
+          (at, online_until, permitted_until) = (0s, -1ms, permitted_until.map(_ => 15m))
+        }
+        6 => hear(edit gate, at, [ready("b"), ready("c")])  // Their silence will halt the rollout.
+        else => {}
+      }
+
+      line = line_of_a(gate)
+      is_on_trial = latest.model == "P400"
+        and gate.rollouts["P400"].trials.get("a")?.stage is some(:observing | :failed(_))
+      if at <= online_until or is_on_trial or (permitted_until is some(end) and at < end) {
+        expect not line.starts_with("offline")
+        state = line.cut(':').0
+        continue
+      }
+
+      seen.add(state)
+      expect line
+        == if gate.plan.updates.get(latest.model)?.version == latest.version {
+          "offline: it's on the new version, but hasn't checked in lately"
+        } else {
+          "offline: it hasn't checked in lately"
+        }
+    }
+  }
+
+  // It has to go offline from each of these, or the runs would show little.
+  for earlier in ["up_to_date", "no_update", "installing", "halted", "unknown_shop", "unhealthy"] {
+    expect seen.has(earlier)
+  }
 }
