@@ -40,7 +40,7 @@
 - An unhealthy terminal isn't updated, unless it runs a version that the worker gave it, since it may need the fix.
 - No unhealthy terminal is `up_to_date`, whoever updated it. Its reason is `unhealthy` instead, even during a halt, and that adds no failure.
 - A terminal needs no cover, in an open shop or a closed one, once its unhealthy check-ins span at least `silence_limit`. A healthy check-in, a rejected line that names it, a gap over `offline_after` or a restart begins that span again. Every other reason to wait still applies.
-- Terminals are known from their check-ins, and are only forgotten if the plan retires them. One that's gone but isn't listed shows as offline.
+- Terminals are known from their check-ins, and are only forgotten if the plan retires them.
 - If a rejected line is a JSON object whose `terminal` is a known id, that terminal counts as offline until its next accepted check-in, and its observation starts again. A line that repeats `terminal` names each of them. A rejected line fails nobody, takes back no pass or permission, and is still silence.
 - An `at` may also have a space for its `T`, or an offset such as `+0100` or `+01`.
 - A line over 64 KiB is rejected, and names nobody. Fields that aren't known are ignored.

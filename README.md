@@ -99,6 +99,10 @@ A report goes to standard error every minute, when a rollout grows or halts, and
       1 unsent_sales: it has unsent sales (till-2)
       1 low_battery: its battery is too low (counter)
 
+A terminal is listed as `offline` after `offline_after` without a check-in, or after a restart or a rejected line that names it, until it next checks in. The exceptions are one that's under `failed`, `observing` or `awaiting_sales`, and one whose permission to install still lasts. Those last seen on the plan's version get their own line. Watch it, since silence after a pass is no failure and halts nothing:
+
+      1 offline: it's on the new version, but hasn't checked in lately (till-1)
+
 ## What's proved
 The numbers are those of the rules in NOTES.md. Rule 7 says what carries over from one run of the worker to the next, and the others hold within a run, for every plan. All of them go by what the terminals say, and learn nothing from a retired terminal's check-in. Most of the claims are on `Gate.answer`, `Gate.advance` and `Gate.distrust`, in terms that src/promises.stet defines, and in src/restart.stet.
 

@@ -1,7 +1,9 @@
 // Progress reports for the operator, which say why each remaining terminal is waiting.
 import printf
 import time
+import ./fleet { Terminal }
 import ./gate { Gate }
+import ./reason { Reason }
 import ./rollout { Rollout }
 
 const max_examples = 3
@@ -14,7 +16,7 @@ pub fn progress(gate: Gate) -> Text {
   for model, _ in gate.rollouts { groups_by_model[model] = Map() }
   for id, terminal in gate.fleet.terminals {
     if terminal.is_forgotten { continue }
-    state = state_of(gate, id, terminal.model)
+    state = state_of(gate, id, terminal)
     edit group = groups_by_model.get_or_insert(terminal.model, Map()).get_or_insert(state, Group {})
     group.count += 1
     if group.examples.size < max_examples { group.examples.push(id) }
@@ -35,16 +37,32 @@ pub fn progress(gate: Gate) -> Text {
   lines.map(line => printf.replace_control_chars(line)).join("\n")
 }
 
-fn state_of(gate: Gate, id: Str, model: Str) -> Text {
-  if gate.rollouts.get(model) is some(rollout)
+fn state_of(gate: Gate, id: Str, terminal: Terminal) -> Text {
+  if gate.rollouts.get(terminal.model) is some(rollout)
       and rollout.trials.get(id)?.stage is some(:failed(failure)) {
     return "failed: {failure.explanation}"
   }
 
-  match gate.decide(id) {
+  decision = gate.decide(id)
+  if terminal.fresh_reading(gate.plan, gate.now.uptime) is none
+      and decision is not :wait(:failed | :observing | :awaiting_sales)
+      and not terminal.is_installing(gate.now.uptime) {
+    return offline_state(gate, terminal)
+  }
+
+  match decision {
     :download if gate.slots.holders.has(id) => "downloading: it has a download slot"
     :download | :install => "ready: it can go ahead at its next check-in"
     :wait(reason) => "{reason.name}: {reason.explanation}"
+  }
+}
+
+// An update that kills terminals mustn't be lost among ordinary outages.
+fn offline_state(gate: Gate, terminal: Terminal) -> Text {
+  if gate.plan.updates.get(terminal.model)?.version == terminal.version {
+    "offline: it's on the new version, but hasn't checked in lately"
+  } else {
+    "offline: {Reason.offline.explanation}"
   }
 }
 

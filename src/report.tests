@@ -31,13 +31,14 @@ test "a halt is reported with each failure's cause" {
   var gate = Gate.new(example_plan(), midnight())
   hear(edit gate, 0s, [idle("spare"), ready("a"), ready("b")])
   hear(edit gate, 20m, [CheckIn { ..updated("b"), healthy: false }])
-  hear(edit gate, 31m, [])
+  hear(edit gate, 31m, [idle("c")])
   expect progress(gate) == """
     Progress at 2027-01-07T00:31:00.000Z, with 0 of 2 download slots in use
     P400 to 2.0: HALTED in wave 1 of 3, 2 of 3 told to install, 0 passed (2 to grow), 2 failed (1 allowed)
-      1 halted: too many terminals of its model have failed (spare)
+      1 offline: it hasn't checked in lately (spare)
       1 failed: it went silent after it was told to install (a)
       1 failed: it was unhealthy after it was told to install (b)
+      1 halted: too many terminals of its model have failed (c)
     """
 }
 
