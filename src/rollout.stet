@@ -152,7 +152,7 @@ pub fn Rollout.observe(edit self, id: Str, sighting: Sighting, sales: Sales, now
   if trial.has_passed() and not had_passed { @passed += 1 }
   if had_passed and not trial.has_passed() { @passed -= 1 }
   if trial.has_ever_failed() and not had_failed { @failed += 1 }
-  if not @is_halted() { @credit = max(@credit, @passed) }
+  @credit = credit_after(@update, @credit, @passed, @failed)
 }
 
 // The terminal's observation starts again at its next good check-in.
