@@ -1,8 +1,7 @@
 # Notes
 
 ## Open questions
-- **Should retiring a terminal free its place in a wave, or take back its failure?** The ticket says to forget it, but rules 4 and 7 forbid both, so they stay. A wave can then be left with too few terminals to grow, until the operator raises its `size`.
-- **Should a repaired terminal get two new tries?** The ticket says that it's updated like any other, but rule 7 allows two in all, so it only gets those that it has left.
+- **Should a terminal's return count while its model is left out of the plan?** No check-in changes a left-out model's results, so for rule 14 the return is its first check-in once the model is back. If it returned healthy meanwhile, and has broken by then, it loses any pass but isn't a failure.
 
 ## Rules that must always hold
 1. A terminal with unsent sales is never told to install.
@@ -73,7 +72,7 @@
 - A terminal that's in `retired` when the worker starts is forgotten, until it has been taken off the list and has checked in. Meanwhile it's in no report's list, it's nobody's neighbor, and its silence fails nothing.
 - The versions that it was given are remembered, so it gets a fix like any other. Those that an earlier release forgot stay forgotten.
 - While it's listed, its check-ins are answered with `retired` before any other reason, and change nothing. A bad line is still rejected.
-- Its place in the wave, its tries, and its pass or failure stay with the rollout, and in the totals of a report's headline. So retiring lifts no halt.
+- Its place in the wave, its tries, and its pass or failure stay with the rollout, and in the totals of a report's headline. So retiring frees no place and lifts no halt.
 - A slot or a permission to install that it holds runs its course, and is timed afresh by a restart until it has. If it returns before then, that still holds.
 - One that returns has its old place, even in a full wave, but waits with `not_selling` like a new one. It can't fail, or keep a neighbor waiting, until it's told to install again or checks in healthy on the update.
 - If it returns healthy on the update that it was given, it's observed from the start, even if it had failed, and doesn't cover until it passes. If it had passed, it's then like any other that passed, and can fail. But if its first check-in that names that model is unhealthy or on another version, it only loses that pass.

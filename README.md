@@ -79,7 +79,7 @@ It's then under no reason in the reports, it's nobody's neighbor, and its silenc
 
 Retiring doesn't undo what has happened. A slot that it holds stays taken until its time is up. Its place in the wave and its pass or failure still count, in a report's headline too, so a halt stays. If that leaves a full wave with too few terminals to grow, raise the wave's `size`.
 
-When one is repaired, take its id off the list and restart. It's unknown until it checks in, and is then updated like any other, even if it had failed. But it only gets two tries at a version in all, and waits with `failed` if it has had them. If it comes back running an update that it was given and hadn't passed, it's observed first.
+When one is repaired, take its id off the list and restart. It's unknown until it checks in, and is then updated like any other, even if it had failed. But it only gets two tries at a version in all, and waits with `failed` if it has had them. If it comes back running an update that it was given and hadn't passed, it's observed first. If it comes back healthy on one that it had passed, it's like any other that passed, and fails if it later breaks. If it comes back broken on any version that it was given, it gets the fix when you name one.
 
 ## The state folder
 You can take a backup at any time, but stop the worker before you restore one. If the folder or its `journal` is moved, replaced, emptied or overwritten with something else, the worker says that its state was changed, and stops with 1. It looks before it answers each batch of lines, and every second while it's idle, and that batch gets no answers.
@@ -112,7 +112,7 @@ The numbers are those of the rules in NOTES.md. Rule 7 says what carries over fr
    - A terminal that's told to install is away until it checks in healthy on that version, or checks in after its permission has ended.
    - A closed shop needs the same cover while another of its terminals is installing, or was given one of the plan's updates and hasn't passed (but see 12).
    - A terminal needs no cover once its unbroken run of unhealthy check-ins spans `silence_limit`. It's never told to wait for cover, and nor is one that has some.
-3. **Growth.** A terminal passes only at the end of an unbroken run of healthy check-ins on the new version, which has lasted the plan's observation period by the worker's own clock. Time alone passes nobody. A wave begins only once the required number of distinct terminals have passed.
+3. **Growth.** A terminal passes only at the end of an unbroken run of healthy check-ins on the new version, which has lasted the plan's observation period by the worker's own clock. Time alone passes nobody. A wave begins only once the required number of distinct terminals have passed (and see 15).
 4. **Waves and halts.** A wave never admits more terminals than its size. A halted rollout stays halted, doesn't grow, and gives no permissions. No terminal is told to install more than twice in a rollout. A rollout's count of failures never falls. Each of these fails a terminal that was told to install (but see 12), going by its check-ins that name the rollout's model:
    - It's silent for too long before it has passed, going by the time that counts (see 9). That never fails it while its permission lasts.
    - It's unhealthy or on another version, once its observation has begun.
@@ -122,7 +122,8 @@ The numbers are those of the rules in NOTES.md. Rule 7 says what carries over fr
 7. **Restarts.** However the plan was edited:
    - Every slot and every permission to install is held for its whole length again. The exception is an ended permission whose terminal was retired in an earlier run, and hasn't returned.
    - No terminal counts as working until it checks in, and every observation starts again.
-   - A rollout of the same version neither gains nor loses a pass, a failure, a try or any progress toward a wave, even if its model was left out for a while or its terminals are retired. One of another version starts from nothing.
+   - A rollout of the same version neither gains nor loses a pass, a failure or a try, and loses no progress toward a wave, even if its model was left out for a while or its terminals are retired. All of its standing passes count toward growing at once, unless it's still halted, and then it gains nothing. One of another version starts from nothing.
+   - The versions that a terminal was given are remembered, even if it's retired.
 8. **Rejected lines.** A terminal that a rejected line names stops counting as working, and its observation and any run of unhealthy check-ins start again. The line passes nobody, fails nobody, takes back no permission and ends no silence. Finding which terminal it names is only tested, and a line that's too long or isn't valid JSON names nobody. A check-in is never accepted if its `at` is over 30 seconds from the worker's clock, which is read for each batch of lines.
 9. **Opening hours.** With `open_hours_only`, a terminal that's being observed goes by the shop that it last named. This assumes that the machine's monotonic clock never goes back.
    - Time when that shop is shut never counts toward its pass, `offline_after` or `silence_limit`. So it doesn't fail as silent then, unless it was already overdue.
@@ -133,20 +134,23 @@ The numbers are those of the rules in NOTES.md. Rule 7 says what carries over fr
 11. **Retired terminals.** A check-in that isn't rejected is answered with `retired` just when its id is on the plan's list. It gets no permission, and changes nothing.
 12. **Forgetting them.** A retired terminal returns when it checks in after being taken off the list.
     - Until then it's never cover, never the reason for `neighbor_not_back`, and can't fail.
-    - After that, an update from before it was retired still can't fail it, until it's told to install again or is observed again. So one that had passed can return and break without counting as a failure.
+    - After that, an update from before it was retired still can't fail it, until it's told to install again or is back healthy on that update (see 14).
     - Over that same time, it only keeps a closed shop's other terminal waiting while it holds a permission to install.
+13. **Changed state.** No batch is answered until a check of the state folder and the journal has passed. That the check notices a change is only tested.
+14. **Coming back.** A terminal that has a place in a rollout and hasn't failed, and comes back healthy on that update, is then being observed or has passed, even if it had been retired. From then on a bad check-in fails it, as in 4, and it never counts as two failures. This only goes by check-ins that name the rollout's model while that's in the plan.
+15. **Earned waves.** A rollout that isn't halted is always in the last wave that its standing passes earn, or a later one.
 
-It's also proved that a permission is for the plan's version and needs `min_battery`, and that a terminal is only told to install what it has downloaded. One that has a place in a rollout and hasn't failed, and comes back healthy on that update, is then being observed or has passed.
+It's also proved that a permission is for the plan's version and needs `min_battery`, and that a terminal is only told to install what it has downloaded. A check-in is only answered with `up_to_date` if it's healthy on the plan's version. It's never answered with `unhealthy` if it's on a version that the worker remembers giving it, and the plan names another.
 
 ## Where the proofs stop
 These are only tested:
 - **That anything goes ahead.** A worker that told every terminal to wait would keep all of the rules. Tests show that a sound terminal gets its permissions and passes, that a broken one gets its fix, that a repaired one is updated, and that rollouts finish.
 - **Whether a shop is open or quiet at a given moment.** Rules 2, 6 and 9 take that from src/hours.stet and the time zone. Rules 2 and 6 also assume that it only changes on a whole minute.
-- **The journal.** Rule 7 is proved from all of one run's records to the next run's start, and it's proved that no answers are returned until a save has succeeded. That the save has all that changed, and reads back after a kill, a power cut or a failed write, is tested. So is that one damaged byte never loses a record unnoticed.
-- **Noticing that the state was changed (rule 13).** It's proved that a save only succeeds if a check for that has. What the check catches is tested, on a simulated disk and with real commands.
+- **The journal.** Rule 7 is proved from all of one run's records to the next run's start, and it's proved that no answers are returned until a save has succeeded. That the save has all that changed, and reads back after a kill, a power cut or a failed write, is tested. So is that one damaged byte never loses a record unnoticed, and that an earlier release's returned terminals are recognized.
+- **Noticing that the state was changed (rule 13).** That's tried on a simulated disk, and with real commands.
 - **That the results of a model that's left out affect no answer or report.** It's proved that only retiring a terminal changes them.
 - **The other reasons to wait,** such as a terminal's own health, `not_selling`, or its turn after a download that timed out. So is the choice between `observing` and `awaiting_sales`.
-- **What's read and written.** That's the plan, the check-ins, the text and order of answers, and the reports, including that they leave out retired terminals.
+- **What's read and written.** That's the plan, the check-ins, the text and order of answers, and the reports, including that they leave out retired terminals and show the silent ones as offline.
 
 Nor is it proved that the worker never panics. Overflow, and lookups of a terminal or a model that has to be known, are checked at run time, and a failed check stops the worker.
 

@@ -1,4 +1,5 @@
 # Reviews
+Each review describes the program at its commit. Their bugs have since been fixed, except for the first review's third. The owner decided that it, and the rest of what's here, needs no change.
 
 ## 2027-01-08, at 2c03817
 I read the code and its claims, and drove the built program over pipes. I tried retiring and returning terminals, bad plans, odd ids, numbers and times, and a shop opening and shutting by the real clock. I also tried 150 kills and signals while busy, a journal cut at every byte, a journal and a folder replaced while in use, links, full and closed streams, the worker's own answers as input, and a million terminals (12 s, and 5 s to restart with half retired).
