@@ -86,7 +86,7 @@ You can take a backup at any time, but stop the worker before you restore one. I
 
 It can't notice these:
 - **A restore while the worker is stopped.** It believes the older journal, and every permission, failure and halt since then is lost. A missing journal is taken for a first start. Before you start it, wait for the permissions that it gave to end.
-- **A restore while it's starting,** or in the instant when it puts a rewritten journal in place. It may write its own state over yours.
+- **A change while it's starting,** or in the instant when it puts a rewritten journal in place. It may then write all that it knows over your change, which loses none of its permissions.
 - **An edit that keeps the journal's exact size,** and comes during one of the worker's writes or within a tick of the disk's clock after it.
 - **A change that leaves the same folder and journal at the same path,** such as a move that's undone before it looks. That loses nothing.
 
@@ -137,7 +137,7 @@ The numbers are those of the rules in NOTES.md. Rule 7 says what carries over fr
     - After that, an update from before it was retired still can't fail it, until it's told to install again or is back healthy on that update (see 14).
     - Over that same time, it only keeps a closed shop's other terminal waiting while it holds a permission to install.
 13. **Changed state.** No batch is answered until a check of the state folder and the journal has passed. That the check notices a change is only tested.
-14. **Coming back.** A terminal that has a place in a rollout and hasn't failed, and comes back healthy on that update, is then being observed or has passed, even if it had been retired. From then on a bad check-in fails it, as in 4, and it never counts as two failures. This only goes by check-ins that name the rollout's model while that's in the plan.
+14. **Coming back.** A terminal that has a place in a rollout and hasn't failed, and comes back healthy on that update, is then being observed or has passed, even if it had been retired. Unless it's retired again, a bad check-in then fails it, as in 4. It never counts as two failures. This only goes by check-ins that name the rollout's model while that's in the plan.
 15. **Earned waves.** A rollout that isn't halted is always in the last wave that its standing passes earn, or a later one.
 
 It's also proved that a permission is for the plan's version and needs `min_battery`, and that a terminal is only told to install what it has downloaded. A check-in is only answered with `up_to_date` if it's healthy on the plan's version. It's never answered with `unhealthy` if it's on a version that the worker remembers giving it, and the plan names another.
