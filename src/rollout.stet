@@ -91,14 +91,18 @@ fn credit_after(update: Update, credit: Size, passed: Size, failed: Size) -> Siz
 }
 
 fn wave_index_for(update: Update, credit: Size) -> Size {
-  claim result < update.waves.size and update.waves[result].after_passed <= credit
-  claim every later in result + 1..update.waves.size { update.waves[later].after_passed > credit }
-
   update.waves.find_last_where(wave => wave.after_passed <= credit)
     else panic("the first wave needs no passes")
 }
 
-pub fn Rollout.wave_index(self) -> Size { wave_index_for(@update, @credit) }
+pub fn Rollout.wave_index(self) -> Size {
+  claim result < @update.waves.size and @update.waves[result].after_passed <= @credit
+  claim every later in result + 1..@update.waves.size {
+    @update.waves[later].after_passed > @credit
+  }
+
+  wave_index_for(@update, @credit)
+}
 
 pub fn Rollout.wave(self) -> Wave { @update.waves[@wave_index()] }
 
