@@ -20,7 +20,7 @@ HARMFUL = [
     "mv state/journal state/moved",
     "ln -sf ../older state/journal",
     ": > state/journal",
-    "cp -p state/journal was; tr b c < was > state/journal; touch -r was state/journal",
+    "sleep 0.1; cp -p state/journal was; tr b c < was > state/journal; touch -r was state/journal",
 ]
 HARMLESS = [
     "cp -r state backup",
