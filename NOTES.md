@@ -1,24 +1,21 @@
 # Notes
 
-## Open questions
-- **Should a terminal's return count while its model is left out of the plan?** No check-in changes a left-out model's results, so for rule 14 the return is its first check-in once the model is back. If it returned healthy meanwhile, and has broken by then, it loses any pass but isn't a failure.
-
 ## Rules that must always hold
-1. A terminal with unsent sales is never told to install.
-2. An open shop's last working terminal is never taken out of service. A working terminal there is only sent to install while another is known to work, and isn't running one of the plan's updates that it was given and hasn't passed.
-3. A rollout grows only after the required number of distinct terminals have stayed healthy for the whole observation period.
-4. No more terminals get an update than its wave allows, and once too many have failed, no more of that model do.
-5. No more terminals download at once than there are slots.
-6. Nothing is installed outside the shop's quiet hours.
-7. A restart forgets no permission that was given, and forgets a model's failures only if the plan names another version for it. Nor does it give a terminal more than its two tries, or a rollout a pass that it hasn't earned.
-8. No rejected line helps a terminal to cover or to pass.
-9. With `open_hours_only`, time when its shop is shut never helps a terminal to pass, and never fails one that's being observed as silent. Setting the machine's clock never makes more time count than has really passed.
-10. While a wave has `min_sales`, no terminal passes until it has made and sent that many sales within one unbroken observation on the new version.
-11. A retired terminal is never told to download or install.
-12. A retired terminal never counts as cover for another.
-13. The worker gives no new permission once its state has been replaced under it.
-14. A terminal that breaks on an update after returning healthy on it counts against that update, if the worker gave it.
-15. A rollout that isn't halted has begun every wave that its passes have earned.
+1. **Unsent sales.** A terminal with unsent sales is never told to install.
+2. **Cover.** An open shop's last working terminal is never taken out of service. A working terminal there is only sent to install while another is known to work, and isn't running one of the plan's updates that it was given and hasn't passed.
+3. **Growth.** A rollout grows only after the required number of distinct terminals have stayed healthy for the whole observation period.
+4. **Waves and halts.** No more terminals get an update than its wave allows, and once too many have failed, no more of that model do.
+5. **Slots.** No more terminals download at once than there are slots.
+6. **Quiet hours.** Nothing is installed outside the shop's quiet hours.
+7. **Restarts.** A restart forgets no permission that was given, and forgets a model's failures only if the plan names another version for it. Nor does it give a terminal more than its two tries, or a rollout a pass that it hasn't earned.
+8. **Rejected lines.** No rejected line helps a terminal to cover or to pass.
+9. **Opening hours.** With `open_hours_only`, time when its shop is shut never helps a terminal to pass, and never fails one that's being observed as silent. Setting the machine's clock never makes more time count than has really passed.
+10. **Sales to pass.** While a wave has `min_sales`, no terminal passes until it has made and sent that many sales within one unbroken observation on the new version.
+11. **Retired terminals.** A retired terminal is never told to download or install.
+12. **Retired neighbors.** A retired terminal never counts as cover for another.
+13. **Changed state.** The worker gives no new permission once its state has been replaced under it.
+14. **Coming back.** A terminal that breaks on an update after returning healthy on it counts against that update, if the worker gave it.
+15. **Earned waves.** A rollout that isn't halted has begun every wave that its passes have earned.
 
 ## Other rules
 - An install has to fit wholly in the quiet hours, which may overlap the opening hours. Downloads happen at any hour.
@@ -74,6 +71,8 @@
 - While it's listed, its check-ins are answered with `retired` before any other reason, and change nothing. A bad line is still rejected.
 - Its place in the wave, its tries, and its pass or failure stay with the rollout, and in the totals of a report's headline. So retiring frees no place and lifts no halt.
 - A slot or a permission to install that it holds runs its course, and is timed afresh by a restart until it has. If it returns before then, that still holds.
+- Retiring a terminal can revive its ended permission for one `install_time`, if it hasn't checked in since that ended. If it returns in that time, it waits with `installing`, and can keep a neighbor waiting.
+- A return only counts once the terminal's model is back in the plan. If it returned healthy before then, and has broken since, it loses any pass but isn't a failure.
 - One that returns has its old place, even in a full wave, but waits with `not_selling` like a new one. It can't fail, or keep a neighbor waiting, until it's told to install again or checks in healthy on the update.
 - If it returns healthy on the update that it was given, it's observed from the start, even if it had failed, and doesn't cover until it passes. If it had passed, it's then like any other that passed, and can fail. But if its first check-in that names that model is unhealthy or on another version, it only loses that pass.
 - A journal from the release that first retired terminals doesn't say how one returned. If it still has its pass, and has checked in on that update since it came off the list, it's taken to have returned healthy.
