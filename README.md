@@ -104,7 +104,7 @@ A terminal is listed as `offline` after `offline_after` without a check-in, or a
       1 offline: it's on the new version, but hasn't checked in lately (till-1)
 
 ## What's proved
-The numbers are those of the rules in NOTES.md. Rule 7 says what carries over from one run of the worker to the next, and the others hold within a run, for every plan. All of them go by what the terminals say, and learn nothing from a retired terminal's check-in. Most of the claims are on `Gate.answer`, `Gate.advance` and `Gate.distrust`, in terms that src/promises.stet defines, and in src/restart.stet.
+The numbers are those of the rules in NOTES.md. Rule 7 says what carries over from one run of the worker to the next, and the others hold within a run, for every plan. All of them go by what the terminals say, and learn nothing from a retired terminal's check-in. Most of the claims are on `Gate.answer`, `Gate.advance` and `Gate.distrust`, in terms that src/gate/promises.stet defines, and in src/gate/restart.stet.
 
 1. **Sales.** A check-in with unsent sales is never answered with `install`.
 2. **Shops.** If a shop is open, or opens during the install, a terminal there is only told to install while another can cover for it.
