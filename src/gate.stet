@@ -7,6 +7,7 @@ part gate/hearing, gate/decision, gate/permissions
 part gate/clock, gate/saving, gate/restart, gate/promises
 
 import ./fleet { CheckIn, Fleet, Install, Terminal }
+import ./forgotten_installs { ForgottenInstalls }
 import ./hours
 import ./plan { Plan, Shop, Timing, Update }
 import ./reason { Reason }
@@ -30,13 +31,10 @@ pub type Gate {
   pub readonly slots: Slots,
   pub readonly rollouts: Map<Text, Rollout>,  // by model
   left_out: Map<Text, LeftOut>,               // by model
+  forgotten_installs: ForgottenInstalls,
 
   // No shop opens or shuts from now until this, so there's seldom a need to visit every trial.
   next_hours_change: Moment,
-
-  // When each forgotten terminal's permission to install ends, with the soonest last. It may never
-  // check in to say that it's done, so that has to be saved when the time comes.
-  forgotten_installs: List<(Duration, Text)>,
 }
   // The slots and the rollouts go by the plan's own numbers.
   claim @slots.limit == @plan.download_slots and @slots.download_time == @plan.timing.download_time

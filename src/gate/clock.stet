@@ -47,18 +47,8 @@ pub fn Gate.advance(edit self, now: Now) -> List<Text> {
   @set_time(now)
   var changed = @slots.expire(now.uptime)
   for _, edit rollout in @rollouts { changed.append(rollout.expire(@fleet, now.uptime)) }
-  changed.append(pop_ended(edit @forgotten_installs, now.uptime))
+  changed.append(@forgotten_installs.expire(now.uptime))
   changed
-}
-
-fn pop_ended(edit installs: List<(Duration, Text)>, now: Duration) -> List<Text> {
-  var ids = List<Text>()
-  while installs.last() is some((end, id)) and end <= now {
-    ids.push(id)
-    _ = installs.pop()
-  }
-
-  ids
 }
 
 // Pauses or resumes the silence of the terminals whose shops have shut or opened by this later

@@ -72,7 +72,7 @@ fn Gate.resume(plan: Plan, wall: Moment, saved: Records) -> Gate {
     }
   }
 
-  forgotten_installs = installs_of_forgotten(fleet)
+  forgotten_installs = ForgottenInstalls.of(fleet)
   Gate {
     plan,
     now: Now { uptime: 0s, wall },
@@ -83,17 +83,6 @@ fn Gate.resume(plan: Plan, wall: Moment, saved: Records) -> Gate {
     next_hours_change: wall,
     forgotten_installs,
   }
-}
-
-fn installs_of_forgotten(fleet: Fleet) -> List<(Duration, Text)> {
-  var installs = List<(Duration, Text)>()
-  for id, terminal in fleet.terminals {
-    if terminal.is_forgotten and terminal.install is some(install) {
-      installs.push((install.since + install.length, id))
-    }
-  }
-
-  installs.sorted().reversed()
 }
 
 fn resume_terminal(record: TerminalRecord, timing: Timing) -> Terminal {
