@@ -143,7 +143,7 @@ pub fn Fleet.hear(edit self, check_in: CheckIn, plan: Plan, now: Duration) {
 }
 
 // The terminal counts as offline until it next checks in.
-pub fn Fleet.forget_reading(edit self, id: Str) {
+pub fn Fleet.mark_offline(edit self, id: Str) {
   if edit @terminals.get(id) is some(terminal) { terminal.reading = none }
 }
 

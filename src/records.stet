@@ -41,7 +41,8 @@ pub fn Records.reinstate_returned(edit self) {
   for _, edit record in @terminals {
     if record.is_forgotten or record.given_version is not none { continue }
     if @rollouts.get(record.model)?.version != record.version { continue }
-    if edit record.trials.get(record.model) is some(trial) and trial.stage is :withdrawn(true) {
+    if edit record.trials.get(record.model) is some(trial)
+        and trial.stage is :withdrawn(has_passed: true) {
       trial.stage = :passed
     }
   }
@@ -71,7 +72,8 @@ fn TerminalRecord.retire(edit self) {
   @is_forgotten = true
   for _, edit trial in @trials {
     if trial.stage is :failed(failure) { trial.earlier_failure = failure }
-    trial.stage = :withdrawn(trial.stage is :passed | :withdrawn(true))
+    has_passed = trial.stage is :passed | :withdrawn(has_passed: true)
+    trial.stage = :withdrawn(has_passed)
   }
 }
 
@@ -94,7 +96,7 @@ pub spec fn is_withdrawn_from(kept: TrialRecord?, earlier: TrialRecord?) -> Bool
   kept is some(trial)
     and trial.tries == was.tries
     and trial.stage is :withdrawn(has_passed)
-    and has_passed == (was.stage is :passed | :withdrawn(true))
+    and has_passed == (was.stage is :passed | :withdrawn(has_passed: true))
     and (trial.earlier_failure is not none)
       == (was.stage is :failed(_) or was.earlier_failure is not none)
 }

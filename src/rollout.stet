@@ -19,7 +19,8 @@ pub type Rollout {
   oldest_heard: Duration = 0s,
 }
   // No terminal is counted twice, and no failure is missed.
-  claim @passed == @trials.count((_, trial) => trial.stage is :passed | :withdrawn(true))
+  claim @passed
+    == @trials.count((_, trial) => trial.stage is :passed | :withdrawn(has_passed: true))
   claim @failed
     == @trials.count((_, trial) => trial.stage is :failed(_) or trial.earlier_failure is not none)
   claim every _, trial in @trials {
@@ -115,13 +116,14 @@ pub fn Rollout.has_room_for(self, id: Str) -> Bool {
 }
 
 // Whether the terminal was told to install, and has either failed or has yet to pass.
-pub fn Rollout.is_unpassed(self, id: Str) -> Bool {
+pub fn Rollout.has_trial_without_pass(self, id: Str) -> Bool {
   @trials.get(id) is some(trial) and not trial.has_passed()
 }
 
-// Whether the terminal was told to install, and its trial hasn't been withdrawn.
-pub fn Rollout.is_trying(self, id: Str) -> Bool {
-  @trials.get(id) is some(trial) and not trial.is_withdrawn()
+// Whether the terminal was never told to install, or else its trial was withdrawn.
+pub fn Rollout.is_newcomer(self, id: Str) -> Bool {
+  trial = @trials.get(id) else return true
+  trial.is_withdrawn()
 }
 
 pub fn Rollout.start_trial(edit self, id: Str, now: Duration) {

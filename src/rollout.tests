@@ -66,7 +66,7 @@ test "a rollout resumes in the last wave that its passes earn, unless it's still
   var trials = Map<Text, Trial>()
   trials["broken"] = Trial.restore(:failed(:unhealthy), 1, none)
   for number in 0..passes {
-    trials["{number}"] = Trial.restore(each(:passed, :withdrawn(true)), 1, none)
+    trials["{number}"] = Trial.restore(each(:passed, :withdrawn(has_passed: true)), 1, none)
   }
 
   rollout = Rollout.restore(Update { version: "2.0", waves }, example_plan().timing, 0, trials)

@@ -82,21 +82,21 @@ pub fn Trial.restore(stage: Stage, tries: Size, earlier_failure: Failure?) -> Tr
   Trial { stage, tries, silence: :running(0s), earlier_failure }
 }
 
-pub fn Trial.has_passed(self) -> Bool { @stage is :passed | :withdrawn(true) }
+pub fn Trial.has_passed(self) -> Bool { @stage is :passed | :withdrawn(has_passed: true) }
 pub fn Trial.has_failed(self) -> Bool { @stage is :failed(_) }
 pub fn Trial.is_open(self) -> Bool { @stage is :installing | :observing }
 pub fn Trial.is_withdrawn(self) -> Bool { @stage is :withdrawn(_) }
 pub fn Trial.has_ever_failed(self) -> Bool { @has_failed() or @earlier_failure is not none }
 pub fn Trial.has_try_left(self) -> Bool { @tries < max_tries }
 
-// Whether it had the time to pass at its latest check-in, but not the sales.
-pub fn Trial.awaits_sales(self, timing: Timing) -> Bool {
+// Whether it's still being observed, though its run was long enough at its latest check-in.
+pub fn Trial.has_had_time_to_pass(self, timing: Timing) -> Bool {
   @stage is :observing and @run is some(run) and run.length >= timing.observation
 }
 
 pub fn Trial.try_again(edit self, now: Duration) {
   @tries += 1
-  if @stage == :withdrawn(false) { (@stage, @silence) = (:installing, :running(now)) }
+  if @stage == :withdrawn(has_passed: false) { (@stage, @silence) = (:installing, :running(now)) }
 }
 
 pub fn Trial.end_run(edit self) { @run = none }
@@ -167,9 +167,13 @@ pub spec fn Trial.has_observed(
     run.length == (if so_far is some(before) { before.length + gap } else { 0s })
       and run.counts == counts_after(sales.total, so_far?.counts)
       and @stage
-        == if was.stage is :passed | :withdrawn(true) or is_earned { :passed } else { :observing }
+        == if was.stage is :passed | :withdrawn(has_passed: true) or is_earned {
+          :passed
+        } else {
+          :observing
+        }
   } else if was.is_withdrawn() {
-    @stage == :withdrawn(false)
+    @stage == :withdrawn(has_passed: false)
   } else if was.stage is :installing
       and (sighting is :still_installing or (sighting is :old_version and was.tries < 2)) {
     @stage is :installing
@@ -238,7 +242,7 @@ pub fn Trial.observe(
   // A terminal that returns may have been through anything, so that says nothing of the update. But
   // once it's healthy on the update, it's judged like any other.
   if @is_withdrawn() and sighting is not :healthy {
-    @stage = :withdrawn(false)
+    @stage = :withdrawn(has_passed: false)
     return
   }
 

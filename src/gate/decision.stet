@@ -63,7 +63,7 @@ pub fn Gate.decide(self, id: Str) -> Decision {
 
   terminal = @fleet.terminals[id]
   rollout = @rollouts.get(terminal.model) else return :wait(:no_update)
-  if progress(id, terminal, rollout) is some(reason) { return :wait(reason) }
+  if why_update_is_not_due(id, terminal, rollout) is some(reason) { return :wait(reason) }
   if rollout.is_halted() { return :wait(:halted) }
 
   shop = @plan.shops.get(terminal.shop) else return :wait(:unknown_shop)
@@ -75,7 +75,7 @@ pub fn Gate.decide(self, id: Str) -> Decision {
   // A place in the wave is only taken at the install. If a download took it, terminals that can
   // never install could fill the wave.
   if not rollout.has_room_for(id) { return :wait(:wave_full) }
-  if rollout.wave().min_sales > 0 and not terminal.has_sold and not rollout.is_trying(id) {
+  if rollout.wave().min_sales > 0 and not terminal.has_sold and rollout.is_newcomer(id) {
     return :wait(:not_selling)
   }
 
@@ -92,16 +92,18 @@ pub fn Gate.decide(self, id: Str) -> Decision {
   :install
 }
 
-// How far the terminal has got, or none if it still needs the update.
-fn progress(id: Str, terminal: Terminal, rollout: Rollout) -> Reason? {
+// The reasons that come from how far the terminal itself has got. It's none for one that has yet to
+// be updated, or can try again.
+fn why_update_is_not_due(id: Str, terminal: Terminal, rollout: Rollout) -> Reason? {
   stage = rollout.trials.get(id)?.stage
   if stage is some(:failed(_)) {
     :failed
   } else if terminal.install is not none {
     :installing
   } else if stage is some(:observing) {
-    needs_sales = rollout.wave().min_sales > 0 and rollout.trials[id].awaits_sales(rollout.timing)
-    if needs_sales { :awaiting_sales } else { :observing }
+    lacks_only_sales =
+      rollout.wave().min_sales > 0 and rollout.trials[id].has_had_time_to_pass(rollout.timing)
+    if lacks_only_sales { :awaiting_sales } else { :observing }
   } else if terminal.version == rollout.update.version {
     if terminal.reading is some(reading) and not reading.is_healthy {
       :unhealthy
@@ -127,7 +129,7 @@ fn Gate.why_shop_needs(self, id: Str, shop: Shop) -> Reason? {
   if not shop.stays_closed(@now.wall, @plan.timing.install_time) { return :last_working_terminal }
 
   // Otherwise a bad update could take all of a closed shop's terminals in one night.
-  if @fleet.has_neighbor(id, (other, neighbor) => @is_unproven(other, neighbor)) {
+  if @fleet.has_neighbor(id, (other, neighbor) => @is_at_risk(other, neighbor)) {
     return :neighbor_not_back
   }
 
@@ -138,12 +140,14 @@ fn Gate.why_shop_needs(self, id: Str, shop: Shop) -> Reason? {
 fn Gate.can_cover(self, id: Str, terminal: Terminal) -> Bool {
   terminal.is_working(@plan, @now.uptime)
     and not @rollouts.any(
-      (_, rollout) => rollout.update.version == terminal.version and rollout.is_unpassed(id)
+      (_, rollout) => rollout.update.version == terminal.version
+        and rollout.has_trial_without_pass(id)
     )
 }
 
-// Whether the terminal is installing, or is trying one of the plan's updates and hasn't passed.
-fn Gate.is_unproven(self, id: Str, terminal: Terminal) -> Bool {
+// Whether an update may have taken the terminal out of service. It's installing, or was given one
+// of the plan's updates and hasn't passed, unless that trial is withdrawn.
+fn Gate.is_at_risk(self, id: Str, terminal: Terminal) -> Bool {
   if terminal.is_installing(@now.uptime) { return true }
-  @rollouts.any((_, rollout) => rollout.is_unpassed(id) and rollout.is_trying(id))
+  @rollouts.any((_, rollout) => rollout.has_trial_without_pass(id) and not rollout.is_newcomer(id))
 }

@@ -159,7 +159,7 @@ pub fn Gate.distrust(edit self, id: Str) {
     }
   }
 
-  @fleet.forget_reading(id)
+  @fleet.mark_offline(id)
   @interrupt_trials(id, spared: none)
 }
 

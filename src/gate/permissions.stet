@@ -60,7 +60,7 @@ fn Gate.allow_install(edit self, id: Str, model: Str) -> Permission {
     and if (old self).trial_of(model, id) is some(was) {
       trial.tries == was.tries + 1
         and trial.run == was.run
-        and if was.stage is :withdrawn(false) {
+        and if was.stage is :withdrawn(has_passed: false) {
           trial.stage is :installing and trial.silence == :running(@now.uptime)
         } else {
           trial.stage == was.stage and trial.silence == was.silence

@@ -34,7 +34,7 @@ spec fn Gate.is_untried(self, id: Str, version: Str) -> Bool {
   any _, rollout in @rollouts {
     rollout.update.version == version
       and rollout.trials.get(id) is some(trial)
-      and trial.stage is not :passed | :withdrawn(true)
+      and trial.stage is not :passed | :withdrawn(has_passed: true)
   }
 }
 
@@ -191,7 +191,8 @@ spec fn Gate.observes_in_full(self, earlier: Gate, check_in: CheckIn) -> Bool {
   is_good(check_in, @plan)
     and run.length == (if so_far is some(before) { before.length + gap } else { 0s })
     and run.counts == counts_after(check_in.total_sales, so_far?.counts)
-    and (was.stage is :passed | :withdrawn(true) or (trial.stage is :passed) == is_earned)
+    and (was.stage is :passed | :withdrawn(has_passed: true)
+      or (trial.stage is :passed) == is_earned)
 }
 
 // In whichever rollout a terminal is being observed, its run only outlasts a check-in that shows it
@@ -212,7 +213,7 @@ spec fn Gate.takes_back_fairly(self, earlier: Gate, check_in: CheckIn) -> Bool {
   was = earlier.trial_of(check_in.model, check_in.terminal) else return true
   trial = @trial_of(check_in.model, check_in.terminal) else return false
   if was.stage is not :withdrawn(_) { return trial.stage is not :withdrawn(_) }
-  trial.stage is not :failed(_) | :withdrawn(true)
+  trial.stage is not :failed(_) | :withdrawn(has_passed: true)
     and if trial.stage is :passed { is_good(check_in, @plan) }
 }
 
@@ -245,7 +246,7 @@ spec fn Gate.has_failed_or_may_retry(self, check_in: CheckIn) -> Bool {
       and @fleet.terminals.get(check_in.terminal) is some(terminal)
       and terminal.install is none
       and @rollouts.get(check_in.model)?.update.version != terminal.version {
-    trial.stage is :failed(_) | :withdrawn(false)
+    trial.stage is :failed(_) | :withdrawn(has_passed: false)
       or (trial.stage is :installing and trial.tries < 2)
   } else {
     true
@@ -292,7 +293,7 @@ spec fn Gate.observes_good_check_in(self, earlier: Gate, check_in: CheckIn) -> B
 
   @trial_of(check_in.model, check_in.terminal) is some(trial)
     and (trial.stage is :passed
-      or (trial.stage is :observing and was.stage is not :passed | :withdrawn(true)))
+      or (trial.stage is :observing and was.stage is not :passed | :withdrawn(has_passed: true)))
 }
 
 // Rule 5: download slots.
