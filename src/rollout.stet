@@ -59,7 +59,8 @@ pub type Rollout {
     if @trials.size > old @trials.size and @wave().size is some(size) { @trials.size <= size }
   }
 
-// Whether these are too many failures for the wave that this credit has reached.
+// Whether these are too many failures for the wave that this credit has reached. The claims judge
+// `has_too_many_failures` by this, so the two stay apart.
 pub spec fn halts(update: Update, credit: Int, failed: Int) -> Bool {
   update.waves.find_last_where(wave => wave.after_passed <= credit) is some(index)
     and failed > update.waves[index].max_failures
@@ -87,8 +88,11 @@ pub fn Rollout.restore(
 fn credit_after(update: Update, credit: Size, passed: Size, failed: Size) -> Size {
   claim result == if halts(update, credit, failed) { credit } else { max(credit, passed) }
 
-  is_halted = failed > update.waves[wave_index_for(update, credit)].max_failures
-  if is_halted { credit } else { max(credit, passed) }
+  if has_too_many_failures(update, credit, failed) { credit } else { max(credit, passed) }
+}
+
+fn has_too_many_failures(update: Update, credit: Size, failed: Size) -> Bool {
+  failed > update.waves[wave_index_for(update, credit)].max_failures
 }
 
 fn wave_index_for(update: Update, credit: Size) -> Size {
@@ -107,7 +111,7 @@ pub fn Rollout.wave_index(self) -> Size {
 
 pub fn Rollout.wave(self) -> Wave { @update.waves[@wave_index()] }
 
-pub fn Rollout.is_halted(self) -> Bool { @failed > @wave().max_failures }
+pub fn Rollout.is_halted(self) -> Bool { has_too_many_failures(@update, @credit, @failed) }
 
 // A terminal keeps its place in the wave, even if it fails.
 pub fn Rollout.has_room_for(self, id: Str) -> Bool {
