@@ -41,7 +41,7 @@ pub data Terminal {
   earlier_versions: List<Text> = [],  // those that it was told to install before `given_version`
   total_sales: Size? = none,          // the last count that it gave since the worker started
   has_sold: Bool = false,             // whether that count has ever risen
-  is_forgotten: Bool = false,         // set when it's retired, until it's next heard from
+  is_forgotten: Bool = false,         // See retirement.stet.
 }
 
 pub fn Terminal.runs_given_version(self) -> Bool {

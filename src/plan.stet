@@ -39,7 +39,7 @@ pub data Plan {
   timing: Timing,
   shops: Map<Text, Shop>,
   updates: Map<Text, Update>,  // by model
-  retired: Set<Text>,          // the ids of the terminals to forget
+  retired: Set<Text>,          // terminals' ids (see retirement.stet)
 }
 
 pub data InvalidPlan { message: Text }

@@ -18,7 +18,7 @@ pub type Stage =
   | observing
   | passed
   | failed(Failure)
-  | withdrawn(has_passed: Bool)  // Its terminal was retired, so nothing is expected of it.
+  | withdrawn(has_passed: Bool)  // Nothing is expected of it. See retirement.stet.
 
 // What a check-in shows about the update.
 pub type Sighting =
