@@ -1,10 +1,10 @@
 // Decides what each terminal may do. It uses no ports, and is told the time.
 //
 // `Gate.answer` takes a check-in through the parts `hearing`, `decision` and `permissions`. `clock`
-// moves the time on, `saving` and `restart` carry the gate from one run to the next, and `promises`
-// has the terms that the claims use.
+// moves the time on, and `status` is what reports ask. `saving` and `restart` carry the gate from
+// one run to the next, and `promises` has the terms that the claims use.
 part gate/hearing, gate/decision, gate/permissions
-part gate/clock, gate/saving, gate/restart, gate/promises
+part gate/clock, gate/status, gate/saving, gate/restart, gate/promises
 
 import ./fleet { CheckIn, Fleet, Install, Terminal }
 import ./forgotten_installs { ForgottenInstalls }
@@ -15,7 +15,7 @@ import ./records { Records, RolloutRecord, TerminalRecord, TrialRecord, is_withd
 import ./rollout { Rollout, halts }
 import ./slots { Slot, Slots }
 import ./timekeeping { Now, Stopwatch }
-import ./trial { Run, Sales, Sighting, Trial, counts_after }
+import ./trial { Failure, Run, Sales, Sighting, Trial, counts_after }
 
 // The terminal has to be done by `until`, or else not start.
 pub data Permission { version: Text, until: Moment }

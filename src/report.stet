@@ -1,23 +1,24 @@
-// Progress reports for the operator, which say why each remaining terminal is waiting.
+// Progress reports for the operator, which say why each remaining terminal is waiting. The gate
+// decides each terminal's status, and all of the words are here.
 import printf
 import time
-import ./fleet { Terminal }
-import ./gate { Gate }
+import ./gate { Gate, Status }
 import ./reason { Reason }
 import ./rollout { Rollout }
+import ./trial { Failure }
 
 const max_examples = 3
 
-// The terminals of one model that are in the same state.
+// The terminals of one model that have the same status.
 type Group { count: Size = 0, examples: List<Text> = [] }
 
 pub fn progress(gate: Gate) -> Text {
-  var groups_by_model = Map<Text, Map<Text, Group>>()
+  var groups_by_model = Map<Text, Map<Status, Group>>()
   for model, _ in gate.rollouts { groups_by_model[model] = Map() }
   for id, terminal in gate.fleet.terminals {
     if terminal.is_forgotten { continue }
-    state = state_of(gate, id, terminal)
-    edit group = groups_by_model.get_or_insert(terminal.model, Map()).get_or_insert(state, Group {})
+    edit groups = groups_by_model.get_or_insert(terminal.model, Map())
+    edit group = groups.get_or_insert(gate.status_of(id), Group {})
     group.count += 1
     if group.examples.size < max_examples { group.examples.push(id) }
   }
@@ -37,35 +38,6 @@ pub fn progress(gate: Gate) -> Text {
   lines.map(line => printf.replace_control_chars(line)).join("\n")
 }
 
-fn state_of(gate: Gate, id: Str, terminal: Terminal) -> Text {
-  if gate.rollouts.get(terminal.model) is some(rollout)
-      and rollout.trials.get(id)?.stage is some(:failed(failure)) {
-    return "failed: {failure.explanation}"
-  }
-
-  decision = gate.decide(id)
-  if terminal.fresh_reading(gate.plan, gate.now.uptime) is none
-      and decision is not :wait(:failed | :observing | :awaiting_sales)
-      and not terminal.is_installing(gate.now.uptime) {
-    return offline_state(gate, terminal)
-  }
-
-  match decision {
-    :download if gate.slots.holders.has(id) => "downloading: it has a download slot"
-    :download | :install => "ready: it can go ahead at its next check-in"
-    :wait(reason) => "{reason.name}: {reason.explanation}"
-  }
-}
-
-// An update that kills terminals mustn't be lost among ordinary outages.
-fn offline_state(gate: Gate, terminal: Terminal) -> Text {
-  if gate.plan.updates.get(terminal.model)?.version == terminal.version {
-    "offline: it's on the new version, but hasn't checked in lately"
-  } else {
-    "offline: {Reason.offline.explanation}"
-  }
-}
-
 fn headline(model: Str, rollout: Rollout) -> Text {
   wave = rollout.wave()
   number = rollout.wave_index() + 1
@@ -82,9 +54,49 @@ fn headline(model: Str, rollout: Rollout) -> Text {
     + "{rollout.failed} failed ({wave.max_failures} allowed)"
 }
 
-fn group_line(state: Str, group: Group) -> Text {
+fn group_line(status: Status, group: Group) -> Text {
   more = if group.count > group.examples.size { ", …" } else { "" }
-  "  {group.count} {state} ({group.examples.join(", ")}{more})"
+  "  {group.count} {describe(status)} ({group.examples.join(", ")}{more})"
+}
+
+fn describe(status: Status) -> Text {
+  match status {
+    :downloading => "downloading: it has a download slot"
+    :ready => "ready: it can go ahead at its next check-in"
+    :waiting(reason) => "{reason.name}: {explain_reason(reason)}"
+    :failed(failure) => "failed: {explain_failure(failure)}"
+    :offline(is_updated: true) => "offline: it's on the new version, but hasn't checked in lately"
+    :offline(is_updated: false) => "offline: it hasn't checked in lately"
+  }
+}
+
+table explain_reason(reason: Reason) -> Str {
+  :retired               => "the plan lists it as retired"
+  :no_update             => "the plan has no update for its model"
+  :failed                => "the update failed on it"
+  :installing            => "it was told to install, and isn't back yet"
+  :observing             => "it's updated, and has to stay healthy for the observation period"
+  :awaiting_sales        => "it's updated, and has yet to make and send enough sales"
+  :up_to_date            => "it's on the new version"
+  :halted                => "too many terminals of its model have failed"
+  :unknown_shop          => "its shop isn't in the plan"
+  :unhealthy             => "it's unhealthy, so its update would show nothing"
+  :wave_full             => "this wave is full"
+  :not_selling           => "it hasn't been seen to sell, so its update would show nothing"
+  :low_battery           => "its battery is too low"
+  :download_timed_out    => "its last download took too long, so others go first"
+  :no_download_slot      => "every download slot is taken"
+  :unsent_sales          => "it has unsent sales"
+  :outside_quiet_hours   => "the install wouldn't fit in its shop's quiet hours"
+  :last_working_terminal => "it's the last one working in a shop that's open or about to open"
+  :neighbor_not_back     => "it's the last one working, and another in its shop isn't back from an update"
+}
+
+table explain_failure(failure: Failure) -> Str {
+  :silent        => "it went silent after it was told to install"
+  :unhealthy     => "it was unhealthy after it was told to install"
+  :not_installed => "it stayed on its old version through both tries"
+  :reverted      => "it left the new version"
 }
 
 // Each rollout's wave, and whether it's halted. A change in these is worth a report at once.

@@ -6,12 +6,11 @@ import ./timekeeping { Now, Stopwatch }
 // have reached it.
 const max_tries = 2
 
-pub table Failure | explanation: Str {
-  silent          | "it went silent after it was told to install"
-  unhealthy       | "it was unhealthy after it was told to install"
-  not_installed   | "it stayed on its old version through both tries"
-  reverted        | "it left the new version"
-}
+pub type Failure =
+  | silent
+  | unhealthy
+  | not_installed  // It's still on its old version after both tries.
+  | reverted       // It left the new version.
 
 pub type Stage =
   | installing

@@ -2,10 +2,13 @@
 // gate.
 part of gate
 
-pub type Decision = download | install | wait(Reason)
+type Decision = download | install | wait(Reason)
 
-// What a known terminal may do now, going by its latest check-in. Reports ask this too.
-pub fn Gate.decide(self, id: Str) -> Decision {
+// What a terminal that's online may do now, going by its latest check-in. It's given the first
+// reason that applies.
+fn Gate.decide(self, id: Str) -> Decision {
+  proved require @is_online(id)
+
   claim if result is not :wait(_) {
     @fleet.terminals.get(id) is some(terminal)
       and @rollouts.get(terminal.model) is some(rollout)
@@ -62,12 +65,12 @@ pub fn Gate.decide(self, id: Str) -> Decision {
   claim result is not :wait(:retired)
 
   terminal = @fleet.terminals[id]
+  reading = terminal.reading else panic("a terminal that's online has a reading")
   rollout = @rollouts.get(terminal.model) else return :wait(:no_update)
   if why_update_is_not_due(id, terminal, rollout) is some(reason) { return :wait(reason) }
   if rollout.is_halted() { return :wait(:halted) }
 
   shop = @plan.shops.get(terminal.shop) else return :wait(:unknown_shop)
-  reading = terminal.fresh_reading(@plan, @now.uptime) else return :wait(:offline)
 
   // A terminal that an earlier update broke still needs to get the fix.
   if not reading.is_healthy and not terminal.runs_given_version() { return :wait(:unhealthy) }

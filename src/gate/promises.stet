@@ -10,6 +10,13 @@ spec fn Gate.is_known(self, id: Str, terminal: Terminal) -> Bool {
   not @plan.retired.has(id) and not terminal.is_forgotten
 }
 
+// Whether it has checked in just now, or within `offline_after`.
+spec fn Gate.is_online(self, id: Str) -> Bool {
+  @fleet.terminals.get(id) is some(terminal)
+    and terminal.reading is some(reading)
+    and (reading.at == @now.uptime or @now.uptime - reading.at <= @plan.timing.offline_after)
+}
+
 spec fn can_sell(terminal: Terminal, plan: Plan, now: Now) -> Bool {
   terminal.install is none
     and terminal.reading is some(reading)
