@@ -12,7 +12,7 @@ import ./hours
 import ./plan { Plan, Shop, Timing, Update }
 import ./reason { Reason }
 import ./records { Records, RolloutRecord, TerminalRecord, TrialRecord, is_withdrawn_from }
-import ./rollout { Rollout, halts }
+import ./rollout { Rollout, halts, has_time_left, is_expired }
 import ./slots { Slot, Slots }
 import ./timekeeping { Now, Stopwatch }
 import ./trial { Failure, Run, Sales, Sighting, Trial, counts_after }
@@ -163,7 +163,8 @@ pub fn Gate.answer(edit self, check_in: CheckIn) -> Answer {
   }
 
   claim if result is :install(permission) { @has_sent_away(check_in.terminal, permission) }
-  claim @keeps_away(old self, check_in, result)
+  claim @keeps_away(old self, check_in)
+  claim if (old self).is_still_away(check_in) { result is :wait(_) }
 
   // Rules 3 and 10
   claim @leaves_other_trials(old self, check_in.model, check_in.terminal)

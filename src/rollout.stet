@@ -132,7 +132,6 @@ pub fn Rollout.is_newcomer(self, id: Str) -> Bool {
 
 pub fn Rollout.start_trial(edit self, id: Str, now: Duration) {
   proved require not @is_halted() and @has_room_for(id)
-  require not @is_halted() and @has_room_for(id)
 
   if edit @trials.get(id) is some(trial) {
     trial.try_again(now)
@@ -219,7 +218,7 @@ spec fn Rollout.is_expired_from(self, earlier: Rollout, fleet: Fleet, now: Durat
     }
 }
 
-spec fn is_expired(
+pub spec fn is_expired(
   trial: Trial,
   was: Trial,
   timing: Timing,
@@ -235,7 +234,7 @@ spec fn is_expired(
   }
 }
 
-spec fn has_time_left(fleet: Fleet, id: Str, now: Duration) -> Bool {
+pub spec fn has_time_left(fleet: Fleet, id: Str, now: Duration) -> Bool {
   fleet.terminals.get(id) is some(terminal)
     and terminal.install is some(install)
     and now - install.since < install.length

@@ -37,7 +37,6 @@ pub fn Slots.has_room_for(self, id: Str) -> Bool { @holders.has(id) or @holders.
 // Returns when the terminal's time is up. Asking again doesn't extend it.
 pub fn Slots.hold(edit self, id: Str, version: Str, now: Duration) -> Duration {
   proved require @has_room_for(id)
-  require @has_room_for(id)
 
   fresh = Slot { version: none, length: @download_time, deadline: now + @download_time }
   edit slot = @holders.get_or_insert(id, fresh)

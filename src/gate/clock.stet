@@ -46,7 +46,25 @@ pub fn Gate.advance(edit self, now: Now) -> List<Text> {
 
   @set_time(now)
   var changed = @slots.expire(now.uptime)
-  for _, edit rollout in @rollouts { changed.append(rollout.expire(@fleet, now.uptime)) }
+  spec timed = self
+  for _, edit rollout in @rollouts {
+    // The claims are about trials, so this says what has become of each. Without it, the proof
+    // takes a long search.
+    invariant every model: Text {
+      every id: Text {
+        if not _rest.has(model) and timed.trial_of(model, id) is some(was) {
+          is_excused = has_time_left(@fleet, id, now.uptime)
+          @trial_of(model, id) is some(trial)
+            and is_expired(trial, was, @plan.timing, is_excused, now.uptime)
+        } else {
+          @trial_of(model, id) == timed.trial_of(model, id)
+        }
+      }
+    }
+
+    changed.append(rollout.expire(@fleet, now.uptime))
+  }
+
   changed.append(@forgotten_installs.expire(now.uptime))
   changed
 }

@@ -17,7 +17,7 @@ fn Gate.hear(edit self, check_in: CheckIn) {
   // Hearing a check-in settles the terminal's trial, whatever the answer will be.
   claim @has_heard(old self, check_in)
   claim @times_ill_health(old self, check_in)
-  claim @keeps_away(old self, check_in, :wait(:installing))
+  claim @keeps_away(old self, check_in)
   claim @leaves_other_trials(old self, check_in.model, check_in.terminal)
   claim @observes_in_full(old self, check_in)
   claim @keeps_only_good_runs(check_in)
@@ -72,13 +72,6 @@ fn Gate.hear(edit self, check_in: CheckIn) {
     rollout.observe(id, sighting, sales, @now.uptime)
   }
 
-  prove @leaves_other_trials(old self, check_in.model, id)
-  prove @observes_in_full(old self, check_in)
-  prove @keeps_only_good_runs(check_in)
-  prove @takes_back_fairly(old self, check_in)
-  prove @counts_failure(old self, check_in)
-  prove @observes_good_check_in(old self, check_in)
-  prove @has_failed_or_may_retry(check_in)
   @follow_hours(check_in)
 }
 

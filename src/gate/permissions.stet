@@ -70,8 +70,6 @@ fn Gate.allow_install(edit self, id: Str, model: Str) -> Permission {
     }
 
   edit rollout = @rollouts[model]
-
-  // allow(slow-guard): it only loops over the plan's few waves.
   rollout.start_trial(id, @now.uptime)
   length = @plan.timing.install_time
   @fleet.start_install(id, rollout.update.version, Install { since: @now.uptime, length })

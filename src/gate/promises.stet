@@ -118,14 +118,19 @@ spec fn Gate.has_sent_away(self, id: Str, permission: Permission) -> Bool {
     and permission.until == @now.wall + @plan.timing.install_time
 }
 
-// It stays out, and is told to wait, until it checks in healthy on the version that it was given,
-// or checks in after its permission has ended.
-spec fn Gate.keeps_away(self, earlier: Gate, check_in: CheckIn, answer: Answer) -> Bool {
-  was = earlier.fleet.terminals.get(check_in.terminal) else return true
-  is_back = check_in.healthy and was.given_version == check_in.version
-  if is_back or not may_be_installing(was, @now) { return true }
+// A terminal is away until it checks in healthy on the version that it was given, or checks in
+// after its permission has ended.
+spec fn Gate.is_still_away(self, check_in: CheckIn) -> Bool {
+  @fleet.terminals.get(check_in.terminal) is some(terminal)
+    and may_be_installing(terminal, @now)
+    and not (check_in.healthy and terminal.given_version == check_in.version)
+}
 
-  answer is :wait(_)
+// Until then, its permission is remembered as it was given.
+spec fn Gate.keeps_away(self, earlier: Gate, check_in: CheckIn) -> Bool {
+  if not earlier.is_still_away(check_in) { return true }
+
+  earlier.fleet.terminals.get(check_in.terminal) is some(was)
     and @fleet.terminals.get(check_in.terminal) is some(terminal)
     and terminal.install == was.install
     and terminal.given_version == was.given_version
