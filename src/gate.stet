@@ -108,7 +108,8 @@ pub type Gate {
     }
   }
 
-// promises.stet has the terms that these claims use.
+// The rules are those in NOTES.md. Of the rest, rule 7 is claimed in gate/restart.stet, rule 8 on
+// `Gate.distrust`, rule 13 on `Journal.save` and rule 15 on `Rollout`.
 pub fn Gate.answer(edit self, check_in: CheckIn) -> Answer {
   // A permission is for the version that the plan names.
   claim if result is :download(permission) | :install(permission) {
@@ -126,18 +127,11 @@ pub fn Gate.answer(edit self, check_in: CheckIn) -> Answer {
     not check_in.healthy and not @may_need_fix(check_in.terminal)
   }
 
-  // Rule 11. Nothing is learned from a retired terminal, and any other is heard in full.
-  claim (result is :wait(:retired)) == @plan.retired.has(check_in.terminal)
-  claim if result is :wait(:retired) { identical(self, old self) }
-  claim if result is not :wait(:retired) {
-    @has_heard(old self, check_in) and @times_ill_health(old self, check_in)
-  }
-
-  // Rule 1
+  // Rule 1, unsent sales
   claim if result is :install(_) { check_in.unsent_sales == 0 }
 
-  // Rules 2 and 12. A shop that's open, or opens during the install, is left with another terminal,
-  // unless this one has long been no use to it.
+  // Rule 2, cover, and rule 12, retired neighbors. A shop that's open, or opens during the install,
+  // is left with another terminal, unless this one has long been no use to it.
   claim if result is :install(_) and @plan.shops.get(check_in.shop) is some(shop) {
     if shop.is_open_at(@now.wall) or shop.opens_during(@now.wall, @plan.timing.install_time) {
       @has_cover(check_in.terminal, check_in.shop)
@@ -166,14 +160,13 @@ pub fn Gate.answer(edit self, check_in: CheckIn) -> Answer {
   claim @keeps_away(old self, check_in)
   claim if (old self).is_still_away(check_in) { result is :wait(_) }
 
-  // Rules 3 and 10
+  // Rule 3, growth, and rule 10, sales to pass
   claim @leaves_other_trials(old self, check_in.model, check_in.terminal)
   claim @begins_trial_afresh(old self, check_in, result)
   claim result is :wait(:retired) or @observes_in_full(old self, check_in)
   claim @keeps_only_good_runs(check_in)
-  claim result is :wait(:retired) or @takes_back_fairly(old self, check_in)
 
-  // Rule 4
+  // Rule 4, waves and halts
   claim if result is not :wait(_) {
     @rollouts.get(check_in.model) is some(rollout) and not rollout.is_halted()
   }
@@ -184,9 +177,8 @@ pub fn Gate.answer(edit self, check_in: CheckIn) -> Answer {
 
   claim @counts_tries(old self, check_in, result)
   claim @counts_failure(old self, check_in)
-  claim result is :wait(:retired) or @observes_good_check_in(old self, check_in)
 
-  // Rule 5
+  // Rule 5, slots
   claim if result is :download(permission) { @has_slot_for(check_in.terminal, permission) }
   claim if result is :download(_) and not (old self).goes_on_downloading(check_in) {
     @has_new_slot(check_in.terminal)
@@ -194,20 +186,31 @@ pub fn Gate.answer(edit self, check_in: CheckIn) -> Answer {
 
   claim result is :wait(:retired) or @frees_only_finished(old self, check_in, result)
 
-  // Rule 6
+  // Rule 6, quiet hours
   claim if result is :install(_) {
     @plan.shops.get(check_in.shop) is some(shop)
       and shop.is_quiet_at(@now.wall)
       and not shop.leaves_quiet_hours_during(@now.wall, @plan.timing.install_time)
   }
 
-  // Rule 9
+  // Rule 9, opening hours
   claim if (old self).keeps_to_hours() { @keeps_to_hours() }
+
+  // Rule 11, retired terminals. Nothing is learned from one, and any other is heard in full.
+  claim (result is :wait(:retired)) == @plan.retired.has(check_in.terminal)
+  claim if result is :wait(:retired) { identical(self, old self) }
+  claim if result is not :wait(:retired) {
+    @has_heard(old self, check_in) and @times_ill_health(old self, check_in)
+  }
+
+  // Rule 14, coming back. Once it's back healthy, `counts_failure` covers it again.
+  claim result is :wait(:retired) or @takes_back_fairly(old self, check_in)
+  claim result is :wait(:retired) or @observes_good_check_in(old self, check_in)
 
   if @plan.retired.has(check_in.terminal) { return :wait(:retired) }
   @hear(check_in)
 
-  // The exception to rule 2 never applies to a terminal that has just said that it's healthy.
+  // A terminal that has just said that it's healthy is never excused from needing cover.
   prove if @has_long_been_unhealthy(check_in.terminal) { not check_in.healthy }
   match @decide(check_in.terminal) {
     :download => :download(@allow_download(check_in.terminal, check_in.model))

@@ -42,6 +42,7 @@ fn room_after(first_body: Str) -> Int { max(first_body.size, min_rewrite_bytes) 
 // check-ins change nothing, and cost no write. It fails if somebody else has changed the state,
 // even then. After a failure, the Journal mustn't be used again.
 pub fn Journal.save(edit self, take latest: Records) {
+  // Rule 13, changed state
   claim if succeeds { JournalFile.check returned _ }
 
   @write_changes(latest) catch e {

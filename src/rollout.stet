@@ -46,7 +46,7 @@ pub type Rollout {
     @credit == old @credit or (old @credit < @credit and @credit == @passed)
   }
 
-  // Unless it's halted, it has credit for every pass, and so has begun each wave that they earn.
+  // Rule 15, earned waves. Unless it's halted, it has credit for every pass.
   claim @passed <= @credit or halts(@update, @credit, @failed)
 
   // A halt is final, and nobody is admitted after it, or beyond the wave's size.

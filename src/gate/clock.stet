@@ -24,7 +24,7 @@ pub fn Gate.advance(edit self, now: Now) -> List<Text> {
     every id: Text { @fails_only_for_silence(old self, model, id) }
   }
 
-  // Rule 9
+  // Rule 9, opening hours
   claim every model: Text {
     every id: Text {
       if (old self).goes_by_hours(model, id) {

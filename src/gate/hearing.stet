@@ -136,6 +136,7 @@ fn Gate.follow_hours(edit self, check_in: CheckIn) {
 // For a terminal that a rejected line names. The line may have been bad news, so what the terminal
 // said before no longer counts. But it isn't a check-in, and doesn't end a silence.
 pub fn Gate.distrust(edit self, id: Str) {
+  // Rule 8, rejected lines
   claim @is_distrusted(id)
   claim if (old self).keeps_to_hours() { @keeps_to_hours() }
 

@@ -4,10 +4,22 @@
 // Where there are two gates, `earlier` is the one before a check-in, and `self` the one after it.
 part of gate
 
-// Rules 2 and 12: a shop keeps a terminal to sell with, and a retired one doesn't count.
+// Terms that several rules use.
 
-spec fn Gate.is_known(self, id: Str, terminal: Terminal) -> Bool {
-  not @plan.retired.has(id) and not terminal.is_forgotten
+spec fn Gate.trial_of(self, model: Str, id: Str) -> Trial? {
+  rollout = @rollouts.get(model) else return none
+  rollout.trials.get(id)
+}
+
+// Whether it's healthy on the version that the plan names.
+spec fn is_good(check_in: CheckIn, plan: Plan) -> Bool {
+  check_in.healthy
+    and plan.updates.get(check_in.model) is some(update)
+    and check_in.version == update.version
+}
+
+spec fn may_be_installing(terminal: Terminal, now: Now) -> Bool {
+  terminal.install is some(install) and now.uptime - install.since < install.length
 }
 
 // Whether it has checked in just now, or within `offline_after`.
@@ -15,6 +27,30 @@ spec fn Gate.is_online(self, id: Str) -> Bool {
   @fleet.terminals.get(id) is some(terminal)
     and terminal.reading is some(reading)
     and (reading.at == @now.uptime or @now.uptime - reading.at <= @plan.timing.offline_after)
+}
+
+// What's known of the terminal is what it has just said, and no other terminal has changed.
+spec fn Gate.has_heard(self, earlier: Gate, check_in: CheckIn) -> Bool {
+  @fleet.terminals.get(check_in.terminal) is some(terminal)
+    and not terminal.is_forgotten
+    and terminal.model == check_in.model
+    and terminal.shop == check_in.shop
+    and terminal.version == check_in.version
+    and terminal.reading is some(reading)
+    and reading.at == @now.uptime
+    and reading.is_healthy == check_in.healthy
+    and reading.battery == check_in.battery
+    and reading.unsent_sales == check_in.unsent_sales
+    and reading.downloaded == check_in.downloaded
+    and every id: Text {
+      id == check_in.terminal or @fleet.terminals.get(id) == earlier.fleet.terminals.get(id)
+    }
+}
+
+// Rule 2, cover, and rule 12, retired neighbors: a shop keeps a terminal to sell with.
+
+spec fn Gate.is_known(self, id: Str, terminal: Terminal) -> Bool {
+  not @plan.retired.has(id) and not terminal.is_forgotten
 }
 
 spec fn can_sell(terminal: Terminal, plan: Plan, now: Now) -> Bool {
@@ -70,10 +106,6 @@ spec fn Gate.times_ill_health(self, earlier: Gate, check_in: CheckIn) -> Bool {
   }
 }
 
-spec fn may_be_installing(terminal: Terminal, now: Now) -> Bool {
-  terminal.install is some(install) and now.uptime - install.since < install.length
-}
-
 // Whether another terminal in the shop holds a permission to install, or was given one of the
 // plan's updates and hasn't passed, unless that trial is withdrawn.
 spec fn Gate.has_neighbor_at_risk(self, id: Str, shop: Str) -> Bool {
@@ -89,24 +121,6 @@ spec fn Gate.has_yet_to_pass(self, id: Str) -> Bool {
   any _, rollout in @rollouts {
     rollout.trials.get(id) is some(trial) and trial.stage is not :passed | :withdrawn(_)
   }
-}
-
-// What's known of the terminal is what it has just said, and no other terminal has changed.
-spec fn Gate.has_heard(self, earlier: Gate, check_in: CheckIn) -> Bool {
-  @fleet.terminals.get(check_in.terminal) is some(terminal)
-    and not terminal.is_forgotten
-    and terminal.model == check_in.model
-    and terminal.shop == check_in.shop
-    and terminal.version == check_in.version
-    and terminal.reading is some(reading)
-    and reading.at == @now.uptime
-    and reading.is_healthy == check_in.healthy
-    and reading.battery == check_in.battery
-    and reading.unsent_sales == check_in.unsent_sales
-    and reading.downloaded == check_in.downloaded
-    and every id: Text {
-      id == check_in.terminal or @fleet.terminals.get(id) == earlier.fleet.terminals.get(id)
-    }
 }
 
 // The terminal is no longer counted on, and what's remembered is the permission that it was given.
@@ -136,19 +150,7 @@ spec fn Gate.keeps_away(self, earlier: Gate, check_in: CheckIn) -> Bool {
     and terminal.given_version == was.given_version
 }
 
-// Rule 3: a terminal passes only after the whole observation period.
-
-spec fn Gate.trial_of(self, model: Str, id: Str) -> Trial? {
-  rollout = @rollouts.get(model) else return none
-  rollout.trials.get(id)
-}
-
-// Whether it's healthy on the version that the plan names.
-spec fn is_good(check_in: CheckIn, plan: Plan) -> Bool {
-  check_in.healthy
-    and plan.updates.get(check_in.model) is some(update)
-    and check_in.version == update.version
-}
+// Rule 3, growth: a terminal passes only after the whole observation period.
 
 // No other trial has changed, except that one of this terminal's may have lost its run, and may go
 // by another shop's hours.
@@ -219,17 +221,7 @@ spec fn Gate.keeps_only_good_runs(self, check_in: CheckIn) -> Bool {
   }
 }
 
-// No check-in withdraws a trial, or fails one that's withdrawn. A pass from before the terminal was
-// retired only outlasts a good check-in.
-spec fn Gate.takes_back_fairly(self, earlier: Gate, check_in: CheckIn) -> Bool {
-  was = earlier.trial_of(check_in.model, check_in.terminal) else return true
-  trial = @trial_of(check_in.model, check_in.terminal) else return false
-  if was.stage is not :withdrawn(_) { return trial.stage is not :withdrawn(_) }
-  trial.stage is not :failed(_) | :withdrawn(has_passed: true)
-    and if trial.stage is :passed { is_good(check_in, @plan) }
-}
-
-// Rule 4: waves and halts.
+// Rule 4, waves and halts: every place, try and failure is counted.
 
 // Some wave of the plan that has been earned allows the failures so far, and has a place for a
 // terminal that didn't have one.
@@ -295,20 +287,7 @@ spec fn Gate.fails_only_for_silence(self, earlier: Gate, model: Str, id: Str) ->
   }
 }
 
-// A good check-in never fails a terminal that's back, and it's then being observed or has passed.
-// Its trial is no longer withdrawn, so `counts_failure` lets off nothing that it says later.
-spec fn Gate.observes_good_check_in(self, earlier: Gate, check_in: CheckIn) -> Bool {
-  was = earlier.trial_of(check_in.model, check_in.terminal) else return true
-  terminal = earlier.fleet.terminals.get(check_in.terminal) else return false
-  is_back = terminal.given_version == check_in.version or not may_be_installing(terminal, @now)
-  if was.stage is :failed(_) or not is_back or not is_good(check_in, @plan) { return true }
-
-  @trial_of(check_in.model, check_in.terminal) is some(trial)
-    and (trial.stage is :passed
-      or (trial.stage is :observing and was.stage is not :passed | :withdrawn(has_passed: true)))
-}
-
-// Rule 5: download slots.
+// Rule 5, slots: a download holds one until it's done or its time is up.
 
 // The terminal holds a slot for that version, until its permission ends.
 spec fn Gate.has_slot_for(self, id: Str, permission: Permission) -> Bool {
@@ -350,7 +329,7 @@ spec fn Gate.frees_only_finished(self, earlier: Gate, check_in: CheckIn, answer:
   }
 }
 
-// Rule 8: rejected lines.
+// Rule 8, rejected lines: none helps a terminal.
 
 // The terminal can't cover for another, and has no time toward a pass.
 pub spec fn Gate.is_distrusted(self, id: Str) -> Bool {
@@ -360,8 +339,8 @@ pub spec fn Gate.is_distrusted(self, id: Str) -> Bool {
     }
 }
 
-// Rule 9: time when a shop is shut doesn't count. A run's length is the sum of the silences between
-// its check-ins, so these say what counts toward a pass too.
+// Rule 9, opening hours: time when a shop is shut doesn't count. A run's length is the sum of the
+// silences between its check-ins, so these say what counts toward a pass too.
 
 spec fn Gate.goes_by_hours(self, model: Str, id: Str) -> Bool {
   @plan.updates.get(model) is some(update)
@@ -446,7 +425,7 @@ spec fn Gate.has_only_moved(self, earlier: Gate, model: Str, id: Str) -> Bool {
     and @silence_of(model, id) == earlier.silence_of(model, id)
 }
 
-// Rule 10: a pass needs sales.
+// Rule 10, sales to pass: they have to be made and sent.
 
 spec fn shows_sales(check_in: CheckIn, run: Run, min_sales: Int) -> Bool {
   min_sales == 0
@@ -455,7 +434,32 @@ spec fn shows_sales(check_in: CheckIn, run: Run, min_sales: Int) -> Bool {
       and total - check_in.unsent_sales >= counts.start + min_sales)
 }
 
-// A terminal that an update broke gets the fix.
+// Rule 14, coming back: a terminal that returns healthy on its update is judged like any other.
+
+// No check-in withdraws a trial, or fails one that's withdrawn. A pass from before the terminal was
+// retired only outlasts a good check-in.
+spec fn Gate.takes_back_fairly(self, earlier: Gate, check_in: CheckIn) -> Bool {
+  was = earlier.trial_of(check_in.model, check_in.terminal) else return true
+  trial = @trial_of(check_in.model, check_in.terminal) else return false
+  if was.stage is not :withdrawn(_) { return trial.stage is not :withdrawn(_) }
+  trial.stage is not :failed(_) | :withdrawn(has_passed: true)
+    and if trial.stage is :passed { is_good(check_in, @plan) }
+}
+
+// A good check-in never fails a terminal that's back, and it's then being observed or has passed.
+// Its trial is no longer withdrawn, so `counts_failure` lets off nothing that it says later.
+spec fn Gate.observes_good_check_in(self, earlier: Gate, check_in: CheckIn) -> Bool {
+  was = earlier.trial_of(check_in.model, check_in.terminal) else return true
+  terminal = earlier.fleet.terminals.get(check_in.terminal) else return false
+  is_back = terminal.given_version == check_in.version or not may_be_installing(terminal, @now)
+  if was.stage is :failed(_) or not is_back or not is_good(check_in, @plan) { return true }
+
+  @trial_of(check_in.model, check_in.terminal) is some(trial)
+    and (trial.stage is :passed
+      or (trial.stage is :observing and was.stage is not :passed | :withdrawn(has_passed: true)))
+}
+
+// Fixes, which have no rule number: a terminal that an update broke gets the next.
 
 // Whether it runs a version that it was given, and the plan names another.
 spec fn Gate.may_need_fix(self, id: Str) -> Bool {
