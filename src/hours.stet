@@ -141,7 +141,7 @@ spec fn is_included(hours: [Hours], local_zone: Zone, moment: Moment) -> Bool {
 }
 
 pub spec fn is_steady(hours: [Hours], local_zone: Zone, start: Moment, end: Moment) -> Bool {
-  opaque
+  opaque  // Most proofs only pass this on, and needn't look inside it.
 
   every moment: Moment {
     if start <= moment < end {

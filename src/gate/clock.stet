@@ -110,6 +110,7 @@ fn Gate.set_time(edit self, now: Now) {
 
     @next_hours_change = @plan.next_hours_change(now.wall)
   } else {
+    // No trial needs a visit, since each shop was open for all of this time or for none of it.
     prove every _, shop in @plan.shops {
       shop.is_open_at(now.wall) == shop.is_open_at(@now.wall)
         and hours.is_steady(shop.open, shop.zone, @now.wall, expected_wall)

@@ -41,12 +41,16 @@ fn Gate.hear(edit self, check_in: CheckIn) {
   id = check_in.terminal
   keeps_run = not @lacks_steady_hours(check_in)
   @fleet.hear(check_in, @plan, @now.uptime)
+
+  // The steps in this function say what each call has just done, so that every claim above needn't
+  // work that out again. Without any one of them, the proof fails or is much slower.
   prove @fleet.terminals.get(id) is some(heard)
     and heard.version == check_in.version
     and (heard.install is not none)
       == ((old @fleet).terminals.get(id) is some(was)
         and may_be_installing(was, @now)
         and not (check_in.healthy and was.given_version == check_in.version))
+
   @slots.release_if_done(check_in)
   prove every holder, _ in @slots.holders { (old @slots).holders.has(holder) }
   prove every holder, slot in (old @slots).holders {
@@ -58,11 +62,14 @@ fn Gate.hear(edit self, check_in: CheckIn) {
   @interrupt_trials(id, spared: if keeps_run { check_in.model } else { none })
 
   if edit @rollouts.get(check_in.model) is some(rollout) {
+    // The claims go by the wave and the shop from before the check-in.
     prove (old @rollouts).get(check_in.model) is some(was)
       and was.wave_index() == rollout.wave_index()
       and was.wave() == rollout.wave()
     prove keeps_run
       == (not rollout.update.open_hours_only or (old self).stays_in_known_shop(check_in))
+
+    // `Rollout.observe` speaks of sightings, and the claims above speak of check-ins.
     sighting = sighting_of(@fleet.terminals[id], check_in, rollout.update)
     prove (sighting is :still_installing) == (@fleet.terminals[id].install is not none)
     prove (sighting is :healthy)

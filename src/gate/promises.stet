@@ -363,7 +363,7 @@ spec fn Gate.silence_of(self, model: Str, id: Str) -> Duration? {
 // Each silence is paused or running as its shop's hours say, or will be put right before any time
 // counts. A new gate keeps to this, and so does each of its steps.
 spec fn Gate.keeps_to_hours(self) -> Bool {
-  opaque
+  opaque  // Most proofs only pass this on, and needn't look inside it.
 
   @next_hours_change <= @now.wall or every model: Text {
     every id: Text {
