@@ -4,7 +4,7 @@ import random
 import ./fleet { CheckIn }
 import ./gate { Answer, Gate }
 import ./plan
-import ./samples { after, idle, midnight }
+import ./support/samples { after, idle, midnight }
 import ./timekeeping { Now }
 
 const plan_json = """

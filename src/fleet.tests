@@ -1,4 +1,4 @@
-import ./samples { example_plan, idle, updated }
+import ./support/samples { example_plan, idle, unhealthy, updated }
 
 fn pair() -> Fleet {
   var fleet = Fleet.new()
@@ -16,11 +16,7 @@ test "a terminal works until it has been silent for too long" {
 
 test "one that's unhealthy, nearly flat or in another shop is no help" {
   var fleet = pair()
-  check_in = each(
-    CheckIn { ..idle("b"), healthy: false },
-    CheckIn { ..idle("b"), battery: 39 },
-    idle("b", "bakery"),
-  )
+  check_in = each(unhealthy(idle("b")), CheckIn { ..idle("b"), battery: 39 }, idle("b", "bakery"))
   fleet.hear(check_in, example_plan(), 1m)
   expect not fleet.covers_a(1m)
 
@@ -33,7 +29,7 @@ test "one that was told to install is out until it's healthy on the new version"
   fleet.start_install("b", "2.0", Install { since: 0s, length: 15m })
   expect not fleet.covers_a(0s)
 
-  for check_in in [idle("b"), CheckIn { ..updated("b"), healthy: false }, idle("b")] {
+  for check_in in [idle("b"), unhealthy(updated("b")), idle("b")] {
     fleet.hear(check_in, example_plan(), 1m)
     expect not fleet.covers_a(1m)
   }

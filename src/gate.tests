@@ -1,8 +1,9 @@
 import json
 import random
 import ./report
-import ./samples {
-  after, example_plan, idle, midnight, plan_with, quick_plan, ready, sold, updated,
+import ./support/samples {
+  after, example_plan, idle, midnight, needing_fix, plan_with, quick_plan, ready, sold, unhealthy,
+  updated,
 }
 
 fn new_gate() -> Gate { Gate.new(example_plan(), midnight()) }
@@ -45,7 +46,7 @@ test "each thing that's wrong with a terminal holds it back" {
     (CheckIn { ..fine, unsent_sales: 1 }, "unsent_sales"),
     (CheckIn { ..fine, battery: 39 }, "low_battery"),
     (CheckIn { ..fine, battery: 40 }, "install"),
-    (CheckIn { ..fine, healthy: false }, "unhealthy"),
+    (unhealthy(fine), "unhealthy"),
     (CheckIn { ..fine, downloaded: "1.9" }, "download"),
     (CheckIn { ..fine, shop: "moon" }, "unknown_shop"),
     (CheckIn { ..fine, model: "V200" }, "no_update"),
@@ -98,7 +99,7 @@ test "a bad update can't take both of a closed shop's terminals" {
 
 test "a terminal has until its permission ends to come back healthy" {
   var gate = new_gate()
-  broken = CheckIn { ..updated("a", "bakery"), healthy: false }
+  broken = unhealthy(updated("a", "bakery"))
   expect gate.ask(0s, [ready("a", "bakery")]) == "install"
   expect gate.ask(14m, [broken]) == "installing"
   expect gate.ask(15m, [broken]) == "failed"
@@ -176,7 +177,7 @@ test "a halt outlasts a restart, unless the plan allows more failures" {
 
 test "a new version starts afresh, and reaches a terminal that the last one broke" {
   var gate = halted_gate()
-  broken = CheckIn { ..updated("a"), healthy: false, downloaded: "2.1" }
+  broken = needing_fix("a")
   expect gate.ask(32m, [broken]) == "failed"
 
   gate = gate.restarted(plan_with(`"2.0"`, `"2.1"`))
@@ -186,8 +187,7 @@ test "a new version starts afresh, and reaches a terminal that the last one brok
 test "one bad check-in doesn't cost an open shop its last terminal" {
   var gate = halted_gate().restarted(plan_with(`"2.0"`, `"2.1"`))
   _ = gate.ask(20m, [updated("a")])
-  expect gate.ask(21m, [CheckIn { ..updated("a"), healthy: false, downloaded: "2.1" }])
-    == "last_working_terminal"
+  expect gate.ask(21m, [needing_fix("a")]) == "last_working_terminal"
 }
 
 test "a terminal that holds an older download keeps its slot while it fetches the new one" {
@@ -319,7 +319,7 @@ test "a bad check-in that names another model starts the observation again" {
     expect gate.ask(5m * step, [updated("a", "bakery")]) == "observing"
   }
 
-  confused = CheckIn { ..updated("a", "bakery"), model: "unknown", healthy: false }
+  confused = CheckIn { ..unhealthy(updated("a", "bakery")), model: "unknown" }
   expect gate.ask(117m, [confused]) == "no_update"
   for step in 24..48 {
     expect gate.ask(5m * step, [updated("a", "bakery")]) == "observing"
@@ -332,7 +332,7 @@ test "a closed shop's last terminal waits for a broken neighbor that names anoth
   var gate = new_gate()
   expect gate.ask(0s, [ready("a", "bakery")]) == "install"
 
-  confused = CheckIn { ..updated("a", "bakery"), model: "unknown", healthy: false }
+  confused = CheckIn { ..unhealthy(updated("a", "bakery")), model: "unknown" }
   expect gate.ask(20m, [confused, ready("b", "bakery")]) == "no_update neighbor_not_back"
 }
 
@@ -349,7 +349,7 @@ test "a restart that shortens silence_limit doesn't fail a terminal that's still
 
 test "a terminal that an update broke, and that missed one fix, still gets the next" {
   var gate = new_gate()
-  broken = CheckIn { ..updated("a", "bakery"), healthy: false, downloaded: "2.1" }
+  broken = needing_fix("a", "bakery")
   expect gate.ask(0s, [ready("a", "bakery")]) == "install"
 
   gate = gate.restarted(plan_with(`"2.0"`, `"2.1"`))
@@ -377,8 +377,7 @@ test "an unhealthy terminal is updated just when it runs a version that it was g
     // The versions from v0 on are those that it was given.
     running = index - 1 - setback
     sound = CheckIn { ..idle("a", "bakery"), version: "v{running}" }
-    expect gate.ask(15m, [CheckIn { ..sound, healthy: false }])
-      == if running >= 0 { "download" } else { "unhealthy" }
+    expect gate.ask(15m, [unhealthy(sound)]) == if running >= 0 { "download" } else { "unhealthy" }
     expect gate.ask(15m, [CheckIn { ..sound, downloaded: "v{index}" }]) == "install"
   }
 }
@@ -397,7 +396,7 @@ test "an updated terminal only covers for another once it has passed" {
 test "a terminal that has failed covers again once it's on another version" {
   var gate = Gate.new(quick_plan(), midnight())
   expect gate.ask(0s, [ready("b"), ready("a")]) == "last_working_terminal install"
-  expect gate.ask(600ms, [CheckIn { ..updated("a"), healthy: false }]) == "failed"
+  expect gate.ask(600ms, [unhealthy(updated("a"))]) == "failed"
   expect gate.ask(800ms, [updated("a"), ready("b")]) == "failed last_working_terminal"
   expect gate.ask(1s, [idle("a"), ready("b")]) == "failed install"
 }
@@ -425,11 +424,6 @@ fn gate_with_a_fix(shop: Str) -> Gate {
   var fixed = quick_plan()
   fixed.updates["P400"].version = "2.1"
   gate.restarted(fixed)
-}
-
-// It's unhealthy on 2.0, and has downloaded the fix.
-fn needing_fix(terminal: Str, shop: Str = "airport") -> CheckIn {
-  CheckIn { ..updated(terminal, shop), healthy: false, downloaded: "2.1" }
 }
 
 test "an open shop whose terminals are all broken gets its fix" {
@@ -722,7 +716,7 @@ test "at night, a terminal still fails if it isn't back, or says that it's unhea
   expect gate.advance(after(19h + 30m)) == [] and gate.advance(after(19h + 31m)) == ["a"]
 
   gate = gate_after_closing()
-  expect gate.ask(23h, [CheckIn { ..updated("a", "bakery"), healthy: false }]) == "failed"
+  expect gate.ask(23h, [unhealthy(updated("a", "bakery"))]) == "failed"
 }
 
 test "at night, a terminal that's off is still no cover" {
@@ -835,7 +829,7 @@ test "a retired terminal's silence is no failure, and its place and result still
   var gate = gate_where_a_is(each(Progress.all))
   before = gate.totals()
   gate = gate.retiring(["a"])
-  expect gate.ask(9h, [CheckIn { ..updated("a"), healthy: false }]) == "retired"
+  expect gate.ask(9h, [unhealthy(updated("a"))]) == "retired"
   expect gate.totals() == before
 
   gate = gate.retiring([])
@@ -867,7 +861,7 @@ test "a terminal that returns on its old version is updated, and counted once" {
   var gate = gate_where_a_is(stage).retiring(["a"]).retiring([])
 
   // Until it's told to install, it can't fail or hold anyone back.
-  expect gate.ask(1s, [CheckIn { ..ready("a"), healthy: false }]) == "unhealthy"
+  expect gate.ask(1s, [unhealthy(ready("a"))]) == "unhealthy"
   expect gate.ask(1h, [ready("a"), idle("spare"), ready("a")])
     == "last_working_terminal download install"
   expect gate.totals() == (1, 0, failures)
@@ -932,7 +926,7 @@ test "once it has returned healthy, a terminal that passed is like one that was 
     var check_ins = List<CheckIn>()
     match sequel {
       :good => check_ins.push(a)
-      :unhealthy => check_ins.push(CheckIn { ..a, healthy: false })
+      :unhealthy => check_ins.push(unhealthy(a))
       :reverted => check_ins.push(ready("a", "bakery"))
       :other_model => check_ins.push(CheckIn { ..a, model: "V200" })
       :neighbor => check_ins.push(ready("b", "bakery"))
@@ -951,14 +945,13 @@ test "a terminal that failed, passed and then breaks after another return is one
   gate.stays_healthy("a", 0s)
 
   gate = gate.retiring(["a"]).retiring([])
-  expect gate.ask(0s, [updated("a"), CheckIn { ..updated("a"), healthy: false }])
-    == "up_to_date failed"
+  expect gate.ask(0s, [updated("a"), unhealthy(updated("a"))]) == "up_to_date failed"
   expect gate.totals() == (1, 0, 1)
 }
 
 test "however it was retired, a terminal that an update broke gets the fix" {
   var gate = gate_where_a_is(each(Progress.all)), rules = quick_plan()
-  broken = CheckIn { ..updated("a"), healthy: false }
+  broken = unhealthy(updated("a"))
 
   // It may have been given an earlier fix, which didn't take.
   if each(false, true) {

@@ -5,28 +5,13 @@ import server/scenarios {
   CommandResult, HostProcess, run_command, start_command, wait, wait_for, write_file,
 }
 import ./fleet { CheckIn }
-import ./samples { example_json, idle, ready, sold, updated }
+import ./support/samples { example_json, idle, needing_fix, ready, sold, unhealthy, updated }
+import ./support/wire { input_for, join_lines, line, line_at, line_with_battery, words }
 
 const command = "plan.json state"
 
 fn with_tool(scene: fn()) {
   scenarios.run(main, autostart: false, files: [("plan.json", example_json)], scene)
-}
-
-fn input_for(check_ins: [CheckIn]) -> Text {
-  check_ins.map(check_in => json.encode(check_in) + "\n").join("")
-}
-
-data Reply is json.Json { action: Text, reason: Text? }
-
-// Each reply's reason to wait, or else its action.
-fn words(output: [Str]) -> Text {
-  output
-    .map(line => {
-      reply = json.try_decode<Reply>(line) else panic("not a reply")
-      reply.reason else reply.action
-    })
-    .join(" ")
 }
 
 fn ask(worker_process: HostProcess, check_ins: [CheckIn]) -> Text {
@@ -38,8 +23,7 @@ fn ask(worker_process: HostProcess, check_ins: [CheckIn]) -> Text {
 
 test "each line gets one reply, in order" with scenarios {
   with_tool(() => {
-    result =
-      run_command(command, input: input_for([ready("a")]) + "oops\n" + json.encode(idle("b")))
+    result = run_command(command, input: input_for([ready("a")]) + "oops\n" + line(idle("b")))
     expect result.exit_code == 0
     expect words(result.stdout.lines()) == "last_working_terminal reject download"
     expect result.stdout.lines()[0]
@@ -273,7 +257,7 @@ test "an update that's being observed, or has failed, is no cover" with scenario
     expect replies_to(input_for([good, ready("b")])) == "observing last_working_terminal"
 
     write_file("state/journal", "{journal_with_a_installing}\n")
-    expect replies_to(input_for([good, CheckIn { ..good, healthy: false }, good, ready("b")]))
+    expect replies_to(input_for([good, unhealthy(good), good, ready("b")]))
       == "observing failed failed last_working_terminal"
   })
 }
@@ -282,8 +266,8 @@ test "a terminal whose line was rejected is offline, and no cover" with scenario
   with_tool(() => {
     write_file("plan.json", one_shop_plan())
     battery = each("101", "null")
-    bad = input_for([CheckIn { ..ready("a"), healthy: false }]).replace("90", battery)
-    result = run_command(command, input: input_for([ready("a")]) + bad + input_for([ready("b")]))
+    bad = line_with_battery(unhealthy(ready("a")), battery)
+    result = run_command(command, input: join_lines([line(ready("a")), bad, line(ready("b"))]))
     expect result.exit_code == 0
     expect words(result.stdout.lines()) == "last_working_terminal reject last_working_terminal"
     expect result.stderr.contains("1 offline: it hasn't checked in lately (a)")
@@ -301,7 +285,7 @@ test "a broken terminal gets its fix with no cover, but not at once" with scenar
   with_tool(() => {
     write_file("plan.json", one_shop_plan(version: "2.1"))
     write_file("state/journal", "{journal_with_a_failed}\n")
-    broken = CheckIn { ..updated("a"), healthy: false, downloaded: "2.1" }
+    broken = needing_fix("a")
     process = start_command(command)
     expect ask(process, [broken, broken]) == "last_working_terminal last_working_terminal"
     for _ in 0..7 {
@@ -314,19 +298,16 @@ test "a broken terminal gets its fix with no cover, but not at once" with scenar
   })
 }
 
-// The check-in's line, with this JSON as its `at`.
-fn input_at(check_in: CheckIn, at: Str) -> Text {
-  input_for([check_in]).replace("}", ",\"at\":{at}}")
-}
-
 test "a check-in from another time is rejected, and its terminal is no cover" with scenarios {
   with_tool(() => {
     write_file("plan.json", one_shop_plan())
-    input = input_at(ready("a"), "null")
-      + input_at(ready("a"), `"2020-01-01T09:00:00Z"`)
-      + input_for([ready("b")])
-      + input_at(ready("b"), `"2099-01-01T09:00:00+01:00"`)
-      + input_for([ready("a")])
+    input = join_lines([
+      line_at(ready("a"), "null"),
+      line_at(ready("a"), `"2020-01-01T09:00:00Z"`),
+      line(ready("b")),
+      line_at(ready("b"), `"2099-01-01T09:00:00+01:00"`),
+      line(ready("a")),
+    ])
     result = run_command(command, input: input)
     expect result.exit_code == 0
     expect result.stdout.lines() == [
@@ -344,11 +325,11 @@ test "a terminal that died while the worker was paused is no cover" with scenari
     process = start_command(command)
     expect ask(process, [ready("a")]) == "last_working_terminal"
     scenarios.main_host().pause(1m)
-    process.type_text(input_at(ready("a"), json.encode(Clock.now())))
+    process.type_text(line_at(ready("a"), json.encode(Clock.now())) + "\n")
     wait(59s)
     expect process.stdout().lines().size == 1
 
-    process.type_text(input_at(ready("b"), json.encode(Clock.now())))
+    process.type_text(line_at(ready("b"), json.encode(Clock.now())) + "\n")
     wait(2s)
     expect words(process.stdout().lines()[1..]) == "reject last_working_terminal"
   })
@@ -407,7 +388,7 @@ test "not_selling comes after a terminal's health, and before its battery" with 
     write_file("plan.json", trading_plan())
     flat = CheckIn { ..ready("a"), battery: 10 }
     expect replies_to(input_for([
-      sold(CheckIn { ..ready("a"), healthy: false }, 5),
+      sold(unhealthy(ready("a")), 5),
       sold(flat, 5),
       sold(idle("a"), 5),
       sold(flat, 6),
@@ -421,7 +402,8 @@ test "a rejected line's count is ignored, and the one before it stands" with sce
   with_tool(() => {
     write_file("plan.json", trading_plan())
     (five, six) = (input_for([sold(ready("a"), 5)]), input_for([sold(ready("a"), 6)]))
-    rejected = five.replace(":5}", ":-1}") + input_at(sold(ready("a"), 9), `"2020-01-01T00:00:00Z"`)
+    rejected =
+      five.replace(":5}", ":-1}") + line_at(sold(ready("a"), 9), `"2020-01-01T00:00:00Z"`) + "\n"
     result = run_command(command, input: five + rejected + five + six)
     expect result.exit_code == 0
     expect words(result.stdout.lines())
@@ -473,7 +455,7 @@ test "sales alone pass nobody, and don't excuse a bad check-in" with scenarios {
       sold(a, 150),
       sold(ready("b"), 1),
       sold(ready("b"), 2),
-      sold(CheckIn { ..a, healthy: false }, 151),
+      sold(unhealthy(a), 151),
     ])) == "observing observing not_selling last_working_terminal failed"
   })
 }
@@ -518,19 +500,19 @@ test "retired comes before every other reason, but not before a rejection" with 
       CheckIn { ..ready("a"), model: "V200" },
       ready("a", "nowhere"),
       CheckIn { ..ready("a"), version: "2.0" },
-      CheckIn { ..ready("a"), healthy: false },
+      unhealthy(ready("a")),
       idle("a"),
     ])
-      + input_for([ready("a")]).replace("90", "101")
-      + input_for([
-        CheckIn { ..ready("A"), battery: 10 },
-        CheckIn { ..ready("a1"), unsent_sales: 2 },
+      + join_lines([
+        line_with_battery(ready("a"), "101"),
+        line(CheckIn { ..ready("A"), battery: 10 }),
+        line(CheckIn { ..ready("a1"), unsent_sales: 2 }),
+        line_at(ready("a"), `"2020-01-01T09:00:00Z"`),
       ])
-      + input_at(ready("a"), `"2020-01-01T09:00:00Z"`)
     result = run_command(command, input: input)
     expect result.exit_code == 0 and result.stderr.contains("0 of 2 download slots in use")
-    for line in result.stdout.lines()[..5] {
-      expect line == `{"terminal":"a","action":"wait","reason":"retired"}`
+    for answer in result.stdout.lines()[..5] {
+      expect answer == `{"terminal":"a","action":"wait","reason":"retired"}`
     }
 
     expect result.stdout.lines()[5..] == [
@@ -617,8 +599,7 @@ test "a terminal that failed and was retired is unhealthy when it returns, and g
     with scenarios {
   with_tool(() => {
     write_file("state/journal", "{journal_with_a_failed}\n")
-    (a, n) =
-      (CheckIn { ..updated("a"), healthy: false }, CheckIn { ..updated("n"), healthy: false })
+    (a, n) = (unhealthy(updated("a")), unhealthy(updated("n")))
     with_fix = [a, n].map(check_in => CheckIn { ..check_in, downloaded: "2.1", unsent_sales: 1 })
     runs = [
       (
@@ -655,10 +636,10 @@ test "a terminal that passed only fails after retirement if it has returned heal
     write_file("state/journal", "{journal_with_passes_retired}\n")
     result = run_command(command, input: input_for([
       CheckIn { ..ready("c"), battery: 10 },
-      CheckIn { ..updated("d"), healthy: false },
+      unhealthy(updated("d")),
       CheckIn { ..ready("b"), battery: 10 },
       updated("a"),
-      CheckIn { ..updated("a"), healthy: false },
+      unhealthy(updated("a")),
       ready("b"),
     ]))
     expect words(result.stdout.lines())
@@ -675,8 +656,7 @@ test "a return that an earlier release saw counts too" with scenarios {
     write_file("state/journal", "{Int(crc.crc32(0, body)).hex(8)} {body}\n")
     write_file("plan.json", one_shop_plan(max_failures: 0))
     expect replies_to(input_for([CheckIn { ..ready("c"), battery: 10 }])) == "low_battery"
-    expect replies_to(input_for([CheckIn { ..updated("a"), healthy: false }, ready("b")]))
-      == "failed halted"
+    expect replies_to(input_for([unhealthy(updated("a")), ready("b")])) == "failed halted"
   })
 }
 
@@ -684,7 +664,7 @@ test "a terminal that returns unhealthy while its model is left out only loses i
     with scenarios {
   with_tool(() => {
     write_file("state/journal", "{journal_with_a_passed}\n")
-    broken = input_for([CheckIn { ..updated("a"), healthy: false }])
+    broken = input_for([unhealthy(updated("a"))])
     write_file("plan.json", plan_retiring(`["a"]`))
     expect replies_to(broken) == "retired"
     write_file("plan.json", one_shop_plan(model: "V200"))
@@ -722,7 +702,7 @@ test "a report shows a terminal as offline, even if it needs no update" with sce
   with_tool(() => {
     write_file("plan.json", one_shop_plan(max_failures: 0))
     input = input_for([updated("a"), updated("b"), CheckIn { ..ready("x"), model: "V200" }])
-      + input_for([updated("a")]).replace("90", "101")
+      + join_lines([line_with_battery(updated("a"), "101")])
     first = run_command(command, input: input)
     expect first.exit_code == 0
     expect words(first.stdout.lines()) == "up_to_date up_to_date no_update reject"

@@ -1,5 +1,5 @@
 import ./gate { Permission }
-import ./samples { idle, midnight }
+import ./support/samples { idle, midnight }
 
 const good = `{"terminal":"a","model":"P400","shop":"airport","version":"1.0","battery":90,"unsent_sales":0,"healthy":true}`
 

@@ -7,7 +7,7 @@ import ./fleet { CheckIn }
 import ./gate { Gate, Permission }
 import ./plan { Plan }
 import ./records { Records }
-import ./samples { after, idle }
+import ./support/samples { after, idle }
 import ./timekeeping { Now }
 
 fn pick(choices: [Str], edit rng: random.Rng) -> Text { choices[rng.below(choices.size)] }

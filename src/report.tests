@@ -1,6 +1,8 @@
 import random
 import ./fleet { CheckIn }
-import ./samples { after, example_plan, idle, midnight, plan_with, ready, updated }
+import ./support/samples {
+  after, example_plan, idle, midnight, plan_with, ready, unhealthy, updated,
+}
 
 fn hear(edit gate: Gate, uptime: Duration, check_ins: [CheckIn]) {
   _ = gate.advance(after(uptime))
@@ -30,7 +32,7 @@ test "every terminal is listed under the reason that holds now" {
 test "a halt is reported with each failure's cause" {
   var gate = Gate.new(example_plan(), midnight())
   hear(edit gate, 0s, [idle("spare"), ready("a"), ready("b")])
-  hear(edit gate, 20m, [CheckIn { ..updated("b"), healthy: false }])
+  hear(edit gate, 20m, [unhealthy(updated("b"))])
   hear(edit gate, 31m, [idle("c")])
   expect progress(gate) == """
     Progress at 2027-01-07T00:31:00.000Z, with 0 of 2 download slots in use

@@ -1,4 +1,4 @@
-import ./samples { example_plan }
+import ./support/samples { example_plan }
 
 const no_sales = Sales { total: none, unsent: 0 }
 

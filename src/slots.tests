@@ -1,4 +1,4 @@
-import ./samples { idle, ready, updated }
+import ./support/samples { idle, ready, updated }
 
 test "a slot is free again once its download is done" {
   var slots = Slots.new(2, 30m)

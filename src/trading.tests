@@ -5,7 +5,7 @@ import ./fleet { CheckIn }
 import ./gate { Gate }
 import ./plan { Plan }
 import ./reason { Reason }
-import ./samples { midnight, ready, sold, updated }
+import ./support/samples { midnight, ready, sold, updated }
 import ./timekeeping { Now }
 
 const ids: List<Text> = ["a", "b", "c", "d"]

@@ -1,4 +1,4 @@
-import ./samples { example_plan }
+import ./support/samples { example_plan }
 
 // A check-in with no count, in a wave that asks for no sales.
 fn Trial.see(edit self, sighting: Sighting, now: Duration) {

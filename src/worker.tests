@@ -5,7 +5,8 @@ import sim
 import system { FakeDisk }
 import time
 import ./fleet { CheckIn }
-import ./samples { idle, plan_with, quick_plan, ready, updated }
+import ./support/samples { idle, plan_with, quick_plan, ready, unhealthy, updated }
+import ./support/wire { join_lines, line, line_at, words }
 
 with Fs, Disk, FileInfo, FileControl = FakeDisk.new()
 
@@ -15,7 +16,7 @@ fn random_request(gate: Gate, edit rng: random.Rng) -> Request {
   was_told = gate.rollouts["P400"].trials.has(id)
   match rng.below(12) {
     0 => :invalid(Rejection { error: "rubbish", terminals: [id] })
-    1 => :check_in(CheckIn { ..idle(id, "bakery"), healthy: false })
+    1 => :check_in(unhealthy(idle(id, "bakery")))
     2..=8 => :check_in(if was_told { updated(id) } else { idle(id) })
     else => :check_in(if was_told { updated(id) } else { ready(id) })
   }
@@ -170,19 +171,11 @@ test "of the reports that haven't been printed, the latest is kept" {
   }
 }
 
-fn line(check_in: CheckIn) -> Text { json.encode(check_in) }
-
 // Waits, sends the lines as one batch, and returns each reply's reason to wait, or else its action.
 fn Keeper.ask(edit self, delay: Duration, lines: [Text]) -> Text {
   _ = tasks.sleep(delay)
   var parser = protocol.Parser.new()
-  output = @handle(parser.parse(concat([lines.join("\n"), "\n"])))
-  output.lines()
-    .map(text => {
-      reply = json.parse(text) catch e { panic("{e}") }
-      copy reply.at("reason").as_text() else reply.at("action").as_text() else panic("no action")
-    })
-    .join(" ")
+  words(@handle(parser.parse(join_lines(lines).into_bytes())).lines())
 }
 
 // "b" has covered for "a", which has just been told to install.
@@ -252,7 +245,7 @@ test "whatever is wrong with a line, no observation lasts through it" {
 test "a rejected line fails nobody, takes nothing back and is still silence" {
   sim.set_max_delay(0ms)  // The silence is timed to the millisecond.
   var keeper = keeper_with_a_installing()
-  spoiled = spoiled_lines(CheckIn { ..idle("a"), healthy: false }) + [`{"terminal":"b"}`]
+  spoiled = spoiled_lines(unhealthy(idle("a"))) + [`{"terminal":"b"}`]
   var saved = journal.load(".")
   _ = keeper.ask(0s, spoiled)
   expect journal.load(".") == saved
@@ -281,8 +274,6 @@ test "a rejected line that doesn't name a known terminal changes nothing" {
   expect keeper.ask(0s, [line(idle("a")), nameless, line(ready("b"))]) == "download reject install"
   expect keeper.gate.fleet.terminals.keys() == ["a", "b"]
 }
-
-fn line_at(check_in: CheckIn, at: Str) -> Text { line(check_in).replace("}", ",\"at\":{at}}") }
 
 test "a check-in's time may be 25s out either way, but not 35s" {
   (behind, ahead, expected) = each(

@@ -1,10 +1,10 @@
 // The plan and the check-ins that the tests start from.
 import time
-import ./fleet { CheckIn }
-import ./plan { Plan, Timing }
-import ./timekeeping { Now }
+import ../fleet { CheckIn }
+import ../plan { Plan, Timing }
+import ../timekeeping { Now }
 
-pub const example_json: [u8] = embed "../example/plan.json"
+pub const example_json: [u8] = embed "../../example/plan.json"
 
 pub fn example_plan() -> Plan {
   plan.parse(example_json) catch e { panic("{e.message}") }
@@ -30,6 +30,13 @@ pub fn ready(terminal: Str, shop: Str = "airport") -> CheckIn {
 
 pub fn updated(terminal: Str, shop: Str = "airport") -> CheckIn {
   CheckIn { ..idle(terminal, shop), version: "2.0" }
+}
+
+pub fn unhealthy(check_in: CheckIn) -> CheckIn { CheckIn { ..check_in, healthy: false } }
+
+// It's unhealthy on 2.0, and has downloaded the fix.
+pub fn needing_fix(terminal: Str, shop: Str = "airport") -> CheckIn {
+  CheckIn { ..unhealthy(updated(terminal, shop)), downloaded: "2.1" }
 }
 
 pub fn sold(check_in: CheckIn, total: Size, unsent: Size = 0) -> CheckIn {
