@@ -1,26 +1,13 @@
 import json
 import random
 import ./report
+import ./support/gates {
+  Reached, ask, gate_where_a_is, halted_gate, keep_asking, new_gate, restarted, restarted_with,
+  retired_and_repaired, retiring, retiring_nobody, stays_healthy, totals,
+}
 import ./support/samples {
   after, example_plan, idle, midnight, needing_fix, plan_with, quick_plan, ready, sold, unhealthy,
   updated,
-}
-
-fn new_gate() -> Gate { Gate.new(example_plan(), midnight()) }
-
-// Sends the check-ins at this time, and returns each answer's action or its reason to wait.
-fn Gate.ask(edit self, uptime: Duration, check_ins: [CheckIn]) -> Text {
-  _ = @advance(after(uptime))
-  var words = List<Text>()
-  for check_in in check_ins {
-    words.push(match @answer(check_in) {
-      :download(_) => "download"
-      :install(_) => "install"
-      :wait(reason) => reason.name
-    })
-  }
-
-  words.join(" ")
 }
 
 test "a terminal downloads, installs, is observed and is done" {
@@ -32,12 +19,12 @@ test "a terminal downloads, installs, is observed and is done" {
     == :download(Permission { version: "2.0", until: midnight() + 30m })
   expect gate.answer(ready("a", "bakery"))
     == :install(Permission { version: "2.0", until: midnight() + 25m })
-  expect gate.ask(11m, [ready("a", "bakery")]) == "installing"
+  expect ask(edit gate, 11m, [ready("a", "bakery")]) == "installing"
   for step in 0..24 {
-    expect gate.ask(20m + 5m * step, [updated("a", "bakery")]) == "observing"
+    expect ask(edit gate, 20m + 5m * step, [updated("a", "bakery")]) == "observing"
   }
 
-  expect gate.ask(140m, [updated("a", "bakery")]) == "up_to_date"
+  expect ask(edit gate, 140m, [updated("a", "bakery")]) == "up_to_date"
 }
 
 test "each thing that's wrong with a terminal holds it back" {
@@ -52,14 +39,15 @@ test "each thing that's wrong with a terminal holds it back" {
     (CheckIn { ..fine, model: "V200" }, "no_update"),
   )
   var gate = new_gate()
-  expect gate.ask(0s, [check_in]) == expected
+  expect ask(edit gate, 0s, [check_in]) == expected
 }
 
 test "downloads wait for a slot" {
   var gate = new_gate()
-  expect gate.ask(0s, [idle("a"), idle("b"), idle("c")]) == "download download no_download_slot"
-  expect gate.ask(1m, [ready("a"), idle("c")]) == "install download"
-  expect gate.ask(30m, [idle("b"), idle("d")]) == "download_timed_out download"
+  expect ask(edit gate, 0s, [idle("a"), idle("b"), idle("c")])
+    == "download download no_download_slot"
+  expect ask(edit gate, 1m, [ready("a"), idle("c")]) == "install download"
+  expect ask(edit gate, 30m, [idle("b"), idle("d")]) == "download_timed_out download"
 }
 
 test "the whole install has to fit in the quiet hours" {
@@ -70,133 +58,132 @@ test "the whole install has to fit in the quiet hours" {
     (22h, "install"),
   )
   var gate = new_gate()
-  expect gate.ask(uptime, [ready("a", "bakery")]) == expected
+  expect ask(edit gate, uptime, [ready("a", "bakery")]) == expected
 }
 
 test "an open shop's terminals take turns" {
   var gate = new_gate()
-  expect gate.ask(0s, [ready("a"), ready("b"), ready("a")])
+  expect ask(edit gate, 0s, [ready("a"), ready("b"), ready("a")])
     == "last_working_terminal install last_working_terminal"
-  expect gate.ask(1m, [ready("b"), ready("a")]) == "installing last_working_terminal"
+  expect ask(edit gate, 1m, [ready("b"), ready("a")]) == "installing last_working_terminal"
   for step in 0..24 {
-    expect gate.ask(9m + 5m * step, [updated("b"), ready("a")]) == "observing last_working_terminal"
+    expect ask(edit gate, 9m + 5m * step, [updated("b"), ready("a")])
+      == "observing last_working_terminal"
   }
 
-  expect gate.ask(129m, [updated("b"), ready("a")]) == "up_to_date install"
+  expect ask(edit gate, 129m, [updated("b"), ready("a")]) == "up_to_date install"
 }
 
 test "a shop that's about to open keeps its only terminal" {
   (uptime, expected) = each((6h + 44m, "install"), (6h + 46m, "last_working_terminal"))
-  var gate = Gate.new(plan_with("22:00-05:00", "22:00-09:00"), midnight())
-  expect gate.ask(uptime, [ready("a", "bakery")]) == expected
+  var gate = new_gate(plan_with("22:00-05:00", "22:00-09:00"))
+  expect ask(edit gate, uptime, [ready("a", "bakery")]) == expected
 }
 
 test "a bad update can't take both of a closed shop's terminals" {
   var gate = new_gate()
-  expect gate.ask(0s, [ready("a", "bakery"), ready("b", "bakery")]) == "install neighbor_not_back"
-  expect gate.ask(2h, [ready("b", "bakery")]) == "neighbor_not_back"
+  expect ask(edit gate, 0s, [ready("a", "bakery"), ready("b", "bakery")])
+    == "install neighbor_not_back"
+  expect ask(edit gate, 2h, [ready("b", "bakery")]) == "neighbor_not_back"
 }
 
 test "a terminal has until its permission ends to come back healthy" {
   var gate = new_gate()
   broken = unhealthy(updated("a", "bakery"))
-  expect gate.ask(0s, [ready("a", "bakery")]) == "install"
-  expect gate.ask(14m, [broken]) == "installing"
-  expect gate.ask(15m, [broken]) == "failed"
+  expect ask(edit gate, 0s, [ready("a", "bakery")]) == "install"
+  expect ask(edit gate, 14m, [broken]) == "installing"
+  expect ask(edit gate, 15m, [broken]) == "failed"
 }
 
 test "a terminal that didn't install is told once more, if it has no unsent sales by then" {
   var gate = new_gate()
   again = ready("a", "bakery")
-  expect gate.ask(0s, [again]) == "install"
-  expect gate.ask(15m, [CheckIn { ..again, unsent_sales: 2 }, again]) == "unsent_sales install"
-  expect gate.ask(30m, [again]) == "failed"
+  expect ask(edit gate, 0s, [again]) == "install"
+  expect ask(edit gate, 15m, [CheckIn { ..again, unsent_sales: 2 }, again])
+    == "unsent_sales install"
+  expect ask(edit gate, 30m, [again]) == "failed"
 }
 
 test "silence halts one model, and leaves the other alone" {
   second_model = `"models": { "V200": { "version": "2.0", "waves": [{ "max_failures": 0 }] },`
-  var gate = Gate.new(plan_with(`"models": {`, second_model), midnight())
-  expect gate.ask(0s, [idle("spare"), ready("a"), ready("b"), ready("c"), ready("d"), idle("e")])
-    == "download install install install wave_full wave_full"
-  expect gate.ask(31m, [ready("d"), idle("e"), CheckIn { ..ready("v"), model: "V200" }])
+  var gate = new_gate(plan_with(`"models": {`, second_model))
+  expect ask(edit gate, 0s, [
+    idle("spare"),
+    ready("a"),
+    ready("b"),
+    ready("c"),
+    ready("d"),
+    idle("e"),
+  ]) == "download install install install wave_full wave_full"
+  expect ask(edit gate, 31m, [ready("d"), idle("e"), CheckIn { ..ready("v"), model: "V200" }])
     == "halted halted install"
-}
-
-fn Gate.restarted(self, plan: Plan = example_plan()) -> Gate {
-  Gate.new(plan, midnight(), @all_records())
 }
 
 test "after a restart, slots are still held and an installing terminal is still out" {
   var gate = new_gate()
-  expect gate.ask(0s, [idle("x", "bakery"), idle("y", "bakery"), ready("a"), ready("b")])
+  expect ask(edit gate, 0s, [idle("x", "bakery"), idle("y", "bakery"), ready("a"), ready("b")])
     == "download download last_working_terminal install"
 
-  gate = gate.restarted()
-  expect gate.ask(0s, [idle("z", "bakery"), ready("b"), ready("a")])
+  gate = restarted(gate)
+  expect ask(edit gate, 0s, [idle("z", "bakery"), ready("b"), ready("a")])
     == "no_download_slot installing last_working_terminal"
 }
 
 test "after a restart, a neighbor only counts once it has checked in again" {
   var gate = new_gate()
-  expect gate.ask(0s, [idle("spare")]) == "download"
+  expect ask(edit gate, 0s, [idle("spare")]) == "download"
 
-  gate = gate.restarted()
-  expect gate.ask(0s, [ready("a"), idle("spare"), ready("a")])
+  gate = restarted(gate)
+  expect ask(edit gate, 0s, [ready("a"), idle("spare"), ready("a")])
     == "last_working_terminal download install"
 }
 
 test "a restart begins an observation again" {
   var gate = new_gate()
-  expect gate.ask(0s, [ready("a", "bakery")]) == "install"
+  expect ask(edit gate, 0s, [ready("a", "bakery")]) == "install"
   for step in 0..24 {
-    expect gate.ask(5m * step, [updated("a", "bakery")]) == "observing"
+    expect ask(edit gate, 5m * step, [updated("a", "bakery")]) == "observing"
   }
 
-  gate = gate.restarted()
+  gate = restarted(gate)
   for step in 1..25 {
-    expect gate.ask(5m * step, [updated("a", "bakery")]) == "observing"
+    expect ask(edit gate, 5m * step, [updated("a", "bakery")]) == "observing"
   }
 
-  expect gate.ask(125m, [updated("a", "bakery")]) == "up_to_date"
-}
-
-fn halted_gate() -> Gate {
-  var gate = new_gate()
-  expect gate.ask(0s, [idle("spare"), ready("a"), ready("b")]) == "download install install"
-  expect gate.ask(31m, [ready("c")]) == "halted"
-  gate
+  expect ask(edit gate, 125m, [updated("a", "bakery")]) == "up_to_date"
 }
 
 test "a halt outlasts a restart, unless the plan allows more failures" {
-  var gate = halted_gate().restarted()
-  expect gate.ask(0s, [idle("c"), updated("a")]) == "halted failed"
+  var gate = restarted(halted_gate())
+  expect ask(edit gate, 0s, [idle("c"), updated("a")]) == "halted failed"
 
-  gate = gate.restarted(plan_with(`"size": 3, "max_failures": 1`, `"size": 4, "max_failures": 2`))
-  expect gate.ask(0s, [idle("c"), updated("a")]) == "download failed"
+  gate =
+    restarted_with(gate, plan_with(`"size": 3, "max_failures": 1`, `"size": 4, "max_failures": 2`))
+  expect ask(edit gate, 0s, [idle("c"), updated("a")]) == "download failed"
 }
 
 test "a new version starts afresh, and reaches a terminal that the last one broke" {
   var gate = halted_gate()
   broken = needing_fix("a")
-  expect gate.ask(32m, [broken]) == "failed"
+  expect ask(edit gate, 32m, [broken]) == "failed"
 
-  gate = gate.restarted(plan_with(`"2.0"`, `"2.1"`))
-  expect gate.ask(0s, [idle("spare"), broken]) == "download install"
+  gate = restarted_with(gate, plan_with(`"2.0"`, `"2.1"`))
+  expect ask(edit gate, 0s, [idle("spare"), broken]) == "download install"
 }
 
 test "one bad check-in doesn't cost an open shop its last terminal" {
-  var gate = halted_gate().restarted(plan_with(`"2.0"`, `"2.1"`))
-  _ = gate.ask(20m, [updated("a")])
-  expect gate.ask(21m, [needing_fix("a")]) == "last_working_terminal"
+  var gate = restarted_with(halted_gate(), plan_with(`"2.0"`, `"2.1"`))
+  _ = ask(edit gate, 20m, [updated("a")])
+  expect ask(edit gate, 21m, [needing_fix("a")]) == "last_working_terminal"
 }
 
 test "a terminal that holds an older download keeps its slot while it fetches the new one" {
   var gate = new_gate()
   stale = CheckIn { ..idle("a"), downloaded: "1.9" }
-  expect gate.ask(0s, [stale, idle("b")]) == "download download"
+  expect ask(edit gate, 0s, [stale, idle("b")]) == "download download"
 
   // It's told to wait, so that it can't just be given a slot again.
-  expect gate.ask(1m, [CheckIn { ..stale, battery: 39 }, idle("c")])
+  expect ask(edit gate, 1m, [CheckIn { ..stale, battery: 39 }, idle("c")])
     == "low_battery no_download_slot"
 
   // Nor does checking in buy it more time.
@@ -206,40 +193,40 @@ test "a terminal that holds an older download keeps its slot while it fetches th
 
 test "a closed shop's last terminal waits for a neighbor that's installing an earlier version" {
   var gate = new_gate()
-  expect gate.ask(0s, [ready("a", "bakery")]) == "install"
+  expect ask(edit gate, 0s, [ready("a", "bakery")]) == "install"
 
   // Either way, the neighbor no longer has a trial that counts.
   (part, replacement, last) = each(
     (`"2.0"`, `"2.1"`, CheckIn { ..idle("b", "bakery"), downloaded: "2.1" }),
     (`"P400"`, `"V200"`, CheckIn { ..ready("b", "bakery"), model: "V200" }),
   )
-  gate = gate.restarted(plan_with(part, replacement))
-  expect gate.ask(15m - 1ms, [last]) == "neighbor_not_back"
-  expect gate.ask(15m, [last]) == "install"
+  gate = restarted_with(gate, plan_with(part, replacement))
+  expect ask(edit gate, 15m - 1ms, [last]) == "neighbor_not_back"
+  expect ask(edit gate, 15m, [last]) == "install"
 }
 
 test "a restart neither adds to a terminal's two tries nor uses one up" {
   var gate = new_gate()
   again = ready("a", "bakery")
-  expect gate.ask(0s, [again]) == "install"
+  expect ask(edit gate, 0s, [again]) == "install"
 
-  gate = gate.restarted()
-  expect gate.ask(15m, [again]) == "install"
+  gate = restarted(gate)
+  expect ask(edit gate, 15m, [again]) == "install"
 
-  gate = gate.restarted()
-  expect gate.ask(15m, [again]) == "failed"
+  gate = restarted(gate)
+  expect ask(edit gate, 15m, [again]) == "failed"
 }
 
 test "a restart that shortens install_time doesn't cut short a permission that was given" {
   var gate = new_gate()
-  expect gate.ask(0s, [ready("a"), ready("b")]) == "last_working_terminal install"
+  expect ask(edit gate, 0s, [ready("a"), ready("b")]) == "last_working_terminal install"
 
   // The second restart only has what the first one kept.
   shorter = plan_with(`"install_time": "15m"`, `"install_time": "1m"`)
-  gate = gate.restarted(shorter).restarted(shorter)
+  gate = restarted_with(restarted_with(gate, shorter), shorter)
   busy = CheckIn { ..ready("b"), unsent_sales: 1 }
-  expect gate.ask(15m - 1ms, [busy, ready("a")]) == "installing last_working_terminal"
-  expect gate.ask(15m, [busy, ready("a")]) == "unsent_sales install"
+  expect ask(edit gate, 15m - 1ms, [busy, ready("a")]) == "installing last_working_terminal"
+  expect ask(edit gate, 15m, [busy, ready("a")]) == "unsent_sales install"
 }
 
 test "permissions in the first release's records are kept, with the plan's lengths" {
@@ -251,113 +238,116 @@ test "permissions in the first release's records are kept, with the plan's lengt
       "x": \{{known}, "given_version": null, "is_installing": false, "has_slot": true, "trials": \{}}}}
     """)
   var gate = Gate.new(example_plan(), midnight(), saved)
-  expect gate.ask(15m - 1ms, [ready("a")]) == "installing"
-  expect gate.ask(15m, [ready("a")]) == "last_working_terminal"
-  expect gate.ask(30m - 1ms, [idle("y"), idle("z")]) == "download no_download_slot"
-  expect gate.ask(30m, [idle("z")]) == "download"
+  expect ask(edit gate, 15m - 1ms, [ready("a")]) == "installing"
+  expect ask(edit gate, 15m, [ready("a")]) == "last_working_terminal"
+  expect ask(edit gate, 30m - 1ms, [idle("y"), idle("z")]) == "download no_download_slot"
+  expect ask(edit gate, 30m, [idle("z")]) == "download"
 }
 
 test "a restart that shortens download_time doesn't free a slot early" {
   var gate = new_gate()
-  expect gate.ask(0s, [idle("a"), idle("b")]) == "download download"
+  expect ask(edit gate, 0s, [idle("a"), idle("b")]) == "download download"
 
   shorter = plan_with(`"download_time": "30m"`, `"download_time": "1m"`)
-  gate = gate.restarted(shorter).restarted(shorter)
-  expect gate.ask(30m - 1ms, [idle("c")]) == "no_download_slot"
-  expect gate.ask(30m, [idle("c")]) == "download"
+  gate = restarted_with(restarted_with(gate, shorter), shorter)
+  expect ask(edit gate, 30m - 1ms, [idle("c")]) == "no_download_slot"
+  expect ask(edit gate, 30m, [idle("c")]) == "download"
 }
 
 test "a rollback doesn't free the slots of terminals that are still downloading" {
   var gate = new_gate()
-  expect gate.ask(0s, [idle("a"), idle("b")]) == "download download"
+  expect ask(edit gate, 0s, [idle("a"), idle("b")]) == "download download"
 
-  gate = gate.restarted(plan_with(`"2.0"`, `"1.0"`))
-  expect gate.ask(0s, [idle("a"), idle("b"), updated("c")])
+  gate = restarted_with(gate, plan_with(`"2.0"`, `"1.0"`))
+  expect ask(edit gate, 0s, [idle("a"), idle("b"), updated("c")])
     == "up_to_date up_to_date no_download_slot"
-  expect gate.ask(1m, [ready("a"), updated("c")]) == "up_to_date download"
+  expect ask(edit gate, 1m, [ready("a"), updated("c")]) == "up_to_date download"
 }
 
 test "a slot goes on to a new version, and is then held until that's downloaded" {
   var gate = new_gate()
-  expect gate.ask(0s, [idle("a"), idle("b")]) == "download download"
+  expect ask(edit gate, 0s, [idle("a"), idle("b")]) == "download download"
 
-  gate = gate.restarted(plan_with(`"2.0"`, `"2.1"`))
-  expect gate.ask(0s, [idle("a"), CheckIn { ..ready("a"), battery: 39 }, idle("c")])
+  gate = restarted_with(gate, plan_with(`"2.0"`, `"2.1"`))
+  expect ask(edit gate, 0s, [idle("a"), CheckIn { ..ready("a"), battery: 39 }, idle("c")])
     == "download low_battery no_download_slot"
-  expect gate.ask(1m, [CheckIn { ..idle("a"), downloaded: "2.1" }, idle("c")]) == "install download"
+  expect ask(edit gate, 1m, [CheckIn { ..idle("a"), downloaded: "2.1" }, idle("c")])
+    == "install download"
 }
 
 test "after a restart with fewer slots, none is given until enough are free" {
   var gate = new_gate()
-  expect gate.ask(0s, [idle("a"), idle("b")]) == "download download"
+  expect ask(edit gate, 0s, [idle("a"), idle("b")]) == "download download"
 
-  gate = gate.restarted(plan_with(`"download_slots": 2`, `"download_slots": 1`))
-  expect gate.ask(0s, [idle("a"), updated("b"), idle("c")])
+  gate = restarted_with(gate, plan_with(`"download_slots": 2`, `"download_slots": 1`))
+  expect ask(edit gate, 0s, [idle("a"), updated("b"), idle("c")])
     == "download up_to_date no_download_slot"
-  expect gate.ask(1m, [updated("a"), idle("c")]) == "up_to_date download"
+  expect ask(edit gate, 1m, [updated("a"), idle("c")]) == "up_to_date download"
 }
 
 test "an id that's reused for another model gets none of the old model's update" {
   var gate = new_gate()
-  expect gate.ask(0s, [idle("a", "bakery"), CheckIn { ..ready("a", "bakery"), model: "V200" }])
-    == "download no_update"
+  expect ask(edit gate, 0s, [
+    idle("a", "bakery"),
+    CheckIn { ..ready("a", "bakery"), model: "V200" },
+  ]) == "download no_update"
 }
 
 test "a restart gives a silent terminal its whole time again, and no more" {
   var gate = new_gate()
-  expect gate.ask(0s, [ready("a", "bakery")]) == "install"
+  expect ask(edit gate, 0s, [ready("a", "bakery")]) == "install"
   _ = gate.advance(after(29m))
 
-  gate = gate.restarted()
+  gate = restarted(gate)
   expect gate.advance(after(30m)) == [] and gate.advance(after(30m + 1ms)) == ["a"]
 }
 
 test "a bad check-in that names another model starts the observation again" {
   var gate = new_gate()
-  expect gate.ask(0s, [ready("a", "bakery")]) == "install"
+  expect ask(edit gate, 0s, [ready("a", "bakery")]) == "install"
   for step in 0..24 {
-    expect gate.ask(5m * step, [updated("a", "bakery")]) == "observing"
+    expect ask(edit gate, 5m * step, [updated("a", "bakery")]) == "observing"
   }
 
   confused = CheckIn { ..unhealthy(updated("a", "bakery")), model: "unknown" }
-  expect gate.ask(117m, [confused]) == "no_update"
+  expect ask(edit gate, 117m, [confused]) == "no_update"
   for step in 24..48 {
-    expect gate.ask(5m * step, [updated("a", "bakery")]) == "observing"
+    expect ask(edit gate, 5m * step, [updated("a", "bakery")]) == "observing"
   }
 
-  expect gate.ask(4h, [updated("a", "bakery")]) == "up_to_date"
+  expect ask(edit gate, 4h, [updated("a", "bakery")]) == "up_to_date"
 }
 
 test "a closed shop's last terminal waits for a broken neighbor that names another model" {
   var gate = new_gate()
-  expect gate.ask(0s, [ready("a", "bakery")]) == "install"
+  expect ask(edit gate, 0s, [ready("a", "bakery")]) == "install"
 
   confused = CheckIn { ..unhealthy(updated("a", "bakery")), model: "unknown" }
-  expect gate.ask(20m, [confused, ready("b", "bakery")]) == "no_update neighbor_not_back"
+  expect ask(edit gate, 20m, [confused, ready("b", "bakery")]) == "no_update neighbor_not_back"
 }
 
 test "a restart that shortens silence_limit doesn't fail a terminal that's still installing" {
   var gate = new_gate()
-  expect gate.ask(0s, [idle("spare"), ready("a"), ready("b")]) == "download install install"
+  expect ask(edit gate, 0s, [idle("spare"), ready("a"), ready("b")]) == "download install install"
 
   var shorter = example_plan()
   shorter.timing = Timing { ..shorter.timing, install_time: 5m, silence_limit: 5m }
-  gate = gate.restarted(shorter)
-  expect gate.ask(15m - 1ms, [updated("a")]) == "observing"
-  expect gate.ask(15m, [updated("b")]) == "failed"
+  gate = restarted_with(gate, shorter)
+  expect ask(edit gate, 15m - 1ms, [updated("a")]) == "observing"
+  expect ask(edit gate, 15m, [updated("b")]) == "failed"
 }
 
 test "a terminal that an update broke, and that missed one fix, still gets the next" {
   var gate = new_gate()
   broken = needing_fix("a", "bakery")
-  expect gate.ask(0s, [ready("a", "bakery")]) == "install"
+  expect ask(edit gate, 0s, [ready("a", "bakery")]) == "install"
 
-  gate = gate.restarted(plan_with(`"2.0"`, `"2.1"`))
-  expect gate.ask(15m, [broken]) == "install"
-  expect gate.ask(30m, [broken]) == "failed"
+  gate = restarted_with(gate, plan_with(`"2.0"`, `"2.1"`))
+  expect ask(edit gate, 15m, [broken]) == "install"
+  expect ask(edit gate, 30m, [broken]) == "failed"
 
-  gate = gate.restarted(plan_with(`"2.0"`, `"2.2"`))
-  expect gate.ask(0s, [broken]) == "download"
+  gate = restarted_with(gate, plan_with(`"2.0"`, `"2.2"`))
+  expect ask(edit gate, 0s, [broken]) == "download"
 }
 
 // How many versions behind the last that it was given a terminal is, when the next release comes.
@@ -372,78 +362,80 @@ test "an unhealthy terminal is updated just when it runs a version that it was g
   for index, setback in releases {
     var rules = copy gate.plan
     rules.updates["P400"].version = "v{index}"
-    gate = gate.restarted(rules)
+    gate = restarted_with(gate, rules)
 
     // The versions from v0 on are those that it was given.
     running = index - 1 - setback
     sound = CheckIn { ..idle("a", "bakery"), version: "v{running}" }
-    expect gate.ask(15m, [unhealthy(sound)]) == if running >= 0 { "download" } else { "unhealthy" }
-    expect gate.ask(15m, [CheckIn { ..sound, downloaded: "v{index}" }]) == "install"
+    expect ask(edit gate, 15m, [unhealthy(sound)])
+      == if running >= 0 { "download" } else { "unhealthy" }
+    expect ask(edit gate, 15m, [CheckIn { ..sound, downloaded: "v{index}" }]) == "install"
   }
 }
 
 test "an updated terminal only covers for another once it has passed" {
   (shop, reason) = each(("airport", "last_working_terminal"), ("bakery", "neighbor_not_back"))
-  var gate = Gate.new(quick_plan(), midnight())
-  expect gate.ask(0s, [idle("b", shop), ready("a", shop)]) == "download install"
+  var gate = new_gate(quick_plan())
+  expect ask(edit gate, 0s, [idle("b", shop), ready("a", shop)]) == "download install"
   for step in 1..=10 {
-    expect gate.ask(200ms * step, [updated("a", shop), ready("b", shop)]) == "observing {reason}"
+    expect ask(edit gate, 200ms * step, [updated("a", shop), ready("b", shop)])
+      == "observing {reason}"
   }
 
-  expect gate.ask(2200ms, [updated("a", shop), ready("b", shop)]) == "up_to_date install"
+  expect ask(edit gate, 2200ms, [updated("a", shop), ready("b", shop)]) == "up_to_date install"
 }
 
 test "a terminal that has failed covers again once it's on another version" {
-  var gate = Gate.new(quick_plan(), midnight())
-  expect gate.ask(0s, [ready("b"), ready("a")]) == "last_working_terminal install"
-  expect gate.ask(600ms, [unhealthy(updated("a"))]) == "failed"
-  expect gate.ask(800ms, [updated("a"), ready("b")]) == "failed last_working_terminal"
-  expect gate.ask(1s, [idle("a"), ready("b")]) == "failed install"
+  var gate = new_gate(quick_plan())
+  expect ask(edit gate, 0s, [ready("b"), ready("a")]) == "last_working_terminal install"
+  expect ask(edit gate, 600ms, [unhealthy(updated("a"))]) == "failed"
+  expect ask(edit gate, 800ms, [updated("a"), ready("b")]) == "failed last_working_terminal"
+  expect ask(edit gate, 1s, [idle("a"), ready("b")]) == "failed install"
 }
 
 test "a terminal that already had the new version covers" {
   var gate = new_gate()
-  expect gate.ask(0s, [updated("a"), ready("b")]) == "up_to_date install"
+  expect ask(edit gate, 0s, [updated("a"), ready("b")]) == "up_to_date install"
 }
 
 test "naming another model doesn't make an untried update into cover" {
   var gate = new_gate()
-  expect gate.ask(0s, [ready("b"), ready("a")]) == "last_working_terminal install"
-  expect gate.ask(1m, [CheckIn { ..updated("a"), model: "V200" }, ready("b")])
+  expect ask(edit gate, 0s, [ready("b"), ready("a")]) == "last_working_terminal install"
+  expect ask(edit gate, 1m, [CheckIn { ..updated("a"), model: "V200" }, ready("b")])
     == "no_update last_working_terminal"
 }
 
 // "a" and "b" run the 2.0 that they were given, and nothing else in their shop has checked in since
 // the plan named 2.1.
 fn gate_with_a_fix(shop: Str) -> Gate {
-  var gate = Gate.new(quick_plan(), midnight())
-  expect gate.ask(0s, [idle("spare", shop), ready("a", shop), ready("b", shop)])
+  var gate = new_gate(quick_plan())
+  expect ask(edit gate, 0s, [idle("spare", shop), ready("a", shop), ready("b", shop)])
     == "download install install"
-  expect gate.ask(0s, [updated("a", shop), updated("b", shop)]) == "observing observing"
+  expect ask(edit gate, 0s, [updated("a", shop), updated("b", shop)]) == "observing observing"
 
   var fixed = quick_plan()
   fixed.updates["P400"].version = "2.1"
-  gate.restarted(fixed)
+  restarted_with(gate, fixed)
 }
 
 test "an open shop whose terminals are all broken gets its fix" {
   var gate = gate_with_a_fix("airport")
   for step in 0..10 {
-    expect gate.ask(200ms * step, [needing_fix("a"), needing_fix("b")])
+    expect ask(edit gate, 200ms * step, [needing_fix("a"), needing_fix("b")])
       == "last_working_terminal last_working_terminal"
   }
 
-  expect gate.ask(2s, [needing_fix("a"), needing_fix("b")]) == "install install"
+  expect ask(edit gate, 2s, [needing_fix("a"), needing_fix("b")]) == "install install"
 }
 
 test "a broken terminal in a closed shop doesn't wait for good for its neighbor" {
   var gate = gate_with_a_fix("bakery")
-  expect gate.ask(0s, [needing_fix("b", "bakery")]) == "install"
+  expect ask(edit gate, 0s, [needing_fix("b", "bakery")]) == "install"
   for step in 0..10 {
-    expect gate.ask(200ms * step, [needing_fix("a", "bakery")]) == "neighbor_not_back"
+    expect ask(edit gate, 200ms * step, [needing_fix("a", "bakery")]) == "neighbor_not_back"
   }
 
-  expect gate.ask(2s, [needing_fix("a", "bakery")]) == "install"
+  expect ask(edit gate, 2s, [needing_fix("a", "bakery")]) == "install"
 }
 
 test "a terminal that needs no cover still waits for every other reason" {
@@ -454,7 +446,7 @@ test "a terminal that needs no cover still waits for every other reason" {
     (CheckIn { ..needing_fix("a"), downloaded: none }, "download"),
   )
   var gate = gate_with_a_fix("airport")
-  for step in 0..20 { expect gate.ask(200ms * step, [check_in]) == expected }
+  for step in 0..20 { expect ask(edit gate, 200ms * step, [check_in]) == expected }
 }
 
 type Event = unhealthy | healthy | rejected_line | restart
@@ -479,7 +471,10 @@ test "a terminal goes without cover just when it has been broken for silence_lim
   var installs = 0
   for seed in 0..300 {
     var rng = random.new(u64(seed)), gate = gate_with_a_fix(shop), history = List<Step>(), at = 0s
-    if shop == "bakery" { expect gate.ask(0s, [needing_fix("b", shop)]) == "install" }
+    if shop == "bakery" {
+      expect ask(edit gate, 0s, [needing_fix("b", shop)]) == "install"
+    }
+
     while history.size < 20 and not ends_broken(history) {
       at += gaps[rng.below(gaps.size)]
       event: Event = if rng.below(3) > 0 { :unhealthy } else { Event.all[rng.below(4)] }
@@ -487,10 +482,11 @@ test "a terminal goes without cover just when it has been broken for silence_lim
       match event {
         :unhealthy | :healthy => {
           check_in = CheckIn { ..needing_fix("a", shop), healthy: event is :healthy }
-          expect gate.ask(at, [check_in]) == if ends_broken(history) { "install" } else { reason }
+          expect ask(edit gate, at, [check_in])
+            == if ends_broken(history) { "install" } else { reason }
         }
         :rejected_line => gate.distrust("a")
-        :restart => gate = gate.restarted(gate.plan)
+        :restart => gate = restarted(gate)
       }
     }
 
@@ -503,30 +499,40 @@ test "a terminal goes without cover just when it has been broken for silence_lim
 
 test "a model that was left out starts afresh only if it returns with another version" {
   (version, expected) = each(("2.0", "halted"), ("2.1", "download"))
-  var gate = halted_gate().restarted(plan_with(`"P400"`, `"P40O"`))
-  gate = gate.restarted(plan_with(`"2.0"`, json.quote(version)))
-  expect gate.ask(0s, [idle("c")]) == expected
+  var gate = restarted_with(halted_gate(), plan_with(`"P400"`, `"P40O"`))
+  gate = restarted_with(gate, plan_with(`"2.0"`, json.quote(version)))
+  expect ask(edit gate, 0s, [idle("c")]) == expected
 
   // Once they're discarded, the results don't come back.
-  gate = gate.restarted()
-  expect gate.ask(0s, [idle("c")]) == expected
+  gate = restarted_with(gate, example_plan())
+  expect ask(edit gate, 0s, [idle("c")]) == expected
 }
 
 test "results that are left out don't change, and affect no answer or report" {
   shop = each("airport", "bakery")
-  var earlier = Gate.new(quick_plan(), midnight())
-  _ = earlier.ask(0s, [idle("spare", shop), ready("a", shop), ready("b", shop), ready("c", shop)])
+  var earlier = new_gate(quick_plan())
+  _ = ask(edit earlier, 0s, [
+    idle("spare", shop),
+    ready("a", shop),
+    ready("b", shop),
+    ready("c", shop),
+  ])
   for step in 0..=2 {
-    _ = earlier.ask(1s * step, [updated("a", shop), updated("b", shop)])
+    _ = ask(edit earlier, 1s * step, [updated("a", shop), updated("b", shop)])
   }
 
-  _ = earlier.ask(3s, [idle("spare", shop), ready("d", shop), updated("d", shop), ready("e", shop)])
+  _ = ask(edit earlier, 3s, [
+    idle("spare", shop),
+    ready("d", shop),
+    updated("d", shop),
+    ready("e", shop),
+  ])
   results = earlier.all_records()
   expect earlier.rollouts["P400"].trials.map((_, trial) => trial.stage)
     == [:passed, :passed, :failed(:silent), :observing, :installing]
 
   for seed in 0..50 {
-    var rng = random.new(u64(seed)), gate = earlier.restarted(plan_with(`"P400"`, `"V200"`))
+    var rng = random.new(u64(seed)), gate = restarted_with(earlier, plan_with(`"P400"`, `"V200"`))
     var without = Gate { ..gate, left_out: Map() }
     for minute in 0..60 {
       check_in = CheckIn {
@@ -536,7 +542,7 @@ test "results that are left out don't change, and affect no answer or report" {
         healthy: rng.below(4) > 0,
       }
 
-      expect gate.ask(1m * minute, [check_in]) == without.ask(1m * minute, [check_in])
+      expect ask(edit gate, 1m * minute, [check_in]) == ask(edit without, 1m * minute, [check_in])
       expect report.progress(gate) == report.progress(without)
     }
 
@@ -548,16 +554,10 @@ test "results that are left out don't change, and affect no answer or report" {
   }
 }
 
-// Sends the check-ins every minute from one time to the other, and expects the same answers each
-// time.
-fn Gate.keep_asking(edit self, from: Duration, to: Duration, check_ins: [CheckIn], expected: Str) {
-  for minute in from / 1m..=to / 1m { expect @ask(1m * minute, check_ins) == expected }
-}
-
 // The first wave asks for 3 sales. The observation of "a" begins at 08:00, with a count of 100.
 fn gate_needing_sales() -> Gate {
-  var gate = Gate.new(plan_with(`"size": 3,`, `"size": 3, "min_sales": 3,`), midnight())
-  expect gate.ask(8h, [
+  var gate = new_gate(plan_with(`"size": 3,`, `"size": 3, "min_sales": 3,`))
+  expect ask(edit gate, 8h, [
     idle("spare"),
     sold(ready("a"), 1),
     sold(ready("a"), 2),
@@ -569,20 +569,20 @@ fn gate_needing_sales() -> Gate {
 test "a pass needs the sales to be made and sent" {
   var gate = gate_needing_sales()
   a = updated("a")
-  gate.keep_asking(8h + 1m, 9h + 59m, [sold(a, 102)], "observing")
-  expect gate.ask(10h, [sold(a, 102)]) == "awaiting_sales"
-  expect gate.ask(10h + 1m, [sold(a, 103, unsent: 1)]) == "awaiting_sales"
-  expect gate.ask(10h + 2m, [a]) == "awaiting_sales"
-  expect gate.ask(10h + 3m, [sold(a, 103)]) == "up_to_date"
+  keep_asking(edit gate, 8h + 1m, 9h + 59m, [sold(a, 102)], "observing")
+  expect ask(edit gate, 10h, [sold(a, 102)]) == "awaiting_sales"
+  expect ask(edit gate, 10h + 1m, [sold(a, 103, unsent: 1)]) == "awaiting_sales"
+  expect ask(edit gate, 10h + 2m, [a]) == "awaiting_sales"
+  expect ask(edit gate, 10h + 3m, [sold(a, 103)]) == "up_to_date"
 }
 
 test "a count that falls becomes the starting count, and the time runs on" {
   var gate = gate_needing_sales()
   a = updated("a")
-  gate.keep_asking(8h + 1m, 9h, [sold(a, 110)], "observing")
-  gate.keep_asking(9h + 1m, 9h + 59m, [sold(a, 4)], "observing")
-  expect gate.ask(10h, [sold(a, 6)]) == "awaiting_sales"
-  expect gate.ask(10h + 1m, [sold(a, 7)]) == "up_to_date"
+  keep_asking(edit gate, 8h + 1m, 9h, [sold(a, 110)], "observing")
+  keep_asking(edit gate, 9h + 1m, 9h + 59m, [sold(a, 4)], "observing")
+  expect ask(edit gate, 10h, [sold(a, 6)]) == "awaiting_sales"
+  expect ask(edit gate, 10h + 1m, [sold(a, 7)]) == "up_to_date"
 }
 
 test "whatever starts the observation again discards the starting count" {
@@ -592,44 +592,49 @@ test "whatever starts the observation again discards the starting count" {
     0 => start = 8h + 6m
     1 => gate.distrust("a")
     2 => _ = gate.answer(CheckIn { ..a, model: "V200" })
-    else => (gate, start) = (gate.restarted(gate.plan), 0s)
+    else => (gate, start) = (restarted(gate), 0s)
   }
 
-  gate.keep_asking(start, start + 119m, [sold(a, 200)], "observing")
-  expect gate.ask(start + 2h, [sold(a, 202), sold(a, 203)]) == "awaiting_sales up_to_date"
+  keep_asking(edit gate, start, start + 119m, [sold(a, 200)], "observing")
+  expect ask(edit gate, start + 2h, [sold(a, 202), sold(a, 203)]) == "awaiting_sales up_to_date"
 }
 
 test "a terminal that sells nothing is no cover, and passes in a wave without min_sales" {
   var gate = gate_needing_sales()
   a = sold(updated("a"), 100)
-  gate.keep_asking(8h + 1m, 9h + 59m, [a], "observing")
-  gate.keep_asking(10h, 30h, [a], "awaiting_sales")
+  keep_asking(edit gate, 8h + 1m, 9h + 59m, [a], "observing")
+  keep_asking(edit gate, 10h, 30h, [a], "awaiting_sales")
   expect report.progress(gate)
     .contains("1 awaiting_sales: it's updated, and has yet to make and send enough sales (a)")
-  expect gate.ask(30h, [sold(ready("b"), 1), sold(ready("b"), 2)])
+  expect ask(edit gate, 30h, [sold(ready("b"), 1), sold(ready("b"), 2)])
     == "not_selling last_working_terminal"
 
   for id in ["b", "c"] {
-    _ = gate.ask(30h, [idle("spare"), sold(ready(id), 1), sold(ready(id), 2), sold(updated(id), 2)])
+    _ = ask(edit gate, 30h, [
+      idle("spare"),
+      sold(ready(id), 1),
+      sold(ready(id), 2),
+      sold(updated(id), 2),
+    ])
   }
 
   all_three = [a, sold(updated("b"), 5), sold(updated("c"), 5)]
-  gate.keep_asking(30h, 31h + 59m, all_three, "awaiting_sales observing observing")
-  expect gate.ask(32h, all_three) == "awaiting_sales up_to_date up_to_date"
+  keep_asking(edit gate, 30h, 31h + 59m, all_three, "awaiting_sales observing observing")
+  expect ask(edit gate, 32h, all_three) == "awaiting_sales up_to_date up_to_date"
   expect gate.decide("a") == :wait(:observing)
-  expect gate.ask(32h, [updated("a")]) == "up_to_date"
+  expect ask(edit gate, 32h, [updated("a")]) == "up_to_date"
 }
 
 test "a later wave's min_sales applies to a terminal that an earlier wave admitted" {
-  var gate = Gate.new(plan_with(`"size": 50,`, `"size": 50, "min_sales": 3,`), midnight())
-  expect gate.ask(0s, [idle("spare"), ready("a"), ready("b"), ready("c")])
+  var gate = new_gate(plan_with(`"size": 50,`, `"size": 50, "min_sales": 3,`))
+  expect ask(edit gate, 0s, [idle("spare"), ready("a"), ready("b"), ready("c")])
     == "download install install install"
 
   all_three = [updated("b"), updated("c"), sold(updated("a"), 102)]
-  expect gate.ask(0s, [sold(updated("a"), 100)]) == "observing"
-  gate.keep_asking(0s, 119m, all_three, "observing observing observing")
-  expect gate.ask(2h, all_three) == "up_to_date up_to_date awaiting_sales"
-  expect gate.ask(2h, [sold(updated("a"), 103), ready("d")]) == "up_to_date not_selling"
+  expect ask(edit gate, 0s, [sold(updated("a"), 100)]) == "observing"
+  keep_asking(edit gate, 0s, 119m, all_three, "observing observing observing")
+  expect ask(edit gate, 2h, all_three) == "up_to_date up_to_date awaiting_sales"
+  expect ask(edit gate, 2h, [sold(updated("a"), 103), ready("d")]) == "up_to_date not_selling"
 }
 
 // The bakery is open from 08:00 to 18:00, and quiet from 19:00 to 06:00.
@@ -645,36 +650,36 @@ const next_day = 24h
 
 // "a" installed in the bakery at 19:00, was back at 19:10, and has checked in until 20:00.
 fn gate_after_closing() -> Gate {
-  var gate = Gate.new(open_hours_plan(), midnight())
-  expect gate.ask(19h, [ready("a", "bakery")]) == "install"
-  gate.keep_asking(19h + 10m, 20h, [updated("a", "bakery")], "observing")
+  var gate = new_gate(open_hours_plan())
+  expect ask(edit gate, 19h, [ready("a", "bakery")]) == "install"
+  keep_asking(edit gate, 19h + 10m, 20h, [updated("a", "bakery")], "observing")
   gate
 }
 
-fn Gate.expect_pass(edit self, from: Duration, at: Duration, shop: Str = "bakery") {
-  @keep_asking(from, at - 1m, [updated("a", shop)], "observing")
-  expect @ask(at, [updated("a", shop)]) == "up_to_date"
+fn expect_pass(edit gate: Gate, from: Duration, at: Duration, shop: Str = "bakery") {
+  keep_asking(edit gate, from, at - 1m, [updated("a", shop)], "observing")
+  expect ask(edit gate, at, [updated("a", shop)]) == "up_to_date"
 }
 
 test "a night passes nobody, so a shop's other terminal waits for the next" {
   var gate = gate_after_closing()
   both = [updated("a", "bakery"), ready("b", "bakery")]
-  gate.keep_asking(20h, next_day + 5h + 44m, both, "observing neighbor_not_back")
-  gate.expect_pass(from: next_day + 5h + 45m, at: next_day + 10h)
-  expect gate.ask(next_day + 19h, both) == "up_to_date install"
+  keep_asking(edit gate, 20h, next_day + 5h + 44m, both, "observing neighbor_not_back")
+  expect_pass(edit gate, from: next_day + 5h + 45m, at: next_day + 10h)
+  expect ask(edit gate, next_day + 19h, both) == "up_to_date install"
 }
 
 test "only a gap's open time starts the observation again" {
   (late, passes) = each((4m, 10h), (5m, 10h), (6m, 10h + 6m))
   var gate = gate_after_closing()
-  gate.expect_pass(from: next_day + 8h + late, at: next_day + passes)
+  expect_pass(edit gate, from: next_day + 8h + late, at: next_day + passes)
 }
 
 test "only open time is silence, even after a rejected line or a restart" {
   var gate = gate_after_closing(), opening = next_day + 8h
   match each(0..3) {
     0 => gate.distrust("a")
-    1 => (gate, opening) = (gate.restarted(gate.plan), 8h)
+    1 => (gate, opening) = (restarted(gate), 8h)
     else => {}
   }
 
@@ -686,16 +691,16 @@ test "an observation adds up across a closing" {
   var gate = gate_after_closing()
   for minute in 8 * 60..=17 * 60 {
     gate.distrust("a")
-    expect gate.ask(next_day + 1m * minute, [updated("a", "bakery")]) == "observing"
+    expect ask(edit gate, next_day + 1m * minute, [updated("a", "bakery")]) == "observing"
   }
 
-  gate.expect_pass(from: next_day + 17h + 1m, at: next_day * 2 + 9h)
+  expect_pass(edit gate, from: next_day + 17h + 1m, at: next_day * 2 + 9h)
 }
 
 // "a" installed at the airport, and is first heard from in the bakery at this time.
 fn gate_observing_from(start: Duration) -> Gate {
-  var gate = Gate.new(open_hours_plan(), midnight())
-  expect gate.ask(start, [updated("spare"), ready("a"), updated("a", "bakery")])
+  var gate = new_gate(open_hours_plan())
+  expect ask(edit gate, start, [updated("spare"), ready("a"), updated("a", "bakery")])
     == "up_to_date install observing"
   gate
 }
@@ -711,38 +716,38 @@ test "silence adds up across a closing, and a closing doesn't excuse too much of
 }
 
 test "at night, a terminal still fails if it isn't back, or says that it's unhealthy" {
-  var gate = Gate.new(open_hours_plan(), midnight())
-  expect gate.ask(19h, [ready("a", "bakery")]) == "install"
+  var gate = new_gate(open_hours_plan())
+  expect ask(edit gate, 19h, [ready("a", "bakery")]) == "install"
   expect gate.advance(after(19h + 30m)) == [] and gate.advance(after(19h + 31m)) == ["a"]
 
   gate = gate_after_closing()
-  expect gate.ask(23h, [unhealthy(updated("a", "bakery"))]) == "failed"
+  expect ask(edit gate, 23h, [unhealthy(updated("a", "bakery"))]) == "failed"
 }
 
 test "at night, a terminal that's off is still no cover" {
   (gap, expected) = each((5m, "install"), (6m, "neighbor_not_back"))
   var gate = gate_after_closing()
-  expect gate.ask(20h, [idle("spare", "bakery")]) == "download"
-  expect gate.ask(20h + gap, [ready("b", "bakery")]) == expected
+  expect ask(edit gate, 20h, [idle("spare", "bakery")]) == "download"
+  expect ask(edit gate, 20h + gap, [ready("b", "bakery")]) == expected
 }
 
 test "naming another shop starts the observation again, but only with open_hours_only" {
   (rules, passes) = each((open_hours_plan(), 11h), (example_plan(), 10h))
-  var gate = Gate.new(rules, midnight())
-  expect gate.ask(8h, [idle("spare"), ready("a")]) == "download install"
-  gate.keep_asking(8h, 9h, [updated("a")], "observing")
-  gate.expect_pass(from: 9h, at: passes)
+  var gate = new_gate(rules)
+  expect ask(edit gate, 8h, [idle("spare"), ready("a")]) == "download install"
+  keep_asking(edit gate, 8h, 9h, [updated("a")], "observing")
+  expect_pass(edit gate, from: 9h, at: passes)
 }
 
 test "in a shop that isn't in the plan, no time counts toward a pass, and all of it is silence" {
   var gate = gate_after_closing()
-  gate.keep_asking(20h, 23h, [updated("a", "moon")], "observing")
+  keep_asking(edit gate, 20h, 23h, [updated("a", "moon")], "observing")
   expect gate.advance(after(23h + 30m)) == [] and gate.advance(after(23h + 31m)) == ["a"]
 }
 
 test "a check-in that names another model moves the silence to its shop, and doesn't end it" {
   var gate = gate_observing_from(17h + 40m)
-  expect gate.ask(23h, [CheckIn { ..updated("a"), model: "V200" }]) == "no_update"
+  expect ask(edit gate, 23h, [CheckIn { ..updated("a"), model: "V200" }]) == "no_update"
   expect gate.advance(after(23h + 10m)) == [] and gate.advance(after(23h + 11m)) == ["a"]
 }
 
@@ -759,169 +764,151 @@ test "setting the clock changes whether a shop is open, and adds no time" {
   expect gate.rollouts["P400"].trials["a"].run?.length == if is_open { 2h } else { 0s }
 }
 
-fn Gate.retiring(self, ids: [Text]) -> Gate { @restarted(Plan { ..@plan, retired: Set.of(ids) }) }
-
 test "a terminal that was taken away partway through an update keeps nobody waiting" {
   var gate = new_gate()
-  expect gate.ask(0s, [ready("gone", "bakery"), ready("new", "bakery")])
+  expect ask(edit gate, 0s, [ready("gone", "bakery"), ready("new", "bakery")])
     == "install neighbor_not_back"
 
-  gate = gate.retiring(["gone"])
-  if each(false, true) { gate = gate.retiring([]) }
+  gate = retiring(gate, ["gone"])
+  if each(false, true) { gate = retiring_nobody(gate) }
   expect not report.progress(gate).contains("gone")
-  expect gate.ask(0s, [ready("new", "bakery")]) == "install"
+  expect ask(edit gate, 0s, [ready("new", "bakery")]) == "install"
 }
 
 test "a terminal that returns is a neighbor again, in whichever shop it names" {
   var gate = new_gate()
-  expect gate.ask(0s, [idle("spare", each("airport", "bakery"))]) == "download"
+  expect ask(edit gate, 0s, [idle("spare", each("airport", "bakery"))]) == "download"
 
-  gate = gate.retiring(["spare"]).retiring([])
-  expect gate.ask(0s, [ready("a"), idle("spare"), ready("a")])
+  gate = retired_and_repaired(gate, "spare")
+  expect ask(edit gate, 0s, [ready("a"), idle("spare"), ready("a")])
     == "last_working_terminal download install"
 }
 
 test "a retired terminal's slot is held until its time is up, whatever it says" {
   var gate = new_gate()
-  expect gate.ask(0s, [idle("x"), idle("y")]) == "download download"
+  expect ask(edit gate, 0s, [idle("x"), idle("y")]) == "download download"
 
-  gate = gate.retiring(["x", "y"])
-  expect gate.ask(29m, [ready("x"), idle("y"), idle("z")]) == "retired retired no_download_slot"
-  expect gate.ask(30m, [idle("z")]) == "download"
+  gate = retiring(gate, ["x", "y"])
+  expect ask(edit gate, 29m, [ready("x"), idle("y"), idle("z")])
+    == "retired retired no_download_slot"
+  expect ask(edit gate, 30m, [idle("z")]) == "download"
 }
 
 test "a terminal that's retired and returns within its permission to install is still out" {
   var gate = new_gate()
-  expect gate.ask(0s, [ready("a"), ready("b")]) == "last_working_terminal install"
+  expect ask(edit gate, 0s, [ready("a"), ready("b")]) == "last_working_terminal install"
 
-  gate = gate.retiring(["b"]).retiring([])
-  expect gate.ask(0s, [ready("b"), ready("a")]) == "installing last_working_terminal"
-}
-
-// How many were told to install, have passed and have failed.
-fn Gate.totals(self) -> (Int, Int, Int) {
-  rollout = @rollouts["P400"]
-  (rollout.trials.size, rollout.passed, rollout.failed)
-}
-
-type Progress = installing | observing | passed | failed
-
-// "a" has got this far on its first try, at the airport, with `quick_plan`.
-fn gate_where_a_is(stage: Progress) -> Gate {
-  var gate = Gate.new(quick_plan(), midnight())
-  expect gate.ask(0s, [idle("spare"), ready("a")]) == "download install"
-  match stage {
-    :installing => {}
-    :observing => expect gate.ask(0s, [updated("a")]) == "observing"
-    :passed => gate.stays_healthy("a", 0s)
-    :failed => expect gate.ask(3s, [ready("a")]) == "failed"
-  }
-
-  gate
-}
-
-fn Gate.stays_healthy(edit self, id: Str, from: Duration) {
-  for step in 0..2 { expect @ask(from + 1s * step, [updated(id)]) == "observing" }
-  expect @ask(from + 2s, [updated(id)]) == "up_to_date"
+  gate = retired_and_repaired(gate, "b")
+  expect ask(edit gate, 0s, [ready("b"), ready("a")]) == "installing last_working_terminal"
 }
 
 test "a retired terminal's silence is no failure, and its place and result still count" {
-  var gate = gate_where_a_is(each(Progress.all))
-  before = gate.totals()
-  gate = gate.retiring(["a"])
-  expect gate.ask(9h, [unhealthy(updated("a"))]) == "retired"
-  expect gate.totals() == before
+  var gate = gate_where_a_is(each(Reached.all))
+  before = totals(gate)
+  gate = retiring(gate, ["a"])
+  expect ask(edit gate, 9h, [unhealthy(updated("a"))]) == "retired"
+  expect totals(gate) == before
 
-  gate = gate.retiring([])
-  expect gate.ask(9h, []) == "" and gate.totals() == before
+  gate = retiring_nobody(gate)
+  expect ask(edit gate, 9h, []) == "" and totals(gate) == before
 }
 
 test "a terminal that's retired while its model is left out isn't expected when that returns" {
-  var gate = gate_where_a_is(:observing).restarted(plan_with(`"P400"`, `"V200"`)).retiring(["a"])
-  gate = gate.restarted()
-  expect gate.ask(9h, []) == "" and gate.totals() == (1, 0, 0)
+  var gate =
+    retiring(restarted_with(gate_where_a_is(:observing), plan_with(`"P400"`, `"V200"`)), ["a"])
+  gate = restarted_with(gate, example_plan())
+  expect ask(edit gate, 9h, []) == "" and totals(gate) == (1, 0, 0)
 }
 
 test "retiring terminals neither lifts a halt nor makes room in a wave" {
   var gate = new_gate()
-  expect gate.ask(0s, [idle("spare"), ready("a"), ready("b"), ready("c")])
+  expect ask(edit gate, 0s, [idle("spare"), ready("a"), ready("b"), ready("c")])
     == "download install install install"
 
   (silence, expected) = each((0s, "wave_full"), (31m, "halted"))
-  _ = gate.ask(silence, [])
+  _ = ask(edit gate, silence, [])
   for ids in [["a", "b", "c"], ["x", "y", "z"]] {
-    gate = gate.retiring(ids.map(id => copy id))
-    expect gate.ask(0s, [idle("spare"), ready("d")]) == "{expected} {expected}"
+    gate = retiring(gate, ids.map(id => copy id))
+    expect ask(edit gate, 0s, [idle("spare"), ready("d")]) == "{expected} {expected}"
   }
 }
 
 test "a terminal that returns on its old version is updated, and counted once" {
-  stage = each(Progress.all)
+  stage = each(Reached.all)
   failures = if stage is :failed { 1 } else { 0 }
-  var gate = gate_where_a_is(stage).retiring(["a"]).retiring([])
+  var gate = retired_and_repaired(gate_where_a_is(stage), "a")
 
   // Until it's told to install, it can't fail or hold anyone back.
-  expect gate.ask(1s, [unhealthy(ready("a"))]) == "unhealthy"
-  expect gate.ask(1h, [ready("a"), idle("spare"), ready("a")])
+  expect ask(edit gate, 1s, [unhealthy(ready("a"))]) == "unhealthy"
+  expect ask(edit gate, 1h, [ready("a"), idle("spare"), ready("a")])
     == "last_working_terminal download install"
-  expect gate.totals() == (1, 0, failures)
+  expect totals(gate) == (1, 0, failures)
 
   if each(true, false) {
-    gate.stays_healthy("a", 1h)
-    expect gate.totals() == (1, 1, failures)
+    stays_healthy(edit gate, "a", 1h)
+    expect totals(gate) == (1, 1, failures)
   } else {
-    expect gate.ask(each(1h + 1s, 2h), [ready("a")]) == "failed"
-    expect gate.totals() == (1, 0, 1)
+    expect ask(edit gate, each(1h + 1s, 2h), [ready("a")]) == "failed"
+    expect totals(gate) == (1, 0, 1)
   }
 
-  before = gate.totals()
-  expect gate.restarted(gate.plan).totals() == before
+  before = totals(gate)
+  expect totals(restarted(gate)) == before
 
   // Those were its two tries.
-  gate = gate.retiring(["a"]).retiring([])
-  expect gate.ask(1h, [idle("spare"), ready("a"), idle("a")]) == "download failed failed"
-  expect gate.totals() == (1, 0, before.2)
+  gate = retired_and_repaired(gate, "a")
+  expect ask(edit gate, 1h, [idle("spare"), ready("a"), idle("a")]) == "download failed failed"
+  expect totals(gate) == (1, 0, before.2)
 }
 
 test "a terminal that returns on the update only covers once it has passed" {
-  stage = each(Progress.all)
-  var gate = gate_where_a_is(stage).retiring(["a"]).retiring([])
+  stage = each(Reached.all)
+  var gate = retired_and_repaired(gate_where_a_is(stage), "a")
   if stage is :passed {
-    expect gate.ask(1h, [updated("a")]) == "up_to_date"
+    expect ask(edit gate, 1h, [updated("a")]) == "up_to_date"
   } else {
-    expect gate.ask(1h, [updated("a"), ready("b")]) == "observing last_working_terminal"
-    gate.stays_healthy("a", 1h)
+    expect ask(edit gate, 1h, [updated("a"), ready("b")]) == "observing last_working_terminal"
+    stays_healthy(edit gate, "a", 1h)
   }
 
-  expect gate.totals() == (1, 1, if stage is :failed { 1 } else { 0 })
-  expect gate.ask(1h + 2s, [updated("a"), ready("b")]) == "up_to_date install"
+  expect totals(gate) == (1, 1, if stage is :failed { 1 } else { 0 })
+  expect ask(edit gate, 1h + 2s, [updated("a"), ready("b")]) == "up_to_date install"
 }
 
 test "a terminal that has returned, and isn't being tried, keeps nobody waiting" {
-  var gate = gate_where_a_is(each(Progress.all)).retiring(["a"]).retiring([])
-  expect gate.ask(1m, [CheckIn { ..ready("a", "bakery"), battery: 5 }, ready("b", "bakery")])
+  var gate = retired_and_repaired(gate_where_a_is(each(Reached.all)), "a")
+  expect ask(edit gate, 1m, [CheckIn { ..ready("a", "bakery"), battery: 5 }, ready("b", "bakery")])
     == "low_battery install"
 }
 
 test "a terminal that returns has its place in a full wave, but has to be seen to sell" {
-  gate = gate_where_a_is(:observing).retiring(["a"])
+  gate = retiring(gate_where_a_is(:observing), ["a"])
   var rules = quick_plan()
   rules.updates["P400"].waves[0].size = 1
   rules.updates["P400"].waves[0].min_sales = 3
-  var resumed = gate.restarted(rules)
-  expect resumed.ask(1m, [ready("spare"), sold(ready("a"), 1), sold(ready("a"), 2)])
+  var resumed = restarted_with(gate, rules)
+  expect ask(edit resumed, 1m, [ready("spare"), sold(ready("a"), 1), sold(ready("a"), 2)])
     == "wave_full not_selling install"
 }
 
-type Sequel = good | unhealthy | reverted | other_model | neighbor | silence | restart | retirement
+type Sequel =
+  | good
+  | unhealthy
+  | reverted
+  | other_model
+  | neighbor
+  | silence
+  | restart
+  | retirement
+  | repair
 
 test "once it has returned healthy, a terminal that passed is like one that was never retired" (
   sequels: List<Sequel>,
 ) {
-  var stayed = gate_where_a_is(:passed).retiring([]), returned = stayed.retiring(["a"]).retiring([])
+  var stayed = restarted(gate_where_a_is(:passed)), returned = retired_and_repaired(stayed, "a")
   var at = 0s
   a = updated("a", "bakery")
-  expect stayed.ask(at, [a]) == "up_to_date" and returned.ask(at, [a]) == "up_to_date"
+  expect ask(edit stayed, at, [a]) == "up_to_date" and ask(edit returned, at, [a]) == "up_to_date"
   for sequel in sequels {
     var check_ins = List<CheckIn>()
     match sequel {
@@ -931,58 +918,61 @@ test "once it has returned healthy, a terminal that passed is like one that was 
       :other_model => check_ins.push(CheckIn { ..a, model: "V200" })
       :neighbor => check_ins.push(ready("b", "bakery"))
       :silence => at += 1h
-      :restart => (stayed, returned) = (stayed.retiring([]), returned.retiring([]))
-      :retirement => (stayed, returned) = (stayed.retiring(["a"]), returned.retiring(["a"]))
+      :restart => (stayed, returned) = (restarted(stayed), restarted(returned))
+      :retirement => (stayed, returned) = (retiring(stayed, ["a"]), retiring(returned, ["a"]))
+      :repair => (stayed, returned) = (retiring_nobody(stayed), retiring_nobody(returned))
     }
 
-    expect returned.ask(at, check_ins) == stayed.ask(at, check_ins)
-    expect returned.totals() == stayed.totals()
+    expect ask(edit returned, at, check_ins) == ask(edit stayed, at, check_ins)
+    expect totals(returned) == totals(stayed)
   }
 }
 
 test "a terminal that failed, passed and then breaks after another return is one failure" {
-  var gate = gate_where_a_is(:failed).retiring(["a"]).retiring([])
-  gate.stays_healthy("a", 0s)
+  var gate = retired_and_repaired(gate_where_a_is(:failed), "a")
+  stays_healthy(edit gate, "a", 0s)
 
-  gate = gate.retiring(["a"]).retiring([])
-  expect gate.ask(0s, [updated("a"), unhealthy(updated("a"))]) == "up_to_date failed"
-  expect gate.totals() == (1, 0, 1)
+  gate = retired_and_repaired(gate, "a")
+  expect ask(edit gate, 0s, [updated("a"), unhealthy(updated("a"))]) == "up_to_date failed"
+  expect totals(gate) == (1, 0, 1)
 }
 
 test "however it was retired, a terminal that an update broke gets the fix" {
-  var gate = gate_where_a_is(each(Progress.all)), rules = quick_plan()
+  var gate = gate_where_a_is(each(Reached.all)), rules = quick_plan()
   broken = unhealthy(updated("a"))
 
   // It may have been given an earlier fix, which didn't take.
   if each(false, true) {
     rules.updates["P400"].version = "2.1"
-    gate = gate.restarted(rules)
-    expect gate.ask(1s, [broken, idle("spare"), needing_fix("a")]) == "download download install"
+    gate = restarted_with(gate, rules)
+    expect ask(edit gate, 1s, [broken, idle("spare"), needing_fix("a")])
+      == "download download install"
   }
 
   for _ in 0..each(1, 2, 3) {
-    gate = gate.retiring(["a"])
-    expect gate.ask(1h, [broken]) == "retired"
+    gate = retiring(gate, ["a"])
+    expect ask(edit gate, 1h, [broken]) == "retired"
   }
 
-  gate = gate.retiring([])
-  if each(false, true) { _ = gate.ask(1s, [updated("a")]) }
-  if each(false, true) { expect gate.ask(1s, [broken]) != "up_to_date" }
+  gate = retiring_nobody(gate)
+  if each(false, true) { _ = ask(edit gate, 1s, [updated("a")]) }
+  if each(false, true) { expect ask(edit gate, 1s, [broken]) != "up_to_date" }
 
   rules.updates["P400"].version = "2.2"
-  gate = gate.restarted(rules)
-  expect gate.ask(1s, [broken]) == "download"
+  gate = restarted_with(gate, rules)
+  expect ask(edit gate, 1s, [broken]) == "download"
 }
 
 test "an offline terminal is still reported as awaiting sales, or as out of tries" {
   var gate = gate_needing_sales()
-  gate.keep_asking(8h + 1m, 9h + 59m, [updated("a")], "observing")
-  expect gate.ask(10h, [updated("a")]) == "awaiting_sales" and gate.ask(10h + 6m, []) == ""
+  keep_asking(edit gate, 8h + 1m, 9h + 59m, [updated("a")], "observing")
+  expect ask(edit gate, 10h, [updated("a")]) == "awaiting_sales"
+    and ask(edit gate, 10h + 6m, []) == ""
   expect report.progress(gate).contains("1 awaiting_sales")
 
   gate = gate_where_a_is(:installing)
-  expect gate.ask(500ms, [ready("a")]) == "install"
-  gate = gate.retiring(["a"]).retiring([])
-  expect gate.ask(1s, [ready("a")]) == "failed" and gate.ask(1h, []) == ""
+  expect ask(edit gate, 500ms, [ready("a")]) == "install"
+  gate = retired_and_repaired(gate, "a")
+  expect ask(edit gate, 1s, [ready("a")]) == "failed" and ask(edit gate, 1h, []) == ""
   expect report.progress(gate).contains("1 failed: the update failed on it (a)")
 }

@@ -1,20 +1,14 @@
 import random
 import ./fleet { CheckIn }
-import ./support/samples {
-  after, example_plan, idle, midnight, plan_with, ready, unhealthy, updated,
-}
-
-fn hear(edit gate: Gate, uptime: Duration, check_ins: [CheckIn]) {
-  _ = gate.advance(after(uptime))
-  for check_in in check_ins { _ = gate.answer(check_in) }
-}
+import ./support/gates { ask, new_gate, restarted_with }
+import ./support/samples { idle, plan_with, ready, unhealthy, updated }
 
 test "every terminal is listed under the reason that holds now" {
-  var gate = Gate.new(example_plan(), midnight())
-  hear(edit gate, 0s, [CheckIn { ..idle("gone"), battery: 5 }])
-  hear(edit gate, 6m, [ready("first"), idle("a"), idle("b"), ready("c"), updated("new")])
-  hear(edit gate, 6m, ["d", "e", "f", "g"].map(id => idle(id)))
-  hear(edit gate, 6m, [CheckIn { ..idle("odd\nname"), model: "V200" }])
+  var gate = new_gate()
+  _ = ask(edit gate, 0s, [CheckIn { ..idle("gone"), battery: 5 }])
+  _ = ask(edit gate, 6m, [ready("first"), idle("a"), idle("b"), ready("c"), updated("new")])
+  _ = ask(edit gate, 6m, ["d", "e", "f", "g"].map(id => idle(id)))
+  _ = ask(edit gate, 6m, [CheckIn { ..idle("odd\nname"), model: "V200" }])
   expect progress(gate) == """
     Progress at 2027-01-07T00:06:00.000Z, with 2 of 2 download slots in use
     P400 to 2.0: wave 1 of 3, 1 of 3 told to install, 0 passed (2 to grow), 0 failed (1 allowed)
@@ -30,10 +24,10 @@ test "every terminal is listed under the reason that holds now" {
 }
 
 test "a halt is reported with each failure's cause" {
-  var gate = Gate.new(example_plan(), midnight())
-  hear(edit gate, 0s, [idle("spare"), ready("a"), ready("b")])
-  hear(edit gate, 20m, [unhealthy(updated("b"))])
-  hear(edit gate, 31m, [idle("c")])
+  var gate = new_gate()
+  _ = ask(edit gate, 0s, [idle("spare"), ready("a"), ready("b")])
+  _ = ask(edit gate, 20m, [unhealthy(updated("b"))])
+  _ = ask(edit gate, 31m, [idle("c")])
   expect progress(gate) == """
     Progress at 2027-01-07T00:31:00.000Z, with 0 of 2 download slots in use
     P400 to 2.0: HALTED in wave 1 of 3, 2 of 3 told to install, 0 passed (2 to grow), 2 failed (1 allowed)
@@ -65,13 +59,13 @@ fn random_check_in_of_a(edit rng: random.Rng) -> CheckIn {
 test "a terminal is reported as offline just when it's silent, unless its trial says more" {
   var seen = Set<Text>()
   for seed in 0..500 {
-    var rng = random.new(u64(seed)), gate = Gate.new(plan_with(`"2h"`, `"1ms"`), midnight())
+    var rng = random.new(u64(seed)), gate = new_gate(plan_with(`"2h"`, `"1ms"`))
     var latest = idle("a"), at = 0s, online_until = 5m, permitted_until: Duration? = none
     var state = "downloading"
-    hear(edit gate, at, [latest])
+    _ = ask(edit gate, at, [latest])
     for _ in 0..30 {
       at += [0s, 1ms, 1ms, 5m, 10m][rng.below(5)]
-      hear(edit gate, at, [updated("spare")])
+      _ = ask(edit gate, at, [updated("spare")])
       match rng.below(10) {
         0..=3 => {
           latest = random_check_in_of_a(edit rng)
@@ -87,10 +81,11 @@ test "a terminal is reported as offline just when it's silent, unless its trial 
         5 => {
           var rules = copy gate.plan
           rules.updates["P400"].version = ["2.0", "2.0", "2.1"][rng.below(3)]
-          gate = Gate.new(rules, midnight(), gate.all_records())
+          gate = restarted_with(gate, rules)
           (at, online_until, permitted_until) = (0s, -1ms, permitted_until.map(_ => 15m))
         }
-        6 => hear(edit gate, at, [ready("b"), ready("c")])  // Their silence will halt the rollout.
+        // Their silence will halt the rollout.
+        6 => _ = ask(edit gate, at, [ready("b"), ready("c")])
         else => {}
       }
 
