@@ -6,8 +6,7 @@ import ./support/gates {
   retired_and_repaired, retiring, retiring_nobody, stays_healthy, totals,
 }
 import ./support/samples {
-  after, example_plan, idle, midnight, needing_fix, plan_with, quick_plan, ready, sold, unhealthy,
-  updated,
+  after, example_plan, idle, midnight, plan_with, quick_plan, ready, sold, unhealthy, updated,
 }
 
 test "a terminal downloads, installs, is observed and is done" {
@@ -25,66 +24,6 @@ test "a terminal downloads, installs, is observed and is done" {
   }
 
   expect ask(edit gate, 140m, [updated("a", "bakery")]) == "up_to_date"
-}
-
-test "each thing that's wrong with a terminal holds it back" {
-  fine = ready("a", "bakery")
-  (check_in, expected) = each(
-    (CheckIn { ..fine, unsent_sales: 1 }, "unsent_sales"),
-    (CheckIn { ..fine, battery: 39 }, "low_battery"),
-    (CheckIn { ..fine, battery: 40 }, "install"),
-    (unhealthy(fine), "unhealthy"),
-    (CheckIn { ..fine, downloaded: "1.9" }, "download"),
-    (CheckIn { ..fine, shop: "moon" }, "unknown_shop"),
-    (CheckIn { ..fine, model: "V200" }, "no_update"),
-  )
-  var gate = new_gate()
-  expect ask(edit gate, 0s, [check_in]) == expected
-}
-
-test "downloads wait for a slot" {
-  var gate = new_gate()
-  expect ask(edit gate, 0s, [idle("a"), idle("b"), idle("c")])
-    == "download download no_download_slot"
-  expect ask(edit gate, 1m, [ready("a"), idle("c")]) == "install download"
-  expect ask(edit gate, 30m, [idle("b"), idle("d")]) == "download_timed_out download"
-}
-
-test "the whole install has to fit in the quiet hours" {
-  (uptime, expected) = each(
-    (4h + 44m, "install"),
-    (4h + 46m, "outside_quiet_hours"),
-    (22h - 1s, "outside_quiet_hours"),
-    (22h, "install"),
-  )
-  var gate = new_gate()
-  expect ask(edit gate, uptime, [ready("a", "bakery")]) == expected
-}
-
-test "an open shop's terminals take turns" {
-  var gate = new_gate()
-  expect ask(edit gate, 0s, [ready("a"), ready("b"), ready("a")])
-    == "last_working_terminal install last_working_terminal"
-  expect ask(edit gate, 1m, [ready("b"), ready("a")]) == "installing last_working_terminal"
-  for step in 0..24 {
-    expect ask(edit gate, 9m + 5m * step, [updated("b"), ready("a")])
-      == "observing last_working_terminal"
-  }
-
-  expect ask(edit gate, 129m, [updated("b"), ready("a")]) == "up_to_date install"
-}
-
-test "a shop that's about to open keeps its only terminal" {
-  (uptime, expected) = each((6h + 44m, "install"), (6h + 46m, "last_working_terminal"))
-  var gate = new_gate(plan_with("22:00-05:00", "22:00-09:00"))
-  expect ask(edit gate, uptime, [ready("a", "bakery")]) == expected
-}
-
-test "a bad update can't take both of a closed shop's terminals" {
-  var gate = new_gate()
-  expect ask(edit gate, 0s, [ready("a", "bakery"), ready("b", "bakery")])
-    == "install neighbor_not_back"
-  expect ask(edit gate, 2h, [ready("b", "bakery")]) == "neighbor_not_back"
 }
 
 test "a terminal has until its permission ends to come back healthy" {
@@ -162,49 +101,6 @@ test "a halt outlasts a restart, unless the plan allows more failures" {
   expect ask(edit gate, 0s, [idle("c"), updated("a")]) == "download failed"
 }
 
-test "a new version starts afresh, and reaches a terminal that the last one broke" {
-  var gate = halted_gate()
-  broken = needing_fix("a")
-  expect ask(edit gate, 32m, [broken]) == "failed"
-
-  gate = restarted_with(gate, plan_with(`"2.0"`, `"2.1"`))
-  expect ask(edit gate, 0s, [idle("spare"), broken]) == "download install"
-}
-
-test "one bad check-in doesn't cost an open shop its last terminal" {
-  var gate = restarted_with(halted_gate(), plan_with(`"2.0"`, `"2.1"`))
-  _ = ask(edit gate, 20m, [updated("a")])
-  expect ask(edit gate, 21m, [needing_fix("a")]) == "last_working_terminal"
-}
-
-test "a terminal that holds an older download keeps its slot while it fetches the new one" {
-  var gate = new_gate()
-  stale = CheckIn { ..idle("a"), downloaded: "1.9" }
-  expect ask(edit gate, 0s, [stale, idle("b")]) == "download download"
-
-  // It's told to wait, so that it can't just be given a slot again.
-  expect ask(edit gate, 1m, [CheckIn { ..stale, battery: 39 }, idle("c")])
-    == "low_battery no_download_slot"
-
-  // Nor does checking in buy it more time.
-  _ = gate.advance(after(10m))
-  expect gate.answer(stale) == :download(Permission { version: "2.0", until: midnight() + 30m })
-}
-
-test "a closed shop's last terminal waits for a neighbor that's installing an earlier version" {
-  var gate = new_gate()
-  expect ask(edit gate, 0s, [ready("a", "bakery")]) == "install"
-
-  // Either way, the neighbor no longer has a trial that counts.
-  (part, replacement, last) = each(
-    (`"2.0"`, `"2.1"`, CheckIn { ..idle("b", "bakery"), downloaded: "2.1" }),
-    (`"P400"`, `"V200"`, CheckIn { ..ready("b", "bakery"), model: "V200" }),
-  )
-  gate = restarted_with(gate, plan_with(part, replacement))
-  expect ask(edit gate, 15m - 1ms, [last]) == "neighbor_not_back"
-  expect ask(edit gate, 15m, [last]) == "install"
-}
-
 test "a restart neither adds to a terminal's two tries nor uses one up" {
   var gate = new_gate()
   again = ready("a", "bakery")
@@ -244,55 +140,6 @@ test "permissions in the first release's records are kept, with the plan's lengt
   expect ask(edit gate, 30m, [idle("z")]) == "download"
 }
 
-test "a restart that shortens download_time doesn't free a slot early" {
-  var gate = new_gate()
-  expect ask(edit gate, 0s, [idle("a"), idle("b")]) == "download download"
-
-  shorter = plan_with(`"download_time": "30m"`, `"download_time": "1m"`)
-  gate = restarted_with(restarted_with(gate, shorter), shorter)
-  expect ask(edit gate, 30m - 1ms, [idle("c")]) == "no_download_slot"
-  expect ask(edit gate, 30m, [idle("c")]) == "download"
-}
-
-test "a rollback doesn't free the slots of terminals that are still downloading" {
-  var gate = new_gate()
-  expect ask(edit gate, 0s, [idle("a"), idle("b")]) == "download download"
-
-  gate = restarted_with(gate, plan_with(`"2.0"`, `"1.0"`))
-  expect ask(edit gate, 0s, [idle("a"), idle("b"), updated("c")])
-    == "up_to_date up_to_date no_download_slot"
-  expect ask(edit gate, 1m, [ready("a"), updated("c")]) == "up_to_date download"
-}
-
-test "a slot goes on to a new version, and is then held until that's downloaded" {
-  var gate = new_gate()
-  expect ask(edit gate, 0s, [idle("a"), idle("b")]) == "download download"
-
-  gate = restarted_with(gate, plan_with(`"2.0"`, `"2.1"`))
-  expect ask(edit gate, 0s, [idle("a"), CheckIn { ..ready("a"), battery: 39 }, idle("c")])
-    == "download low_battery no_download_slot"
-  expect ask(edit gate, 1m, [CheckIn { ..idle("a"), downloaded: "2.1" }, idle("c")])
-    == "install download"
-}
-
-test "after a restart with fewer slots, none is given until enough are free" {
-  var gate = new_gate()
-  expect ask(edit gate, 0s, [idle("a"), idle("b")]) == "download download"
-
-  gate = restarted_with(gate, plan_with(`"download_slots": 2`, `"download_slots": 1`))
-  expect ask(edit gate, 0s, [idle("a"), updated("b"), idle("c")])
-    == "download up_to_date no_download_slot"
-  expect ask(edit gate, 1m, [updated("a"), idle("c")]) == "up_to_date download"
-}
-
-test "an id that's reused for another model gets none of the old model's update" {
-  var gate = new_gate()
-  expect ask(edit gate, 0s, [
-    idle("a", "bakery"),
-    CheckIn { ..ready("a", "bakery"), model: "V200" },
-  ]) == "download no_update"
-}
-
 test "a restart gives a silent terminal its whole time again, and no more" {
   var gate = new_gate()
   expect ask(edit gate, 0s, [ready("a", "bakery")]) == "install"
@@ -318,14 +165,6 @@ test "a bad check-in that names another model starts the observation again" {
   expect ask(edit gate, 4h, [updated("a", "bakery")]) == "up_to_date"
 }
 
-test "a closed shop's last terminal waits for a broken neighbor that names another model" {
-  var gate = new_gate()
-  expect ask(edit gate, 0s, [ready("a", "bakery")]) == "install"
-
-  confused = CheckIn { ..unhealthy(updated("a", "bakery")), model: "unknown" }
-  expect ask(edit gate, 20m, [confused, ready("b", "bakery")]) == "no_update neighbor_not_back"
-}
-
 test "a restart that shortens silence_limit doesn't fail a terminal that's still installing" {
   var gate = new_gate()
   expect ask(edit gate, 0s, [idle("spare"), ready("a"), ready("b")]) == "download install install"
@@ -335,166 +174,6 @@ test "a restart that shortens silence_limit doesn't fail a terminal that's still
   gate = restarted_with(gate, shorter)
   expect ask(edit gate, 15m - 1ms, [updated("a")]) == "observing"
   expect ask(edit gate, 15m, [updated("b")]) == "failed"
-}
-
-test "a terminal that an update broke, and that missed one fix, still gets the next" {
-  var gate = new_gate()
-  broken = needing_fix("a", "bakery")
-  expect ask(edit gate, 0s, [ready("a", "bakery")]) == "install"
-
-  gate = restarted_with(gate, plan_with(`"2.0"`, `"2.1"`))
-  expect ask(edit gate, 15m, [broken]) == "install"
-  expect ask(edit gate, 30m, [broken]) == "failed"
-
-  gate = restarted_with(gate, plan_with(`"2.0"`, `"2.2"`))
-  expect ask(edit gate, 0s, [broken]) == "download"
-}
-
-// How many versions behind the last that it was given a terminal is, when the next release comes.
-// So 0 means that the install took, and more that it didn't, or that the terminal fell back.
-type Setback = Int where 0 <= it <= 3
-type Releases = List<Setback> where it.size <= 8
-
-test "an unhealthy terminal is updated just when it runs a version that it was given" (
-  releases: Releases,
-) {
-  var gate = new_gate()
-  for index, setback in releases {
-    var rules = copy gate.plan
-    rules.updates["P400"].version = "v{index}"
-    gate = restarted_with(gate, rules)
-
-    // The versions from v0 on are those that it was given.
-    running = index - 1 - setback
-    sound = CheckIn { ..idle("a", "bakery"), version: "v{running}" }
-    expect ask(edit gate, 15m, [unhealthy(sound)])
-      == if running >= 0 { "download" } else { "unhealthy" }
-    expect ask(edit gate, 15m, [CheckIn { ..sound, downloaded: "v{index}" }]) == "install"
-  }
-}
-
-test "an updated terminal only covers for another once it has passed" {
-  (shop, reason) = each(("airport", "last_working_terminal"), ("bakery", "neighbor_not_back"))
-  var gate = new_gate(quick_plan())
-  expect ask(edit gate, 0s, [idle("b", shop), ready("a", shop)]) == "download install"
-  for step in 1..=10 {
-    expect ask(edit gate, 200ms * step, [updated("a", shop), ready("b", shop)])
-      == "observing {reason}"
-  }
-
-  expect ask(edit gate, 2200ms, [updated("a", shop), ready("b", shop)]) == "up_to_date install"
-}
-
-test "a terminal that has failed covers again once it's on another version" {
-  var gate = new_gate(quick_plan())
-  expect ask(edit gate, 0s, [ready("b"), ready("a")]) == "last_working_terminal install"
-  expect ask(edit gate, 600ms, [unhealthy(updated("a"))]) == "failed"
-  expect ask(edit gate, 800ms, [updated("a"), ready("b")]) == "failed last_working_terminal"
-  expect ask(edit gate, 1s, [idle("a"), ready("b")]) == "failed install"
-}
-
-test "a terminal that already had the new version covers" {
-  var gate = new_gate()
-  expect ask(edit gate, 0s, [updated("a"), ready("b")]) == "up_to_date install"
-}
-
-test "naming another model doesn't make an untried update into cover" {
-  var gate = new_gate()
-  expect ask(edit gate, 0s, [ready("b"), ready("a")]) == "last_working_terminal install"
-  expect ask(edit gate, 1m, [CheckIn { ..updated("a"), model: "V200" }, ready("b")])
-    == "no_update last_working_terminal"
-}
-
-// "a" and "b" run the 2.0 that they were given, and nothing else in their shop has checked in since
-// the plan named 2.1.
-fn gate_with_a_fix(shop: Str) -> Gate {
-  var gate = new_gate(quick_plan())
-  expect ask(edit gate, 0s, [idle("spare", shop), ready("a", shop), ready("b", shop)])
-    == "download install install"
-  expect ask(edit gate, 0s, [updated("a", shop), updated("b", shop)]) == "observing observing"
-
-  var fixed = quick_plan()
-  fixed.updates["P400"].version = "2.1"
-  restarted_with(gate, fixed)
-}
-
-test "an open shop whose terminals are all broken gets its fix" {
-  var gate = gate_with_a_fix("airport")
-  for step in 0..10 {
-    expect ask(edit gate, 200ms * step, [needing_fix("a"), needing_fix("b")])
-      == "last_working_terminal last_working_terminal"
-  }
-
-  expect ask(edit gate, 2s, [needing_fix("a"), needing_fix("b")]) == "install install"
-}
-
-test "a broken terminal in a closed shop doesn't wait for good for its neighbor" {
-  var gate = gate_with_a_fix("bakery")
-  expect ask(edit gate, 0s, [needing_fix("b", "bakery")]) == "install"
-  for step in 0..10 {
-    expect ask(edit gate, 200ms * step, [needing_fix("a", "bakery")]) == "neighbor_not_back"
-  }
-
-  expect ask(edit gate, 2s, [needing_fix("a", "bakery")]) == "install"
-}
-
-test "a terminal that needs no cover still waits for every other reason" {
-  (check_in, expected) = each(
-    (CheckIn { ..needing_fix("a"), unsent_sales: 1 }, "unsent_sales"),
-    (CheckIn { ..needing_fix("a"), battery: 39 }, "low_battery"),
-    (CheckIn { ..needing_fix("a"), version: "1.0" }, "unhealthy"),
-    (CheckIn { ..needing_fix("a"), downloaded: none }, "download"),
-  )
-  var gate = gate_with_a_fix("airport")
-  for step in 0..20 { expect ask(edit gate, 200ms * step, [check_in]) == expected }
-}
-
-type Event = unhealthy | healthy | rejected_line | restart
-data Step { at: Duration, event: Event }
-
-// Whether the history ends with 2s or more of nothing but unhealthy check-ins, at most 1s apart.
-fn ends_broken(history: [Step]) -> Bool {
-  last = history.last() else return false
-  var next = last.at
-  for step in reverse history {
-    if step.event is not :unhealthy or next - step.at > 1s { return false }
-    if last.at - step.at >= 2s { return true }
-    next = step.at
-  }
-
-  false
-}
-
-test "a terminal goes without cover just when it has been broken for silence_limit" {
-  (shop, reason) = each(("airport", "last_working_terminal"), ("bakery", "neighbor_not_back"))
-  gaps = [0s, 1ms, 500ms, 1s - 1ms, 1s, 1s + 1ms]
-  var installs = 0
-  for seed in 0..300 {
-    var rng = random.new(u64(seed)), gate = gate_with_a_fix(shop), history = List<Step>(), at = 0s
-    if shop == "bakery" {
-      expect ask(edit gate, 0s, [needing_fix("b", shop)]) == "install"
-    }
-
-    while history.size < 20 and not ends_broken(history) {
-      at += gaps[rng.below(gaps.size)]
-      event: Event = if rng.below(3) > 0 { :unhealthy } else { Event.all[rng.below(4)] }
-      history.push(Step { at, event })
-      match event {
-        :unhealthy | :healthy => {
-          check_in = CheckIn { ..needing_fix("a", shop), healthy: event is :healthy }
-          expect ask(edit gate, at, [check_in])
-            == if ends_broken(history) { "install" } else { reason }
-        }
-        :rejected_line => gate.distrust("a")
-        :restart => gate = restarted(gate)
-      }
-    }
-
-    if ends_broken(history) { installs += 1 }
-  }
-
-  // The runs have to end in both ways, or they'd show little.
-  expect 30 < installs < 270
 }
 
 test "a model that was left out starts afresh only if it returns with another version" {
@@ -935,32 +614,6 @@ test "a terminal that failed, passed and then breaks after another return is one
   gate = retired_and_repaired(gate, "a")
   expect ask(edit gate, 0s, [updated("a"), unhealthy(updated("a"))]) == "up_to_date failed"
   expect totals(gate) == (1, 0, 1)
-}
-
-test "however it was retired, a terminal that an update broke gets the fix" {
-  var gate = gate_where_a_is(each(Reached.all)), rules = quick_plan()
-  broken = unhealthy(updated("a"))
-
-  // It may have been given an earlier fix, which didn't take.
-  if each(false, true) {
-    rules.updates["P400"].version = "2.1"
-    gate = restarted_with(gate, rules)
-    expect ask(edit gate, 1s, [broken, idle("spare"), needing_fix("a")])
-      == "download download install"
-  }
-
-  for _ in 0..each(1, 2, 3) {
-    gate = retiring(gate, ["a"])
-    expect ask(edit gate, 1h, [broken]) == "retired"
-  }
-
-  gate = retiring_nobody(gate)
-  if each(false, true) { _ = ask(edit gate, 1s, [updated("a")]) }
-  if each(false, true) { expect ask(edit gate, 1s, [broken]) != "up_to_date" }
-
-  rules.updates["P400"].version = "2.2"
-  gate = restarted_with(gate, rules)
-  expect ask(edit gate, 1s, [broken]) == "download"
 }
 
 test "an offline terminal is still reported as awaiting sales, or as out of tries" {

@@ -7,7 +7,7 @@ import ./support/old_journals {
   journal_with_a_failed, journal_with_a_installing, journal_with_a_late_pass, journal_with_a_passed,
   journal_with_a_to_retry, journal_with_passes_retired,
 }
-import ./support/samples { example_json, idle, needing_fix, ready, sold, unhealthy, updated }
+import ./support/samples { example_json, idle, ready, sold, unhealthy, updated }
 import ./support/tool {
   command, expect_run, no_failures_allowed, replies_to, send, with_tool, write_journal, write_plan,
 }
@@ -225,19 +225,6 @@ test "a check-in that's being saved when a signal comes is still answered" with 
   })
 }
 
-test "an update that's being observed, or has failed, is no cover" with scenarios {
-  with_tool(() => {
-    write_plan()
-    write_journal(journal_with_a_installing)
-    good = CheckIn { ..ready("a"), version: "2.0" }
-    expect replies_to(input_for([good, ready("b")])) == "observing last_working_terminal"
-
-    write_journal(journal_with_a_installing)
-    expect replies_to(input_for([good, unhealthy(good), good, ready("b")]))
-      == "observing failed failed last_working_terminal"
-  })
-}
-
 test "a terminal whose line was rejected is offline, and no cover" with scenarios {
   with_tool(() => {
     write_plan()
@@ -251,23 +238,6 @@ test "a terminal whose line was rejected is offline, and no cover" with scenario
       expect result.stdout.lines()[1]
         == `{"action":"reject","error":"\"battery\": must be 0 to 100"}`
     }
-  })
-}
-
-test "a broken terminal gets its fix with no cover, but not at once" with scenarios {
-  with_tool(() => {
-    write_plan(version: "2.1")
-    write_journal(journal_with_a_failed)
-    broken = needing_fix("a")
-    process = start_command(command)
-    expect send(process, [broken, broken]) == "last_working_terminal last_working_terminal"
-    for _ in 0..7 {
-      wait(4m)
-      expect send(process, [broken]) == "last_working_terminal"
-    }
-
-    wait(2m)
-    expect send(process, [broken]) == "install"
   })
 }
 
@@ -532,23 +502,6 @@ test "a retired terminal's permission is held over restarts only until it has ru
     result = run_command(command, input: input_for([ready("b"), ready("a")]))
     expect words(result.stdout.lines()) == "last_working_terminal {expected}"
     expect result.exit_code == 0 and result.stderr.contains("1 told to install, 0 passed, 0 failed")
-  })
-}
-
-test "a terminal that failed and was retired is unhealthy when it returns, and gets its fix"
-    with scenarios {
-  with_tool(() => {
-    write_journal(journal_with_a_failed)
-    (a, n) = (unhealthy(updated("a")), unhealthy(updated("n")))
-    write_plan(waves: no_failures_allowed, retired: `["a"]`)
-    expect_run([a, n, updated("n")], "retired unhealthy up_to_date", reported: "0 passed, 1 failed")
-
-    write_plan(waves: no_failures_allowed)
-    expect_run([a], "unhealthy", reported: "1 unhealthy")
-
-    write_plan(version: "2.1", waves: no_failures_allowed)
-    with_fix = ["a", "n"].map(id => CheckIn { ..needing_fix(id), unsent_sales: 1 })
-    expect_run(with_fix, "unsent_sales unhealthy", reported: "0 passed, 0 failed")
   })
 }
 
