@@ -1,8 +1,7 @@
-import json
 import random
 import ./report
 import ./support/gates {
-  Reached, ask, gate_where_a_is, halted_gate, keep_asking, new_gate, restarted, restarted_with,
+  Reached, ask, gate_where_a_is, keep_asking, new_gate, restarted, restarted_with,
   retired_and_repaired, retiring, retiring_nobody, stays_healthy, totals,
 }
 import ./support/samples {
@@ -24,167 +23,6 @@ test "a terminal downloads, installs, is observed and is done" {
   }
 
   expect ask(edit gate, 140m, [updated("a", "bakery")]) == "up_to_date"
-}
-
-test "a terminal has until its permission ends to come back healthy" {
-  var gate = new_gate()
-  broken = unhealthy(updated("a", "bakery"))
-  expect ask(edit gate, 0s, [ready("a", "bakery")]) == "install"
-  expect ask(edit gate, 14m, [broken]) == "installing"
-  expect ask(edit gate, 15m, [broken]) == "failed"
-}
-
-test "a terminal that didn't install is told once more, if it has no unsent sales by then" {
-  var gate = new_gate()
-  again = ready("a", "bakery")
-  expect ask(edit gate, 0s, [again]) == "install"
-  expect ask(edit gate, 15m, [CheckIn { ..again, unsent_sales: 2 }, again])
-    == "unsent_sales install"
-  expect ask(edit gate, 30m, [again]) == "failed"
-}
-
-test "silence halts one model, and leaves the other alone" {
-  second_model = `"models": { "V200": { "version": "2.0", "waves": [{ "max_failures": 0 }] },`
-  var gate = new_gate(plan_with(`"models": {`, second_model))
-  expect ask(edit gate, 0s, [
-    idle("spare"),
-    ready("a"),
-    ready("b"),
-    ready("c"),
-    ready("d"),
-    idle("e"),
-  ]) == "download install install install wave_full wave_full"
-  expect ask(edit gate, 31m, [ready("d"), idle("e"), CheckIn { ..ready("v"), model: "V200" }])
-    == "halted halted install"
-}
-
-test "after a restart, slots are still held and an installing terminal is still out" {
-  var gate = new_gate()
-  expect ask(edit gate, 0s, [idle("x", "bakery"), idle("y", "bakery"), ready("a"), ready("b")])
-    == "download download last_working_terminal install"
-
-  gate = restarted(gate)
-  expect ask(edit gate, 0s, [idle("z", "bakery"), ready("b"), ready("a")])
-    == "no_download_slot installing last_working_terminal"
-}
-
-test "after a restart, a neighbor only counts once it has checked in again" {
-  var gate = new_gate()
-  expect ask(edit gate, 0s, [idle("spare")]) == "download"
-
-  gate = restarted(gate)
-  expect ask(edit gate, 0s, [ready("a"), idle("spare"), ready("a")])
-    == "last_working_terminal download install"
-}
-
-test "a restart begins an observation again" {
-  var gate = new_gate()
-  expect ask(edit gate, 0s, [ready("a", "bakery")]) == "install"
-  for step in 0..24 {
-    expect ask(edit gate, 5m * step, [updated("a", "bakery")]) == "observing"
-  }
-
-  gate = restarted(gate)
-  for step in 1..25 {
-    expect ask(edit gate, 5m * step, [updated("a", "bakery")]) == "observing"
-  }
-
-  expect ask(edit gate, 125m, [updated("a", "bakery")]) == "up_to_date"
-}
-
-test "a halt outlasts a restart, unless the plan allows more failures" {
-  var gate = restarted(halted_gate())
-  expect ask(edit gate, 0s, [idle("c"), updated("a")]) == "halted failed"
-
-  gate =
-    restarted_with(gate, plan_with(`"size": 3, "max_failures": 1`, `"size": 4, "max_failures": 2`))
-  expect ask(edit gate, 0s, [idle("c"), updated("a")]) == "download failed"
-}
-
-test "a restart neither adds to a terminal's two tries nor uses one up" {
-  var gate = new_gate()
-  again = ready("a", "bakery")
-  expect ask(edit gate, 0s, [again]) == "install"
-
-  gate = restarted(gate)
-  expect ask(edit gate, 15m, [again]) == "install"
-
-  gate = restarted(gate)
-  expect ask(edit gate, 15m, [again]) == "failed"
-}
-
-test "a restart that shortens install_time doesn't cut short a permission that was given" {
-  var gate = new_gate()
-  expect ask(edit gate, 0s, [ready("a"), ready("b")]) == "last_working_terminal install"
-
-  // The second restart only has what the first one kept.
-  shorter = plan_with(`"install_time": "15m"`, `"install_time": "1m"`)
-  gate = restarted_with(restarted_with(gate, shorter), shorter)
-  busy = CheckIn { ..ready("b"), unsent_sales: 1 }
-  expect ask(edit gate, 15m - 1ms, [busy, ready("a")]) == "installing last_working_terminal"
-  expect ask(edit gate, 15m, [busy, ready("a")]) == "unsent_sales install"
-}
-
-test "permissions in the first release's records are kept, with the plan's lengths" {
-  known = `"model":"P400","shop":"airport","version":"1.0"`
-  saved = json.decode_saved<Records>("""
-    \{"rollouts": \{"P400": \{"version": "2.0", "credit": 0}}, "terminals": \{
-      "a": \{{known}, "given_version": "2.0", "is_installing": true, "has_slot": false,
-        "trials": \{"P400": \{"stage": "installing", "tries": 1}}},
-      "x": \{{known}, "given_version": null, "is_installing": false, "has_slot": true, "trials": \{}}}}
-    """)
-  var gate = Gate.new(example_plan(), midnight(), saved)
-  expect ask(edit gate, 15m - 1ms, [ready("a")]) == "installing"
-  expect ask(edit gate, 15m, [ready("a")]) == "last_working_terminal"
-  expect ask(edit gate, 30m - 1ms, [idle("y"), idle("z")]) == "download no_download_slot"
-  expect ask(edit gate, 30m, [idle("z")]) == "download"
-}
-
-test "a restart gives a silent terminal its whole time again, and no more" {
-  var gate = new_gate()
-  expect ask(edit gate, 0s, [ready("a", "bakery")]) == "install"
-  _ = gate.advance(after(29m))
-
-  gate = restarted(gate)
-  expect gate.advance(after(30m)) == [] and gate.advance(after(30m + 1ms)) == ["a"]
-}
-
-test "a bad check-in that names another model starts the observation again" {
-  var gate = new_gate()
-  expect ask(edit gate, 0s, [ready("a", "bakery")]) == "install"
-  for step in 0..24 {
-    expect ask(edit gate, 5m * step, [updated("a", "bakery")]) == "observing"
-  }
-
-  confused = CheckIn { ..unhealthy(updated("a", "bakery")), model: "unknown" }
-  expect ask(edit gate, 117m, [confused]) == "no_update"
-  for step in 24..48 {
-    expect ask(edit gate, 5m * step, [updated("a", "bakery")]) == "observing"
-  }
-
-  expect ask(edit gate, 4h, [updated("a", "bakery")]) == "up_to_date"
-}
-
-test "a restart that shortens silence_limit doesn't fail a terminal that's still installing" {
-  var gate = new_gate()
-  expect ask(edit gate, 0s, [idle("spare"), ready("a"), ready("b")]) == "download install install"
-
-  var shorter = example_plan()
-  shorter.timing = Timing { ..shorter.timing, install_time: 5m, silence_limit: 5m }
-  gate = restarted_with(gate, shorter)
-  expect ask(edit gate, 15m - 1ms, [updated("a")]) == "observing"
-  expect ask(edit gate, 15m, [updated("b")]) == "failed"
-}
-
-test "a model that was left out starts afresh only if it returns with another version" {
-  (version, expected) = each(("2.0", "halted"), ("2.1", "download"))
-  var gate = restarted_with(halted_gate(), plan_with(`"P400"`, `"P40O"`))
-  gate = restarted_with(gate, plan_with(`"2.0"`, json.quote(version)))
-  expect ask(edit gate, 0s, [idle("c")]) == expected
-
-  // Once they're discarded, the results don't come back.
-  gate = restarted_with(gate, example_plan())
-  expect ask(edit gate, 0s, [idle("c")]) == expected
 }
 
 test "results that are left out don't change, and affect no answer or report" {

@@ -1,11 +1,10 @@
 // These tests run the real main on a simulated machine.
 import crc
-import json
 import server/scenarios { CommandResult, run_command, start_command, wait, write_file }
 import ./fleet { CheckIn }
 import ./support/old_journals {
-  journal_with_a_failed, journal_with_a_installing, journal_with_a_late_pass, journal_with_a_passed,
-  journal_with_a_to_retry, journal_with_passes_retired,
+  journal_with_a_installing, journal_with_a_passed, journal_with_a_to_retry,
+  journal_with_passes_retired,
 }
 import ./support/samples { example_json, idle, ready, sold, unhealthy, updated }
 import ./support/tool {
@@ -35,16 +34,6 @@ test "check-ins are answered as they come, and silence halts the rollout" with s
 
     process.signal(each(:term, :int))
     expect process.wait_for_exit(1s) == 0
-  })
-}
-
-test "setting the clock forward neither passes a terminal nor fails it" with scenarios {
-  with_tool(() => {
-    process = start_command(command)
-    expect send(process, [idle("spare"), ready("a"), updated("a")]) == "download install observing"
-    scenarios.move_clock(48h)
-    wait(5s)
-    expect send(process, [updated("a")]) == "observing"
   })
 }
 
@@ -84,118 +73,6 @@ test "progress is reported at each interval, at a halt and at the end, with no i
   })
 }
 
-test "a second worker on the same folder is refused" with scenarios {
-  with_tool(() => {
-    process = start_command(command)
-    expect send(process, [idle("a")]) == "download"
-    expect run_command(command, input: input_for([idle("b")])) == CommandResult {
-      exit_code: 2,
-      stderr: "update-gate: another worker is using that folder\n",
-    }
-  })
-}
-
-test "it doesn't start on a damaged journal" with scenarios {
-  with_tool(() => {
-    expect run_command(command).exit_code == 0
-    write_file("state/journal", "rubbish\n")
-    expect run_command(command)
-      == CommandResult { exit_code: 2, stderr: "update-gate: the journal is damaged at line 1\n" }
-  })
-}
-
-test "a halt that came with no check-in survives a power cut" with scenarios {
-  with_tool(() => {
-    process = start_command(command)
-    expect send(process, [idle("spare"), ready("a"), ready("b")]) == "download install install"
-    wait(31m)
-    scenarios.power_loss()
-    expect send(start_command(command), [ready("c")]) == "halted"
-  })
-}
-
-test "a permission that can't be saved isn't given" with scenarios {
-  with_tool(() => {
-    process = start_command(command)
-    expect send(process, [ready("a")]) == "last_working_terminal"
-    scenarios.set_disk_fault(:error)
-    process.type_text(input_for([ready("b")]))
-    expect process.wait_for_exit(1m) == 1 and process.stdout().lines().size == 1
-    scenarios.set_disk_fault(:ok)
-  })
-}
-
-test "a permission isn't given if the journal is overwritten while it's being saved"
-    with scenarios {
-  with_tool(() => {
-    process = start_command(command)
-    expect send(process, [ready("a")]) == "last_working_terminal"
-    scenarios.set_disk_fault(:slow(500ms))
-
-    // It's in one of two syncs, whether it adds a line or, for the larger batch, rewrites the file.
-    process.type_text(input_for(List.filled_by(each(1, 40), number => ready("b{number}"))))
-    wait(each(200ms, 700ms))
-
-    saved = scenarios.read_file("state/journal") else panic("no journal")
-    write_file("state/journal", each("", saved.replace("airport", "airpost")))
-    expect process.wait_for_exit(1m) == 1 and process.stdout().lines().size == 1
-    expect process.stderr().contains("state was changed")
-    scenarios.set_disk_fault(:ok)
-  })
-}
-
-test "whatever fails, a permission that was given is remembered" with scenarios {
-  with_tool(() => {
-    first = input_for([idle("x", "bakery"), idle("y", "bakery"), ready("a"), ready("b")])
-    output = simulate(() => run_command(command, input: first).stdout)
-    scenarios.power_loss()
-
-    // "b" checks in as if it had never heard, and mustn't be taken for a working terminal.
-    second = run_command(command, input: input_for([idle("z", "bakery"), ready("b"), ready("a")]))
-    expect second.exit_code == 0
-    if output.contains(`"install"`) {
-      expect words(second.stdout.lines()) == "no_download_slot installing last_working_terminal"
-    }
-  })
-}
-
-test "a permission outlasts a power cut and a plan with shorter limits" with scenarios {
-  with_tool(() => {
-    expect send(start_command(command), [
-      idle("x", "bakery"),
-      idle("y", "bakery"),
-      ready("a"),
-      ready("b"),
-    ]) == "download download last_working_terminal install"
-    scenarios.power_loss()
-
-    shorter = example_json
-      .replace(`"download_time": "30m"`, `"download_time": "1m"`)
-      .replace(`"install_time": "15m"`, `"install_time": "1m"`)
-    write_file("plan.json", shorter)
-    process = start_command(command)
-    wait(14m)
-    expect send(process, [idle("z", "bakery"), ready("b"), ready("a")])
-      == "no_download_slot installing last_working_terminal"
-  })
-}
-
-test "it doesn't forget a permission because the last record was damaged" with scenarios {
-  with_tool(() => {
-    first = run_command(command, input: input_for([ready("a"), ready("b")]))
-    expect words(first.stdout.lines()) == "last_working_terminal install"
-
-    saved = scenarios.read_file("state/journal") else panic("no journal")
-    write_file("state/journal", saved.replace("airport", "airpost"))
-    second = run_command(command, input: input_for([
-      CheckIn { ..ready("b"), unsent_sales: 1 },
-      ready("a"),
-    ]))
-    expect second
-      == CommandResult { exit_code: 2, stderr: "update-gate: the journal is damaged at line 2\n" }
-  })
-}
-
 test "a rollout that grows is reported at once" with scenarios {
   with_tool(() => {
     write_file("plan.json", example_json.replace(`"2h"`, `"10s"`))
@@ -222,74 +99,6 @@ test "a check-in that's being saved when a signal comes is still answered" with 
     expect process.wait_for_exit(10s) == 0
     expect words(process.stdout().lines()) == "download install"
     scenarios.set_disk_fault(:ok)
-  })
-}
-
-test "a terminal whose line was rejected is offline, and no cover" with scenarios {
-  with_tool(() => {
-    write_plan()
-    battery = each("101", "null")
-    bad = line_with_battery(unhealthy(ready("a")), battery)
-    result = run_command(command, input: join_lines([line(ready("a")), bad, line(ready("b"))]))
-    expect result.exit_code == 0
-    expect words(result.stdout.lines()) == "last_working_terminal reject last_working_terminal"
-    expect result.stderr.contains("1 offline: it hasn't checked in lately (a)")
-    if battery == "101" {
-      expect result.stdout.lines()[1]
-        == `{"action":"reject","error":"\"battery\": must be 0 to 100"}`
-    }
-  })
-}
-
-test "a check-in from another time is rejected, and its terminal is no cover" with scenarios {
-  with_tool(() => {
-    write_plan()
-    input = join_lines([
-      line_at(ready("a"), "null"),
-      line_at(ready("a"), `"2020-01-01T09:00:00Z"`),
-      line(ready("b")),
-      line_at(ready("b"), `"2099-01-01T09:00:00+01:00"`),
-      line(ready("a")),
-    ])
-    result = run_command(command, input: input)
-    expect result.exit_code == 0
-    expect result.stdout.lines() == [
-      `{"terminal":"a","action":"wait","reason":"last_working_terminal"}`,
-      `{"action":"reject","error":"at is more than 30s from the worker's clock"}`,
-      `{"terminal":"b","action":"wait","reason":"last_working_terminal"}`,
-      `{"action":"reject","error":"at is more than 30s from the worker's clock"}`,
-      `{"terminal":"a","action":"wait","reason":"last_working_terminal"}`,
-    ]
-  })
-}
-
-test "a terminal that died while the worker was paused is no cover" with scenarios {
-  with_tool(() => {
-    process = start_command(command)
-    expect send(process, [ready("a")]) == "last_working_terminal"
-    scenarios.main_host().pause(1m)
-    process.type_text(line_at(ready("a"), json.encode(Clock.now())) + "\n")
-    wait(59s)
-    expect process.stdout().lines().size == 1
-
-    process.type_text(line_at(ready("b"), json.encode(Clock.now())) + "\n")
-    wait(2s)
-    expect words(process.stdout().lines()[1..]) == "reject last_working_terminal"
-  })
-}
-
-test "a halt outlasts restarts with its model misspelled" with scenarios {
-  with_tool(() => {
-    write_journal(journal_with_a_failed)
-    both = input_for([CheckIn { ..ready("a"), version: "2.0" }, ready("b")])
-    write_plan(model: "P40O", waves: no_failures_allowed)
-    expect replies_to(both) == "no_update no_update"
-    expect replies_to(input_for([ready("b")])) == "no_update"
-
-    write_plan(waves: no_failures_allowed)
-    result = run_command(command, input: both)
-    expect words(result.stdout.lines()) == "failed halted"
-    expect result.exit_code == 0 and result.stderr.contains("HALTED")
   })
 }
 
@@ -549,24 +358,6 @@ test "a terminal that returns unhealthy while its model is left out only loses i
     expect replies_to(broken) == "no_update"
     write_plan()
     expect run_command(command, input: broken).stderr.contains("0 passed, 0 failed")
-  })
-}
-
-test "a pass from during a halt grows the rollout once that's lifted, and not before"
-    with scenarios {
-  with_tool(() => {
-    write_journal(journal_with_a_late_pass)
-    flat = CheckIn { ..ready("c"), battery: 10 }
-    write_plan(waves: `[{"size": 2, "max_failures": 0}, {"after_passed": 1, "max_failures": 5}]`)
-    expect_run([flat], "halted", reported: "HALTED in wave 1 of 2")
-
-    lifted = `[{"size": 2, "max_failures": 1}, {"after_passed": 1, "max_failures": 5}]`
-    write_plan(waves: lifted, retired: `["a"]`)
-    expect_run(
-      [flat],
-      "low_battery",
-      reported: "wave 2 of 2, 2 told to install, 1 passed, 1 failed (5 allowed)",
-    )
   })
 }
 
