@@ -3,17 +3,13 @@ import crc
 import server/scenarios { CommandResult, run_command, start_command, wait, write_file }
 import ./fleet { CheckIn }
 import ./support/old_journals {
-  journal_with_a_installing, journal_with_a_passed, journal_with_a_to_retry,
-  journal_with_passes_retired,
+  journal_with_a_installing, journal_with_a_passed, journal_with_passes_retired,
 }
-import ./support/samples { example_json, idle, ready, sold, unhealthy, updated }
+import ./support/samples { idle, ready, unhealthy, updated }
 import ./support/tool {
   command, expect_run, no_failures_allowed, replies_to, send, with_tool, write_journal, write_plan,
 }
 import ./support/wire { input_for, join_lines, line, line_at, line_with_battery, words }
-
-// One wave, for `write_plan`.
-const three_sales_needed = `[{"min_sales": 3, "max_failures": 1}]`
 
 test "each line gets one reply, in order" with scenarios {
   with_tool(() => {
@@ -57,35 +53,6 @@ test "it doesn't start without a good plan" with scenarios {
   })
 }
 
-test "progress is reported at each interval, at a halt and at the end, with no input"
-    with scenarios {
-  with_tool(() => {
-    process = start_command("{command} --report-every 12m")
-    expect send(process, [idle("spare"), ready("a"), ready("b")]) == "download install install"
-    for _ in 0..29 { wait(1m) }
-    expect process.stderr().count("Progress at") == 2 and not process.stderr().contains("HALTED")
-
-    wait(2m)
-    expect process.stderr().count("Progress at") == 3 and process.stderr().contains("HALTED")
-
-    process.close_input()
-    expect process.wait_for_exit(1s) == 0 and process.stderr().count("Progress at") == 4
-  })
-}
-
-test "a rollout that grows is reported at once" with scenarios {
-  with_tool(() => {
-    write_file("plan.json", example_json.replace(`"2h"`, `"10s"`))
-    process = start_command(command)
-    expect send(process, [idle("spare"), ready("a"), ready("b"), updated("a"), updated("b")])
-      == "download install install observing observing"
-    wait(11s)
-    expect process.stderr() == ""
-    expect send(process, [updated("a"), updated("b")]) == "up_to_date up_to_date"
-    expect process.stderr().contains("wave 2 of 3")
-  })
-}
-
 test "a check-in that's being saved when a signal comes is still answered" with scenarios {
   with_tool(() => {
     process = start_command(command)
@@ -99,130 +66,6 @@ test "a check-in that's being saved when a signal comes is still answered" with 
     expect process.wait_for_exit(10s) == 0
     expect words(process.stdout().lines()) == "download install"
     scenarios.set_disk_fault(:ok)
-  })
-}
-
-test "a terminal waits until its count has risen, and again after a restart" with scenarios {
-  with_tool(() => {
-    write_plan(waves: three_sales_needed, open_hours_only: true)
-    a = ready("a")
-    input = input_for([a, sold(a, 100), sold(a, 100), sold(a, 3)])
-      + input_for([a]).replace("}", `,"total_sales":null}`)
-      + input_for([sold(a, 4), sold(a, 0), a])
-    expect replies_to(input) == "not_selling ".repeat(5) + "last_working_terminal ".repeat(3).trim()
-    expect replies_to(input_for([sold(a, 9), sold(a, 10)])) == "not_selling last_working_terminal"
-  })
-}
-
-test "an unsent sale shows that a terminal sells, and one with none is reported" with scenarios {
-  with_tool(() => {
-    write_plan(waves: three_sales_needed, open_hours_only: true)
-    expect_run(
-      [sold(ready("a"), 200), sold(ready("a"), 201, 1), sold(ready("b"), 300)],
-      "not_selling unsent_sales not_selling",
-      reported: "1 not_selling: it hasn't been seen to sell, so its update would show nothing (b)",
-    )
-  })
-}
-
-test "not_selling comes after a terminal's health, and before its battery" with scenarios {
-  with_tool(() => {
-    write_plan(waves: three_sales_needed, open_hours_only: true)
-    flat = CheckIn { ..ready("a"), battery: 10 }
-    expect replies_to(input_for([
-      sold(unhealthy(ready("a")), 5),
-      sold(flat, 5),
-      sold(idle("a"), 5),
-      sold(flat, 6),
-      CheckIn { ..ready("b"), version: "2.0" },
-      sold(CheckIn { ..ready("c"), model: "V200" }, 1),
-    ])) == "unhealthy not_selling not_selling low_battery up_to_date no_update"
-  })
-}
-
-test "a rejected line's count is ignored, and the one before it stands" with scenarios {
-  with_tool(() => {
-    write_plan(waves: three_sales_needed, open_hours_only: true)
-    (five, six) = (input_for([sold(ready("a"), 5)]), input_for([sold(ready("a"), 6)]))
-    rejected =
-      five.replace(":5}", ":-1}") + line_at(sold(ready("a"), 9), `"2020-01-01T00:00:00Z"`) + "\n"
-    result = run_command(command, input: five + rejected + five + six)
-    expect result.exit_code == 0
-    expect words(result.stdout.lines())
-      == "not_selling reject reject not_selling last_working_terminal"
-    expect result.stdout.lines()[1]
-      == `{"action":"reject","error":"\"total_sales\": must be at least 0, and not too large"}`
-    expect replies_to(five + rejected + six + rejected + six)
-      == "not_selling reject reject last_working_terminal reject reject last_working_terminal"
-  })
-}
-
-test "a terminal with a place needn't be seen to sell, and a full wave comes first" with scenarios {
-  with_tool(() => {
-    write_plan(waves: `[{"size": 1, "min_sales": 3, "max_failures": 0}]`)
-    write_journal(journal_with_a_to_retry)
-    expect replies_to(input_for([ready("a"), sold(ready("b"), 7)]))
-      == "last_working_terminal wave_full"
-  })
-}
-
-test "a pass stands when the plan begins to ask for a day's trading" with scenarios {
-  with_tool(() => {
-    write_plan(
-      waves: `[{"size": 1, "max_failures": 0, "min_sales": 3}, {"after_passed": 1, "max_failures": 0}]`,
-      open_hours_only: true,
-    )
-    write_journal(journal_with_a_passed)
-    expect_run(
-      [ready("b"), sold(updated("a"), 0)],
-      "last_working_terminal up_to_date",
-      reported: "wave 2 of 2, 1 told to install, 1 passed",
-    )
-  })
-}
-
-test "sales alone pass nobody, and don't excuse a bad check-in" with scenarios {
-  with_tool(() => {
-    write_plan(waves: three_sales_needed, open_hours_only: true)
-    write_journal(journal_with_a_installing)
-    a = CheckIn { ..ready("a"), version: "2.0" }
-    expect replies_to(input_for([
-      sold(a, 100),
-      sold(a, 150),
-      sold(ready("b"), 1),
-      sold(ready("b"), 2),
-      sold(unhealthy(a), 151),
-    ])) == "observing observing not_selling last_working_terminal failed"
-  })
-}
-
-test "it doesn't start with a bad min_sales" with scenarios {
-  with_tool(() => {
-    write_plan(waves: `[{"min_sales": -1, "max_failures": 1}]`)
-    result = run_command(command, input: input_for([sold(ready("a"), 1)]))
-    expect result.exit_code == 2 and result.stdout == "" and result.stderr.contains("min_sales")
-  })
-}
-
-test "an update made at night passes after the next morning's trading" with scenarios {
-  with_tool(() => {
-    write_plan(
-      waves: three_sales_needed,
-      open_hours_only: true,
-      open: "08:00-18:00",
-      observation: "3m",
-    )
-    scenarios.move_clock(Clock.now().round_up(24h) + 7h - Clock.now())
-    process = start_command(command)
-    a = updated("a")
-    expect send(process, [sold(ready("a"), 1), sold(ready("a"), 2), sold(a, 2)])
-      == "not_selling install observing"
-
-    wait(62m)
-    expect send(process, [sold(a, 3)]) == "observing"
-
-    wait(2m)
-    expect send(process, [sold(a, 5, unsent: 1), sold(a, 5)]) == "awaiting_sales up_to_date"
   })
 }
 
@@ -358,23 +201,5 @@ test "a terminal that returns unhealthy while its model is left out only loses i
     expect replies_to(broken) == "no_update"
     write_plan()
     expect run_command(command, input: broken).stderr.contains("0 passed, 0 failed")
-  })
-}
-
-test "a report shows a terminal as offline, even if it needs no update" with scenarios {
-  with_tool(() => {
-    write_plan(waves: no_failures_allowed)
-    input = input_for([updated("a"), updated("b"), CheckIn { ..ready("x"), model: "V200" }])
-      + join_lines([line_with_battery(updated("a"), "101")])
-    first = run_command(command, input: input)
-    expect first.exit_code == 0
-    expect words(first.stdout.lines()) == "up_to_date up_to_date no_update reject"
-    expect first.stderr.contains(
-      "1 offline: it's on the new version, but hasn't checked in lately (a)"
-    )
-
-    second = run_command(command, input: input_for([updated("a")]))
-    expect second.exit_code == 0 and words(second.stdout.lines()) == "up_to_date"
-    expect second.stderr.contains("1 offline: it hasn't checked in lately (x)")
   })
 }

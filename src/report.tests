@@ -1,7 +1,31 @@
 import random
+import server/scenarios { run_command, start_command, wait, write_file }
 import ./fleet { CheckIn }
-import ./support/gates { ask, new_gate, restarted_with }
-import ./support/samples { idle, plan_with, ready, unhealthy, updated }
+import ./support/gates {
+  ask, gate_needing_sales, gate_where_a_is, keep_asking, new_gate, restarted_with,
+  retired_and_repaired,
+}
+import ./support/samples { example_json, idle, plan_with, ready, unhealthy, updated }
+import ./support/tool { command, no_failures_allowed, send, with_tool, write_plan }
+import ./support/wire { input_for, join_lines, line_with_battery, words }
+
+// What the report says of "a", without the count and the ids. It has to be the first terminal.
+fn line_of_a(gate: Gate) -> Text {
+  report = progress(gate)
+  lines = report.lines()
+  line = lines.first_where(text => text.contains("(a)") or text.contains("(a,"))
+    else panic("it isn't listed")
+  line[4..].cut_text(" (").0
+}
+
+fn random_check_in_of_a(edit rng: random.Rng) -> CheckIn {
+  CheckIn {
+    ..ready("a", if rng.below(8) == 0 { "moon" } else { "airport" }),
+    model: if rng.below(8) == 0 { "V200" } else { "P400" },
+    version: ["1.0", "2.0"][rng.below(2)],
+    healthy: rng.below(8) > 0,
+  }
+}
 
 test "every terminal is listed under the reason that holds now" {
   var gate = new_gate()
@@ -36,24 +60,6 @@ test "a halt is reported with each failure's cause" {
       1 failed: it was unhealthy after it was told to install (b)
       1 halted: too many terminals of its model have failed (c)
     """
-}
-
-// What the report says of "a", without the count and the ids. It has to be the first terminal.
-fn line_of_a(gate: Gate) -> Text {
-  report = progress(gate)
-  lines = report.lines()
-  line = lines.first_where(text => text.contains("(a)") or text.contains("(a,"))
-    else panic("it isn't listed")
-  line[4..].cut_text(" (").0
-}
-
-fn random_check_in_of_a(edit rng: random.Rng) -> CheckIn {
-  CheckIn {
-    ..ready("a", if rng.below(8) == 0 { "moon" } else { "airport" }),
-    model: if rng.below(8) == 0 { "V200" } else { "P400" },
-    version: ["1.0", "2.0"][rng.below(2)],
-    healthy: rng.below(8) > 0,
-  }
 }
 
 test "a terminal is reported as offline just when it's silent, unless its trial says more" {
@@ -112,4 +118,65 @@ test "a terminal is reported as offline just when it's silent, unless its trial 
   for earlier in ["up_to_date", "no_update", "installing", "halted", "unknown_shop", "unhealthy"] {
     expect seen.has(earlier)
   }
+}
+
+test "an offline terminal is still reported as awaiting sales, or as out of tries" {
+  var gate = gate_needing_sales()
+  keep_asking(edit gate, 8h + 1m, 9h + 59m, [updated("a")], "observing")
+  expect ask(edit gate, 10h, [updated("a")]) == "awaiting_sales"
+    and ask(edit gate, 10h + 6m, []) == ""
+  expect progress(gate).contains("1 awaiting_sales")
+
+  gate = gate_where_a_is(:installing)
+  expect ask(edit gate, 500ms, [ready("a")]) == "install"
+  gate = retired_and_repaired(gate, "a")
+  expect ask(edit gate, 1s, [ready("a")]) == "failed" and ask(edit gate, 1h, []) == ""
+  expect progress(gate).contains("1 failed: the update failed on it (a)")
+}
+
+test "a report shows a terminal as offline, even if it needs no update" with scenarios {
+  with_tool(() => {
+    write_plan(waves: no_failures_allowed)
+    input = input_for([updated("a"), updated("b"), CheckIn { ..ready("x"), model: "V200" }])
+      + join_lines([line_with_battery(updated("a"), "101")])
+    first = run_command(command, input: input)
+    expect first.exit_code == 0
+    expect words(first.stdout.lines()) == "up_to_date up_to_date no_update reject"
+    expect first.stderr.contains(
+      "1 offline: it's on the new version, but hasn't checked in lately (a)"
+    )
+
+    second = run_command(command, input: input_for([updated("a")]))
+    expect second.exit_code == 0 and words(second.stdout.lines()) == "up_to_date"
+    expect second.stderr.contains("1 offline: it hasn't checked in lately (x)")
+  })
+}
+
+test "progress is reported at each interval, at a halt and at the end, with no input"
+    with scenarios {
+  with_tool(() => {
+    process = start_command("{command} --report-every 12m")
+    expect send(process, [idle("spare"), ready("a"), ready("b")]) == "download install install"
+    for _ in 0..29 { wait(1m) }
+    expect process.stderr().count("Progress at") == 2 and not process.stderr().contains("HALTED")
+
+    wait(2m)
+    expect process.stderr().count("Progress at") == 3 and process.stderr().contains("HALTED")
+
+    process.close_input()
+    expect process.wait_for_exit(1s) == 0 and process.stderr().count("Progress at") == 4
+  })
+}
+
+test "a rollout that grows is reported at once" with scenarios {
+  with_tool(() => {
+    write_file("plan.json", example_json.replace(`"2h"`, `"10s"`))
+    process = start_command(command)
+    expect send(process, [idle("spare"), ready("a"), ready("b"), updated("a"), updated("b")])
+      == "download install install observing observing"
+    wait(11s)
+    expect process.stderr() == ""
+    expect send(process, [updated("a"), updated("b")]) == "up_to_date up_to_date"
+    expect process.stderr().contains("wave 2 of 3")
+  })
 }

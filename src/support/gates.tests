@@ -3,7 +3,9 @@
 import ../fleet { CheckIn }
 import ../gate { Gate }
 import ../plan { Plan }
-import ./samples { after, example_plan, idle, midnight, quick_plan, ready, updated }
+import ./samples {
+  after, example_plan, idle, midnight, plan_with, quick_plan, ready, sold, updated,
+}
 
 pub fn new_gate(plan: Plan = example_plan()) -> Gate { Gate.new(plan, midnight()) }
 
@@ -86,5 +88,17 @@ pub fn gate_where_a_is(stage: Reached) -> Gate {
     :failed => expect ask(edit gate, 3s, [ready("a")]) == "failed"
   }
 
+  gate
+}
+
+// The first wave asks for 3 sales. The observation of "a" begins at 08:00, with a count of 100.
+pub fn gate_needing_sales() -> Gate {
+  var gate = new_gate(plan_with(`"size": 3,`, `"size": 3, "min_sales": 3,`))
+  expect ask(edit gate, 8h, [
+    idle("spare"),
+    sold(ready("a"), 1),
+    sold(ready("a"), 2),
+    sold(updated("a"), 100),
+  ]) == "not_selling not_selling install observing"
   gate
 }
