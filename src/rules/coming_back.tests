@@ -6,7 +6,9 @@ import ../support/gates {
   Reached, ask, gate_where_a_is, new_gate, restarted, restarted_with, retired_and_repaired,
   retiring, retiring_nobody, stays_healthy, totals,
 }
-import ../support/old_journals { journal_with_a_passed, journal_with_passes_retired }
+import ../support/old_journals {
+  journal_with_a_passed, journal_with_a_retired, journal_with_passes_retired,
+}
 import ../support/samples { idle, quick_plan, ready, sold, unhealthy, updated }
 import ../support/tool {
   command, expect_run, no_failures_allowed, replies_to, with_tool, write_journal, write_plan,
@@ -178,5 +180,25 @@ test "a terminal that returns unhealthy while its model is left out only loses i
     expect replies_to(broken) == "no_update"
     write_plan()
     expect run_command(command, input: broken).stderr.contains("0 passed, 0 failed")
+  })
+}
+
+test "a healthy return only counts once the terminal's model is back in the plan" with scenarios {
+  with_tool(() => {
+    waves = `[{"size": 1, "max_failures": 0}, {"after_passed": 1, "max_failures": 0}]`
+    write_journal(journal_with_a_retired)
+    write_plan(model: "V200", waves: waves)
+    expect_run(
+      [updated("a")],
+      "no_update",
+      reported: "1 no_update: the plan has no update for its model (a)",
+    )
+
+    write_plan(waves: waves)
+    expect_run(
+      [unhealthy(updated("a")), ready("b")],
+      "unhealthy last_working_terminal",
+      reported: "P400 to 2.0: wave 2 of 2, 1 told to install, 0 passed, 0 failed (0 allowed)",
+    )
   })
 }

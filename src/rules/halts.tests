@@ -1,7 +1,11 @@
 // Rule 4, waves and halts, and what fails a terminal.
+import server/scenarios { run_command }
 import ../fleet { CheckIn }
 import ../support/gates { ask, halted_gate, new_gate, restarted, restarted_with }
+import ../support/old_journals { journal_with_a_passed }
 import ../support/samples { idle, plan_with, ready, unhealthy, updated }
+import ../support/tool { command, expect_run, with_tool, write_journal, write_plan }
+import ../support/wire { input_for }
 
 test "a terminal has until its permission ends to come back healthy" {
   var gate = new_gate()
@@ -42,4 +46,27 @@ test "a halt outlasts a restart, unless the plan allows more failures" {
   gate =
     restarted_with(gate, plan_with(`"size": 3, "max_failures": 1`, `"size": 4, "max_failures": 2`))
   expect ask(edit gate, 0s, [idle("c"), updated("a")]) == "download failed"
+}
+
+test "a terminal that leaves the update after it passed fails, and can halt it" with scenarios {
+  with_tool(() => {
+    write_plan(waves: `[{"size": 1, "max_failures": 0}, {"after_passed": 1, "max_failures": 0}]`)
+    write_journal(journal_with_a_passed)
+    expect_run(
+      [ready("a"), updated("a"), ready("b")],
+      "failed failed halted",
+      reported: "1 failed: it left the new version (a)",
+    )
+  })
+}
+
+test "it doesn't start if a wave allows too many failures for its size" with scenarios {
+  with_tool(() => {
+    write_plan(waves: `[{"size": 3, "max_failures": 2}, {"after_passed": 2, "max_failures": 3}]`)
+    result = run_command(command, input: input_for([ready("b")]))
+    expect result.exit_code == 2 and result.stdout == ""
+    expect result.stderr.contains(
+      "wave 2: after_passed can't be more than the wave before's size less its max_failures"
+    )
+  })
 }

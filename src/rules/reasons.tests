@@ -1,7 +1,19 @@
 // Rule 1, unsent sales, rule 6, quiet hours, and the order of the reasons to wait.
+import server/scenarios { write_file }
 import ../fleet { CheckIn }
 import ../support/gates { ask, new_gate }
 import ../support/samples { idle, ready, unhealthy }
+import ../support/tool { expect_run, with_tool }
+
+// It has no download slots, and the kiosk is never quiet for long enough to install.
+const obstructive_plan = """
+  \{"download_slots": 0, "download_time": "30m", "install_time": "15m", "min_battery": 40,
+   "offline_after": "5m", "silence_limit": "30m", "observation": "2h",
+   "shops": \{
+     "airport": \{"zone": "UTC", "open": ["00:00-24:00"], "quiet": ["00:00-24:00"]},
+     "kiosk": \{"zone": "UTC", "open": ["00:00-24:00"], "quiet": ["03:00-03:10"]}},
+   "models": \{"P400": \{"version": "2.0", "waves": [\{"max_failures": 5}]}}}
+  """
 
 test "each thing that's wrong with a terminal holds it back" {
   fine = ready("a", "bakery")
@@ -35,4 +47,26 @@ test "an id that's reused for another model gets none of the old model's update"
     idle("a", "bakery"),
     CheckIn { ..ready("a", "bakery"), model: "V200" },
   ]) == "download no_update"
+}
+
+test "a terminal with everything wrong is told one reason at a time, in order" with scenarios {
+  with_tool(() => {
+    write_file("plan.json", obstructive_plan)
+    flat = CheckIn { ..idle("a", "kiosk"), battery: 39, unsent_sales: 1 }
+    charged = CheckIn { ..flat, battery: 40 }
+    downloaded = CheckIn { ..charged, downloaded: "2.0" }
+    sent = CheckIn { ..downloaded, unsent_sales: 0 }
+    steps = [
+      (CheckIn { ..unhealthy(flat), shop: "moon" }, "unknown_shop"),
+      (unhealthy(flat), "unhealthy"),
+      (flat, "low_battery"),
+      (charged, "no_download_slot"),
+      (downloaded, "unsent_sales"),
+      (sent, "outside_quiet_hours"),
+      (CheckIn { ..sent, shop: "airport" }, "last_working_terminal"),
+    ]
+
+    reasons = steps.map(step => step.1).join(" ")
+    expect_run(steps.map(step => step.0), reasons, reported: "0 of 0 download slots in use")
+  })
 }

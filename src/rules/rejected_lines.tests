@@ -1,6 +1,7 @@
 // Rule 8, rejected lines. worker.tests tries every way to spoil a line or its time.
 import json
 import server/scenarios { run_command, start_command, wait }
+import ../fleet { CheckIn }
 import ../support/samples { ready, unhealthy }
 import ../support/tool { command, send, with_tool, write_plan }
 import ../support/wire { join_lines, line, line_at, line_with_battery, words }
@@ -55,5 +56,22 @@ test "a terminal that died while the worker was paused is no cover" with scenari
     process.type_text(line_at(ready("b"), json.encode(Clock.now())) + "\n")
     wait(2s)
     expect words(process.stdout().lines()[1..]) == "reject last_working_terminal"
+  })
+}
+
+test "a rejection names its fault, and an unknown field or odd line end is none" with scenarios {
+  with_tool(() => {
+    nameless = line(ready("a")).replace(`"a"`, `""`)
+    newer = line(CheckIn { ..ready("a"), battery: 39 }).replace("}", `,"signal":4}`)
+    input = join_lines(["", "[]", nameless, "{newer}\r"]) + line(ready("b"))
+    result = run_command(command, input: input)
+    expect result.exit_code == 0
+    expect result.stdout.lines() == [
+      `{"action":"reject","error":"must be JSON, but is empty"}`,
+      `{"action":"reject","error":"must be an object"}`,
+      `{"action":"reject","error":"\"terminal\": can't be empty"}`,
+      `{"terminal":"a","action":"wait","reason":"low_battery"}`,
+      `{"terminal":"b","action":"wait","reason":"last_working_terminal"}`,
+    ]
   })
 }

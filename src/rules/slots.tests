@@ -1,8 +1,11 @@
 // Rule 5, slots.
+import server/scenarios { write_file }
 import ../fleet { CheckIn }
 import ../gate { Permission }
 import ../support/gates { ask, new_gate, restarted_with }
+import ../support/old_journals { journal_with_two_slots }
 import ../support/samples { after, idle, midnight, plan_with, ready, updated }
+import ../support/tool { expect_run, with_tool, write_plan }
 
 test "downloads wait for a slot" {
   var gate = new_gate()
@@ -65,4 +68,24 @@ test "after a restart with fewer slots, none is given until enough are free" {
   expect ask(edit gate, 0s, [idle("a"), updated("b"), idle("c")])
     == "download up_to_date no_download_slot"
   expect ask(edit gate, 1m, [updated("a"), idle("c")]) == "up_to_date download"
+}
+
+test "slots beyond the limit are kept from a journal whose end was cut short" with scenarios {
+  with_tool(() => {
+    write_plan(download_slots: 1)
+    write_file("state/journal", journal_with_two_slots + "\n" + `0badf00d {"rollouts":{},"termi`)
+    check_ins = [
+      idle("a"),
+      CheckIn { ..ready("x"), unsent_sales: 1 },
+      CheckIn { ..idle("b"), downloaded: "1.9" },
+      CheckIn { ..idle("c"), version: "3.0" },
+      idle("d"),
+    ]
+
+    expect_run(
+      check_ins,
+      "no_download_slot unsent_sales no_download_slot no_download_slot no_download_slot",
+      reported: "4 no_download_slot: every download slot is taken (a, b, c, …)",
+    )
+  })
 }

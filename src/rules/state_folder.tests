@@ -2,8 +2,9 @@
 // each way to change one.
 import server/scenarios { CommandResult, run_command, start_command, wait, write_file }
 import ../fleet { CheckIn }
+import ../support/old_journals { journal_with_a_passed }
 import ../support/samples { idle, ready }
-import ../support/tool { command, send, with_tool }
+import ../support/tool { command, send, with_tool, write_journal }
 import ../support/wire { input_for, words }
 
 test "a second worker on the same folder is refused" with scenarios {
@@ -22,6 +23,14 @@ test "it doesn't start on a damaged journal" with scenarios {
     expect run_command(command).exit_code == 0
     write_file("state/journal", "rubbish\n")
     expect run_command(command)
+      == CommandResult { exit_code: 2, stderr: "update-gate: the journal is damaged at line 1\n" }
+  })
+}
+
+test "it doesn't start on a journal whose first line was edited" with scenarios {
+  with_tool(() => {
+    write_journal(journal_with_a_passed.replace(`"credit":1`, `"credit":9`))
+    expect run_command(command, input: input_for([ready("b")]))
       == CommandResult { exit_code: 2, stderr: "update-gate: the journal is damaged at line 1\n" }
   })
 }

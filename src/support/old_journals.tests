@@ -17,3 +17,9 @@ pub const journal_with_a_late_pass = `e5dc647a {"rollouts":{"P400":{"version":"2
 
 // "b" is on 1.0. "a", "c" and "d" passed on 2.0, and were retired.
 pub const journal_with_passes_retired = `fcfe0bac {"rollouts":{"P400":{"version":"2.0","credit":3}},"terminals":{"b":{"model":"P400","shop":"open","version":"1.0","is_installing":false,"has_slot":false,"trials":{},"earlier_versions":[],"is_forgotten":false},"a":{"model":"P400","shop":"open","version":"2.0","is_installing":false,"has_slot":false,"trials":{"P400":{"stage":{"withdrawn":true},"tries":1}},"earlier_versions":[],"is_forgotten":true},"c":{"model":"P400","shop":"open","version":"2.0","is_installing":false,"has_slot":false,"trials":{"P400":{"stage":{"withdrawn":true},"tries":1}},"earlier_versions":[],"is_forgotten":true},"d":{"model":"P400","shop":"open","version":"2.0","is_installing":false,"has_slot":false,"trials":{"P400":{"stage":{"withdrawn":true},"tries":1}},"earlier_versions":[],"is_forgotten":true}}}`
+
+// "b" is on 1.0. "a" passed on 2.0, and was retired by a release that kept its `given_version`.
+pub const journal_with_a_retired = `048da364 {"rollouts":{"P400":{"version":"2.0","credit":1}},"terminals":{"b":{"model":"P400","shop":"open","version":"1.0","is_installing":false,"has_slot":false,"trials":{},"earlier_versions":[],"is_forgotten":false},"a":{"model":"P400","shop":"open","version":"2.0","given_version":"2.0","is_installing":false,"has_slot":false,"trials":{"P400":{"stage":{"withdrawn":true},"tries":1}},"earlier_versions":[],"is_forgotten":true}}}`
+
+// "x" and "y" each hold a slot to download 2.0.
+pub const journal_with_two_slots = `650d8dc7 {"rollouts":{"P400":{"version":"2.0","credit":0}},"terminals":{"x":{"model":"P400","shop":"open","version":"1.0","is_installing":false,"has_slot":true,"trials":{},"download_time":1800000,"download_version":"2.0","earlier_versions":[],"is_forgotten":false},"y":{"model":"P400","shop":"open","version":"1.0","is_installing":false,"has_slot":true,"trials":{},"download_time":1800000,"download_version":"2.0","earlier_versions":[],"is_forgotten":false}}}`

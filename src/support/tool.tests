@@ -21,14 +21,16 @@ pub fn write_plan(
   open_hours_only: Bool = false,
   open: Str = "00:00-24:00",
   observation: Str = "2h",
+  download_slots: Int = 2,
   retired: Str? = none,
 ) {
   retired_field = if retired is some(ids) { "\"retired\": {ids}," } else { "" }
   write_file(
     "plan.json",
     """
-      \{"download_slots": 2, "download_time": "30m", "install_time": "15m", "min_battery": 40,
-       "offline_after": "5m", "silence_limit": "30m", "observation": "{observation}", {retired_field}
+      \{"download_slots": {download_slots}, "download_time": "30m", "install_time": "15m",
+       "min_battery": 40, "offline_after": "5m", "silence_limit": "30m",
+       "observation": "{observation}", {retired_field}
        "shops": \{"airport": \{"zone": "UTC", "open": ["{open}"], "quiet": ["00:00-24:00"]}},
        "models": \{"{model}":
          \{"version": "{version}", "waves": {waves}, "open_hours_only": {open_hours_only}}}}
