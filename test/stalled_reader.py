@@ -2,29 +2,19 @@
 """While nobody reads the answers, the built program still notices silence and reports the halt.
 Afterward no answer is missing."""
 import json
-import os
-import subprocess
 
-ALWAYS = ["00:00-24:00"]
+from support import check_in, start, write_plan
+
 CHECK_INS = 20_000
 
-with open("plan.json", "w") as file:
-    json.dump({
-        "download_slots": 1, "download_time": "1s", "install_time": "1s", "min_battery": 40,
-        "offline_after": "1s", "silence_limit": "1s", "observation": "1h",
-        "shops": {"airport": {"zone": "UTC", "open": ALWAYS, "quiet": ALWAYS}},
-        "models": {"P400": {"version": "2.0", "waves": [{"size": 1, "max_failures": 0}]}},
-    }, file)
+write_plan(download_time="1s", install_time="1s", offline_after="1s", silence_limit="1s",
+           waves=[{"size": 1, "max_failures": 0}])
 
-with open("check-ins", "w") as file:
-    for number in range(CHECK_INS):
-        print(json.dumps({"terminal": str(number), "model": "P400", "shop": "airport",
-                          "version": "1.0", "downloaded": "2.0", "battery": 80,
-                          "unsent_sales": 0, "healthy": True}), file=file)
+with open("check-ins", "wb") as file:
+    file.writelines(map(check_in, range(CHECK_INS)))
 
 with open("check-ins") as check_ins:
-    worker = subprocess.Popen([os.environ["PROGRAM"], "plan.json", "state"], text=True,
-                              stdin=check_ins, stdout=subprocess.PIPE, stderr=subprocess.PIPE)
+    worker = start(stdin=check_ins, text=True)
 try:
     assert worker.stderr.readline().startswith("Progress at")
     assert "HALTED" in worker.stderr.readline()

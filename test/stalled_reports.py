@@ -7,25 +7,21 @@ import socket
 import subprocess
 import time
 
+from support import check_in, send, start
+
 PLAN = os.path.join(os.path.dirname(__file__), "..", "example", "plan.json")
 
 
 def ask(worker, model):
-    print(json.dumps({"terminal": model, "model": model, "shop": "airport", "version": "1.0",
-                      "battery": 80, "unsent_sales": 0, "healthy": True}),
-          file=worker.stdin, flush=True)
+    send(worker, check_in(model, model=model, has_downloaded=False))
     assert select.select([worker.stdout], [], [], 20)[0], "the check-in wasn't answered"
     return json.loads(worker.stdout.readline())["action"]
 
 
-def start(state, reports):
-    return subprocess.Popen([os.environ["PROGRAM"], PLAN, state, "--report-every", "1s"], text=True,
-                            stdin=subprocess.PIPE, stdout=subprocess.PIPE, stderr=reports)
-
-
 # A shell gives a pipe, and a service manager a socket.
 log, unread_end = socket.socketpair()
-workers = [start("piped", subprocess.PIPE), start("managed", log)]
+workers = [start([PLAN, state, "--report-every", "1s"], stderr=reports)
+           for state, reports in [("piped", subprocess.PIPE), ("managed", log)]]
 try:
     # With these names, one report is more than either can hold.
     for worker in workers:
