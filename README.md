@@ -173,7 +173,7 @@ It can't notice these:
 2. **Cover.** If a shop is open, or opens during the install, a terminal there is only told to install while another can cover for it. The one exception is a terminal whose unbroken run of unhealthy check-ins spans `silence_limit`, which never needs cover.
    - To cover, a terminal has to have checked in healthy and charged within `offline_after`. It can't be away installing, or be running one of the plan's updates that it was given and hasn't passed. Only the plan's current rollouts count, so even a terminal that failed can cover once the plan names another version or leaves its model out.
    - A terminal that's told to install is away until it checks in healthy on that version, or checks in after its permission has ended.
-   - A terminal in a closed shop needs cover too while a neighbor is installing, or was given one of the plan's updates and hasn't passed. A neighbor that was retired after it was given the update only counts once it's back, and is installing or has been healthy on that update.
+   - A terminal in a closed shop needs cover too while a neighbor is installing, or was given one of the plan's updates and hasn't passed. That leaves out a neighbor that has been retired since it was last told to install.
    - A terminal is never told to wait for cover if it has some, or needs none.
 3. **Growth.** A terminal passes only at the end of an unbroken run of healthy check-ins on the new version, which has lasted the plan's observation period by the worker's own clock. Time alone passes nobody. A wave begins only once the required number of distinct terminals have passed.
 4. **Waves and halts.** A wave never admits more terminals than its size. A halted rollout stays halted, doesn't grow, and gives no permissions. No terminal is told to install more than twice in a rollout, and a rollout's count of failures never falls. A terminal that was told to install, and hasn't been retired since, fails in each of these cases, going by its check-ins that name the rollout's model:

@@ -108,8 +108,8 @@ pub type Gate {
     }
   }
 
-// The rules are those in NOTES.md. Of the rest, rule 7 is claimed in gate/restart.stet, rule 8 on
-// `Gate.distrust`, rule 13 on `Journal.save` and rule 15 on `Rollout`.
+// The claims name their rules in NOTES.md. Four are elsewhere: rule 7 in gate/restart.stet, rule 8
+// on `Gate.distrust`, rule 13 on `Journal.save` and rule 15 on `Rollout`.
 pub fn Gate.answer(edit self, check_in: CheckIn) -> Answer {
   // A permission is for the version that the plan names.
   claim if result is :download(permission) | :install(permission) {
