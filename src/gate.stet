@@ -209,9 +209,6 @@ pub fn Gate.answer(edit self, check_in: CheckIn) -> Answer {
 
   if @plan.retired.has(check_in.terminal) { return :wait(:retired) }
   @hear(check_in)
-
-  // A terminal that has just said that it's healthy is never excused from needing cover.
-  prove if @has_long_been_unhealthy(check_in.terminal) { not check_in.healthy }
   match @decide(check_in.terminal) {
     :download => :download(@allow_download(check_in.terminal, check_in.model))
     :install => :install(@allow_install(check_in.terminal, check_in.model))
